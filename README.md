@@ -1,0 +1,3 @@
+# clanbook
+
+Collects the returns of a clan's branches for a new edition of its genealogy book.

@@ -1,0 +1,87 @@
+// What the editors start from: the old edition, and the branches to ask.
+import graph
+import json { Json }
+import ./tree { Entry, Id, Label, Misfit, Tree }
+
+// It names the branch's folder, so it's kept to what every file system spells the same way.
+pub type BranchId = Text
+  where is_branch_id(it), "has to be made of small letters, digits and hyphens"
+
+fn is_branch_id(text: Str) -> Bool {
+  not text.is_empty() and text.bytes.all(byte => byte is 'a'..='z' | '0'..='9' | '-')
+}
+
+// A branch is its head and everyone listed below, down to the head of any other branch.
+pub data Branch { id: BranchId, name: Label, head: Id }
+
+// The form of the editors' file. A new edition is written in it too, to be the next one's start.
+pub data ClanFile { title: Label, branches: List<Branch>, people: List<Entry> }
+
+pub ClanFile is Json
+
+pub type Clan {
+  pub readonly title: Label,
+  pub readonly branches: List<Branch>,
+  pub readonly old_edition: Tree,
+}
+
+pub fn parse(text: [u8]) -> Clan { Clan.of(json.decode_strict<ClanFile>(text)) }
+
+// The old edition is what's printed wherever the returns fail, so it has to be free of faults.
+pub fn Clan.of(file: ClanFile) -> Clan {
+  old_edition = plant(file.people)
+  var ids = Set<Text>(), heads = Set<Text>()
+  for branch in file.branches {
+    if not ids.add(branch.id) { refuse("two branches are called {branch.id}") }
+    if not heads.add(branch.head) { refuse("{branch.head} is the head of two branches") }
+    if not old_edition.has(branch.head) { refuse("{branch.head} is a head, but isn't listed") }
+  }
+
+  Clan { title: file.title, branches: file.branches, old_edition }
+}
+
+pub fn Clan.founder(self) -> read Entry { @old_edition.entries[0] }
+
+pub data Invalid { message: Text }
+
+Invalid is Shown {
+  fn text(self) -> Text { @message }
+}
+
+fn refuse(message: Str) -> never { fail Invalid { message } }
+
+fn plant(people: [Entry]) -> Tree {
+  if people.is_empty() { refuse("the old edition has nobody in it") }
+  var by_id = Map<Text, Entry>(), links = List<(Text, Text)>()
+  for entry in people {
+    if by_id.has(entry.id) { refuse(describe(entry.id, :already_listed)) }
+    by_id[entry.id] = entry
+    for parent in entry.parents() { links.push((entry.id, parent)) }
+  }
+
+  parents_first = match graph.dependency_order(by_id.keys(), links) {
+    :sorted(ids) => ids
+    :cycle(ids) => refuse("{ids[0]} is their own ancestor")
+  }
+
+  var family = Tree.new(), births = Set<(Text, Int)>()
+  for id in parents_first {
+    entry = by_id.get(id) else continue  // An unlisted parent is reported at their child.
+    if family.add(entry) is some(misfit) { refuse(describe(id, misfit)) }
+    if entry.parent is some(parent) and not births.add((parent, entry.order)) {
+      refuse("two people are child {entry.order} of {parent}")
+    }
+  }
+
+  family
+}
+
+fn describe(id: Str, misfit: Misfit) -> Text {
+  match misfit {
+    :already_listed => "{id} is listed twice"
+    :no_birth_parent => "{id} has no birth parent, and isn't the only founder"
+    :adopted_by_birth_parent => "{id} is adopted by their own birth parent"
+    :parent_missing(parent) => "{id} is a child of {parent}, who isn't listed"
+    :wrong_generation(under) => "{id} isn't one generation after {under}"
+  }
+}

@@ -1,0 +1,40 @@
+// A small clan for the tests to share.
+//
+//     root ─┬─ e (east) ─┬─ e1
+//           │            └─ e2
+//           ├─ w (west) ─── w1
+//           └─ s (south) ── s1
+import ./clan { Branch, Clan, ClanFile }
+import ./tree { Entry, Id, Ordinal }
+
+pub fn child(id: Id, generation: Ordinal, parent: Id, order: Ordinal = 1) -> Entry {
+  Entry { id, name: id.upper_ascii(), generation, parent, order }
+}
+
+pub fn file() -> ClanFile {
+  ClanFile {
+    title: "Chen Genealogy",
+    branches: [
+      Branch { id: "east", name: "East House", head: "e" },
+      Branch { id: "west", name: "West House", head: "w" },
+      Branch { id: "south", name: "South House", head: "s" },
+    ],
+    people: [
+      Entry { id: "root", name: "ROOT", generation: 1 },
+      child("e", 2, "root"),
+      child("w", 2, "root", 2),
+      child("s", 2, "root", 3),
+      child("e1", 3, "e"),
+      child("e2", 3, "e", 2),
+      child("w1", 3, "w"),
+      child("s1", 3, "s"),
+    ],
+  }
+}
+
+pub fn chens() -> Clan {
+  Clan.of(file()) catch e { panic("the sample is valid: {e}") }
+}
+
+// The old edition's entry for this person.
+pub fn printed(id: Str) -> Entry { chens().old_edition.entry(id) }

@@ -1,0 +1,125 @@
+// The family tree. It grows from the founder downward, and refuses any entry that would break one
+// of its rules, so every Tree is fit to print.
+import json { Json }
+
+// An id, a name or a title. It goes into letters, where a line break could forge a line.
+pub type Label = Text where is_label(it), "has to be one line of text, with no space at either end"
+pub type Id = Label
+pub type Ordinal = Int where 1 <= it
+
+fn is_label(text: Str) -> Bool {
+  not text.is_empty() and text == text.trim() and not text.chars.any(c => c.is_unsafe_to_print())
+}
+
+// What the old edition or a return says about one person.
+pub data Entry {
+  id: Id,
+  name: Label,
+  generation: Ordinal,
+  parent: Id? = none,  // The birth parent. Only the founder has none.
+  order: Ordinal = 1,  // The place among the birth parent's children.
+  adopted_by: Id? = none,
+}
+
+pub Entry is Json
+
+pub fn Entry.listed_under(self) -> Id? {
+  claim result == if @adopted_by is some(adopter) { adopter } else { @parent }
+
+  @adopted_by else @parent
+}
+
+// The birth parent and the adoptive parent, as far as there are any.
+pub fn Entry.parents(self) -> List<Id> {
+  var parents = List<Id>()
+  if @parent is some(parent) { parents.push(parent) }
+  if @adopted_by is some(adopter) { parents.push(adopter) }
+  parents
+}
+
+pub type Misfit =
+  | already_listed
+  | no_birth_parent
+  | adopted_by_birth_parent
+  | parent_missing(Id)
+  | wrong_generation(under: Id)
+
+pub type Tree {
+  pub readonly entries: List<Entry> = [],
+  pub readonly positions: Map<Text, Size> = Map(),
+}
+  // Each id stands for one entry, and each entry has its own id.
+  claim every id, at in @positions { at < @entries.size and @entries[at].id == id }
+  claim every at in 0..@entries.size { @positions.get(@entries[at].id) == at }
+  // Everyone but the founder has a birth parent in the tree, even if they were adopted.
+  claim every at in 1..@entries.size { @entries[at].parent is not none }
+  // Both parents come before their child, which is why nobody is their own ancestor.
+  claim every at in 0..@entries.size {
+    if @entries[at].parent is some(id) { @positions.get(id) is some(above) and above < at }
+  }
+  claim every at in 0..@entries.size {
+    if @entries[at].adopted_by is some(id) { @positions.get(id) is some(above) and above < at }
+  }
+  // A child is one generation after the adoptive parent, or if there's none, the birth parent.
+  claim every at in 0..@entries.size {
+    if (@entries[at].adopted_by else @entries[at].parent) is some(id) {
+      @entries[at].generation == @entries[@positions[id]].generation + 1
+    }
+  }
+
+pub fn Tree.new() -> Tree { Tree {} }
+
+pub fn Tree.has(self, id: Str) -> Bool { @positions.has(id) }
+
+pub fn Tree.get(self, id: Str) -> read Entry? { @entries[try @positions.get(id)] }
+
+pub fn Tree.entry(self, id: Str) -> read Entry { @get(id) else panic("the person is in the tree") }
+
+fn Tree.misfit(self, entry: Entry) -> Misfit? {
+  if @has(entry.id) { return :already_listed }
+  if entry.parent is some(parent) {
+    if entry.adopted_by == parent { return :adopted_by_birth_parent }
+    if not @has(parent) { return :parent_missing(parent) }
+  } else if not @entries.is_empty() or entry.adopted_by is not none {
+    return :no_birth_parent
+  }
+
+  under = try entry.listed_under()
+  above = @get(under) else return :parent_missing(under)
+  if entry.generation - 1 == above.generation { none } else { :wrong_generation(under) }
+}
+
+// Adds a person below their parents, or returns the reason why they don't fit.
+pub fn Tree.add(edit self, entry: Entry) -> Misfit? {
+  // The entry is kept whole, with both of its relationships, and nobody else's changes.
+  claim @entries == if result is none { old @entries + [entry] } else { old @entries }
+
+  if @misfit(entry) is some(misfit) { return misfit }
+  @positions[entry.id] = @entries.size
+  @entries.push(entry)
+  none
+}
+
+// Whether each person in `line` is the child, by birth or by adoption, of the next one.
+pub spec fn Tree.is_ancestry(self, line: [Size]) -> Bool {
+  (every at in line { at < @entries.size }) and every step in 1..line.size {
+    @entries[line[step - 1]].parent == @entries[line[step]].id
+      or @entries[line[step - 1]].adopted_by == @entries[line[step]].id
+  }
+}
+
+pub proof fn nobody_is_their_own_ancestor(tree: Tree, line: [Size]) {
+  require line.size >= 2, tree.is_ancestry(line)
+
+  claim tree.entries[line[0]].id != tree.entries[line[line.size - 1]].id
+
+  ancestors_come_earlier(tree, line, line.size - 1)
+}
+
+proof fn ancestors_come_earlier(tree: Tree, line: [Size], steps: Int) {
+  require 1 <= steps < line.size, tree.is_ancestry(line)
+
+  claim line[steps] < line[0]
+
+  if steps > 1 { ancestors_come_earlier(tree, line, steps - 1) }
+}
