@@ -75,7 +75,7 @@ pub fn Tree.get(self, id: Str) -> read Entry? { @entries[try @positions.get(id)]
 
 pub fn Tree.entry(self, id: Str) -> read Entry { @get(id) else panic("the person is in the tree") }
 
-fn Tree.misfit(self, entry: Entry) -> Misfit? {
+pub fn Tree.misfit(self, entry: Entry) -> Misfit? {
   if @has(entry.id) { return :already_listed }
   if entry.parent is some(parent) {
     if entry.adopted_by == parent { return :adopted_by_birth_parent }

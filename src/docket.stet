@@ -1,0 +1,72 @@
+// The open questions, and the people who are held back until they're settled. A held person keeps
+// the old edition's entry, or stays out of the tree if they're new.
+import ./clan { Clan }
+import ./readings { Readings, Returns, agreed }
+import ./tree { Entry, Id, Tree }
+
+pub type Problem =
+  | disagreement
+  | no_birth_parent
+  | adopted_by_birth_parent
+  | unknown_parent(Id)
+  | wrong_generation(child: Entry, parent: Entry)
+  | own_ancestor
+
+pub data Question { problem: Problem, about: List<Id> }
+
+pub type Docket {
+  pub readonly old_edition: Tree,
+  pub readonly readings: Readings,
+  pub readonly questions: List<Question> = [],
+  // For each held person, the position of the question that they're waiting on.
+  pub readonly held: Map<Id, Size> = Map(),
+}
+
+pub fn Docket.new(clan: Clan, returns: Returns) -> Docket {
+  Docket { old_edition: clan.old_edition, readings: Readings(returns) }
+}
+
+// Everyone whom the old edition or a return lists, sorted so that no return comes first.
+pub fn Docket.everyone(self) -> List<Id> {
+  newcomers = @readings.by_person.keys().filter(id => not @old_edition.has(id))
+  (@old_edition.entries.map(entry => entry.id) + newcomers).sorted()
+}
+
+// The entry to print for this person, as the questions stand.
+pub fn Docket.entry(self, id: Str) -> Entry? {
+  if not @held.has(id) and agreed(@readings.of(id)) is some(entry) { return entry }
+  try @old_edition.get(id)
+}
+
+// Whether the entry to print is new, or differs from the old edition's.
+pub fn Docket.is_changed(self, id: Str) -> Bool {
+  entry = @entry(id) else return false
+  before = @old_edition.get(id) else return true
+  entry != before
+}
+
+pub fn Docket.ask(edit self, problem: Problem, about: [Id]) {
+  for id in about {
+    if not @held.has(id) { @held[id] = @questions.size }
+  }
+
+  @questions.push(Question { problem, about })
+}
+
+// Like `ask`, for a fault in how entries fit together. If one of those people, or of the `others`
+// that they were checked against, is held out of the place that a return gives them, the fault may
+// only follow from that. Then the changes wait on the earlier question, so that one mistake doesn't
+// raise a question about every descendant.
+pub fn Docket.report(edit self, problem: Problem, about: [Id], others: [Id] = []) {
+  cause = (about + others).first_where(id => @is_displaced(id)) else return @ask(problem, about)
+  question = @held[cause]
+  for id in about {
+    if @is_changed(id) { @held[id] = question }
+  }
+}
+
+fn Docket.is_displaced(self, id: Str) -> Bool {
+  if not @held.has(id) { return false }
+  before = @old_edition.get(id) else return true
+  @readings.of(id).any(reading => Entry { ..reading.entry, name: before.name } != before)
+}

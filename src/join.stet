@@ -1,0 +1,102 @@
+// Joins the returns to each other and to the old edition.
+//
+// The tree is grown from the founder, and a change that doesn't fit is held back with a question.
+// If that undoes someone who's already in the tree, it's grown again. Each such round holds back at
+// least one more change, and the old edition alone has no faults, so the rounds come to an end.
+import graph
+import ./clan { Clan }
+import ./docket { Docket }
+import ./readings { Returns, agreed }
+import ./tree { Entry, Id, Misfit, Tree }
+
+// The book as it would be printed now.
+pub data Edition { tree: Tree, docket: Docket }
+
+pub fn join(clan: Clan, returns: Returns) -> Edition {
+  var docket = Docket(clan, returns)
+  everyone = docket.everyone()
+  report_disagreements(edit docket, everyone)
+  loop {
+    tree = grow(edit docket, clan, everyone)
+    report_cycles(edit docket, everyone.filter(id => not tree.has(id)))
+    if is_up_to_date(tree, docket, everyone) { return Edition { tree, docket } }
+  }
+}
+
+fn is_up_to_date(tree: Tree, docket: Docket, everyone: [Id]) -> Bool {
+  everyone.all(id => docket.entry(id) == tree.get(id))
+}
+
+fn report_disagreements(edit docket: Docket, everyone: [Id]) {
+  for id in everyone {
+    said = docket.readings.of(id)
+    if not said.is_empty() and agreed(said) is none { docket.ask(:disagreement, [id]) }
+  }
+}
+
+// Adds each person once their parents are there. That leaves out anyone on or below a cycle.
+fn grow(edit docket: Docket, clan: Clan, everyone: [Id]) -> Tree {
+  var tree = Tree.new(), ready = everyone.reversed(), waiting_for = Map<Id, List<Id>>()
+  while ready.pop() is some(id) {
+    if docket.entry(id) is some(entry) {
+      if parent_to_come(entry, tree, docket) is some(parent) {
+        waiting_for.get_or_insert(parent, []).push(id)
+        continue
+      }
+
+      was_changed = docket.is_changed(id)
+      if not admit(edit docket, clan, tree, entry) {
+        if was_changed { ready.push(id) }  // The old edition's entry gets a try now.
+        continue
+      }
+
+      if tree.add(entry) is not none { panic("an entry that's admitted fits") }
+    }
+
+    if waiting_for.swap_remove(id) is some(children) { ready.append(children) }
+  }
+
+  tree
+}
+
+fn parent_to_come(entry: Entry, tree: Tree, docket: Docket) -> Id? {
+  try entry.parents().first_where(id => not tree.has(id) and docket.entry(id) is not none)
+}
+
+// Returns true if the entry may go into the tree, and otherwise reports why it may not.
+fn admit(edit docket: Docket, clan: Clan, tree: Tree, entry: Entry) -> Bool {
+  // An empty tree would take anyone as its founder.
+  is_rival_founder = entry.parent is none and entry.id != clan.founder().id
+  misfit: Misfit? = if is_rival_founder { :no_birth_parent } else { tree.misfit(entry) }
+  match misfit else return true {
+    :already_listed => panic("each person is added once")
+    :no_birth_parent => docket.ask(:no_birth_parent, [entry.id])
+    :adopted_by_birth_parent => docket.ask(:adopted_by_birth_parent, [entry.id])
+    :parent_missing(parent) => docket.report(:unknown_parent(parent), [entry.id], [parent])
+    :wrong_generation(under) => report_generation(edit docket, entry, tree.entry(under))
+  }
+
+  false
+}
+
+fn report_generation(edit docket: Docket, child: Entry, parent: Entry) {
+  // If the child stands as in the old edition, it's the parent's generation that was changed.
+  stands_as_before = docket.old_edition.get(child.id) is some(before)
+    and before.generation == child.generation
+    and before.listed_under() == parent.id
+  about: List<Id> = if stands_as_before { [parent.id, child.id] } else { [child.id] }
+  docket.report(:wrong_generation(child, parent), about, [parent.id])
+}
+
+fn report_cycles(edit docket: Docket, left_out: [Id]) {
+  var links = List<(Id, Id)>()
+  for id in left_out {
+    entry = docket.entry(id) else continue
+    for parent in entry.parents() { links.push((id, parent)) }
+  }
+
+  own_parents = Set.of(links.filter(((id, parent)) => id == parent).map(link => link.0))
+  for group in graph.strongly_connected_components(left_out, links) {
+    if group.size > 1 or own_parents.has(group[0]) { docket.report(:own_ancestor, group.sorted()) }
+  }
+}

@@ -1,0 +1,90 @@
+import ./docket { Problem, Question }
+import ./sample { child, printed }
+
+fn joined(east: [Entry] = [], west: [Entry] = [], south: [Entry] = []) -> Edition {
+  var returns = Returns()
+  returns["east"] = east
+  returns["west"] = west
+  returns["south"] = south
+  join(sample.chens(), returns)
+}
+
+fn Edition.asks_only(self, problem: Problem, about: [Id]) -> Bool {
+  @docket.questions == [Question { problem, about }]
+}
+
+fn Edition.is_old_edition(self) -> Bool {
+  @tree.entries.sorted_by(entry => entry.id) == sample.file().people.sorted_by(entry => entry.id)
+}
+
+test "returns join at their shared ancestors, and whoever they leave out stays" {
+  edition = joined(
+    east: [child("e4", 5, "e3"), child("e3", 4, "e1"), printed("e"), printed("root")],
+    west: [printed("root"), printed("w"), Entry { ..printed("w1"), name: "Corrected" }],
+  )
+  expect edition.docket.questions.is_empty() and edition.tree.entries.size == 10
+  expect edition.tree.entry("w1").name == "Corrected" and edition.tree.entry("s1") == printed("s1")
+}
+
+test "an adopted person is one person with both parents" {
+  adopted = Entry { ..printed("e2"), adopted_by: "w" }
+  edition = joined(east: [adopted], west: [adopted, child("w2", 4, "e2")])
+  expect edition.docket.questions.is_empty() and edition.tree.entries.size == 9
+  expect edition.tree.entry("e2").parents() == ["e", "w"]
+}
+
+test "a disputed link keeps the old entry, even against a majority" {
+  adopted = Entry { ..printed("e2"), adopted_by: "w" }
+  edition = joined(east: [printed("e2")], west: [adopted], south: [adopted])
+  expect edition.asks_only(:disagreement, ["e2"]) and edition.is_old_edition()
+}
+
+test "a disputed newcomer stays out, and their descendants wait without more questions" {
+  edition = joined(east: [child("x", 4, "e1"), child("a", 5, "x"), child("b", 6, "a")], west: [
+    child("x", 4, "w1"),
+  ])
+  expect edition.asks_only(:disagreement, ["x"]) and edition.is_old_edition()
+  expect edition.docket.held.keys().sorted() == ["a", "b", "x"]
+}
+
+test "a disputed name doesn't hold back the children, or hide their faults" {
+  edition = joined(east: [printed("e1"), child("x", 4, "e1"), child("y", 9, "e1", 2)], west: [
+    Entry { ..printed("e1"), name: "Other" },
+  ])
+  expect edition.tree.has("x")
+  expect edition.docket.questions.map(question => question.about) == [["e1"], ["y"]]
+}
+
+test "a branch that counts every generation wrongly gets one question" {
+  edition = joined(east: [child("e", 3, "root"), child("e1", 4, "e"), child("x", 5, "e1")])
+  expect edition.asks_only(:wrong_generation(child("e", 3, "root"), printed("root")), ["e"])
+  expect edition.is_old_edition()
+}
+
+test "a forgotten generation goes in only if the descendants move down too" {
+  moved = [child("x", 3, "w"), child("w1", 4, "x")]
+  expect joined(west: moved).tree.entry("w1").generation == 4
+
+  lowered = Entry { ..printed("e"), generation: 4, adopted_by: "w1" }
+  partly = joined(east: [lowered, child("e1", 5, "e")], west: [lowered], south: [lowered])
+  expect partly.asks_only(:wrong_generation(printed("e2"), lowered), ["e", "e2"])
+  expect partly.is_old_edition()
+}
+
+test "an entry needs a birth parent whom someone lists" {
+  expect joined(east: [child("a", 4, "nobody")]).asks_only(:unknown_parent("nobody"), ["a"])
+  expect joined(east: [Entry { id: "a", name: "A", generation: 1 }])
+    .asks_only(:no_birth_parent, ["a"])
+  expect joined(east: [Entry { ..printed("e1"), adopted_by: "e" }])
+    .asks_only(:adopted_by_birth_parent, ["e1"])
+}
+
+test "a cycle is questioned, even one that takes two returns and hides behind adoptions" {
+  expect joined(east: [child("x", 4, "x")]).asks_only(:own_ancestor, ["x"])
+  expect joined(east: [child("root", 1, "e1")]).asks_only(:own_ancestor, ["e", "e1", "root"])
+
+  edition = joined(east: [Entry { ..child("x", 4, "y"), adopted_by: "e1" }], west: [
+    Entry { ..child("y", 4, "x"), adopted_by: "w1" },
+  ])
+  expect edition.asks_only(:own_ancestor, ["x", "y"]) and edition.is_old_edition()
+}
