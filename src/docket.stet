@@ -11,6 +11,8 @@ pub type Problem =
   | unknown_parent(Id)
   | wrong_generation(child: Entry, parent: Entry)
   | own_ancestor
+  | same_birth_order
+  | perhaps_one_person
 
 pub data Question { problem: Problem, about: List<Id> }
 
@@ -30,6 +32,13 @@ pub fn Docket.new(clan: Clan, returns: Returns) -> Docket {
 pub fn Docket.everyone(self) -> List<Id> {
   newcomers = @readings.by_person.keys().filter(id => not @old_edition.has(id))
   (@old_edition.entries.map(entry => entry.id) + newcomers).sorted()
+}
+
+// Each different entry that the returns or the old edition have for this person.
+pub fn Docket.versions(self, id: Str) -> List<Entry> {
+  var versions = Set.of(@readings.of(id).map(reading => reading.entry))
+  if @old_edition.get(id) is some(before) { versions.add(before) }
+  versions.keys()
 }
 
 // The entry to print for this person, as the questions stand.

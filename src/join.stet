@@ -4,6 +4,7 @@
 // If that undoes someone who's already in the tree, it's grown again. Each such round holds back at
 // least one more change, and the old edition alone has no faults, so the rounds come to an end.
 import graph
+import unicode
 import ./clan { Clan }
 import ./docket { Docket }
 import ./readings { Returns, agreed }
@@ -16,9 +17,13 @@ pub fn join(clan: Clan, returns: Returns) -> Edition {
   var docket = Docket(clan, returns)
   everyone = docket.everyone()
   report_disagreements(edit docket, everyone)
+  report_namesakes(edit docket, everyone)
   loop {
     tree = grow(edit docket, clan, everyone)
     report_cycles(edit docket, everyone.filter(id => not tree.has(id)))
+    if not is_up_to_date(tree, docket, everyone) { continue }
+
+    report_birth_order(edit docket, tree)
     if is_up_to_date(tree, docket, everyone) { return Edition { tree, docket } }
   }
 }
@@ -32,6 +37,31 @@ fn report_disagreements(edit docket: Docket, everyone: [Id]) {
     said = docket.readings.of(id)
     if not said.is_empty() and agreed(said) is none { docket.ask(:disagreement, [id]) }
   }
+}
+
+// Two branches may each give their own id to a child who passed from one to the other. So ids with
+// the same name and birth parent are questioned, unless one source lists them all as siblings.
+fn report_namesakes(edit docket: Docket, everyone: [Id]) {
+  var namesakes = Map<(Id, Text), List<Id>>()
+  for id in everyone {
+    for entry in docket.versions(id) {
+      edit ids =
+        namesakes.get_or_insert((entry.parent else continue, unicode.name_key(entry.name)), [])
+      if ids.last() != id { ids.push(id) }
+    }
+  }
+
+  for _, ids in namesakes {
+    if ids.size > 1 and not are_listed_together(docket, ids) {
+      docket.ask(:perhaps_one_person, ids)
+    }
+  }
+}
+
+fn are_listed_together(docket: Docket, ids: [Id]) -> Bool {
+  ids.all(id => docket.old_edition.has(id))
+    or docket.readings.witnesses(ids[0])
+      .any(branch => ids.all(id => docket.readings.witnesses(id).has(branch)))
 }
 
 // Adds each person once their parents are there. That leaves out anyone on or below a cycle.
@@ -98,5 +128,17 @@ fn report_cycles(edit docket: Docket, left_out: [Id]) {
   own_parents = Set.of(links.filter(((id, parent)) => id == parent).map(link => link.0))
   for group in graph.strongly_connected_components(left_out, links) {
     if group.size > 1 or own_parents.has(group[0]) { docket.report(:own_ancestor, group.sorted()) }
+  }
+}
+
+// A child who was adopted away still has their place among the birth parent's children.
+fn report_birth_order(edit docket: Docket, tree: Tree) {
+  var places = Map<(Id, Int), List<Id>>()
+  for entry in tree.entries {
+    places.get_or_insert((entry.parent else continue, entry.order), []).push(entry.id)
+  }
+
+  for _, ids in places {
+    if ids.size > 1 { docket.report(:same_birth_order, ids.sorted()) }
   }
 }

@@ -88,3 +88,33 @@ test "a cycle is questioned, even one that takes two returns and hides behind ad
   ])
   expect edition.asks_only(:own_ancestor, ["x", "y"]) and edition.is_old_edition()
 }
+
+test "two children can't have one place in the birth order" {
+  expect joined(east: [child("x", 3, "e", 2)]).asks_only(:same_birth_order, ["e2", "x"])
+
+  both_new = joined(east: [child("x", 4, "e1"), child("y", 4, "e1"), child("z", 5, "y")])
+  expect both_new.asks_only(:same_birth_order, ["x", "y"]) and both_new.is_old_edition()
+
+  adopted = Entry { ..printed("e2"), adopted_by: "w" }
+  expect joined(east: [adopted, child("x", 3, "e", 2)], west: [adopted])
+    .asks_only(:same_birth_order, ["e2", "x"])
+}
+
+test "brothers may change places, but only together" {
+  swapped = [child("e1", 3, "e", 2), child("e2", 3, "e", 1)]
+  expect joined(east: swapped).tree.entry("e2").order == 1
+
+  disputed = joined(east: swapped, west: [printed("e1")])
+  expect disputed.asks_only(:disagreement, ["e1"]) and disputed.is_old_edition()
+}
+
+test "a child whom two branches gave different ids isn't printed twice" {
+  born = Entry { ..child("east-1", 4, "e1"), name: "陳安" }
+  edition = joined(east: [born], west: [Entry { ..born, id: "west-1", order: 2, adopted_by: "w1" }])
+  expect edition.asks_only(:perhaps_one_person, ["east-1", "west-1"]) and edition.is_old_edition()
+}
+
+test "siblings may share a name if one return lists them both" {
+  elder = Entry { ..child("x", 4, "e1"), name: "陳氏" }
+  expect joined(east: [elder, Entry { ..elder, id: "y", order: 2 }]).docket.questions.is_empty()
+}
