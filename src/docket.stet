@@ -1,6 +1,6 @@
 // The open questions, and the people who are held back until they're settled. A held person keeps
 // the old edition's entry, or stays out of the tree if they're new.
-import ./clan { Clan }
+import ./clan { BranchId, Clan }
 import ./readings { Readings, Returns, agreed }
 import ./tree { Entry, Id, Tree }
 
@@ -13,6 +13,7 @@ pub type Problem =
   | own_ancestor
   | same_birth_order
   | perhaps_one_person
+  | unconfirmed(silent: List<BranchId>)
 
 pub data Question { problem: Problem, about: List<Id> }
 

@@ -7,11 +7,10 @@ import graph
 import unicode
 import ./clan { Clan }
 import ./docket { Docket }
+import ./edition { Edition }
+import ./keepers { Keepers }
 import ./readings { Returns, agreed }
 import ./tree { Entry, Id, Misfit, Tree }
-
-// The book as it would be printed now.
-pub data Edition { tree: Tree, docket: Docket }
 
 pub fn join(clan: Clan, returns: Returns) -> Edition {
   var docket = Docket(clan, returns)
@@ -19,12 +18,12 @@ pub fn join(clan: Clan, returns: Returns) -> Edition {
   report_disagreements(edit docket, everyone)
   report_namesakes(edit docket, everyone)
   loop {
-    tree = grow(edit docket, clan, everyone)
+    (tree, keepers) = grow(edit docket, clan, everyone)
     report_cycles(edit docket, everyone.filter(id => not tree.has(id)))
     if not is_up_to_date(tree, docket, everyone) { continue }
 
     report_birth_order(edit docket, tree)
-    if is_up_to_date(tree, docket, everyone) { return Edition { tree, docket } }
+    if is_up_to_date(tree, docket, everyone) { return Edition { tree, keepers, docket } }
   }
 }
 
@@ -65,8 +64,9 @@ fn are_listed_together(docket: Docket, ids: [Id]) -> Bool {
 }
 
 // Adds each person once their parents are there. That leaves out anyone on or below a cycle.
-fn grow(edit docket: Docket, clan: Clan, everyone: [Id]) -> Tree {
-  var tree = Tree.new(), ready = everyone.reversed(), waiting_for = Map<Id, List<Id>>()
+fn grow(edit docket: Docket, clan: Clan, everyone: [Id]) -> (Tree, Keepers) {
+  var tree = Tree.new(), keepers = Keepers(clan)
+  var ready = everyone.reversed(), waiting_for = Map<Id, List<Id>>()
   while ready.pop() is some(id) {
     if docket.entry(id) is some(entry) {
       if parent_to_come(entry, tree, docket) is some(parent) {
@@ -75,26 +75,29 @@ fn grow(edit docket: Docket, clan: Clan, everyone: [Id]) -> Tree {
       }
 
       was_changed = docket.is_changed(id)
-      if not admit(edit docket, clan, tree, entry) {
+      is_admitted = check_fit(edit docket, clan, tree, entry)
+        and (not was_changed or check_confirmed(edit docket, keepers, entry))
+      if not is_admitted {
         if was_changed { ready.push(id) }  // The old edition's entry gets a try now.
         continue
       }
 
       if tree.add(entry) is not none { panic("an entry that's admitted fits") }
+      keepers.add(entry)
     }
 
     if waiting_for.swap_remove(id) is some(children) { ready.append(children) }
   }
 
-  tree
+  (tree, keepers)
 }
 
 fn parent_to_come(entry: Entry, tree: Tree, docket: Docket) -> Id? {
   try entry.parents().first_where(id => not tree.has(id) and docket.entry(id) is not none)
 }
 
-// Returns true if the entry may go into the tree, and otherwise reports why it may not.
-fn admit(edit docket: Docket, clan: Clan, tree: Tree, entry: Entry) -> Bool {
+// Returns true if the entry fits into the tree, and otherwise reports why it doesn't.
+fn check_fit(edit docket: Docket, clan: Clan, tree: Tree, entry: Entry) -> Bool {
   // An empty tree would take anyone as its founder.
   is_rival_founder = entry.parent is none and entry.id != clan.founder().id
   misfit: Misfit? = if is_rival_founder { :no_birth_parent } else { tree.misfit(entry) }
@@ -106,6 +109,17 @@ fn admit(edit docket: Docket, clan: Clan, tree: Tree, entry: Entry) -> Bool {
     :wrong_generation(under) => report_generation(edit docket, entry, tree.entry(under))
   }
 
+  false
+}
+
+// Returns true if every branch that a change concerns has returned it, and otherwise asks them to.
+fn check_confirmed(edit docket: Docket, keepers: Keepers, entry: Entry) -> Bool {
+  witnesses = docket.readings.witnesses(entry.id)
+  needed = keepers.needed_for(entry, docket.old_edition.get(entry.id))
+  silent = needed.filter(branch => not witnesses.has(branch))
+  if silent.is_empty() { return true }
+
+  docket.report(:unconfirmed(silent), [entry.id], entry.parents())
   false
 }
 

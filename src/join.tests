@@ -118,3 +118,48 @@ test "siblings may share a name if one return lists them both" {
   elder = Entry { ..child("x", 4, "e1"), name: "陳氏" }
   expect joined(east: [elder, Entry { ..elder, id: "y", order: 2 }]).docket.questions.is_empty()
 }
+
+test "an adoption waits for both branches, whichever replies first" {
+  adopted = Entry { ..printed("e2"), adopted_by: "w" }
+  expect joined(east: [adopted]).asks_only(:unconfirmed(["west"]), ["e2"])
+
+  edition = joined(west: [adopted, child("x", 4, "e2")])
+  expect edition.asks_only(:unconfirmed(["east"]), ["e2"]) and edition.is_old_edition()
+}
+
+test "a branch can't take, rename or add to another's people on its own word" {
+  for entry in [
+    child("e2", 3, "w", 2),
+    Entry { ..printed("e2"), name: "Other" },
+    child("x", 4, "e2"),
+  ] {
+    edition = joined(west: [entry])
+    expect edition.asks_only(:unconfirmed(["east"]), [entry.id]) and edition.is_old_edition()
+  }
+}
+
+test "a shared ancestor is changed only by every branch that descends from them" {
+  renamed = Entry { ..printed("root"), name: "Other" }
+  expect joined(east: [renamed], west: [renamed]).asks_only(:unconfirmed(["south"]), ["root"])
+  expect joined([renamed], [renamed], [renamed]).standing("root") == :corrected
+}
+
+fn Edition.asked(self) -> List<List<Text>> { @docket.questions.map(each => @addressees(each)) }
+
+test "a question goes to the branches concerned, and to no others" {
+  expect joined(east: [child("e", 3, "root")], south: [printed("root")]).asked() == [["east"]]
+  expect joined(east: [Entry { ..printed("e2"), adopted_by: "w" }]).asked() == [["east", "west"]]
+  expect joined(east: [child("e", 2, "root", 2)], west: [child("e", 2, "root", 2)]).asked()
+    == [["east", "south", "west"]]
+
+  // South hasn't listed its own man, but it knows best which of the others is right.
+  expect joined(east: [printed("s1")], west: [child("s1", 3, "s", 2)]).asked()
+    == [["east", "south", "west"]]
+}
+
+test "someone is carried over unless their own branch lists them" {
+  edition =
+    joined(east: [printed("root"), printed("w"), child("x", 4, "e1"), child("e2", 9, "e", 2)])
+  expect ["root", "w", "e1", "x", "e2"].map(id => edition.standing(id))
+    == [:confirmed, :carried_over, :carried_over, :new, :held(0)]
+}

@@ -37,6 +37,10 @@ pub fn Entry.parents(self) -> List<Id> {
   parents
 }
 
+pub fn Entry.has_same_links(self, other: Entry) -> Bool {
+  @parent == other.parent and @order == other.order and @adopted_by == other.adopted_by
+}
+
 pub type Misfit =
   | already_listed
   | no_birth_parent
