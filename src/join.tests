@@ -163,3 +163,120 @@ test "someone is carried over unless their own branch lists them" {
   expect ["root", "w", "e1", "x", "e2"].map(id => edition.standing(id))
     == [:confirmed, :carried_over, :carried_over, :new, :held(0)]
 }
+
+// ## Generated returns
+
+type Who = root | e | w | s | e1 | e2 | w1 | x | y | z
+type Sender = east | west | south | east_and_west | all
+type Small = Int where 1 <= it <= 3
+
+// Most generated entries have the right generation, or few would get as far as the other checks.
+data Listing { by: Sender, who: Who, parent: Who?, order: Small, adopter: Who?, quirk: Quirk? }
+type Quirk = renamed | namesake | generation(Small) | as_printed
+
+fn returns_of(listings: [Listing]) -> Returns {
+  var returns = Returns()
+  var generations = Map.of(sample.file().people, each => (each.id, each.generation))
+  for listing in listings {
+    id = listing.who.name
+    under = listing.adopter else listing.parent else Who.root
+    var entry = Entry {
+      id,
+      name: id.upper_ascii(),
+      generation: (generations.get(under.name) else 3) + 1,
+      parent: listing.parent.map(who => Text(who.name)),
+      order: listing.order,
+      adopted_by: listing.adopter.map(who => Text(who.name)),
+    }
+
+    match listing.quirk {
+      some(:renamed) => entry.name = "Other {id}"
+      some(:namesake) => entry.name = "E1"
+      some(:generation(number)) => entry.generation = number
+      some(:as_printed) => if sample.chens().old_edition.has(id) { entry = printed(id) }
+      none => {}
+    }
+
+    generations[id] = entry.generation
+    for branch in ["east", "west", "south"] {
+      if listing.by == :all or listing.by.name.contains(branch) {
+        returns.get_or_insert(branch, []).push(entry)
+      }
+    }
+  }
+
+  returns
+}
+
+// A slow way to find a person's branch, which shares nothing with Keepers.
+fn branch_of(tree: Tree, id: Str) -> Text? {
+  if sample.file().branches.first_where(branch => branch.head == id) is some(own) { return own.id }
+  branch_of(tree, try (tree.entry(id).adopted_by else tree.entry(id).parent))
+}
+
+fn expect_no_harm(returns: Returns) {
+  chens = sample.chens()
+  edition = join(chens, returns)
+  people = edition.tree.entries
+  expect chens.old_edition.entries.all(before => edition.tree.has(before.id))
+  expect people.all(a => people.count(b => a.parent == b.parent and a.order == b.order) == 1)
+
+  for entry in people {
+    before = chens.old_edition.get(entry.id)
+    if before == entry { continue }
+    expect edition.standing(entry.id) is :new | :corrected
+    for _, listed in returns {
+      expect listed.all(other => other.id != entry.id or other == entry)
+    }
+
+    // No branch gains or loses a child without having said so.
+    if before?.parent == entry.parent and before?.adopted_by == entry.adopted_by { continue }
+    var concerned = entry.parents().filter_map(id => branch_of(edition.tree, id))
+    if before is some(was) {
+      concerned += was.parents().filter_map(id => branch_of(chens.old_edition, id))
+    }
+
+    expect concerned.all(branch => returns.has(branch) and returns[branch].has(entry))
+  }
+
+  // Nothing that a branch sent is dropped without a question, and every question goes to someone.
+  for _, listed in returns {
+    expect listed.all(entry => people.has(entry) or edition.docket.held.has(entry.id))
+  }
+
+  expect edition.asked().all(branches => not branches.is_empty())
+}
+
+test "whatever is returned, nobody is lost, moved or overruled in silence" (
+  listings: List<Listing>,
+) {
+  for count in 0..=listings.size { expect_no_harm(returns_of(listings[..count])) }
+}
+
+test "the order of returns, and of the people in them, changes nothing" (listings: List<Listing>) {
+  returns = returns_of(listings)
+  backward = Map.of(returns.keys().reversed(), branch => (branch, returns[branch].reversed()))
+  (one, other) = (join(sample.chens(), returns), join(sample.chens(), backward))
+  expect one.tree.entries == other.tree.entries and one.docket.held == other.docket.held
+  expect one.asked() == other.asked()
+}
+
+data Birth { parent: u8, adopter: u8? }
+
+test "a true tree that every branch returns is printed whole" (births: List<Birth>) {
+  var people = sample.file().people
+  for number, birth in births {
+    parent = people[Int(birth.parent) % people.size]
+    order = people.count(other => other.parent == parent.id) + 1
+    var entry = child("n{number}", parent.generation + 1, parent.id, order)
+    if birth.adopter is some(pick) and people[Int(pick) % people.size] != parent {
+      adopter = people[Int(pick) % people.size]
+      entry = Entry { ..entry, adopted_by: adopter.id, generation: adopter.generation + 1 }
+    }
+
+    people.push(entry)
+  }
+
+  edition = joined(people, people, people)
+  expect edition.docket.questions.is_empty() and Set.of(edition.tree.entries) == Set.of(people)
+}
