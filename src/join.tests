@@ -1,13 +1,5 @@
 import ./docket { Problem, Question }
-import ./sample { child, printed }
-
-fn joined(east: [Entry] = [], west: [Entry] = [], south: [Entry] = []) -> Edition {
-  var returns = Returns()
-  returns["east"] = east
-  returns["west"] = west
-  returns["south"] = south
-  join(sample.chens(), returns)
-}
+import ./sample { child, joined, printed }
 
 fn Edition.asks_only(self, problem: Problem, about: [Id]) -> Bool {
   @docket.questions == [Question { problem, about }]

@@ -5,6 +5,9 @@
 //           ├─ w (west) ─── w1
 //           └─ s (south) ── s1
 import ./clan { Branch, Clan, ClanFile }
+import ./edition { Edition }
+import ./join
+import ./readings { Returns }
 import ./tree { Entry, Id, Ordinal }
 
 pub fn child(id: Id, generation: Ordinal, parent: Id, order: Ordinal = 1) -> Entry {
@@ -38,3 +41,11 @@ pub fn chens() -> Clan {
 
 // The old edition's entry for this person.
 pub fn printed(id: Str) -> Entry { chens().old_edition.entry(id) }
+
+pub fn joined(east: [Entry] = [], west: [Entry] = [], south: [Entry] = []) -> Edition {
+  var returns = Returns()
+  returns["east"] = east
+  returns["west"] = west
+  returns["south"] = south
+  join.join(chens(), returns)
+}

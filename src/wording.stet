@@ -1,0 +1,84 @@
+// Puts a question into words, for the letters and for the book's appendix.
+import ./docket { Question }
+import ./edition { Edition }
+import ./tree { Entry }
+
+// Says what's wrong, what each source has, and what would settle it.
+pub fn question(edition: Edition, asked: Question) -> Text {
+  var text = "{problem(edition, asked)}\n"
+  for id in asked.about {
+    for entry in edition.docket.versions(id) {
+      text.add("   - {describe(edition, entry)}\n     (from {sources(edition, entry)})\n")
+    }
+  }
+
+  text + "   {remedy(asked)}\n"
+}
+
+fn problem(edition: Edition, asked: Question) -> Text {
+  who = asked.about.map(id => person(edition, id)).join(" and ")
+  match asked.problem {
+    :disagreement => "The returns differ on the {differences(edition, asked.about[0])} of {who}."
+    :unconfirmed(silent) => "The entry for {who} needs the word of {silent.join(", ")}."
+    :no_birth_parent => "{who} has no birth parent."
+    :adopted_by_birth_parent => "{who} is adopted by their own birth parent."
+    :unknown_parent(parent) => "{who} is a child of [{parent}], whom nobody lists."
+    :wrong_generation(child, parent) =>
+      "{person(edition, child.id)} is in generation {child.generation}, but is listed under "
+        + "{person(edition, parent.id)}, who is in generation {parent.generation}."
+    :own_ancestor => "These links would make someone their own ancestor: {who}."
+    :same_birth_order => "{who} have the same place in the birth order."
+    :perhaps_one_person => "{who} have the same name and birth parent. Are they one person?"
+  }
+}
+
+fn remedy(asked: Question) -> Str {
+  match asked.problem {
+    :disagreement => "Please confer, and return the same entry."
+    :unconfirmed(_) => "If it's right, return it too. If it's wrong, correct it or withdraw it."
+    :no_birth_parent | :adopted_by_birth_parent => "Please give the right parents."
+    :unknown_parent(_) => "Please list the parent, or correct the id."
+    :wrong_generation(_, _) => "Please correct the generation or the parent."
+    :own_ancestor => "Please correct the link that's wrong."
+    :same_birth_order => "Please number the children again, counting any who were adopted away."
+    :perhaps_one_person => "If so, please use one id. If not, list them all in one return."
+  }
+}
+
+fn differences(edition: Edition, id: Str) -> Text {
+  entries = edition.docket.readings.of(id).map(reading => reading.entry)
+  first = entries[0]
+  var fields = List<Text>()
+  if entries.any(entry => entry.name != first.name) { fields.push("name") }
+  if entries.any(entry => entry.generation != first.generation) { fields.push("generation") }
+  if entries.any(entry => entry.parent != first.parent) { fields.push("birth parent") }
+  if entries.any(entry => entry.order != first.order) { fields.push("birth order") }
+  if entries.any(entry => entry.adopted_by != first.adopted_by) { fields.push("adoption") }
+  fields.join(" and ")
+}
+
+pub fn describe(edition: Edition, entry: Entry) -> Text {
+  var text = "{entry.name} [{entry.id}], generation {entry.generation}"
+  if entry.parent is some(id) { text.add(", child {entry.order} of {person(edition, id)}") }
+  if entry.adopted_by is some(id) { text.add(", adopted by {person(edition, id)}") }
+  text
+}
+
+fn person(edition: Edition, id: Str) -> Text {
+  if edition.tree.get(id) is some(entry) { return "{entry.name} [{id}]" }
+  if edition.docket.readings.of(id).first() is some(said) {
+    "{said.entry.name} [{id}]"
+  } else {
+    "[{id}]"
+  }
+}
+
+fn sources(edition: Edition, entry: Entry) -> Text {
+  var names = List<Text>()
+  for reading in edition.docket.readings.of(entry.id) {
+    if reading.entry == entry { names.push_unique(reading.branch) }
+  }
+
+  if edition.docket.old_edition.get(entry.id) == entry { names.push("the old edition") }
+  names.join(", ")
+}

@@ -1,0 +1,30 @@
+import ./sample { child, joined, printed }
+
+fn worded(edition: Edition) -> Text { question(edition, edition.docket.questions[0]) }
+
+test "a dispute names what differs, and who says what" {
+  edition = joined(east: [printed("e2")], west: [Entry { ..printed("e2"), adopted_by: "w" }])
+  expect worded(edition) == """
+    The returns differ on the adoption of E2 [e2].
+       - E2 [e2], generation 3, child 2 of E [e]
+         (from east, the old edition)
+       - E2 [e2], generation 3, child 2 of E [e], adopted by W [w]
+         (from west)
+       Please confer, and return the same entry.
+
+    """
+}
+
+fn headline(east: [Entry]) -> Text { worded(joined(east)).lines()[0] }
+
+test headline {
+  [child("x", 4, "w1")]                        => "The entry for X [x] needs the word of west."
+  [child("x", 4, "y")]                         => "X [x] is a child of [y], whom nobody lists."
+  [child("x", 5, "e1")]                        => "X [x] is in generation 5, but is listed under E1 [e1], who is in generation 3."
+  [child("x", 4, "x")]                         => "These links would make someone their own ancestor: X [x]."
+  [child("x", 3, "e")]                         => "E1 [e1] and X [x] have the same place in the birth order."
+  [Entry { ..printed("e1"), id: "x" }]         => "E1 [e1] and E1 [x] have the same name and birth parent. Are they one person?"
+  [Entry { ..printed("e1"), parent: none }]    => "E1 [e1] has no birth parent."
+  [Entry { ..printed("e1"), adopted_by: "e" }] => "E1 [e1] is adopted by their own birth parent."
+  [child("x", 4, "e1"), child("x", 3, "e")]    => "The returns differ on the generation and birth parent of X [x]."
+}
