@@ -253,22 +253,8 @@ test "the order of returns, and of the people in them, changes nothing" (listing
   expect one.asked() == other.asked()
 }
 
-data Birth { parent: u8, adopter: u8? }
-
-test "a true tree that every branch returns is printed whole" (births: List<Birth>) {
-  var people = sample.file().people
-  for number, birth in births {
-    parent = people[Int(birth.parent) % people.size]
-    order = people.count(other => other.parent == parent.id) + 1
-    var entry = child("n{number}", parent.generation + 1, parent.id, order)
-    if birth.adopter is some(pick) and people[Int(pick) % people.size] != parent {
-      adopter = people[Int(pick) % people.size]
-      entry = Entry { ..entry, adopted_by: adopter.id, generation: adopter.generation + 1 }
-    }
-
-    people.push(entry)
-  }
-
+test "a true tree that every branch returns is printed whole" (births: List<sample.Birth>) {
+  people = sample.grown(births)
   edition = joined(people, people, people)
   expect edition.docket.questions.is_empty() and Set.of(edition.tree.entries) == Set.of(people)
 }

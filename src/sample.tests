@@ -49,3 +49,23 @@ pub fn joined(east: [Entry] = [], west: [Entry] = [], south: [Entry] = []) -> Ed
   returns["south"] = south
   join.join(chens(), returns)
 }
+
+pub data Birth { parent: u8, adopter: u8? }
+
+// A larger clan that has no faults.
+pub fn grown(births: [Birth]) -> List<Entry> {
+  var people = file().people
+  for number, birth in births {
+    parent = people[Int(birth.parent) % people.size]
+    order = people.count(other => other.parent == parent.id) + 1
+    var entry = child("n{number}", parent.generation + 1, parent.id, order)
+    if birth.adopter is some(pick) and people[Int(pick) % people.size] != parent {
+      adopter = people[Int(pick) % people.size]
+      entry = Entry { ..entry, adopted_by: adopter.id, generation: adopter.generation + 1 }
+    }
+
+    people.push(entry)
+  }
+
+  people
+}

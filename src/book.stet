@@ -1,0 +1,107 @@
+// The numbered tree that's produced at the cutoff.
+import ./charts { Charts, Row }
+import ./clan { Clan }
+import ./edition { Edition }
+import ./tree { Entry, Id }
+import ./wording
+
+data Section { title: Text, rows: List<Row> }
+
+type Book { edition: read Edition, numbers: Map<Id, Int> }
+
+pub fn render(clan: Clan, edition: Edition) -> Text {
+  sections = sections_of(clan, edition)
+  var book = Book { edition, numbers: Map() }
+  for section in sections {
+    for id in section.listed() { book.numbers[id] = book.numbers.size + 1 }
+  }
+
+  var text = "# {clan.title}\n\n{edition.tree.entries.size.with_noun("person", "people")}. "
+  text.add("Those marked (carried over) are printed from the old edition, unconfirmed.\n")
+  for section in sections { text.add(book.section(section)) }
+  text + appendix(edition)
+}
+
+fn sections_of(clan: Clan, edition: Edition) -> List<Section> {
+  charts = Charts(clan, edition.tree)
+  founder = clan.founder().id
+  var sections = List<Section>()
+  if not charts.is_head(founder) {
+    sections.push(Section { title: "Shared ancestors", rows: charts.section(founder, Set()) })
+  }
+
+  for branch in clan.branches {
+    sections.push(Section { title: branch.name, rows: charts.section(branch.head, Set()) })
+  }
+
+  sections
+}
+
+fn Section.listed(self) -> List<Id> {
+  @rows.filter(row => row.role is :listed(_)).map(row => row.id)
+}
+
+fn Book.section(self, section: Section) -> Text {
+  is_carried_over = section.listed().all(id => @edition.standing(id) is :carried_over | :held(_))
+  mark = if is_carried_over { " (carried over from the old edition)" } else { "" }
+  var text = "\n## {section.title}{mark}\n\n"
+  for row in section.rows { text.add("{row.lines}{@row(row)}\n") }
+  text
+}
+
+fn Book.row(self, row: Row) -> Text {
+  entry = @edition.tree.entry(row.id)
+  match row.role {
+    :listed(is_continued) => {
+      var text = "{@numbers[row.id]}. {entry.name} [{row.id}], generation {entry.generation}"
+      if entry.parent is some(parent) {
+        text.add(", child {entry.order}")
+        if row.lines.is_empty() or entry.adopted_by is not none { text.add(" of {@cite(parent)}") }
+      }
+
+      if entry.adopted_by is some(adopter) { text.add(", adopted by {@cite(adopter)}") }
+      text + @mark(row.id) + if is_continued { ", continued below" } else { "" }
+    }
+    :continuation => "\n{@cite(row.id)}, continued"
+    :adopted_away => {
+      adopter = entry.adopted_by else panic("someone who's adopted away has an adopter")
+      "{@cite(row.id)}, child {entry.order}, adopted away by {@cite(adopter)}"
+    }
+    :head(branch) => "{@cite(row.id)}, head of {branch.name}"
+    :withheld => panic("the book withholds nobody")
+  }
+}
+
+fn Book.cite(self, id: Str) -> Text { "{@edition.tree.entry(id).name} (no. {@numbers[id]})" }
+
+fn Book.mark(self, id: Str) -> Text {
+  match @edition.standing(id) {
+    :new => " (new)"
+    :corrected => " (corrected)"
+    :confirmed => ""
+    :carried_over => " (carried over)"
+    :held(question) => " (carried over, see question {question + 1})"
+  }
+}
+
+// Records what was still open, so that no branch's account is lost.
+fn appendix(edition: Edition) -> Text {
+  docket = edition.docket
+  if docket.questions.is_empty() { return "" }
+
+  waiting = docket.held.keys().sorted().group_by(id => docket.held[id])
+  var text = "\n## Questions left open\n"
+  for at, question in docket.questions {
+    text.add("\n{at + 1}. {wording.question(edition, question)}")
+    text.add("   Asked of {edition.addressees(question).join(", ")}.\n")
+    for id in waiting.get(at) else continue {
+      if question.about.has(id) { continue }
+      for reading in docket.readings.of(id) {
+        text.add("   Held back with it, from {reading.branch}: ")
+        text.add("{wording.describe(edition, reading.entry)}\n")
+      }
+    }
+  }
+
+  text
+}
