@@ -1,24 +1,102 @@
-// clanbook CLAN
+// clanbook CLAN FOLDER --cutoff TIME
+//
+// SHARE_URL is the web file share that has the branches' folders, and SHARE_TOKEN its token, if it
+// needs one.
 import cli
+import client
+import error
 import io
+import json
+import settings
 import system
-import ./clan
+import ./archive { Archive }
+import ./book
+import ./campaign { Campaign, Schedule }
+import ./clan { Clan, ClanFile }
+import ./inbox { Inbox }
+import ./join
+import ./share { Share }
 
-// Collects the branches' returns for a new edition of a clan's genealogy.
-data Options { clan_file: cli.File }
+// Collects the branches' returns for a new edition of a clan's genealogy, from the file share at
+// SHARE_URL. CLAN has the old edition, and FOLDER gets the new one.
+data Options {
+  clan_file: cli.File,
+  folder: cli.File,
+  cutoff: Moment,       // when returns close, such as 2027-04-05T00:00:00+08:00
+  poll: Interval = 5m,  // how often to look in each branch's folder
+}
 
-Options is cli.Cli { clan_file as "CLAN" }
+type Interval = Duration where it > 0s, "has to be more than no time"
+
+Options is cli.Cli { clan_file as "CLAN", folder as "FOLDER" }
 
 fn report(exit_code: u8, message: Str) -> u8 {
   io.report(exit_code, "clanbook: {system.unquoted_line(message)}")
 }
 
+fn connect() -> Share {
+  share.at(settings.url("SHARE_URL") else fail error.bad_request("SHARE_URL isn't set"))
+}
+
+fn publish(the_clan: Clan, received: Inbox, folder: Archive) {
+  edition = join.join(the_clan, inbox.returns(received))
+  next = ClanFile {
+    title: the_clan.title,
+    branches: the_clan.branches,
+    people: edition.tree.entries,
+  }
+
+  folder.save_edition(book.render(the_clan, edition), json.pretty(json.encode(next)) + "\n")
+
+  people = edition.tree.entries.size.with_noun("person", "people")
+  questions = edition.docket.questions.size.with_noun("question", "questions")
+  Console.print("wrote edition.txt: {people}, {questions} left open")
+}
+
+// Names each branch that the edition may not do justice to, and returns the exit code.
+fn report_gaps(received: Inbox, cutoff: Moment) -> u8 {
+  var exit_code: u8 = 0
+  for branch, latest in received {
+    if latest.closed_at != cutoff {
+      exit_code = report(1, "{branch}'s folder couldn't be read at the cutoff, so run this again")
+    } else if latest.flaw is not none {
+      Console.print("{branch}: the last return couldn't be read, and wasn't used")
+    } else if latest.people is none {
+      Console.print("{branch}: no return came")
+    }
+  }
+
+  exit_code
+}
+
 fn main() -> u8 {
   options = cli.read<Options>("clanbook") catch e { return cli.report(e) }
+  the_share = connect() catch e { return report(2, "{e}") }
   the_clan = clan.parse(io.read(options.clan_file.path())) catch e {
     return report(2, "can't use the clan's file: {e}")
   }
 
-  Console.print("{the_clan.old_edition.entries.size} people in {the_clan.branches.size} branches")
-  0
+  folder = archive.open(options.folder.path()) catch e {
+    return report(2, if e.reason is :busy { "another run is using the folder" } else { "{e}" })
+  }
+
+  // The new edition would replace the old one, and a second run would then start from it.
+  is_inside = io.is_within(options.clan_file.path(), options.folder.path()) catch e {
+    return report(2, "{e}")
+  }
+
+  if is_inside {
+    return report(2, "the clan's file has to be outside the folder")
+  }
+
+  schedule = Schedule { cutoff: options.cutoff, poll: options.poll }
+  with Http = client.new_pool(quiet: true) {
+    {
+      received = Campaign { clan: the_clan, share: the_share, archive: folder, schedule }.run()
+      publish(the_clan, received, folder)
+      report_gaps(received, options.cutoff)
+    } catch e {
+      report(3, "{e}")
+    }
+  }
 }

@@ -1,15 +1,136 @@
-// These tests run the real main on a simulated machine.
+// These tests run the real main against a fake file share, on a simulated network, disk and clock.
+// Each begins on 2027-03-01 at 09:00 UTC, ten days before the cutoff.
 import json
-import server/scenarios { CommandResult, run_command, write_file }
-import ./sample
+import server/scenarios {
+  CommandResult, FakeResponse, HostProcess, PeerRequest, Peers, peer_address, read_file,
+  run_command, start_command, wait, write_file,
+}
+import ./sample { child, printed }
+import ./share { ReturnFile }
+import ./tree { Entry }
 
 with scenarios
 
-test "the clan's file is checked" {
-  scenarios.run(main, autostart: false, files: [("clan.json", json.encode(sample.file()))], () => {
-    expect run_command("clan.json") == CommandResult { stdout: "8 people in 3 branches\n" }
+shared type FakeShare { returns: Map<Text, Text> = Map(), hung: Set<Text> = Set() }
+
+FakeShare is Peers {
+  fn respond(edit self, request: PeerRequest) -> FakeResponse {
+    if request.header("authorization") != "Bearer placeholder-token" {
+      return FakeResponse { status: 401 }
+    }
+
+    match request.route {
+      [_, branch, _] if @hung.has(branch) => FakeResponse { status: 504, delay_ms: 600_000 }
+      ["GET", branch, "return.json"] if @returns.has(branch) => FakeResponse {
+        body: @returns[branch],
+      }
+      else => FakeResponse { status: 404 }
+    }
+  }
+}
+
+with Peers = FakeShare {}
+
+fn FakeShare.upload(edit self, branch: Str, text: Str) { @returns[branch] = text }
+
+fn FakeShare.set_hung(edit self, branch: Str, is_hung: Bool) {
+  if is_hung { @hung.add(branch) } else { @hung.swap_remove(branch) }
+}
+
+fn reply(branch: Str, people: [Entry]) { Peers.upload(branch, json.encode(ReturnFile { people })) }
+
+fn with_share(scene: fn()) {
+  variables: [Str] = ["SHARE_URL={peer_address("share")}", "SHARE_TOKEN=placeholder-token"]
+  clan_file = json.encode(sample.file())
+  scenarios.run(
+    main,
+    autostart: false,
+    settings: variables,
+    files: [("clan.json", clan_file)],
+    scene,
+  )
+}
+
+const ten_days = "clan.json work --cutoff 2027-03-11T09:00:00Z --poll 6h"
+
+fn finish(run: HostProcess) -> Text {
+  expect run.wait_for_exit(24h * 11) == 0
+  read_file("work/edition.txt") else panic("a run that succeeds writes the book")
+}
+
+test "a return counts up to the cutoff, and not after it" {
+  with_share(() => {
+    reply("east", [child("x", 4, "e1")])
+    run = start_command(ten_days)
+    wait(24h * 10 - 1m)
+    reply("west", [child("y", 4, "w1")])
+    expect read_file("work/edition.txt") is none
+
+    book = finish(run)
+    expect book.contains("X [x]") and book.contains("Y [y]")
+    expect run.stdout().ends_with("10 people, 0 questions left open\nsouth: no return came\n")
+
+    reply("south", [child("z", 4, "s1")])
+    expect finish(start_command(ten_days)) == book
+  })
+}
+
+test "the new edition can be the old one next time" {
+  with_share(() => {
+    reply("east", [child("x", 4, "e1")])
+    _ = finish(start_command(ten_days))
+    next = clan.parse(read_file("work/edition.json") else "")
+    expect next.old_edition.entry("x") == child("x", 4, "e1") and next.branches.size == 3
+  })
+}
+
+test "an objection outlasts a damaged return and a restart" {
+  with_share(() => {
+    reply("east", [child("x", 4, "e1")])
+    reply("south", [child("x", 4, "e2")])
+    first = start_command(ten_days)
+    wait(1h)
+    first.signal(:kill)
+    Peers.upload("south", `{"people": [{"id": "x", "adopted-by": "s"}]}`)
+
+    second = start_command(ten_days)
+    expect finish(second).contains("The returns differ on the birth parent of X [x].")
+    expect second.stdout().contains("south: the last return couldn't be read")
+  })
+}
+
+test "a folder that can't be read at the cutoff is reported, and read by the next run" {
+  with_share(() => {
+    reply("east", [child("x", 4, "e1")])
+    Peers.set_hung("east", true)
+    run = start_command(ten_days)
+    expect run.wait_for_exit(24h * 11) == 1
+    expect run.stderr().count("can't reach the folder") == 1
+    expect run.stderr().contains("east's folder couldn't be read at the cutoff")
+
+    Peers.set_hung("east", false)
+    expect finish(start_command(ten_days)).contains("X [x]")
+  })
+}
+
+test "a run is refused if it can't start safely" {
+  with_share(() => {
+    first = start_command(ten_days)
+    wait(1m)
+    expect run_command(ten_days)
+      == CommandResult { exit_code: 2, stderr: "clanbook: another run is using the folder\n" }
+    first.signal(:kill)
+
+    write_file("work/returns/east.json", "[")
+    damaged = run_command(ten_days)
+    expect damaged.exit_code == 3 and damaged.stderr.contains("returns/east.json is damaged")
+
+    write_file("work/edition.json", json.encode(sample.file()))
+    expect run_command(ten_days.replace("clan.json", "work/edition.json")).exit_code == 2
+    expect run_command(ten_days.replace("6h", "0s")).exit_code == 2
+
     write_file("clan.json", `{"title": "Chen", "branches": [], "people": []}`)
-    expect run_command("clan.json") == CommandResult {
+    expect run_command(ten_days) == CommandResult {
       exit_code: 2,
       stderr: "clanbook: can't use the clan's file: the old edition has nobody in it\n",
     }

@@ -1,0 +1,72 @@
+// Attends to all the branches at once, until the cutoff. Each has a task of its own, so a folder
+// that's slow to answer holds up nobody else.
+import clock
+import tasks
+import ./archive { Archive }
+import ./clan { BranchId, Clan }
+import ./inbox { Inbox, Received }
+import ./share { Share }
+
+pub data Schedule { cutoff: Moment, poll: Duration }
+
+pub data Campaign { clan: read Clan, share: read Share, archive: read Archive, schedule: Schedule }
+
+// Returns what each branch had sent by the cutoff.
+pub fn Campaign.run(self) -> Inbox {
+  branches = @clan.branches.map(branch => branch.id)
+  saved = Map.of(branches, branch => (branch, @archive.received(branch)))
+  Map.of_pairs(tasks.map(branches, branch => (branch, @attend(branch, saved[branch]))))
+}
+
+// The state of one branch's task.
+type Courier { branch: BranchId, received: Received, trouble: Text? = none }
+
+fn Campaign.attend(self, branch: BranchId, saved: Received) -> Received {
+  var courier = Courier { branch, received: saved }
+  while Clock.now() < @schedule.cutoff {
+    courier.trouble = {
+      @collect(edit courier)
+      none
+    } catch share.Unreachable(e) {
+      courier.report(e.why)
+    }
+
+    next_round = min(Clock.now() + @schedule.poll, @schedule.cutoff)
+    if clock.sleep_until(next_round) is not :woke { fail NoAnswer {} }
+  }
+
+  @close(edit courier) catch share.Unreachable(e) { _ = courier.report(e.why) }
+  courier.received
+}
+
+// Logs a failure, unless it's the same as in the last round, and returns it.
+fn Courier.report(self, why: Text) -> Text? {
+  if @trouble != why and not tasks.is_canceled() {
+    Log.line("{@branch}: can't reach the folder: {why}")
+  }
+
+  why
+}
+
+fn Campaign.collect(self, edit courier: Courier) {
+  received = courier.received.after(@share.fetch_return(courier.branch))
+  if received == courier.received { return }
+
+  @archive.save_received(courier.branch, received)
+  if received.flaw is not none {
+    Console.print("{courier.branch}: can't read the return")
+  } else if received.people is some(people) {
+    Console.print("{courier.branch}: received {people.size.with_noun("entry", "entries")}")
+  }
+
+  courier.received = received
+}
+
+// Takes the last look, so that a return that came since the last round still counts. It's recorded,
+// so that a later run prints the same book and lets no late return in.
+fn Campaign.close(self, edit courier: Courier) {
+  if courier.received.closed_at == @schedule.cutoff { return }
+  @collect(edit courier)
+  courier.received.closed_at = @schedule.cutoff
+  @archive.save_received(courier.branch, courier.received)
+}

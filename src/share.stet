@@ -1,0 +1,35 @@
+// The web file share, which has a folder for each branch.
+import json { Json }
+import settings
+import system
+import web
+import ./clan { BranchId }
+import ./tree { Entry }
+
+pub type Share { api: web.Client }
+
+pub fn at(url: Url) -> Share {
+  var api = web.Client { site: web.site(url), timeout: 30s, retry: web.Retry { max_attempts: 3 } }
+  if settings.has("SHARE_TOKEN") { api.auth = web.bearer_from_env("SHARE_TOKEN", url) }
+  Share { api }
+}
+
+// The form of return.json.
+pub data ReturnFile { people: List<Entry> }
+
+pub ReturnFile is Json
+
+pub type Found = nothing | people(List<Entry>) | unreadable(why: Text)
+
+pub data Unreachable { why: Text }
+
+pub fn Share.fetch_return(self, branch: BranchId) -> Found {
+  sent = @api.send("/{branch}/return.json", web.Request { max_body: system.no_limit })
+  :response(response) = sent else fail Unreachable { why: sent.describe() }
+  if response.status == 404 { return :nothing }
+  if response.status != 200 { fail Unreachable { why: "status {response.status}" } }
+
+  // It's read strictly, or a misspelled "adopted_by" would drop a relationship unnoticed.
+  file = json.decode_strict<ReturnFile>(response.body) catch e { return :unreadable("{e}") }
+  :people(file.people)
+}
