@@ -4,10 +4,12 @@ import clock
 import tasks
 import ./archive { Archive }
 import ./clan { BranchId, Clan }
+import ./correspondence { Correspondence, Mail }
 import ./inbox { Inbox, Received }
+import ./letters
 import ./share { Share }
 
-pub data Schedule { cutoff: Moment, poll: Duration }
+pub data Schedule { cutoff: Moment, poll: Duration, patience: Duration }
 
 pub data Campaign { clan: read Clan, share: read Share, archive: read Archive, schedule: Schedule }
 
@@ -19,13 +21,24 @@ pub fn Campaign.run(self) -> Inbox {
 }
 
 // The state of one branch's task.
-type Courier { branch: BranchId, received: Received, trouble: Text? = none }
+type Courier {
+  branch: BranchId,
+  received: Received,
+  letters: Correspondence,
+  trouble: Text? = none,
+}
 
 fn Campaign.attend(self, branch: BranchId, saved: Received) -> Received {
-  var courier = Courier { branch, received: saved }
+  var courier = Courier { branch, received: saved, letters: @archive.correspondence(branch) }
   while Clock.now() < @schedule.cutoff {
     courier.trouble = {
+      // A branch whose folder can't be read gets no letters, since it may well have replied.
       @collect(edit courier)
+      addressee = @clan.branches.first_where(each => each.id == branch) else panic("it's a branch")
+      @send_letters(
+        edit courier,
+        letters.prepare(@clan, addressee, courier.received, @schedule.cutoff),
+      )
       none
     } catch share.Unreachable(e) {
       courier.report(e.why)
@@ -60,6 +73,20 @@ fn Campaign.collect(self, edit courier: Courier) {
   }
 
   courier.received = received
+}
+
+fn Campaign.send_letters(self, edit courier: Courier, mail: Mail) {
+  while Clock.now() < @schedule.cutoff {
+    if courier.letters.write_next(mail, Clock.now(), @schedule.patience) {
+      @archive.save_correspondence(courier.branch, courier.letters)
+    }
+
+    letter = courier.letters.unsent else return
+    @share.deliver(courier.branch, letter)
+    Console.print("{courier.branch}: sent {letter.file_name()}")
+    courier.letters.mark_sent(Clock.now())
+    @archive.save_correspondence(courier.branch, courier.letters)
+  }
 }
 
 // Takes the last look, so that a return that came since the last round still counts. It's recorded,

@@ -22,8 +22,9 @@ import ./share { Share }
 data Options {
   clan_file: cli.File,
   folder: cli.File,
-  cutoff: Moment,       // when returns close, such as 2027-04-05T00:00:00+08:00
-  poll: Interval = 5m,  // how often to look in each branch's folder
+  cutoff: Moment,          // when returns close, such as 2027-04-05T00:00:00+08:00
+  poll: Interval = 5m,     // how often to look in each branch's folder
+  remind: Interval = 72h,  // how long to wait for a reply before each reminder
 }
 
 type Interval = Duration where it > 0s, "has to be more than no time"
@@ -89,7 +90,7 @@ fn main() -> u8 {
     return report(2, "the clan's file has to be outside the folder")
   }
 
-  schedule = Schedule { cutoff: options.cutoff, poll: options.poll }
+  schedule = Schedule { cutoff: options.cutoff, poll: options.poll, patience: options.remind }
   with Http = client.new_pool(quiet: true) {
     {
       received = Campaign { clan: the_clan, share: the_share, archive: folder, schedule }.run()

@@ -11,7 +11,11 @@ import ./tree { Entry }
 
 with scenarios
 
-shared type FakeShare { returns: Map<Text, Text> = Map(), hung: Set<Text> = Set() }
+shared type FakeShare {
+  returns: Map<Text, Text> = Map(),
+  hung: Set<Text> = Set(),
+  letters: Map<(Text, Text), Text> = Map(),
+}
 
 FakeShare is Peers {
   fn respond(edit self, request: PeerRequest) -> FakeResponse {
@@ -23,6 +27,17 @@ FakeShare is Peers {
       [_, branch, _] if @hung.has(branch) => FakeResponse { status: 504, delay_ms: 600_000 }
       ["GET", branch, "return.json"] if @returns.has(branch) => FakeResponse {
         body: @returns[branch],
+      }
+      ["PUT", branch, name] => {
+        // A letter that's sent again is the same letter, and no number is used for two.
+        for (to, earlier), text in @letters {
+          if to == branch and earlier[..3] == name[..3] {
+            expect earlier == name and text == request.body
+          }
+        }
+
+        @letters[(branch, name)] = request.body
+        FakeResponse { status: 201 }
       }
       else => FakeResponse { status: 404 }
     }
@@ -38,6 +53,16 @@ fn FakeShare.set_hung(edit self, branch: Str, is_hung: Bool) {
 }
 
 fn reply(branch: Str, people: [Entry]) { Peers.upload(branch, json.encode(ReturnFile { people })) }
+
+// The topics of the letters that a branch has had, in order.
+fn topics(branch: Str) -> Text {
+  names = Peers.letters.keys().filter(key => key.0 == branch).map(key => key.1).sorted()
+  names.map(name => Text(name[4..].cut('.').0)).join(" ")
+}
+
+fn letter(branch: Str, name: Str) -> Text {
+  Peers.letters.get((Text(branch), Text(name))) else panic("it has that letter")
+}
 
 fn with_share(scene: fn()) {
   variables: [Str] = ["SHARE_URL={peer_address("share")}", "SHARE_TOKEN=placeholder-token"]
@@ -134,5 +159,30 @@ test "a run is refused if it can't start safely" {
       exit_code: 2,
       stderr: "clanbook: can't use the clan's file: the old edition has nobody in it\n",
     }
+  })
+}
+
+test "each branch is asked once, and reminded until it replies, while another's folder hangs" {
+  with_share(() => {
+    Peers.set_hung("east", true)
+    run = start_command(ten_days)
+    wait(5s)
+    expect topics("west") == "request old-entries" and topics("south") == "request old-entries"
+
+    wait(24h * 4)
+    Peers.upload("west", letter("west", "002-old-entries.json"))
+    Peers.set_hung("east", false)
+    expect finish(run).contains("## West House\n")
+    expect topics("east") == "request old-entries reminder"
+    expect topics("west") == "request old-entries reminder"
+    expect topics("south") == "request old-entries reminder reminder reminder"
+  })
+}
+
+test "a branch's old entries are its own section and its ancestors" {
+  with_share(() => {
+    _ = finish(start_command(ten_days))
+    sent = json.decode<ReturnFile>(letter("east", "002-old-entries.json"))
+    expect sent.people == ["root", "e", "e1", "e2"].map(id => printed(id))
   })
 }

@@ -4,6 +4,7 @@ import settings
 import system
 import web
 import ./clan { BranchId }
+import ./correspondence { Letter }
 import ./tree { Entry }
 
 pub type Share { api: web.Client }
@@ -32,4 +33,11 @@ pub fn Share.fetch_return(self, branch: BranchId) -> Found {
   // It's read strictly, or a misspelled "adopted_by" would drop a relationship unnoticed.
   file = json.decode_strict<ReturnFile>(response.body) catch e { return :unreadable("{e}") }
   :people(file.people)
+}
+
+pub fn Share.deliver(self, branch: BranchId, letter: Letter) {
+  put = web.Request { method: "PUT", body: :bytes("text/plain; charset=utf-8", letter.text) }
+  sent = @api.send("/{branch}/{letter.file_name()}", put)
+  :response(response) = sent else fail Unreachable { why: sent.describe() }
+  if response.status is not 200..=299 { fail Unreachable { why: "status {response.status}" } }
 }
