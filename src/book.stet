@@ -93,7 +93,6 @@ fn appendix(edition: Edition) -> Text {
   var text = "\n## Questions left open\n"
   for at, question in docket.questions {
     text.add("\n{at + 1}. {wording.question(edition, question)}")
-    text.add("   Asked of {edition.addressees(question).join(", ")}.\n")
     for id in waiting.get(at) else continue {
       if question.about.has(id) { continue }
       for reading in docket.readings.of(id) {

@@ -1,10 +1,13 @@
 // Attends to all the branches at once, until the cutoff. Each has a task of its own, so a folder
-// that's slow to answer holds up nobody else.
+// that's slow to answer holds up nobody else. One more task joins the returns as they come, and
+// prepares everyone's mail.
 import clock
+import cores
 import tasks
 import ./archive { Archive }
 import ./clan { BranchId, Clan }
 import ./correspondence { Correspondence, Mail }
+import ./desk { Desk, Trays }
 import ./inbox { Inbox, Received }
 import ./letters
 import ./share { Share }
@@ -17,7 +20,21 @@ pub data Campaign { clan: read Clan, share: read Share, archive: read Archive, s
 pub fn Campaign.run(self) -> Inbox {
   branches = @clan.branches.map(branch => branch.id)
   saved = Map.of(branches, branch => (branch, @archive.received(branch)))
-  Map.of_pairs(tasks.map(branches, branch => (branch, @attend(branch, saved[branch]))))
+  with Desk = Trays(saved) {
+    tasks.cancel_when(
+      () => Map.of_pairs(tasks.map(branches, branch => (branch, @attend(branch, saved[branch])))),
+      () => prepare_mail(@clan, @schedule.cutoff),
+    )
+  }
+}
+
+// The join runs on another thread, or a large one would make the calls in progress time out.
+fn prepare_mail(clan: Clan, cutoff: Moment) {
+  while desk.wait_for_news() {
+    (version, received) = Desk.snapshot()
+    mail = cores.compute(() => letters.prepare(clan, received, cutoff)) else return
+    Desk.publish(version, mail)
+  }
 }
 
 // The state of one branch's task.
@@ -34,11 +51,10 @@ fn Campaign.attend(self, branch: BranchId, saved: Received) -> Received {
     courier.trouble = {
       // A branch whose folder can't be read gets no letters, since it may well have replied.
       @collect(edit courier)
-      addressee = @clan.branches.first_where(each => each.id == branch) else panic("it's a branch")
-      @send_letters(
-        edit courier,
-        letters.prepare(@clan, addressee, courier.received, @schedule.cutoff),
-      )
+      if desk.fresh_mail(branch, @schedule.cutoff - Clock.now()) is some(mail) {
+        @send_letters(edit courier, mail)
+      }
+
       none
     } catch share.Unreachable(e) {
       courier.report(e.why)
@@ -66,6 +82,7 @@ fn Campaign.collect(self, edit courier: Courier) {
   if received == courier.received { return }
 
   @archive.save_received(courier.branch, received)
+  Desk.hand_in(courier.branch, received)
   if received.flaw is not none {
     Console.print("{courier.branch}: can't read the return")
   } else if received.people is some(people) {

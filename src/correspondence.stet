@@ -6,14 +6,17 @@ import xxh
 pub table Topic | file_name: Str {
   request       | "request.txt"
   old_entries   | "old-entries.json"
+  questions     | "questions.txt"
   reminder      | "reminder.txt"
 }
 
-// What there is to say on a topic. It's sent again only when its `gist` changes.
-pub data Draft { topic: Topic, text: Text, gist: Text }
+// What there is to say on a topic. It's sent whenever the digest of its gist changes.
+pub data Draft { topic: Topic, text: Text, digest: Text }
 
-pub fn Draft.new(topic: Topic, text: Str) -> Draft {
-  Draft { topic, text, gist: xxh.xxh64(text, 0).hex(16) }
+// The gist is the whole text unless another is given. An empty one is how every topic starts, so
+// it's only sent to take back an earlier letter.
+pub fn Draft.new(topic: Topic, text: Str, gist: Str? = none) -> Draft {
+  Draft { topic, text, digest: if gist == "" { "" } else { xxh.xxh64(gist else text, 0).hex(16) } }
 }
 
 // All that the editors have to say to a branch now. There's a reminder only if it owes them a
@@ -57,8 +60,9 @@ pub fn Correspondence.write_next(edit self, mail: Mail, now: Moment, patience: D
   }
 
   if @unsent is not none { return false }
-  if mail.drafts.first_where(draft => @gists.get(draft.topic) != draft.gist) is some(draft) {
-    @gists[draft.topic] = draft.gist
+  if mail.drafts.first_where(draft => (@gists.get(draft.topic) else "") != draft.digest)
+      is some(draft) {
+    @gists[draft.topic] = draft.digest
     @write(draft.topic, draft.text)
   } else if mail.reminder is some(text) and @asked_at is some(asked) and now - asked >= patience {
     @write(:reminder, text)
@@ -74,5 +78,5 @@ fn Correspondence.write(edit self, topic: Topic, text: Str) {
 
 pub fn Correspondence.mark_sent(edit self, now: Moment) {
   letter = @unsent.take() else panic("only a letter that was written is sent")
-  if letter.topic is :request | :reminder { @asked_at = now }
+  if letter.topic is :request | :questions | :reminder { @asked_at = now }
 }

@@ -1,25 +1,80 @@
 // What the editors write to the branches.
 import json
 import ./charts { Charts }
-import ./clan { Branch, Clan }
+import ./clan { Branch, BranchId, Clan }
 import ./correspondence { Draft, Mail }
-import ./inbox { Received }
+import ./docket { Question }
+import ./edition { Edition }
+import ./inbox { Inbox, Received }
+import ./join
 import ./share { ReturnFile }
 import ./tree { Entry }
+import ./wording
 
-pub fn prepare(clan: Clan, branch: Branch, received: Received, cutoff: Moment) -> Mail {
-  heading = "{clan.title}: to {branch.name} ({branch.id})\nReturns close at {cutoff}.\n\n"
-  entries = old_entries(clan, Charts(clan, clan.old_edition), branch)
-  var mail = Mail {
-    drafts: [
-      Draft(:request, heading + request(branch)),
-      Draft(:old_entries, json.pretty(json.encode(ReturnFile { people: entries })) + "\n"),
-    ],
-    reminder: none,
+// Joins the returns so far, and works out what there is to say to each branch.
+pub fn prepare(clan: Clan, received: Inbox, cutoff: Moment) -> Map<BranchId, Mail> {
+  edition = join.join(clan, inbox.returns(received))
+  old_charts = Charts(clan, clan.old_edition)
+  var asked = Map<BranchId, List<Question>>()
+  for question in edition.docket.questions {
+    for branch in edition.addressees(question) { asked.get_or_insert(branch, []).push(question) }
   }
 
-  if received.people is none { mail.reminder = heading + no_return_yet }
-  mail
+  Map.of(clan.branches, branch => {
+    heading = "{clan.title}: to {branch.name} ({branch.id})\nReturns close at {cutoff}.\n\n"
+    entries = ReturnFile { people: old_entries(clan, old_charts, branch) }
+    owed = Owed { received: received[branch.id], questions: asked.get(branch.id) else [] }
+    drafts: List<Draft> = [
+      Draft(:request, heading + request(branch)),
+      Draft(:old_entries, json.pretty(json.encode(entries)) + "\n"),
+      Draft(:questions, heading + owed.text(edition), gist: owed.gist(edition)),
+    ]
+    reminder: Text? = if owed.is_due_from(branch.id) {
+      "{heading}A reminder. {owed.text(edition)}"
+    } else {
+      none
+    }
+
+    (branch.id, Mail { drafts, reminder })
+  })
+}
+
+// What the editors are waiting for from one branch.
+data Owed { received: read Received, questions: [Question] }
+
+// A branch that has given its word isn't reminded of another's silence.
+fn Owed.is_due_from(self, branch: BranchId) -> Bool {
+  @received.people is none
+    or @received.flaw is not none
+    or @questions.any(
+      question => question.problem is not :unconfirmed(silent) or silent.has(branch)
+    )
+}
+
+fn Owed.text(self, edition: Edition) -> Text {
+  var text = "This replaces any earlier list of questions.\n"
+  if @received.flaw is some(flaw) {
+    text.add("\nWe couldn't read your latest return.json, so it isn't used: {flaw}\n")
+  }
+
+  if @received.people is none { text.add("\n{no_return_yet}") }
+  if @questions.is_empty() {
+    return text + "\nThere are no open questions about your people.\n"
+  }
+
+  text.add("\nTo answer, replace your return.json. What's still open at the close is printed as\n")
+  text.add("in the old edition, or left out if it's new.\n")
+  for at, question in @questions {
+    text.add("\n{at + 1}. {wording.question(edition, question)}")
+  }
+
+  text
+}
+
+// It's empty if there's nothing to ask.
+fn Owed.gist(self, edition: Edition) -> Text {
+  (@received.flaw else "")
+    + @questions.map(question => wording.gist(edition, question)).sorted().join("")
 }
 
 const no_return_yet = """

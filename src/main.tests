@@ -48,6 +48,11 @@ with Peers = FakeShare {}
 
 fn FakeShare.upload(edit self, branch: Str, text: Str) { @returns[branch] = text }
 
+fn FakeShare.clear(edit self) {
+  @returns.clear()
+  @letters.clear()
+}
+
 fn FakeShare.set_hung(edit self, branch: Str, is_hung: Bool) {
   if is_hung { @hung.add(branch) } else { @hung.swap_remove(branch) }
 }
@@ -60,8 +65,9 @@ fn topics(branch: Str) -> Text {
   names.map(name => Text(name[4..].cut('.').0)).join(" ")
 }
 
-fn letter(branch: Str, name: Str) -> Text {
-  Peers.letters.get((Text(branch), Text(name))) else panic("it has that letter")
+fn latest(branch: Str, topic: Str) -> Text {
+  keys = Peers.letters.keys().filter(key => key.0 == branch and key.1.contains(topic))
+  Peers.letters[keys.max() else panic("{branch} has had no {topic}")]
 }
 
 fn with_share(scene: fn()) {
@@ -170,7 +176,7 @@ test "each branch is asked once, and reminded until it replies, while another's 
     expect topics("west") == "request old-entries" and topics("south") == "request old-entries"
 
     wait(24h * 4)
-    Peers.upload("west", letter("west", "002-old-entries.json"))
+    Peers.upload("west", latest("west", "old-entries"))
     Peers.set_hung("east", false)
     expect finish(run).contains("## West House\n")
     expect topics("east") == "request old-entries reminder"
@@ -182,7 +188,75 @@ test "each branch is asked once, and reminded until it replies, while another's 
 test "a branch's old entries are its own section and its ancestors" {
   with_share(() => {
     _ = finish(start_command(ten_days))
-    sent = json.decode<ReturnFile>(letter("east", "002-old-entries.json"))
+    sent = json.decode<ReturnFile>(latest("east", "old-entries"))
     expect sent.people == ["root", "e", "e1", "e2"].map(id => printed(id))
+  })
+}
+
+const adoption = Entry {
+  id: "e2",
+  name: "E2",
+  generation: 3,
+  parent: "e",
+  order: 2,
+  adopted_by: "w",
+}
+
+test "a dispute goes to the two branches, who are reminded until they agree" {
+  with_share(() => {
+    reply("east", [printed("e2")])
+    reply("south", [printed("s")])
+    run = start_command(ten_days)
+    wait(1h)
+    reply("west", [adoption])
+    wait(24h * 4)
+    for branch in ["east", "west"] {
+      expect latest(branch, "questions").contains("The returns differ on the adoption of E2 [e2].")
+      expect latest(branch, "reminder").contains("The returns differ on the adoption of E2 [e2].")
+    }
+
+    reply("east", [adoption])
+    expect finish(run).contains("adopted by W")
+    expect latest("west", "questions").contains("no open questions")
+    expect topics("east") == "request old-entries questions reminder questions"
+    expect topics("south") == "request old-entries"
+  })
+}
+
+test "only the silent side of an adoption is reminded" {
+  with_share(() => {
+    reply("east", [printed("e")])
+    reply("west", [adoption])
+    expect not finish(start_command(ten_days)).contains("adopted by W (no.")
+    expect latest("east", "reminder").contains("needs the word of east")
+    expect latest("west", "questions").contains("needs the word of east")
+    expect not topics("west").contains("reminder")
+  })
+}
+
+test "a return that can't be read is sent back with the reason" {
+  with_share(() => {
+    Peers.upload("east", `{"people": [{"id": "x", "name": "X", "generation": 0}]}`)
+    _ = finish(start_command(ten_days))
+    expect latest("east", "questions").contains("people[0].generation")
+  })
+}
+
+test "the book is the same whichever reply comes first" {
+  with_share(() => {
+    var books = Set<Text>()
+    for round, first in ["east", "west"] {
+      Peers.clear()
+      run = start_command("clan.json {first} --cutoff 2027-03-0{round + 2}T09:00:00Z --poll 1h")
+      for branch in [first, if first == "east" { "west" } else { "east" }] {
+        reply(branch, [child("x", 4, if branch == "east" { "e1" } else { "w1" })])
+        wait(3h)
+      }
+
+      expect run.wait_for_exit(24h) == 0
+      books.add(read_file("{first}/edition.txt") else panic("the run wrote a book"))
+    }
+
+    expect books.size == 1 and books.all(book => book.contains("\n8 people."))
   })
 }

@@ -1,9 +1,10 @@
 // Puts a question into words, for the letters and for the book's appendix.
+import json
 import ./docket { Question }
 import ./edition { Edition }
 import ./tree { Entry }
 
-// Says what's wrong, what each source has, and what would settle it.
+// Says what's wrong, what each source has, what would settle it and who is asked.
 pub fn question(edition: Edition, asked: Question) -> Text {
   var text = "{problem(edition, asked)}\n"
   for id in asked.about {
@@ -12,7 +13,21 @@ pub fn question(edition: Edition, asked: Question) -> Text {
     }
   }
 
-  text + "   {remedy(asked)}\n"
+  text + "   {remedy(asked)}\n   Asked of {edition.addressees(asked).join(", ")}.\n"
+}
+
+// A question without who has taken which side, so that it isn't asked again each time that one more
+// of dozens of branches replies.
+pub fn gist(edition: Edition, asked: Question) -> Text {
+  versions =
+    asked.about.flat_map(id => edition.docket.versions(id)).map(entry => json.encode(entry))
+  what = if asked.problem is :unconfirmed(_) {
+    Text(remedy(asked))
+  } else {
+    problem(edition, asked)
+  }
+
+  what + versions.sorted().join("")
 }
 
 fn problem(edition: Edition, asked: Question) -> Text {

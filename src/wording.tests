@@ -11,6 +11,7 @@ test "a dispute names what differs, and who says what" {
        - E2 [e2], generation 3, child 2 of E [e], adopted by W [w]
          (from west)
        Please confer, and return the same entry.
+       Asked of east, west.
 
     """
 }
