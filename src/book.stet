@@ -1,40 +1,51 @@
-// The numbered tree that's produced at the cutoff.
+// The numbered tree that's produced at the cutoff, and the proofs that go round before it.
 import ./charts { Charts, Row }
-import ./clan { Clan }
+import ./clan { BranchId, Clan }
 import ./edition { Edition }
 import ./tree { Entry, Id }
 import ./wording
 
 data Section { title: Text, rows: List<Row> }
 
-type Book { edition: read Edition, numbers: Map<Id, Int> }
+// A proof has no numbers, since they would change with every other branch's return.
+type Book { edition: read Edition, numbers: Map<Id, Int>? }
 
 pub fn render(clan: Clan, edition: Edition) -> Text {
-  sections = sections_of(clan, edition)
-  var book = Book { edition, numbers: Map() }
-  for section in sections {
-    for id in section.listed() { book.numbers[id] = book.numbers.size + 1 }
+  charts = Charts(clan, edition.tree)
+  var sections = List<Section>(), numbers = Map<Id, Int>()
+  if shared_section(clan, charts, Set()) is some(section) { sections.push(section) }
+  for branch in clan.branches {
+    sections.push(Section { title: branch.name, rows: charts.section(branch.head, Set()) })
   }
 
+  for section in sections {
+    for id in section.listed() { numbers[id] = numbers.size + 1 }
+  }
+
+  book = Book { edition, numbers }
   var text = "# {clan.title}\n\n{edition.tree.entries.size.with_noun("person", "people")}. "
   text.add("Those marked (carried over) are printed from the old edition, unconfirmed.\n")
   for section in sections { text.add(book.section(section)) }
   text + appendix(edition)
 }
 
-fn sections_of(clan: Clan, edition: Edition) -> List<Section> {
+// Each branch's proof, which has the shared ancestors and its own section. Whoever is held for a
+// question is left out, with everyone below them in that section.
+pub fn proofs(clan: Clan, edition: Edition) -> Map<BranchId, Text> {
   charts = Charts(clan, edition.tree)
+  book = Book { edition, numbers: none }
+  held = Set.of(edition.docket.held.keys())
+  ancestors = shared_section(clan, charts, held).map(section => book.section(section)) else ""
+  Map.of(clan.branches, branch => {
+    own = Section { title: branch.name, rows: charts.section(branch.head, held) }
+    (branch.id, ancestors + book.section(own))
+  })
+}
+
+fn shared_section(clan: Clan, charts: Charts, withheld: Set<Id>) -> Section? {
   founder = clan.founder().id
-  var sections = List<Section>()
-  if not charts.is_head(founder) {
-    sections.push(Section { title: "Shared ancestors", rows: charts.section(founder, Set()) })
-  }
-
-  for branch in clan.branches {
-    sections.push(Section { title: branch.name, rows: charts.section(branch.head, Set()) })
-  }
-
-  sections
+  if charts.is_head(founder) { return none }
+  Section { title: "Shared ancestors", rows: charts.section(founder, withheld) }
 }
 
 fn Section.listed(self) -> List<Id> {
@@ -42,7 +53,8 @@ fn Section.listed(self) -> List<Id> {
 }
 
 fn Book.section(self, section: Section) -> Text {
-  is_carried_over = section.listed().all(id => @edition.standing(id) is :carried_over | :held(_))
+  is_carried_over = @numbers is not none
+    and section.listed().all(id => @edition.standing(id) is :carried_over | :held(_))
   mark = if is_carried_over { " (carried over from the old edition)" } else { "" }
   var text = "\n## {section.title}{mark}\n\n"
   for row in section.rows { text.add("{row.lines}{@row(row)}\n") }
@@ -53,7 +65,8 @@ fn Book.row(self, row: Row) -> Text {
   entry = @edition.tree.entry(row.id)
   match row.role {
     :listed(is_continued) => {
-      var text = "{@numbers[row.id]}. {entry.name} [{row.id}], generation {entry.generation}"
+      var text = if @numbers is some(numbers) { "{numbers[row.id]}. " } else { "" }
+      text.add("{entry.name} [{row.id}], generation {entry.generation}")
       if entry.parent is some(parent) {
         text.add(", child {entry.order}")
         if row.lines.is_empty() or entry.adopted_by is not none { text.add(" of {@cite(parent)}") }
@@ -68,17 +81,23 @@ fn Book.row(self, row: Row) -> Text {
       "{@cite(row.id)}, child {entry.order}, adopted away by {@cite(adopter)}"
     }
     :head(branch) => "{@cite(row.id)}, head of {branch.name}"
-    :withheld => panic("the book withholds nobody")
+    :withheld => "[{row.id}] isn't settled, so this line is left out for now"
   }
 }
 
-fn Book.cite(self, id: Str) -> Text { "{@edition.tree.entry(id).name} (no. {@numbers[id]})" }
+fn Book.cite(self, id: Str) -> Text {
+  name = @edition.tree.entry(id).name
+  if @numbers is some(numbers) { return "{name} (no. {numbers[id]})" }
+  if @edition.docket.held.has(id) { "[{id}]" } else { "{name} [{id}]" }
+}
 
 fn Book.mark(self, id: Str) -> Text {
   match @edition.standing(id) {
     :new => " (new)"
     :corrected => " (corrected)"
     :confirmed => ""
+    // Every branch would get a new proof each time that another confirmed a shared ancestor.
+    :carried_over if @numbers is none and @edition.keepers.home(id) is none => ""
     :carried_over => " (carried over)"
     :held(question) => " (carried over, see question {question + 1})"
   }

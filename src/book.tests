@@ -75,3 +75,33 @@ test "everyone has one number, and the numbers have no gaps" (births: List<sampl
   adoptions = people.count(entry => entry.adopted_by is not none)
   expect book.count("adopted away by") == adoptions and book.count("adopted by") == adoptions
 }
+
+test "a proof leaves out what's disputed, and whoever is below it" {
+  edition = joined(
+    east: [printed("root"), printed("e2"), child("x", 4, "e1"), child("y", 4, "e2")],
+    west: [Entry { ..printed("e2"), adopted_by: "w" }],
+  )
+  expect proofs(sample.chens(), edition)["east"] == """
+
+    ## Shared ancestors
+
+    ROOT [root], generation 1
+    ├─ E [e], head of East House
+    ├─ W [w], head of West House
+    └─ S [s], head of South House
+
+    ## East House
+
+    E [e], generation 2, child 1 of ROOT [root] (carried over)
+    ├─ E1 [e1], generation 3, child 1 (carried over)
+    │  └─ X [x], generation 4, child 1 (new)
+    └─ [e2] isn't settled, so this line is left out for now
+
+    """
+}
+
+test "a disputed founder doesn't hold up a branch's proof, or appear in it by name" {
+  edition = joined(east: [printed("root")], west: [Entry { ..printed("root"), name: "Other" }])
+  text = proofs(sample.chens(), edition)["east"]
+  expect text.contains("E1 [e1]") and not text.contains("ROOT") and not text.contains("Other")
+}

@@ -7,6 +7,7 @@ pub table Topic | file_name: Str {
   request       | "request.txt"
   old_entries   | "old-entries.json"
   questions     | "questions.txt"
+  proof         | "proof.txt"
   reminder      | "reminder.txt"
 }
 

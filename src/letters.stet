@@ -1,5 +1,6 @@
 // What the editors write to the branches.
 import json
+import ./book
 import ./charts { Charts }
 import ./clan { Branch, BranchId, Clan }
 import ./correspondence { Draft, Mail }
@@ -15,6 +16,7 @@ import ./wording
 pub fn prepare(clan: Clan, received: Inbox, cutoff: Moment) -> Map<BranchId, Mail> {
   edition = join.join(clan, inbox.returns(received))
   old_charts = Charts(clan, clan.old_edition)
+  proofs = book.proofs(clan, edition)
   var asked = Map<BranchId, List<Question>>()
   for question in edition.docket.questions {
     for branch in edition.addressees(question) { asked.get_or_insert(branch, []).push(question) }
@@ -24,11 +26,15 @@ pub fn prepare(clan: Clan, received: Inbox, cutoff: Moment) -> Map<BranchId, Mai
     heading = "{clan.title}: to {branch.name} ({branch.id})\nReturns close at {cutoff}.\n\n"
     entries = ReturnFile { people: old_entries(clan, old_charts, branch) }
     owed = Owed { received: received[branch.id], questions: asked.get(branch.id) else [] }
-    drafts: List<Draft> = [
+    var drafts: List<Draft> = [
       Draft(:request, heading + request(branch)),
       Draft(:old_entries, json.pretty(json.encode(entries)) + "\n"),
       Draft(:questions, heading + owed.text(edition), gist: owed.gist(edition)),
     ]
+    if owed.received.people is not none {
+      drafts.push(Draft(:proof, heading + about_proofs + proofs[branch.id]))
+    }
+
     reminder: Text? = if owed.is_due_from(branch.id) {
       "{heading}A reminder. {owed.text(edition)}"
     } else {
@@ -76,6 +82,12 @@ fn Owed.gist(self, edition: Edition) -> Text {
   (@received.flaw else "")
     + @questions.map(question => wording.gist(edition, question)).sorted().join("")
 }
+
+const about_proofs = """
+  This is a proof of the parts that are settled so far, and replaces any earlier one. If anything in
+  it is wrong, please replace your return.json. The numbers will be added at the close.
+
+  """
 
 const no_return_yet = """
   We're still waiting for your return.json. Without it, your section will be carried over from the

@@ -2,8 +2,8 @@
 // Each begins on 2027-03-01 at 09:00 UTC, ten days before the cutoff.
 import json
 import server/scenarios {
-  CommandResult, FakeResponse, HostProcess, PeerRequest, Peers, peer_address, read_file,
-  run_command, start_command, wait, write_file,
+  CommandResult, FakeResponse, HostProcess, PeerRequest, Peers, peer_address, power_loss, set_peer,
+  read_file, run_command, start_command, wait, write_file,
 }
 import ./sample { child, printed }
 import ./share { ReturnFile }
@@ -180,7 +180,7 @@ test "each branch is asked once, and reminded until it replies, while another's 
     Peers.set_hung("east", false)
     expect finish(run).contains("## West House\n")
     expect topics("east") == "request old-entries reminder"
-    expect topics("west") == "request old-entries reminder"
+    expect topics("west") == "request old-entries reminder proof"
     expect topics("south") == "request old-entries reminder reminder reminder"
   })
 }
@@ -218,8 +218,8 @@ test "a dispute goes to the two branches, who are reminded until they agree" {
     reply("east", [adoption])
     expect finish(run).contains("adopted by W")
     expect latest("west", "questions").contains("no open questions")
-    expect topics("east") == "request old-entries questions reminder questions"
-    expect topics("south") == "request old-entries"
+    expect topics("east") == "request old-entries proof questions proof reminder questions proof"
+    expect topics("south") == "request old-entries proof"
   })
 }
 
@@ -258,5 +258,53 @@ test "the book is the same whichever reply comes first" {
     }
 
     expect books.size == 1 and books.all(book => book.contains("\n8 people."))
+  })
+}
+
+test "proofs go round while other branches are silent" {
+  with_share(() => {
+    reply("east", [child("x", 4, "e1")])
+    run = start_command(ten_days)
+    wait(1m)
+    expect latest("east", "proof").contains("X [x], generation 4, child 1 (new)")
+
+    reply("west", [printed("root"), child("y", 4, "w1")])
+    _ = finish(run)
+    expect topics("east") == "request old-entries proof" and not topics("south").contains("proof")
+  })
+}
+
+// ## Failures
+
+const one_hour = "clan.json work --cutoff 2027-03-01T10:00:00Z --poll 20m --remind 30m"
+
+test "whatever fails, no letter is doubled, and the next run prints the right book" {
+  with_share(() => {
+    reply("east", [printed("e2"), child("x", 4, "e1")])
+    reply("west", [adoption])
+    _ = simulate(() => run_command(one_hour))
+
+    // The editors put the cutoff back, and run it again.
+    book = finish(start_command(one_hour.replace("T10", "T12")))
+    expect book.contains("X [x]") and book.contains("The returns differ on the adoption of E2")
+    for branch in ["east", "west"] { expect latest(branch, "questions").contains("E2 [e2]") }
+    for branch in ["east", "west", "south"] { expect topics(branch).count("old-entries") == 1 }
+  })
+}
+
+test "a flaky share and a power cut every day send no letter twice" {
+  with_share(() => {
+    reply("east", [child("x", 4, "e1")])
+    set_peer("share", :flaky(40))
+    for _ in 0..9 {
+      _ = start_command(ten_days)
+      wait(24h)
+      power_loss()
+    }
+
+    set_peer("share", :ok)
+    expect finish(start_command(ten_days)).contains("X [x]")
+    expect topics("east") == "request old-entries proof"
+    expect topics("south").starts_with("request old-entries reminder reminder")
   })
 }
