@@ -1,0 +1,60 @@
+#!/usr/bin/env python3
+# Runs the built program on 60 branches and 120,000 people, half of them new. The returns are there
+# from the start, so the book doesn't depend on this machine's speed.
+import json
+import os
+import pathlib
+import random
+import sys
+
+sys.dont_write_bytecode = True
+sys.path.insert(0, str(pathlib.Path(__file__).parent.parent / "demo"))
+from share import Share
+
+BRANCHES, SIZE = 60, 2000
+pick = random.Random(1)
+founder = {"id": "root", "name": "源", "generation": 1}
+child_counts = {}
+
+
+def child(id, parent):
+    order = child_counts[parent["id"]] = child_counts.get(parent["id"], 0) + 1
+    generation = parent["generation"] + 1
+    return {"id": id, "name": f"陳{id}", "generation": generation, "parent": parent["id"], "order": order}
+
+
+trees = []
+for branch in range(BRANCHES):
+    people = [child(f"b{branch}-0", founder)]
+    for number in range(1, SIZE):
+        # The first branch is a single line, 2,000 generations deep.
+        parent = people[-1] if branch == 0 else pick.choice(people[number // 2:])
+        people.append(child(f"b{branch}-{number}", parent))
+    trees.append(people)
+
+pathlib.Path("clan.json").write_text(json.dumps({
+    "title": "Large",
+    "branches": [{"id": f"b{n}", "name": f"House {n}", "head": f"b{n}-0"} for n in range(BRANCHES)],
+    "people": [founder] + [entry for people in trees for entry in people[:SIZE // 2]],
+}))
+
+# Branch 1 counts every generation wrongly, 2 is silent, and from 3 on each adopts from the next.
+returns = {n: [founder] + people for n, people in enumerate(trees) if n != 2}
+returns[1] = [{**entry, "generation": entry["generation"] + 1} for entry in trees[1]]
+for n in range(3, BRANCHES - 1):
+    trees[n + 1][-1].update(adopted_by=f"b{n}-0", generation=3)
+    returns[n].append(trees[n + 1][-1])
+
+share = Share(lambda *_: None)
+share.returns = {f"b{n}": json.dumps({"people": people}).encode() for n, people in returns.items()}
+share.run(os.environ["PROGRAM"], "clan.json", "work", 10, "--poll", "2s")
+
+people = json.loads(pathlib.Path("work/edition.json").read_text("utf-8"))["people"]
+expected = [founder] + [entry for n, tree in enumerate(trees) for entry in tree[:SIZE // 2 if n in (1, 2) else SIZE]]
+assert {entry["id"]: entry for entry in people} == {entry["id"]: {"order": 1, **entry} for entry in expected}
+
+book = pathlib.Path("work/edition.txt").read_text("utf-8")
+assert f"{len(expected)}. " in book and f"{len(expected) + 1}. " not in book
+assert book.count("adopted away by") == BRANCHES - 4
+assert book.count("(carried over from the old edition)") == 2
+assert book.count("Asked of") == 1 and "Asked of b1." in book
