@@ -25,12 +25,16 @@ pub type Docket {
   pub readonly held: Map<Id, Size> = Map(),
 }
 
-pub fn Docket.new(clan: Clan, returns: Returns) -> Docket {
-  Docket { old_edition: clan.old_edition, readings: Readings(returns) }
+pub fn Docket.new(clan: Clan, replies: Returns) -> Docket {
+  Docket { old_edition: clan.old_edition, readings: Readings(replies) }
 }
 
 // Everyone whom the old edition or a return lists, sorted so that no return comes first.
 pub fn Docket.everyone(self) -> List<Id> {
+  claim every id: Id {
+    if @old_edition.has(id) or @readings.by_person.has(id) { result.has(id) }
+  }
+
   newcomers = @readings.by_person.keys().filter(id => not @old_edition.has(id))
   (@old_edition.entries.map(entry => entry.id) + newcomers).sorted()
 }
@@ -44,6 +48,10 @@ pub fn Docket.versions(self, id: Str) -> List<Entry> {
 
 // The entry to print for this person, as the questions stand.
 pub fn Docket.entry(self, id: Str) -> Entry? {
+  claim result == @old_edition.get(id)
+    or every reading in @readings.of(id) { result == reading.entry }
+  claim if @old_edition.has(id) { result is not none }
+
   if not @held.has(id) and agreed(@readings.of(id)) is some(entry) { return entry }
   try @old_edition.get(id)
 }

@@ -12,8 +12,20 @@ import ./keepers { Keepers }
 import ./readings { Returns, agreed }
 import ./tree { Entry, Id, Misfit, Tree }
 
-pub fn join(clan: Clan, returns: Returns) -> Edition {
-  var docket = Docket(clan, returns)
+pub fn join(clan: Clan, replies: Returns) -> Edition {
+  // Nobody in the old edition is lost.
+  claim every before in clan.old_edition.entries { result.tree.has(before.id) }
+
+  // Nothing is changed or added against the word of any branch.
+  claim every _, listed in replies {
+    every said in listed {
+      if result.tree.get(said.id) is some(printed) {
+        printed == said or clan.old_edition.get(said.id) == printed
+      }
+    }
+  }
+
+  var docket = Docket(clan, replies)
   everyone = docket.everyone()
   report_disagreements(edit docket, everyone)
   report_namesakes(edit docket, everyone)

@@ -10,19 +10,56 @@ pub data Reading { branch: BranchId, entry: Entry }
 
 pub type Readings { pub readonly by_person: Map<Id, List<Reading>> }
 
-pub fn Readings.new(returns: Returns) -> Readings {
-  var by_person = Map<Id, List<Reading>>()
-  for branch in returns.keys().sorted() {
-    for entry in returns[branch] {
-      by_person.get_or_insert(entry.id, []).push(Reading { branch, entry })
-    }
+pub fn Readings.new(replies: Returns) -> Readings {
+  // No branch's word is dropped.
+  claim every _, listed in replies {
+    every entry in listed { result.has(entry) }
   }
 
-  Readings { by_person }
+  var all = Readings { by_person: Map() }
+  branches = replies.keys().sorted()
+  for at, branch in branches {
+    invariant every done in branches[..at] {
+      every entry in replies[done] { all.has(entry) }
+    }
+
+    all.add_return(branch, replies[branch])
+  }
+
+  all
+}
+
+fn Readings.add_return(edit self, branch: BranchId, listed: [Entry]) {
+  claim every entry in listed { @has(entry) }
+  claim every entry: Entry {
+    if (old self).has(entry) { @has(entry) }
+  }
+
+  for at, entry in listed {
+    invariant every done in listed[..at] { @has(done) }
+    invariant every earlier: Entry {
+      if (old self).has(earlier) { @has(earlier) }
+    }
+
+    @add(Reading { branch, entry })
+  }
+}
+
+fn Readings.add(edit self, reading: Reading) {
+  claim @has(reading.entry)
+  claim every entry: Entry {
+    if (old self).has(entry) { @has(entry) }
+  }
+
+  @by_person.get_or_insert(reading.entry.id, []).push(reading)
 }
 
 pub fn Readings.of(self, id: Str) -> [Reading] {
   if @by_person.get(id) is some(found) { found } else { [] }
+}
+
+pub spec fn Readings.has(self, entry: Entry) -> Bool {
+  @by_person.get(entry.id) is some(found) and any reading in found { reading.entry == entry }
 }
 
 // The branches whose returns list this person.
