@@ -35,14 +35,7 @@ fn Readings.add_return(edit self, branch: BranchId, listed: [Entry]) {
     if (old self).has(entry) { @has(entry) }
   }
 
-  for at, entry in listed {
-    invariant every done in listed[..at] { @has(done) }
-    invariant every earlier: Entry {
-      if (old self).has(earlier) { @has(earlier) }
-    }
-
-    @add(Reading { branch, entry })
-  }
+  for entry in listed { @add(Reading { branch, entry }) }
 }
 
 fn Readings.add(edit self, reading: Reading) {
