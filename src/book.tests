@@ -1,3 +1,6 @@
+import ./clan { Branch, ClanFile }
+import ./join
+import ./readings { Returns }
 import ./sample { child, joined, printed }
 
 test "the book numbers everyone, keeps both sides of an adoption and marks what's carried over" {
@@ -104,4 +107,23 @@ test "a disputed founder doesn't hold up a branch's proof, or appear in it by na
   edition = joined(east: [printed("root")], west: [Entry { ..printed("root"), name: "Other" }])
   text = proofs(sample.chens(), edition)["east"]
   expect text.contains("E1 [e1]") and not text.contains("ROOT") and not text.contains("Other")
+}
+
+test "a branch may head the whole clan, or lie inside another, and a line may have no branch" {
+  main_line = Branch { id: "main", name: "Main House", head: "root" }
+  inner = Branch { id: "inner", name: "Inner House", head: "e1" }
+  var sent = Returns()
+  sent["inner"] = [child("x", 4, "e1")]
+  sent["east"] = [child("y", 4, "s1")]
+
+  nested =
+    Clan.of(ClanFile { ..sample.file(), branches: [main_line, sample.file().branches[0], inner] })
+  book = render(nested, join.join(nested, sent))
+  expect not book.contains("Shared ancestors")
+    and book.contains("├─ E1 (no. 8), head of Inner House")
+  expect book.contains("9. X [x]") and book.contains("Y [y] needs the word of main.")
+
+  // Nobody speaks for s1 here, so east's word is enough.
+  partial = Clan.of(ClanFile { ..sample.file(), branches: [sample.file().branches[0], inner] })
+  expect render(partial, join.join(partial, sent)).contains("6. Y [y], generation 4, child 1 (new)")
 }

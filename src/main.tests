@@ -24,11 +24,11 @@ FakeShare is Peers {
     }
 
     match request.route {
-      [_, branch, _] if @hung.has(branch) => FakeResponse { status: 504, delay_ms: 600_000 }
-      ["GET", branch, "return.json"] if @returns.has(branch) => FakeResponse {
+      [_, "clan", branch, _] if @hung.has(branch) => FakeResponse { status: 504, delay_ms: 600_000 }
+      ["GET", "clan", branch, "return.json"] if @returns.has(branch) => FakeResponse {
         body: @returns[branch],
       }
-      ["PUT", branch, name] => {
+      ["PUT", "clan", branch, name] => {
         // A letter that's sent again is the same letter, and no number is used for two.
         for (to, earlier), text in @letters {
           if to == branch and earlier[..3] == name[..3] {
@@ -71,7 +71,7 @@ fn latest(branch: Str, topic: Str) -> Text {
 }
 
 fn with_share(scene: fn()) {
-  variables: [Str] = ["SHARE_URL={peer_address("share")}", "SHARE_TOKEN=placeholder-token"]
+  variables: [Str] = ["SHARE_URL={peer_address("share")}/clan", "SHARE_TOKEN=placeholder-token"]
   clan_file = json.encode(sample.file())
   scenarios.run(
     main,
