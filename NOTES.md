@@ -20,3 +20,25 @@
 6. Each contradiction goes to the branches able to settle it, and a proof shows only what's settled.
 7. A slow branch, a failure or a restart never holds up the others, loses a return or sends a letter
    twice.
+
+## Other rules
+- A change concerns the person's own branch. A change of parent, birth order or adoption also
+  concerns the branches of the parents before and after it. For a shared ancestor that's every branch
+  that descends from them. On a line with no branch, any one's uncontested word is enough.
+- An entry is held back whole, even if only the name is in dispute. So is everyone that a question is
+  about. Changes that depend on a held entry wait with it, and raise no questions of their own.
+- Both sides hear of a change that needs confirming, but only the silent side is reminded.
+- Names have to match exactly, so a simplified and a traditional spelling are a dispute.
+- Ids with the same name and birth parent are questioned as one person, unless one return, or the old
+  edition, lists them all.
+- A birth order may have gaps, and is 1 if it's left out. A child who's adopted away keeps their place
+  in it. Under the adoptive parent they come after that parent's own children.
+- A return can't remove anyone from the old edition, or add an ancestor above its founder.
+- An old edition that has a fault is refused at the start. Each branch's head has to be in it.
+- A return with an unknown field or a bad value is refused whole, and the branch is told why.
+- A branch gets proofs once it has sent a return, and a new one whenever its proof changes.
+- A request, a list of questions or a reminder starts the wait for the next reminder. A branch whose
+  folder can't be read gets no letters meanwhile.
+- Each folder has a last look at the cutoff. If the command isn't running then, or the look fails, the
+  next run takes it, so a late return can count. After that, only a new cutoff lets a return in.
+- Each call to the share has 30 seconds, and up to three tries in a round.
