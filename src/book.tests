@@ -103,6 +103,16 @@ test "a proof leaves out what's disputed, and whoever is below it" {
     """
 }
 
+test "a disputed adoption is in neither side's proof" {
+  chens = sample.chens_with_adoption()
+  edition = sample.joined_to(chens, east: [printed("e2")], west: [sample.adopted_e2()])
+  for branch in ["east", "west"] {
+    text = proofs(chens, edition)[branch]
+    expect text.ends_with("└─ [e2] isn't settled, so this line is left out for now\n")
+    expect not text.contains("adopted")
+  }
+}
+
 test "a disputed founder doesn't hold up a branch's proof, or appear in it by name" {
   edition = joined(east: [printed("root")], west: [Entry { ..printed("root"), name: "Other" }])
   text = proofs(sample.chens(), edition)["east"]

@@ -1,5 +1,5 @@
 import ./docket { Problem, Question }
-import ./sample { child, joined, printed }
+import ./sample { adopted_e2, child, chens_with_adoption, joined, joined_to, printed }
 
 fn Edition.asks_only(self, problem: Problem, about: [Id]) -> Bool {
   @docket.questions == [Question { problem, about }]
@@ -119,6 +119,20 @@ test "an adoption waits for both branches, whichever replies first" {
   expect edition.asks_only(:unconfirmed(["east"]), ["e2"]) and edition.is_old_edition()
 }
 
+test "an old adoption is undone or moved only with the word of both its branches" {
+  chens = chens_with_adoption()
+  undone = printed("e2")
+  expect joined_to(chens, east: [undone]).asks_only(:unconfirmed(["west"]), ["e2"])
+  expect joined_to(chens, west: [undone]).asks_only(:unconfirmed(["east"]), ["e2"])
+  expect joined_to(chens, east: [undone], west: [undone]).tree.entry("e2") == undone
+
+  moved = Entry { ..undone, adopted_by: "s" }
+  without_west = joined_to(chens, east: [moved], south: [moved])
+  expect without_west.asks_only(:unconfirmed(["west"]), ["e2"])
+  expect without_west.tree.entry("e2") == adopted_e2()
+  expect joined_to(chens, [moved], [moved], [moved]).tree.entry("e2") == moved
+}
+
 test "a branch can't take, rename or add to another's people on its own word" {
   for entry in [
     child("e2", 3, "w", 2),
@@ -147,6 +161,13 @@ test "a question goes to the branches concerned, and to no others" {
   // South hasn't listed its own man, but it knows best which of the others is right.
   expect joined(east: [printed("s1")], west: [child("s1", 3, "s", 2)]).asked()
     == [["east", "south", "west"]]
+}
+
+test "a birth branch is asked about its child who was adopted away, even if it hasn't replied" {
+  miscounted = Entry { ..adopted_e2(), generation: 9 }
+  expect joined_to(chens_with_adoption(), west: [miscounted]).asked() == [["east", "west"]]
+  expect joined(west: [Entry { ..miscounted, id: "x", name: "X", order: 3 }]).asked()
+    == [["east", "west"]]
 }
 
 test "someone is carried over unless their own branch lists them" {

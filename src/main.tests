@@ -242,6 +242,23 @@ test "a return that can't be read is sent back with the reason" {
   })
 }
 
+test "a branch that spoils a good return is reminded until it mends it" {
+  with_share(() => {
+    reply("east", [printed("e")])
+    run = start_command(ten_days)
+    wait(1h)
+    Peers.upload("east", `{"people": [{"id": "x", "name": "X", "generation": 0}]}`)
+    wait(24h * 4)
+    expect topics("east") == "request old-entries proof questions reminder"
+    expect latest("east", "reminder").contains("people[0].generation")
+
+    reply("east", [printed("e")])
+    _ = finish(run)
+    expect topics("east") == "request old-entries proof questions reminder questions"
+    expect not latest("east", "questions").contains("couldn't read")
+  })
+}
+
 test "the book is the same whichever reply comes first" {
   with_share(() => {
     var books = Set<Text>()

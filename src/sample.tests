@@ -35,19 +35,39 @@ pub fn file() -> ClanFile {
   }
 }
 
-pub fn chens() -> Clan {
-  Clan.of(file()) catch e { panic("the sample is valid: {e}") }
+pub fn valid(clan_file: ClanFile) -> Clan {
+  Clan.of(clan_file) catch e { panic("the sample is valid: {e}") }
+}
+
+pub fn chens() -> Clan { valid(file()) }
+
+// East's second son, as an entry that gives him to the head of west.
+pub fn adopted_e2() -> Entry { Entry { ..printed("e2"), adopted_by: "w" } }
+
+// The same clan, but with that adoption already in its old edition.
+pub fn chens_with_adoption() -> Clan {
+  people = file().people.map(entry => if entry.id == "e2" { adopted_e2() } else { entry })
+  valid(ClanFile { ..file(), people })
 }
 
 // The old edition's entry for this person.
 pub fn printed(id: Str) -> Entry { chens().old_edition.entry(id) }
 
 pub fn joined(east: [Entry] = [], west: [Entry] = [], south: [Entry] = []) -> Edition {
+  joined_to(chens(), east, west, south)
+}
+
+pub fn joined_to(
+  clan: Clan,
+  east: [Entry] = [],
+  west: [Entry] = [],
+  south: [Entry] = [],
+) -> Edition {
   var returns = Returns()
   returns["east"] = east
   returns["west"] = west
   returns["south"] = south
-  join.join(chens(), returns)
+  join.join(clan, returns)
 }
 
 pub data Birth { parent: u8, adopter: u8? }
