@@ -1,5 +1,8 @@
+import ./clan { ClanFile }
 import ./docket { Problem, Question }
+import ./model
 import ./sample { adopted_e2, child, chens_with_adoption, joined, joined_to, printed }
+import ./trial
 
 fn Edition.asks_only(self, problem: Problem, about: [Id]) -> Bool {
   @docket.questions == [Question { problem, about }]
@@ -221,57 +224,66 @@ fn returns_of(listings: [Listing]) -> Returns {
   returns
 }
 
-// A slow way to find a person's branch, which shares nothing with Keepers.
-fn branch_of(tree: Tree, id: Str) -> Text? {
-  if sample.file().branches.first_where(branch => branch.head == id) is some(own) { return own.id }
-  branch_of(tree, try (tree.entry(id).adopted_by else tree.entry(id).parent))
-}
-
-fn expect_no_harm(returns: Returns) {
-  chens = sample.chens()
+fn expect_no_harm(chens: Clan, returns: Returns) {
   edition = join(chens, returns)
   people = edition.tree.entries
   expect chens.old_edition.entries.all(before => edition.tree.has(before.id))
   expect people.all(a => people.count(b => a.parent == b.parent and a.order == b.order) == 1)
+  expect Clan.of(ClanFile { title: chens.title, branches: chens.branches, people }) succeeds
 
   for entry in people {
-    before = chens.old_edition.get(entry.id)
-    if before == entry { continue }
+    if chens.old_edition.get(entry.id) == entry { continue }
     expect edition.standing(entry.id) is :new | :corrected
+    expect returns.any((_, listed) => listed.has(entry))
     for _, listed in returns {
       expect listed.all(other => other.id != entry.id or other == entry)
     }
 
-    // No branch gains or loses a child without having said so.
-    if before?.parent == entry.parent and before?.adopted_by == entry.adopted_by { continue }
-    var concerned = entry.parents().filter_map(id => branch_of(edition.tree, id))
-    if before is some(was) {
-      concerned += was.parents().filter_map(id => branch_of(chens.old_edition, id))
+    // No branch gains or loses a child, or has one of its people changed, without having said so.
+    for branch in model.concerned(chens, edition.tree, entry) {
+      expect returns.has(branch) and returns[branch].has(entry)
     }
-
-    expect concerned.all(branch => returns.has(branch) and returns[branch].has(entry))
   }
 
-  // Nothing that a branch sent is dropped without a question, and every question goes to someone.
+  // Nothing that a branch sent is dropped without a question.
   for _, listed in returns {
     expect listed.all(entry => people.has(entry) or edition.docket.held.has(entry.id))
   }
 
-  expect edition.asked().all(branches => not branches.is_empty())
+  // Every question goes to someone, and to just the branches that can settle it.
+  for question in edition.docket.questions {
+    able = chens.branches
+      .map(branch => branch.id)
+      .filter(branch => model.can_settle(chens, returns, edition.tree, branch, question))
+    expect not able.is_empty() and edition.addressees(question) == able.sorted()
+  }
+}
+
+fn expect_order_changes_nothing(chens: Clan, returns: Returns) {
+  backward = Map.of(returns.keys().reversed(), branch => (branch, returns[branch].reversed()))
+  (one, other) = (join(chens, returns), join(chens, backward))
+  expect one.tree.entries == other.tree.entries and one.docket.held == other.docket.held
+  expect one.asked() == other.asked()
 }
 
 test "whatever is returned, nobody is lost, moved or overruled in silence" (
   listings: List<Listing>,
 ) {
-  for count in 0..=listings.size { expect_no_harm(returns_of(listings[..count])) }
+  for count in 0..=listings.size {
+    expect_no_harm(sample.chens(), returns_of(listings[..count]))
+  }
 }
 
 test "the order of returns, and of the people in them, changes nothing" (listings: List<Listing>) {
-  returns = returns_of(listings)
-  backward = Map.of(returns.keys().reversed(), branch => (branch, returns[branch].reversed()))
-  (one, other) = (join(sample.chens(), returns), join(sample.chens(), backward))
-  expect one.tree.entries == other.tree.entries and one.docket.held == other.docket.held
-  expect one.asked() == other.asked()
+  expect_order_changes_nothing(sample.chens(), returns_of(listings))
+}
+
+test "those rules hold in any clan" (seed: u64) {
+  drawn = trial.draw(seed)
+  for returns in drawn.rounds {
+    expect_no_harm(drawn.clan, returns)
+    expect_order_changes_nothing(drawn.clan, returns)
+  }
 }
 
 test "a true tree that every branch returns is printed whole" (births: List<sample.Birth>) {

@@ -1,0 +1,71 @@
+// The rules in NOTES.md about who speaks for whom, written the slow way. It shares nothing with
+// Keepers or Edition, so that a slip in those can't hide here too.
+import ./clan { Clan }
+import ./docket { Question }
+import ./readings { Returns }
+import ./tree { Entry, Id, Tree }
+
+// The person, the parent that they're listed under, and so on up to the founder.
+pub fn line_of(tree: Tree, id: Id) -> List<Id> {
+  entry = tree.entry(id)
+  above = entry.adopted_by else entry.parent else return [id]
+  [id] + line_of(tree, above)
+}
+
+pub fn branch_of(clan: Clan, tree: Tree, id: Id) -> Text? {
+  for ancestor in line_of(tree, id) {
+    if clan.branches.first_where(branch => branch.head == ancestor) is some(own) { return own.id }
+  }
+
+  none
+}
+
+// A person's own branch, or if they have none, the branches that descend from them.
+pub fn speakers(clan: Clan, tree: Tree, id: Id) -> List<Text> {
+  if branch_of(clan, tree, id) is some(own) { return [own] }
+  clan.branches
+    .filter(branch => line_of(clan.old_edition, branch.head).has(id))
+    .map(branch => Text(branch.id))
+}
+
+fn both_parents(entry: Entry) -> List<Id> { [entry.parent, entry.adopted_by].filter_map(id => id) }
+
+// The branches that a new or changed entry concerns, given a tree that has it.
+pub fn concerned(clan: Clan, tree: Tree, entry: Entry) -> Set<Text> {
+  var branches = Set.of(speakers(clan, tree, entry.id))
+  if clan.old_edition.get(entry.id) is some(before) {
+    if Entry { ..entry, name: before.name, generation: before.generation } == before {
+      return branches
+    }
+
+    for id in both_parents(before) { branches.extend(speakers(clan, clan.old_edition, id)) }
+  }
+
+  for id in both_parents(entry) { branches.extend(speakers(clan, tree, id)) }
+  branches
+}
+
+// The branches whose returns have an entry for this person.
+pub fn listing(returns: Returns, id: Id) -> List<Text> {
+  returns.keys()
+    .filter(branch => returns[branch].any(entry => entry.id == id))
+    .map(branch => Text(branch))
+}
+
+// Whether a branch can help to settle a question: it's waited for, it lists someone in question, or
+// it has one of them, or one of their parents by any account.
+pub fn can_settle(clan: Clan, returns: Returns, tree: Tree, branch: Text, asked: Question) -> Bool {
+  if asked.problem is :unconfirmed(silent) and silent.any(id => id == branch) { return true }
+  if asked.about.any(id => listing(returns, id).has(branch)) { return true }
+
+  accounts = (clan.old_edition.entries + returns.values().flat_map(listed => listed)).filter(
+    entry => asked.about.has(entry.id)
+  )
+  (asked.about + accounts.flat_map(entry => both_parents(entry))).any(id => {
+    if tree.has(id) {
+      branch_of(clan, tree, id) == branch
+    } else {
+      listing(returns, id).has(branch)
+    }
+  })
+}

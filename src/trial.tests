@@ -1,0 +1,121 @@
+// Draws a whole clan and its returns from a seed. The old edition may have adoptions, branches
+// inside branches, lines with no branch, and a founder who heads a branch. Generated parameters
+// would shrink better, but they lean so far toward the founder that they seldom undo an adoption.
+import random { Rng }
+import ./clan { Branch, Clan, ClanFile }
+import ./readings { Returns }
+import ./sample { Birth }
+import ./tree { Entry, Id }
+
+// `rounds` has the returns as they stand at the start, and after each change.
+pub data Trial { clan: Clan, rounds: List<Returns> }
+
+pub fn draw(seed: u64) -> Trial {
+  var rng = random.new(seed)
+  chens = draw_clan(edit rng)
+  var people = copy chens.old_edition.entries, returns = Returns()
+  var rounds: List<Returns> = [returns]
+  for _ in 0..10 {
+    entry = draw_entry(edit rng, people)
+    sent = [entry] + if rng.chance(0.7) { recounted(people, entry) } else { [] }
+    for each in sent { put(edit people, each) }
+
+    // Most changes come from nearly everyone, or few would get as far as being printed.
+    count = chens.branches.size
+    for branch in rng.sample(chens.branches, pick(edit rng, [1, max(count - 1, 1), count, count])) {
+      for each in sent { put(edit returns.get_or_insert(branch.id, []), each) }
+    }
+
+    rounds.push(returns)
+  }
+
+  Trial { clan: chens, rounds }
+}
+
+pub fn draw_clan(edit rng: Rng) -> Clan {
+  var births = List<Birth>()
+  for _ in 0..rng.below(12) {
+    adopter: u8? = if rng.chance(0.4) { u8(rng.below(256)) } else { none }
+    births.push(Birth { parent: u8(rng.below(256)), adopter })
+  }
+
+  people = sample.grown(births)
+  heads = rng.sample(people, rng.between(1, 5)).map(head => head.id)
+  branches = heads.map(head => Branch { id: "house-{head}", name: "House {head}", head })
+  sample.valid(ClanFile { title: "Trial", branches, people })
+}
+
+type Change =
+  | unchanged
+  | birth
+  | adopted_birth
+  | rename
+  | reorder
+  | move
+  | adopt
+  | unadopt
+  | mistake
+
+type Mistake = namesake | miscount | no_parent | unknown_parent
+
+// An entry that a branch might return, for one of these people or a new one. It may be faulty.
+pub fn draw_entry(edit rng: Rng, people: [Entry]) -> Entry {
+  var entry = pick(edit rng, people)
+  other = pick(edit rng, people).id
+  new_id: Id = "new{people.size}"
+  newborn = sample.child(new_id, 1, entry.id, next_place(people, entry.id))
+  match pick(edit rng, Change.all) {
+    :unchanged => {}
+    :birth => entry = newborn
+    :adopted_birth => entry = Entry { ..newborn, adopted_by: other }
+    :rename => entry.name = "Other {entry.name}"
+    :reorder => entry.order = rng.between(1, 4)
+    :move => entry = Entry { ..entry, parent: other, order: next_place(people, other) }
+    :adopt => entry.adopted_by = other
+    :unadopt => {
+      entry = rng.choice(people.filter(each => each.adopted_by is not none)) else entry
+      entry.adopted_by = none
+    }
+    :mistake => match pick(edit rng, Mistake.all) {
+      :namesake => entry = Entry { ..entry, id: new_id, order: 99 }
+      :miscount => return Entry { ..entry, generation: entry.generation + 1 }
+      :no_parent => entry.parent = none
+      :unknown_parent => entry.parent = "nobody"
+    }
+  }
+
+  if people.first_where(each => entry.listed_under() == each.id) is some(above) {
+    entry.generation = above.generation + 1
+  }
+
+  entry
+}
+
+// Replaces the entry that has this one's id, or adds it.
+pub fn put(edit people: List<Entry>, entry: Entry) {
+  people.retain(other => other.id != entry.id)
+  people.push(entry)
+}
+
+fn pick<T: Copy>(edit rng: Rng, choices: [T]) -> T { choices[rng.below(choices.size)] }
+
+fn next_place(people: [Entry], parent: Id) -> Int {
+  (people.filter(other => other.parent == parent).map(other => other.order).max() else 0) + 1
+}
+
+// The descendants whose generations follow from a changed entry's.
+fn recounted(people: [Entry], entry: Entry) -> List<Entry> {
+  var line: List<Entry> = [entry], at = 0
+  while at < line.size {
+    for other in people {
+      is_wrong = other.listed_under() == line[at].id and other.generation != line[at].generation + 1
+      if is_wrong and not line.any(done => done.id == other.id) {
+        line.push(Entry { ..other, generation: line[at].generation + 1 })
+      }
+    }
+
+    at += 1
+  }
+
+  line[1..]
+}
