@@ -1,3 +1,4 @@
+import random
 import ./clan { ClanFile }
 import ./docket { Problem, Question }
 import ./model
@@ -290,4 +291,44 @@ test "a true tree that every branch returns is printed whole" (births: List<samp
   people = sample.grown(births)
   edition = joined(people, people, people)
   expect edition.docket.questions.is_empty() and Set.of(edition.tree.entries) == Set.of(people)
+}
+
+// The next edition's reader judges whether the change is sound, so the join has no say in that.
+test "a sound change is printed just when every branch that it concerns has returned it" (
+  seed: u64,
+) {
+  var rng = random.new(seed)
+  chens = trial.draw_clan(edit rng)
+  for _ in 0..5 {
+    var people = copy chens.old_edition.entries
+    entry = trial.draw_entry(edit rng, people)
+    has_namesake = people.any(other => other.id != entry.id and other.name == entry.name)
+    if people.has(entry) or has_namesake { continue }
+
+    trial.put(edit people, entry)
+    next = Clan.of(ClanFile { title: chens.title, branches: chens.branches, people }) catch _ {
+      continue
+    }
+
+    concerned = model.concerned(chens, next.old_edition, entry)
+    for senders in 1..1 << chens.branches.size {
+      var returns = Returns()
+      for at, branch in chens.branches {
+        if (senders >> at) % 2 == 1 { returns[branch.id] = [entry] }
+      }
+
+      edition = join(chens, returns)
+      silent = chens.branches
+        .map(branch => branch.id)
+        .filter(branch => concerned.has(branch) and not returns.has(branch))
+        .sorted()
+      if silent.is_empty() {
+        expect Set.of(edition.tree.entries) == Set.of(people)
+          and edition.docket.questions.is_empty()
+      } else {
+        expect Set.of(edition.tree.entries) == Set.of(chens.old_edition.entries)
+        expect edition.asks_only(:unconfirmed(silent), [entry.id])
+      }
+    }
+  }
 }
