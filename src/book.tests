@@ -1,7 +1,9 @@
 import ./clan { Branch, ClanFile }
 import ./join
+import ./model
 import ./readings { Returns }
 import ./sample { child, joined, printed }
+import ./trial
 
 test "the book numbers everyone, keeps both sides of an adoption and marks what's carried over" {
   adopted = Entry { ..printed("e2"), adopted_by: "w" }
@@ -136,4 +138,91 @@ test "a branch may head the whole clan, or lie inside another, and a line may ha
   // Nobody speaks for s1 here, so east's word is enough.
   partial = Clan.of(ClanFile { ..sample.file(), branches: [sample.file().branches[0], inner] })
   expect render(partial, join.join(partial, sent)).contains("6. Y [y], generation 4, child 1 (new)")
+}
+
+// ## Generated clans
+
+// The one line of a book or a proof on which this person is listed in full, if there is one.
+fn full_row(text: Str, id: Str) -> Text? {
+  rows = text.lines().filter(line => line.contains("[{id}], generation"))
+  expect rows.size <= 1
+  try rows.first()
+}
+
+fn expect_true_marks(chens: Clan, returns: Returns) {
+  edition = join.join(chens, returns)
+  (charts, appendix) = render(chens, edition).cut_text("## Questions left open\n")
+  for entry in edition.tree.entries {
+    row = full_row(charts, entry.id) else panic("{entry.id} is left out of the book")
+    expect row.contains(". {entry.name} [{entry.id}], generation {entry.generation}")
+    expect row.contains("adopted by") == (entry.adopted_by is not none)
+
+    before = chens.old_edition.get(entry.id)
+    expect row.contains("(new)") == (before is none)
+    expect row.contains("(corrected)") == (before is not none and before != entry)
+
+    speakers = model.speakers(chens, edition.tree, entry.id)
+    is_vouched_for = returns.any((branch, listed) => {
+      listed.has(entry) and (speakers.is_empty() or speakers.any(speaker => speaker == branch))
+    })
+
+    is_in_question = model.is_contradicted(returns, entry) or edition.docket.held.has(entry.id)
+    expect row.contains("(carried over") == (is_in_question or not is_vouched_for)
+    expect row.contains("see question") == is_in_question
+    if row.contains("(carried over") { expect before == entry }
+
+    // The question that a mark points to has what the returns say of this person.
+    if row.cut_text("see question ").1 is some(rest) {
+      number = rest.cut(')').0
+      question = (appendix else "").split_text("\n\n")
+        .first_where(text => text.trim().starts_with("{number}. "))
+      expect question is some(text) and text.contains("[{entry.id}], generation")
+    }
+  }
+
+  // A section is marked just when everyone in it is.
+  for section in charts.split_text("\n## ").list()[1..] {
+    rows = section.lines().filter(line => line.contains("], generation"))
+    expect section.lines()[0].ends_with("(carried over from the old edition)")
+      == rows.all(row => row.contains("(carried over"))
+  }
+}
+
+test "in any clan, the book marks just what's new, corrected or carried over" (seed: u64) {
+  drawn = trial.draw(seed)
+  for returns in drawn.rounds { expect_true_marks(drawn.clan, returns) }
+}
+
+fn expect_settled_proofs(chens: Clan, returns: Returns) {
+  edition = join.join(chens, returns)
+  tree = edition.tree
+  unsettled = Set.of(
+    tree.entries.filter(entry => model.is_contradicted(returns, entry)).map(entry => entry.id)
+      + edition.docket.held.keys()
+  )
+  for branch, text in proofs(chens, edition) {
+    // A row that's about someone unsettled says only that, and no other row gives their name.
+    for line in text.lines() {
+      id = (line.cut('[').1 else continue).cut(']').0
+      expect tree.has(id) and line.ends_with("is left out for now") == unsettled.has(id)
+    }
+
+    for id in unsettled {
+      if tree.get(id) is some(entry) { expect not text.contains("{entry.name} [{id}]") }
+    }
+
+    // It lists everyone in its sections who is settled, and isn't below someone there who is not.
+    for entry in tree.entries {
+      own = model.branch_of(chens, tree, entry.id)
+      is_cut_off = model.line_of(tree, entry.id)
+        .any(id => unsettled.has(id) and model.branch_of(chens, tree, id) == own)
+      is_due = (own is none or own == branch) and not is_cut_off
+      expect (full_row(text, entry.id) is not none) == is_due
+    }
+  }
+}
+
+test "in any clan, a proof shows all that's settled and nothing else" (seed: u64) {
+  drawn = trial.draw(seed)
+  for returns in drawn.rounds { expect_settled_proofs(drawn.clan, returns) }
 }

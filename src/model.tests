@@ -69,3 +69,8 @@ pub fn can_settle(clan: Clan, returns: Returns, tree: Tree, branch: Text, asked:
     }
   })
 }
+
+// Whether any return has a different entry for this person.
+pub fn is_contradicted(returns: Returns, entry: Entry) -> Bool {
+  returns.any((_, listed) => listed.any(other => other.id == entry.id and other != entry))
+}
