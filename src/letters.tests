@@ -1,0 +1,70 @@
+import ./correspondence { Topic }
+import ./model
+import ./readings { Returns }
+import ./trial
+
+// A flaw stands for a later return that couldn't be read.
+fn inbox_of(chens: Clan, returns: Returns, flawed: BranchId?) -> Inbox {
+  Map.of(chens.branches, branch => {
+    flaw: Text? = if flawed == branch.id { "a stray comma" } else { none }
+    (branch.id, Received { people: returns.get(branch.id).map(listed => copy listed), flaw })
+  })
+}
+
+fn Mail.on(self, topic: Topic) -> Text? {
+  @drafts.first_where(draft => draft.topic == topic).map(draft => draft.text)
+}
+
+fn expect_right_mail(chens: Clan, returns: Returns, flawed: BranchId?) {
+  edition = join.join(chens, returns)
+  proofs = book.proofs(chens, edition)
+  all_mail = prepare(chens, inbox_of(chens, returns, flawed), Moment.epoch())
+  expect all_mail.keys() == chens.branches.map(branch => branch.id)
+  for branch, mail in all_mail {
+    letter = mail.on(:questions) else panic("there's always a draft of the questions")
+    asked = edition.docket.questions.filter(
+      question => model.can_settle(chens, returns, edition.tree, branch, question)
+    )
+    expect letter.count("Asked of") == asked.size
+    for question in asked { expect letter.contains(wording.question(edition, question)) }
+    expect letter.contains("a stray comma") == (flawed == branch)
+
+    owes_an_answer = asked.any(question => match question.problem {
+      :unconfirmed(silent) => silent.has(branch)
+      else => true
+    })
+
+    expect (mail.reminder is not none)
+      == (owes_an_answer or flawed == branch or not returns.has(branch))
+    if mail.reminder is some(reminder) { expect reminder.count("Asked of") == asked.size }
+
+    expect (mail.on(:proof) is not none) == returns.has(branch)
+    if mail.on(:proof) is some(text) { expect text.ends_with(proofs[branch]) }
+  }
+}
+
+test "in any clan, each branch gets its own questions and proof, and is reminded if it owes a reply" (
+  seed: u64,
+) {
+  drawn = trial.draw(seed)
+  for at, returns in drawn.rounds {
+    expect_right_mail(drawn.clan, returns, drawn.clan.branches.get(at % 6).map(branch => branch.id))
+  }
+}
+
+test "branches that return their old entries raise no question, and confirm their people" (
+  seed: u64,
+) {
+  chens = trial.draw(seed).clan
+  var returns = Returns()
+  for branch, mail in prepare(chens, inbox_of(chens, Returns(), none), Moment.epoch()) {
+    returns[branch] = json.decode_strict<ReturnFile>(mail.on(:old_entries) else "").people
+  }
+
+  edition = join.join(chens, returns)
+  expect edition.docket.questions.is_empty()
+  for entry in chens.old_edition.entries {
+    if model.speakers(chens, chens.old_edition, entry.id).is_empty() { continue }
+    expect edition.standing(entry.id) == :confirmed
+  }
+}
