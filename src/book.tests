@@ -180,6 +180,10 @@ fn expect_true_marks(chens: Clan, returns: Returns) {
     }
   }
 
+  // Each adoption is also noted under the birth parent, even that of a branch's head.
+  expect charts.count("adopted away by")
+    == edition.tree.entries.count(entry => entry.adopted_by is not none)
+
   // A section is marked just when everyone in it is.
   for section in charts.split_text("\n## ").list()[1..] {
     rows = section.lines().filter(line => line.contains("], generation"))

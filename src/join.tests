@@ -85,6 +85,18 @@ test "a cycle is questioned, even one that takes two returns and hides behind ad
   expect edition.asks_only(:own_ancestor, ["x", "y"]) and edition.is_old_edition()
 }
 
+test "a cycle that only follows from a disputed entry waits for that question" {
+  reversed = [Entry { ..printed("e1"), parent: none, generation: 1 }, child("root", 2, "e1")]
+  edition = joined(east: reversed, west: [printed("e1")])
+  expect edition.asks_only(:disagreement, ["e1"]) and edition.is_old_edition()
+  expect edition.docket.held.keys().sorted() == ["e1", "root"]
+}
+
+test "a child who is moved and miscounted doesn't put the new parent in question" {
+  moved = child("e2", 3, "e1")
+  expect joined(east: [moved]).asks_only(:wrong_generation(moved, printed("e1")), ["e2"])
+}
+
 test "two children can't have one place in the birth order" {
   expect joined(east: [child("x", 3, "e", 2)]).asks_only(:same_birth_order, ["e2", "x"])
 
@@ -108,6 +120,18 @@ test "a child whom two branches gave different ids isn't printed twice" {
   born = Entry { ..child("east-1", 4, "e1"), name: "陳安" }
   edition = joined(east: [born], west: [Entry { ..born, id: "west-1", order: 2, adopted_by: "w1" }])
   expect edition.asks_only(:perhaps_one_person, ["east-1", "west-1"]) and edition.is_old_edition()
+}
+
+test "one child's two ids are questioned even if the name is typed differently" {
+  born = Entry { ..child("east-1", 4, "e1"), name: "Chen An" }
+  other = Entry { ..born, id: "west-1", name: "CHEN AN", order: 2 }
+  expect joined(east: [born], west: [other]).asks_only(:perhaps_one_person, ["east-1", "west-1"])
+}
+
+test "siblings may share a name if the old edition lists them both" {
+  var file = sample.file()
+  file.people.push(Entry { ..printed("e1"), id: "e3", order: 3 })
+  expect joined_to(sample.valid(file), east: [printed("e1")]).docket.questions.is_empty()
 }
 
 test "siblings may share a name if one return lists them both" {

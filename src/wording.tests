@@ -29,3 +29,21 @@ test headline {
   [Entry { ..printed("e1"), adopted_by: "e" }] => "E1 [e1] is adopted by their own birth parent."
   [child("x", 4, "e1"), child("x", 3, "e")]    => "The returns differ on the generation and birth parent of X [x]."
 }
+
+fn difference(other: Entry) -> Text { worded(joined([printed("e2")], [other])).lines()[0] }
+
+test difference {
+  Entry { ..printed("e2"), name: "Other" } => "The returns differ on the name of E2 [e2]."
+  Entry { ..printed("e2"), order: 3 }      => "The returns differ on the birth order of E2 [e2]."
+}
+
+fn gist_of(edition: Edition) -> Text { gist(edition, edition.docket.questions[0]) }
+
+test "a question is asked again when an account changes, but not when one more branch takes a side" {
+  (one, other) =
+    (Entry { ..printed("root"), name: "One" }, Entry { ..printed("root"), name: "Other" })
+  expect gist_of(joined([one])) == gist_of(joined([one], [one]))
+  expect gist_of(joined([one])) != gist_of(joined([other]))
+  expect gist_of(joined([one], [other])) == gist_of(joined([one], [other], [other]))
+  expect gist_of(joined([one], [other])) != gist_of(joined([one], [printed("root")]))
+}
