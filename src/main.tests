@@ -14,6 +14,7 @@ with scenarios
 shared type FakeShare {
   returns: Map<Text, Text> = Map(),
   hung: Set<Text> = Set(),
+  refusals: Map<Text, Int> = Map(),  // The status that a branch's folder gives for any request.
   letters: Map<(Text, Text), Text> = Map(),
 }
 
@@ -25,6 +26,7 @@ FakeShare is Peers {
 
     match request.route {
       [_, "clan", branch, _] if @hung.has(branch) => FakeResponse { status: 504, delay_ms: 600_000 }
+      [_, "clan", branch, _] if @refusals.has(branch) => FakeResponse { status: @refusals[branch] }
       ["GET", "clan", branch, "return.json"] if @returns.has(branch) => FakeResponse {
         body: @returns[branch],
       }
@@ -47,6 +49,10 @@ FakeShare is Peers {
 with Peers = FakeShare {}
 
 fn FakeShare.upload(edit self, branch: Str, text: Str) { @returns[branch] = text }
+
+fn FakeShare.delete_return(edit self, branch: Str) { @returns.swap_remove(branch) }
+
+fn FakeShare.refuse(edit self, branch: Str, status: Int) { @refusals[branch] = status }
 
 fn FakeShare.clear(edit self) {
   @returns.clear()
@@ -108,9 +114,11 @@ test "a return counts up to the cutoff, and not after it" {
 
 test "the new edition can be the old one next time" {
   with_share(() => {
-    reply("east", [child("x", 4, "e1")])
+    reply("east", [child("x", 4, "e1"), adoption])
+    reply("west", [adoption])
     _ = finish(start_command(ten_days))
     next = clan.parse(read_file("work/edition.json") else "")
+    expect next.old_edition.entry("e2") == adoption
     expect next.old_edition.entry("x") == child("x", 4, "e1") and next.branches.size == 3
   })
 }
@@ -141,6 +149,30 @@ test "a folder that can't be read at the cutoff is reported, and read by the nex
 
     Peers.set_hung("east", false)
     expect finish(start_command(ten_days)).contains("X [x]")
+  })
+}
+
+test "a folder that refuses the editors isn't taken for one with no return" {
+  with_share(() => {
+    Peers.refuse("east", each(401, 403, 500))
+    run = start_command(ten_days)
+    expect run.wait_for_exit(24h * 11) == 1
+    expect run.stderr().contains("east's folder couldn't be read at the cutoff")
+    expect topics("west") == "request old-entries reminder reminder reminder"
+  })
+}
+
+test "a return with a misspelled field is refused whole, even once it's deleted" {
+  with_share(() => {
+    misspelled = Entry { ..child("x", 4, "e1"), adopted_by: "w1" }
+    text = json.encode(ReturnFile { people: [child("y", 4, "e2"), misspelled] })
+    Peers.upload("east", text.replace("adopted_by", "adopted-by"))
+    run = start_command(ten_days)
+    wait(1h)
+    Peers.delete_return("east")
+    expect finish(run).contains("\n8 people.")
+    expect latest("east", "questions").contains("adopted-by")
+    expect run.stdout().contains("east: the last return couldn't be read")
   })
 }
 
