@@ -24,6 +24,14 @@ pub type Clan {
   pub readonly branches: List<Branch>,
   pub readonly old_edition: Tree,
 }
+  claim @old_edition.has_clear_birth_order()
+  claim every branch in @branches { @old_edition.has(branch.head) }
+  claim every later in 0..@branches.size {
+    every earlier in 0..later {
+      @branches[earlier].id != @branches[later].id
+        and @branches[earlier].head != @branches[later].head
+    }
+  }
 
 pub fn parse(text: [u8]) -> Clan { Clan.of(json.decode_strict<ClanFile>(text)) }
 
@@ -51,6 +59,8 @@ Invalid is Shown {
 fn refuse(message: Str) -> never { fail Invalid { message } }
 
 fn plant(people: [Entry]) -> Tree {
+  claim if succeeds { result.has_clear_birth_order() }
+
   if people.is_empty() { refuse("the old edition has nobody in it") }
   var by_id = Map<Text, Entry>(), links = List<(Text, Text)>()
   for entry in people {
@@ -66,6 +76,11 @@ fn plant(people: [Entry]) -> Tree {
 
   var family = Tree.new(), births = Set<(Text, Int)>()
   for id in parents_first {
+    invariant family.has_clear_birth_order()
+    invariant every done in family.entries {
+      if done.parent is some(parent) { births.has((parent, done.order)) }
+    }
+
     entry = by_id.get(id) else continue  // An unlisted parent is reported at their child.
     if family.add(entry) is some(misfit) { refuse(describe(id, misfit)) }
     if entry.parent is some(parent) and not births.add((parent, entry.order)) {

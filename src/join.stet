@@ -25,6 +25,8 @@ pub fn join(clan: Clan, replies: Returns) -> Edition {
     }
   }
 
+  claim result.tree.has_clear_birth_order()
+
   var docket = Docket(clan, replies)
   everyone = docket.everyone()
   report_disagreements(edit docket, everyone)
@@ -34,8 +36,7 @@ pub fn join(clan: Clan, replies: Returns) -> Edition {
     report_cycles(edit docket, everyone.filter(id => not tree.has(id)))
     if not is_up_to_date(tree, docket, everyone) { continue }
 
-    report_birth_order(edit docket, tree)
-    if is_up_to_date(tree, docket, everyone) { return Edition { tree, keepers, docket } }
+    if check_birth_order(edit docket, tree) { return Edition { tree, keepers, docket } }
   }
 }
 
@@ -157,14 +158,28 @@ fn report_cycles(edit docket: Docket, left_out: [Id]) {
   }
 }
 
-// A child who was adopted away still has their place among the birth parent's children.
-fn report_birth_order(edit docket: Docket, tree: Tree) {
+// Returns true if no two children share a place, and otherwise reports those who do. A child who
+// was adopted away still has their place among the birth parent's children.
+fn check_birth_order(edit docket: Docket, tree: Tree) -> Bool {
+  claim if result {
+    tree.has_clear_birth_order() and identical(docket, old docket)
+  }
+
   var places = Map<(Id, Int), List<Id>>()
-  for entry in tree.entries {
+  for at, entry in tree.entries {
+    invariant every done in tree.entries[..at] {
+      if done.parent is some(parent) {
+        places.get((parent, done.order)) is some(ids) and ids.has(done.id)
+      }
+    }
+
     places.get_or_insert((entry.parent else continue, entry.order), []).push(entry.id)
   }
 
+  if places.all((_, ids) => ids.size <= 1) { return true }
   for _, ids in places {
     if ids.size > 1 { docket.report(:same_birth_order, ids.sorted()) }
   }
+
+  false
 }

@@ -104,6 +104,17 @@ pub fn Tree.add(edit self, entry: Entry) -> Misfit? {
   none
 }
 
+// No two children of one birth parent have the same place, even if one of them was adopted away.
+// It's not one of a Tree's own rules, since the join finds all who share a place by adding them.
+pub spec fn Tree.has_clear_birth_order(self) -> Bool {
+  every later in 0..@entries.size {
+    every earlier in 0..later {
+      @entries[earlier].parent != @entries[later].parent
+        or @entries[earlier].order != @entries[later].order
+    }
+  }
+}
+
 // Whether each person in `line` is the child, by birth or by adoption, of the next one.
 pub spec fn Tree.is_ancestry(self, line: [Size]) -> Bool {
   (every at in line { at < @entries.size }) and every step in 1..line.size {
