@@ -46,11 +46,17 @@ pub fn Docket.versions(self, id: Str) -> List<Entry> {
   versions.keys()
 }
 
+// Whether this is the old edition's entry, or else the one that all who list the person agree on.
+pub spec fn Docket.is_on_record(self, entry: Entry) -> Bool {
+  @old_edition.get(entry.id) == entry or agreed(@readings.of(entry.id)) == entry
+}
+
 // The entry to print for this person, as the questions stand.
 pub fn Docket.entry(self, id: Str) -> Entry? {
   claim result == @old_edition.get(id)
     or every reading in @readings.of(id) { result == reading.entry }
   claim if @old_edition.has(id) { result is not none }
+  claim if result is some(entry) { entry.id == id and @is_on_record(entry) }
 
   if not @held.has(id) and agreed(@readings.of(id)) is some(entry) { return entry }
   try @old_edition.get(id)

@@ -25,6 +25,11 @@ pub fn join(clan: Clan, replies: Returns) -> Edition {
     }
   }
 
+  // Nothing is made up: whatever isn't from the old edition is from a return.
+  claim every printed in result.tree.entries {
+    clan.old_edition.get(printed.id) == printed or any _, listed in replies { listed.has(printed) }
+  }
+
   claim result.tree.has_clear_birth_order()
 
   var docket = Docket(clan, replies)
@@ -35,6 +40,15 @@ pub fn join(clan: Clan, replies: Returns) -> Edition {
     (tree, keepers) = grow(edit docket, clan, everyone)
     report_cycles(edit docket, everyone.filter(id => not tree.has(id)))
     if not is_up_to_date(tree, docket, everyone) { continue }
+
+    prove docket.readings.come_from(replies)
+    prove every printed in tree.entries { docket.is_on_record(printed) }
+    prove every printed in tree.entries {
+      clan.old_edition.get(printed.id) == printed
+        or any _, listed in replies { listed.has(printed) }
+    } by {
+      readings.what_is_agreed_was_returned(docket.readings, replies, printed)
+    }
 
     if check_birth_order(edit docket, tree) { return Edition { tree, keepers, docket } }
   }
@@ -78,9 +92,13 @@ fn are_listed_together(docket: Docket, ids: [Id]) -> Bool {
 
 // Adds each person once their parents are there. That leaves out anyone on or below a cycle.
 fn grow(edit docket: Docket, clan: Clan, everyone: [Id]) -> (Tree, Keepers) {
+  claim every entry in result.0.entries { docket.is_on_record(entry) }
+
   var tree = Tree.new(), keepers = Keepers(clan)
   var ready = everyone.reversed(), waiting_for = Map<Id, List<Id>>()
   while ready.pop() is some(id) {
+    invariant every entry in tree.entries { docket.is_on_record(entry) }
+
     if docket.entry(id) is some(entry) {
       if parent_to_come(entry, tree, docket) is some(parent) {
         waiting_for.get_or_insert(parent, []).push(id)

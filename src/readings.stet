@@ -8,20 +8,31 @@ pub type Returns = Map<BranchId, List<Entry>>
 // What one branch says about one person.
 pub data Reading { branch: BranchId, entry: Entry }
 
+pub spec fn has_returned(replies: Returns, branch: BranchId, entry: Entry) -> Bool {
+  replies.get(branch) is some(listed) and listed.has(entry)
+}
+
 pub type Readings { pub readonly by_person: Map<Id, List<Reading>> }
+  claim every id, found in @by_person {
+    every reading in found { reading.entry.id == id }
+  }
 
 pub fn Readings.new(replies: Returns) -> Readings {
-  // No branch's word is dropped.
-  claim every _, listed in replies {
-    every entry in listed { result.has(entry) }
+  // No branch's word is dropped, made up or credited to another.
+  claim every branch, listed in replies {
+    every entry in listed { result.has(branch, entry) }
   }
+
+  claim result.come_from(replies)
 
   var all = Readings { by_person: Map() }
   branches = replies.keys().sorted()
   for at, branch in branches {
     invariant every done in branches[..at] {
-      every entry in replies[done] { all.has(entry) }
+      every entry in replies[done] { all.has(done, entry) }
     }
+
+    invariant all.come_from(replies)
 
     all.add_return(branch, replies[branch])
   }
@@ -30,18 +41,24 @@ pub fn Readings.new(replies: Returns) -> Readings {
 }
 
 fn Readings.add_return(edit self, branch: BranchId, listed: [Entry]) {
-  claim every entry in listed { @has(entry) }
-  claim every entry: Entry {
-    if (old self).has(entry) { @has(entry) }
+  claim every other: BranchId, entry: Entry {
+    @has(other, entry) == ((old self).has(other, entry) or (other == branch and listed.has(entry)))
   }
 
-  for entry in listed { @add(Reading { branch, entry }) }
+  for at, entry in listed {
+    invariant every other: BranchId, said: Entry {
+      @has(other, said)
+        == ((old self).has(other, said) or (other == branch and listed[..at].has(said)))
+    }
+
+    @add(Reading { branch, entry })
+  }
 }
 
 fn Readings.add(edit self, reading: Reading) {
-  claim @has(reading.entry)
-  claim every entry: Entry {
-    if (old self).has(entry) { @has(entry) }
+  claim every branch: BranchId, entry: Entry {
+    @has(branch, entry)
+      == ((old self).has(branch, entry) or (branch == reading.branch and entry == reading.entry))
   }
 
   @by_person.get_or_insert(reading.entry.id, []).push(reading)
@@ -51,8 +68,15 @@ pub fn Readings.of(self, id: Str) -> [Reading] {
   if @by_person.get(id) is some(found) { found } else { [] }
 }
 
-pub spec fn Readings.has(self, entry: Entry) -> Bool {
-  @by_person.get(entry.id) is some(found) and any reading in found { reading.entry == entry }
+pub spec fn Readings.has(self, branch: BranchId, entry: Entry) -> Bool {
+  @by_person.get(entry.id) is some(found)
+    and any reading in found { reading.branch == branch and reading.entry == entry }
+}
+
+pub spec fn Readings.come_from(self, replies: Returns) -> Bool {
+  every branch: BranchId, entry: Entry {
+    if @has(branch, entry) { has_returned(replies, branch, entry) }
+  }
 }
 
 // The branches whose returns list this person.
@@ -75,6 +99,20 @@ pub fn agreed(readings: [Reading]) -> Entry? {
 
   first = try readings.first()
   if readings.all(reading => reading.entry == first.entry) { first.entry } else { none }
+}
+
+pub proof fn what_is_agreed_was_returned(all: Readings, replies: Returns, entry: Entry) {
+  require all.come_from(replies)
+
+  claim if agreed(all.of(entry.id)) == entry {
+    any _, listed in replies { listed.has(entry) }
+  }
+
+  if agreed(all.of(entry.id)) == entry {
+    first = all.of(entry.id)[0]
+    prove all.has(first.branch, entry)
+    prove has_returned(replies, first.branch, entry)
+  }
 }
 
 pub proof fn the_order_of_replies_settles_nothing(these: [Reading], those: [Reading]) {
