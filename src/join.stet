@@ -5,11 +5,12 @@
 // least one more change, and the old edition alone has no faults, so the rounds come to an end.
 import graph
 import unicode
-import ./clan { Clan }
+import ./clan { BranchId, Clan }
+import ./concern { concerns }
 import ./docket { Docket }
 import ./edition { Edition }
-import ./keepers { Keepers }
-import ./readings { Returns, agreed }
+import ./keepers { Keepers, all_concerned_are_needed }
+import ./readings { Returns, agreed, has_returned }
 import ./tree { Entry, Id, Misfit, Tree }
 
 pub fn join(clan: Clan, replies: Returns) -> Edition {
@@ -30,6 +31,13 @@ pub fn join(clan: Clan, replies: Returns) -> Edition {
     clan.old_edition.get(printed.id) == printed or any _, listed in replies { listed.has(printed) }
   }
 
+  // Silence settles nothing: each branch that a change concerns has returned that very entry.
+  claim every printed in result.tree.entries {
+    clan.old_edition.get(printed.id) == printed or every branch in clan.branches {
+      if concerns(clan, result.tree, branch, printed) { has_returned(replies, branch.id, printed) }
+    }
+  }
+
   claim result.tree.has_clear_birth_order()
 
   var docket = Docket(clan, replies)
@@ -48,6 +56,14 @@ pub fn join(clan: Clan, replies: Returns) -> Edition {
         or any _, listed in replies { listed.has(printed) }
     } by {
       readings.what_is_agreed_was_returned(docket.readings, replies, printed)
+    }
+
+    prove every printed in tree.entries {
+      clan.old_edition.get(printed.id) == printed or every branch in clan.branches {
+        if concerns(clan, tree, branch, printed) { has_returned(replies, branch.id, printed) }
+      }
+    } by {
+      all_concerned_are_needed(keepers, clan, tree, printed)
     }
 
     if check_birth_order(edit docket, tree) { return Edition { tree, keepers, docket } }
@@ -93,11 +109,15 @@ fn are_listed_together(docket: Docket, ids: [Id]) -> Bool {
 // Adds each person once their parents are there. That leaves out anyone on or below a cycle.
 fn grow(edit docket: Docket, clan: Clan, everyone: [Id]) -> (Tree, Keepers) {
   claim every entry in result.0.entries { docket.is_on_record(entry) }
+  claim every entry in result.0.entries { is_confirmed(docket, result.1, entry) }
+  claim result.1.are_for(clan) and result.1.have_placed(result.0, result.0.entries.size)
 
   var tree = Tree.new(), keepers = Keepers(clan)
   var ready = everyone.reversed(), waiting_for = Map<Id, List<Id>>()
   while ready.pop() is some(id) {
     invariant every entry in tree.entries { docket.is_on_record(entry) }
+    invariant every entry in tree.entries { is_confirmed(docket, keepers, entry) }
+    invariant keepers.are_for(clan) and keepers.have_placed(tree, tree.entries.size)
 
     if docket.entry(id) is some(entry) {
       if parent_to_come(entry, tree, docket) is some(parent) {
@@ -113,7 +133,13 @@ fn grow(edit docket: Docket, clan: Clan, everyone: [Id]) -> (Tree, Keepers) {
         continue
       }
 
+      prove is_confirmed(docket, keepers, entry)
       if tree.add(entry) is not none { panic("an entry that's admitted fits") }
+      prove every other in tree.entries {
+        other.parent != entry.id and other.adopted_by != entry.id
+      }
+
+      prove every other in tree.entries { is_confirmed(docket, keepers, other) }
       keepers.add(entry)
     }
 
@@ -121,6 +147,14 @@ fn grow(edit docket: Docket, clan: Clan, everyone: [Id]) -> (Tree, Keepers) {
   }
 
   (tree, keepers)
+}
+
+// Whether the entry is unchanged, or has been returned by every branch that the keepers need.
+spec fn is_confirmed(docket: Docket, keepers: Keepers, entry: Entry) -> Bool {
+  before = docket.old_edition.get(entry.id)
+  before == entry or every branch: BranchId {
+    if keepers.need(branch, entry, before) { docket.readings.has(branch, entry) }
+  }
 }
 
 fn parent_to_come(entry: Entry, tree: Tree, docket: Docket) -> Id? {
@@ -145,6 +179,8 @@ fn check_fit(edit docket: Docket, clan: Clan, tree: Tree, entry: Entry) -> Bool 
 
 // Returns true if every branch that a change concerns has returned it, and otherwise asks them to.
 fn check_confirmed(edit docket: Docket, keepers: Keepers, entry: Entry) -> Bool {
+  claim if result and (old docket).is_on_record(entry) { is_confirmed(docket, keepers, entry) }
+
   witnesses = docket.readings.witnesses(entry.id)
   needed = keepers.needed_for(entry, docket.old_edition.get(entry.id))
   silent = needed.filter(branch => not witnesses.has(branch))

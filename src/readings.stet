@@ -32,8 +32,6 @@ pub fn Readings.new(replies: Returns) -> Readings {
       every entry in replies[done] { all.has(done, entry) }
     }
 
-    invariant all.come_from(replies)
-
     all.add_return(branch, replies[branch])
   }
 
@@ -45,14 +43,7 @@ fn Readings.add_return(edit self, branch: BranchId, listed: [Entry]) {
     @has(other, entry) == ((old self).has(other, entry) or (other == branch and listed.has(entry)))
   }
 
-  for at, entry in listed {
-    invariant every other: BranchId, said: Entry {
-      @has(other, said)
-        == ((old self).has(other, said) or (other == branch and listed[..at].has(said)))
-    }
-
-    @add(Reading { branch, entry })
-  }
+  for entry in listed { @add(Reading { branch, entry }) }
 }
 
 fn Readings.add(edit self, reading: Reading) {
@@ -81,6 +72,10 @@ pub spec fn Readings.come_from(self, replies: Returns) -> Bool {
 
 // The branches whose returns list this person.
 pub fn Readings.witnesses(self, id: Str) -> List<BranchId> {
+  claim every branch: BranchId {
+    result.has(branch) == any reading in @of(id) { reading.branch == branch }
+  }
+
   var branches = @of(id).map(reading => reading.branch)
   branches.dedup()
   branches
@@ -111,7 +106,6 @@ pub proof fn what_is_agreed_was_returned(all: Readings, replies: Returns, entry:
   if agreed(all.of(entry.id)) == entry {
     first = all.of(entry.id)[0]
     prove all.has(first.branch, entry)
-    prove has_returned(replies, first.branch, entry)
   }
 }
 
