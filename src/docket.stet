@@ -24,9 +24,24 @@ pub type Docket {
   // For each held person, the position of the question that they're waiting on.
   pub readonly held: Map<Id, Size> = Map(),
 }
+  claim every _, question in @held { question < @questions.size }
+  // Everyone whom the returns differ on is held.
+  claim every id, said in @readings.by_person { agreed(said) is not none or @held.has(id) }
 
+// It starts with a question about each person whom the returns differ on.
 pub fn Docket.new(clan: Clan, replies: Returns) -> Docket {
-  Docket { old_edition: clan.old_edition, readings: Readings(replies) }
+  all = Readings(replies)
+  disputed = all.by_person.keys().filter(id => agreed(all.of(id)) is none).sorted()
+  var questions = List<Question>(), held = Map<Id, Size>()
+  for at, id in disputed {
+    invariant every done in disputed[..at] { held.has(done) }
+    invariant every _, question in held { question < questions.size }
+
+    held[id] = questions.size
+    questions.push(Question { problem: :disagreement, about: [id] })
+  }
+
+  Docket { old_edition: clan.old_edition, readings: all, questions, held }
 }
 
 // Everyone whom the old edition or a return lists, sorted so that no return comes first.

@@ -6,11 +6,11 @@
 import graph
 import unicode
 import ./clan { BranchId, Clan }
-import ./concern { concerns }
+import ./concern { branch_of, concerns }
 import ./docket { Docket }
 import ./edition { Edition }
-import ./keepers { Keepers, all_concerned_are_needed }
-import ./readings { Returns, agreed, has_returned }
+import ./keepers { Keepers, all_concerned_are_needed, home_is_right }
+import ./readings { Returns, has_returned }
 import ./tree { Entry, Id, Misfit, Tree }
 
 pub fn join(clan: Clan, replies: Returns) -> Edition {
@@ -26,59 +26,64 @@ pub fn join(clan: Clan, replies: Returns) -> Edition {
     }
   }
 
-  // Nothing is made up: whatever isn't from the old edition is from a return.
-  claim every printed in result.tree.entries {
-    clan.old_edition.get(printed.id) == printed or any _, listed in replies { listed.has(printed) }
-  }
-
-  // Silence settles nothing: each branch that a change concerns has returned that very entry.
-  claim every printed in result.tree.entries {
-    clan.old_edition.get(printed.id) == printed or every branch in clan.branches {
-      if concerns(clan, result.tree, branch, printed) { has_returned(replies, branch.id, printed) }
+  // Whatever a branch says is printed, or else that person is held for a question.
+  claim every _, listed in replies {
+    every said in listed {
+      result.tree.get(said.id) == said or result.docket.held.has(said.id)
     }
   }
 
+  claim every printed in result.tree.entries { is_backed(clan, replies, result.tree, printed) }
+  claim every printed in result.tree.entries { is_truly_marked(clan, replies, result, printed) }
   claim result.tree.has_clear_birth_order()
 
   var docket = Docket(clan, replies)
   everyone = docket.everyone()
-  report_disagreements(edit docket, everyone)
   report_namesakes(edit docket, everyone)
   loop {
     (tree, keepers) = grow(edit docket, clan, everyone)
     report_cycles(edit docket, everyone.filter(id => not tree.has(id)))
     if not is_up_to_date(tree, docket, everyone) { continue }
+    if not check_birth_order(edit docket, tree) { continue }
 
-    prove docket.readings.come_from(replies)
-    prove every printed in tree.entries { docket.is_on_record(printed) }
-    prove every printed in tree.entries {
-      clan.old_edition.get(printed.id) == printed
-        or any _, listed in replies { listed.has(printed) }
+    prove every id: Id { docket.entry(id) == tree.get(id) }
+    edition = Edition { tree, keepers, docket }
+    prove every printed in edition.tree.entries {
+      is_backed(clan, replies, edition.tree, printed)
+        and is_truly_marked(clan, replies, edition, printed)
     } by {
-      readings.what_is_agreed_was_returned(docket.readings, replies, printed)
+      each_entry_is_accounted_for(clan, replies, edition, printed)
     }
 
-    prove every printed in tree.entries {
-      clan.old_edition.get(printed.id) == printed or every branch in clan.branches {
-        if concerns(clan, tree, branch, printed) { has_returned(replies, branch.id, printed) }
-      }
-    } by {
-      all_concerned_are_needed(keepers, clan, tree, printed)
-    }
-
-    if check_birth_order(edit docket, tree) { return Edition { tree, keepers, docket } }
+    return edition
   }
+}
+
+// Nothing is made up, and silence settles nothing. An entry that isn't the old edition's is in a
+// return, and in that of every branch that it concerns.
+spec fn is_backed(clan: Clan, replies: Returns, tree: Tree, printed: Entry) -> Bool {
+  if clan.old_edition.get(printed.id) == printed { return true }
+  (any _, listed in replies { listed.has(printed) }) and every branch in clan.branches {
+    if concerns(clan, tree, branch, printed) { has_returned(replies, branch.id, printed) }
+  }
+}
+
+// Whoever is marked as carried over is printed as in the old edition. Anyone else's entry is in a
+// return, and if they belong to a branch, in that branch's.
+spec fn is_truly_marked(clan: Clan, replies: Returns, edition: Edition, printed: Entry) -> Bool {
+  if edition.standing(printed.id) is :carried_over | :held(_) {
+    return clan.old_edition.get(printed.id) == printed
+  }
+
+  if branch_of(clan, edition.tree, printed.id) is some(own) {
+    return has_returned(replies, own, printed)
+  }
+
+  any _, listed in replies { listed.has(printed) }
 }
 
 fn is_up_to_date(tree: Tree, docket: Docket, everyone: [Id]) -> Bool {
   everyone.all(id => docket.entry(id) == tree.get(id))
-}
-
-fn report_disagreements(edit docket: Docket, everyone: [Id]) {
-  for id in everyone {
-    said = docket.readings.of(id)
-    if not said.is_empty() and agreed(said) is none { docket.ask(:disagreement, [id]) }
-  }
 }
 
 // Two branches may each give their own id to a child who passed from one to the other. So ids with
@@ -236,4 +241,24 @@ fn check_birth_order(edit docket: Docket, tree: Tree) -> Bool {
   }
 
   false
+}
+
+proof fn each_entry_is_accounted_for(
+  clan: Clan,
+  replies: Returns,
+  edition: Edition,
+  printed: Entry,
+) {
+  require edition.tree.entries.has(printed), edition.docket.entry(printed.id) == printed
+  require identical(edition.docket.old_edition, clan.old_edition)
+  require edition.docket.readings.come_from(replies)
+  require is_confirmed(edition.docket, edition.keepers, printed), edition.keepers.are_for(clan)
+  require edition.keepers.have_placed(edition.tree, edition.tree.entries.size)
+
+  claim is_backed(clan, replies, edition.tree, printed)
+  claim is_truly_marked(clan, replies, edition, printed)
+
+  all_concerned_are_needed(edition.keepers, clan, edition.tree, printed)
+  home_is_right(edition.keepers, clan, edition.tree, printed.id)
+  readings.what_is_agreed_was_returned(edition.docket.readings, replies, printed)
 }
