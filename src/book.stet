@@ -15,6 +15,10 @@ pub fn render(clan: Clan, edition: Edition) -> Text {
   var sections = List<Section>(), numbers = Map<Id, Int>()
   if shared_section(clan, charts, Set()) is some(section) { sections.push(section) }
   for branch in clan.branches {
+    invariant every section in sections {
+      every row in section.rows { row.role is not :withheld }
+    }
+
     sections.push(Section { title: branch.name, rows: charts.section(branch.head, Set()) })
   }
 
@@ -53,6 +57,8 @@ fn Section.listed(self) -> List<Id> {
 }
 
 fn Book.section(self, section: Section) -> Text {
+  proved require every row in section.rows { @may_show(row) }
+
   is_carried_over = @numbers is not none
     and section.listed().all(id => @edition.standing(id) is :carried_over | :held(_))
   mark = if is_carried_over { " (carried over from the old edition)" } else { "" }
@@ -61,7 +67,14 @@ fn Book.section(self, section: Section) -> Text {
   text
 }
 
+// A proof withholds every row about someone who's held, and no other. The book withholds none.
+spec fn Book.may_show(self, row: Row) -> Bool {
+  (row.role is :withheld) == (@numbers is none and @edition.docket.held.has(row.id))
+}
+
 fn Book.row(self, row: Row) -> Text {
+  proved require @may_show(row)
+
   entry = @edition.tree.entry(row.id)
   match row.role {
     :listed(is_continued) => {
@@ -86,6 +99,9 @@ fn Book.row(self, row: Row) -> Text {
 }
 
 fn Book.cite(self, id: Str) -> Text {
+  // A proof doesn't give the name of a parent who's held.
+  claim if @numbers is none and @edition.docket.held.has(id) { result == "[{id}]" }
+
   name = @edition.tree.entry(id).name
   if @numbers is some(numbers) { return "{name} (no. {numbers[id]})" }
   if @edition.docket.held.has(id) { "[{id}]" } else { "{name} [{id}]" }

@@ -14,6 +14,11 @@ pub type Role =
 // `lines` is the drawing that joins the row to its parent's.
 pub data Row { lines: Text, id: Id, role: Role }
 
+// Whether every row for one of these people, and no other, is left out.
+pub spec fn withholds(rows: [Row], withheld: Set<Id>) -> Bool {
+  every row in rows { (row.role is :withheld) == withheld.has(row.id) }
+}
+
 data Child { id: Id, is_adopted_away: Bool }
 
 pub type Charts { children: Map<Id, List<Child>>, headed_by: Map<Id, Branch> }
@@ -39,6 +44,8 @@ pub fn Charts.is_head(self, id: Str) -> Bool { @headed_by.has(id) }
 
 // The rows of the section that begins with `top`, which is the founder or a branch's head.
 pub fn Charts.section(self, top: Id, withheld: Set<Id>) -> List<Row> {
+  claim withholds(result, withheld)
+
   if withheld.has(top) { return [Row { lines: "", id: top, role: :withheld }] }
   var rows: List<Row> = [Row { lines: "", id: top, role: :listed(false) }]
   @add_children(edit rows, top, "", 2, withheld)
@@ -46,6 +53,8 @@ pub fn Charts.section(self, top: Id, withheld: Set<Id>) -> List<Row> {
   // A continuation's rows go on the end, where this loop comes to them in turn.
   var at = 0
   while at < rows.size {
+    invariant withholds(rows, withheld)
+
     if rows[at].role == :listed(true) {
       id = rows[at].id
       rows.push(Row { lines: "", id, role: :continuation })
@@ -66,8 +75,12 @@ fn Charts.add_children(
   depth: Int,
   withheld: Set<Id>,
 ) {
+  claim if withholds(old rows, withheld) { withholds(rows, withheld) }
+
   children = @children.get(parent) else return
   for at, child in children {
+    invariant if withholds(old rows, withheld) { withholds(rows, withheld) }
+
     is_last = at == children.size - 1
     role = @role(child, depth, withheld)
     rows.push(Row { lines: "{indent}{if is_last { "└─ " } else { "├─ " }}", id: child.id, role })

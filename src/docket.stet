@@ -56,6 +56,9 @@ pub fn Docket.everyone(self) -> List<Id> {
 
 // Each different entry that the returns or the old edition have for this person.
 pub fn Docket.versions(self, id: Str) -> List<Entry> {
+  claim every reading in @readings.of(id) { result.has(reading.entry) }
+  claim if @old_edition.get(id) is some(before) { result.has(before) }
+
   var versions = Set.of(@readings.of(id).map(reading => reading.entry))
   if @old_edition.get(id) is some(before) { versions.add(before) }
   versions.keys()

@@ -2,7 +2,7 @@
 import ./clan { BranchId }
 import ./docket { Docket, Question }
 import ./keepers { Keepers }
-import ./tree { Tree }
+import ./tree { Entry, Id, Tree }
 
 pub data Edition { tree: Tree, keepers: Keepers, docket: Docket }
 
@@ -28,16 +28,37 @@ pub fn Edition.standing(self, id: Str) -> Standing {
 // The branches able to settle a question: those that list the people in it, those that these people
 // or their parents belong to, and those whose word it's waiting for.
 pub fn Edition.addressees(self, question: Question) -> List<BranchId> {
-  var branches = Set<BranchId>()
-  if question.problem is :unconfirmed(silent) { branches.extend(silent) }
-  for id in question.about {
-    branches.extend(@docket.readings.witnesses(id) + @own_branches(id))
-    for entry in @docket.versions(id) {
-      for parent in entry.parents() { branches.extend(@own_branches(parent)) }
+  claim if question.problem is :unconfirmed(silent) {
+    every branch in silent { result.has(branch) }
+  }
+
+  claim every id in question.about {
+    every branch: BranchId {
+      if @has_a_stake(branch, id) { result.has(branch) }
     }
   }
 
+  var branches = Set.of(question.about.flat_map(id => @branches_around(id)))
+  if question.problem is :unconfirmed(silent) { branches.extend(silent) }
   branches.keys().sorted()
+}
+
+fn Edition.branches_around(self, id: Id) -> List<BranchId> {
+  claim every branch: BranchId {
+    if @has_a_stake(branch, id) { result.has(branch) }
+  }
+
+  @docket.readings.witnesses(id)
+    + @own_branches(id)
+    + @docket.versions(id).flat_map(entry => @parents_branches(entry))
+}
+
+fn Edition.parents_branches(self, entry: Entry) -> List<BranchId> {
+  claim every branch: BranchId {
+    if @is_home_to_a_parent(branch, entry) { result.has(branch) }
+  }
+
+  entry.parents().flat_map(id => @own_branches(id))
 }
 
 // A shared ancestor has no branch of their own, so a slip about one of their children isn't sent
@@ -45,4 +66,22 @@ pub fn Edition.addressees(self, question: Question) -> List<BranchId> {
 fn Edition.own_branches(self, id: Str) -> List<BranchId> {
   if not @tree.has(id) { return @docket.readings.witnesses(id) }
   if @keepers.home(id) is some(branch) { [branch] } else { [] }
+}
+
+// Whether a branch lists this person, or is home to them, or to either parent by any account.
+spec fn Edition.has_a_stake(self, branch: BranchId, id: Id) -> Bool {
+  @is_home_to(branch, id)
+    or (@docket.old_edition.get(id) is some(before) and @is_home_to_a_parent(branch, before))
+    or any said in @docket.readings.of(id) {
+      said.branch == branch or @is_home_to_a_parent(branch, said.entry)
+    }
+}
+
+spec fn Edition.is_home_to_a_parent(self, branch: BranchId, entry: Entry) -> Bool {
+  (entry.parent is some(parent) and @is_home_to(branch, parent))
+    or (entry.adopted_by is some(adopter) and @is_home_to(branch, adopter))
+}
+
+spec fn Edition.is_home_to(self, branch: BranchId, id: Id) -> Bool {
+  @tree.has(id) and @keepers.home(id) == branch
 }

@@ -28,5 +28,8 @@ pub fn Received.after(self, found: Found) -> Received {
 pub type Inbox = Map<BranchId, Received>
 
 pub fn returns(inbox: Inbox) -> Returns {
+  // The join gets each branch's last good return, under that branch's name, and nothing else.
+  claim every branch: BranchId { result.get(branch) == inbox.get(branch)?.people }
+
   Map.of_pairs(inbox.filter_map((branch, received) => (branch, try received.people)))
 }

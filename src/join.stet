@@ -37,6 +37,11 @@ pub fn join(clan: Clan, replies: Returns) -> Edition {
   claim every printed in result.tree.entries { is_truly_marked(clan, replies, result, printed) }
   claim result.tree.has_clear_birth_order()
 
+  // The claims about who is asked rest on this.
+  claim every id: Id { result.keepers.home(id) == branch_of(clan, result.tree, id) } by {
+    home_is_right(result.keepers, clan, result.tree, id)
+  }
+
   var docket = Docket(clan, replies)
   everyone = docket.everyone()
   report_namesakes(edit docket, everyone)

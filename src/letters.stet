@@ -14,6 +14,14 @@ import ./wording
 
 // Joins the returns so far, and works out what there is to say to each branch.
 pub fn prepare(clan: Clan, received: Inbox, cutoff: Moment) -> Map<BranchId, Mail> {
+  // A branch is due a reminder for as long as it has no return, or its latest can't be read.
+  claim every branch in clan.branches { result.has(branch.id) }
+  claim every branch, mail in result {
+    if received.get(branch) is some(latest) and (latest.people is none or latest.flaw is not none) {
+      mail.reminder is not none
+    }
+  }
+
   edition = join.join(clan, inbox.returns(received))
   old_charts = Charts(clan, clan.old_edition)
   proofs = book.proofs(clan, edition)
@@ -22,7 +30,8 @@ pub fn prepare(clan: Clan, received: Inbox, cutoff: Moment) -> Map<BranchId, Mai
     for branch in edition.addressees(question) { asked.get_or_insert(branch, []).push(question) }
   }
 
-  Map.of(clan.branches, branch => {
+  var all_mail = Map<BranchId, Mail>()
+  for branch in clan.branches {
     heading = "{clan.title}: to {branch.name} ({branch.id})\nReturns close at {cutoff}.\n\n"
     entries = ReturnFile { people: old_entries(clan, old_charts, branch) }
     owed = Owed { received: received[branch.id], questions: asked.get(branch.id) else [] }
@@ -41,8 +50,10 @@ pub fn prepare(clan: Clan, received: Inbox, cutoff: Moment) -> Map<BranchId, Mai
       none
     }
 
-    (branch.id, Mail { drafts, reminder })
-  })
+    all_mail[branch.id] = Mail { drafts, reminder }
+  }
+
+  all_mail
 }
 
 // What the editors are waiting for from one branch.
