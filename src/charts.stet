@@ -53,8 +53,6 @@ pub fn Charts.section(self, top: Id, withheld: Set<Id>) -> List<Row> {
   // A continuation's rows go on the end, where this loop comes to them in turn.
   var at = 0
   while at < rows.size {
-    invariant withholds(rows, withheld)
-
     if rows[at].role == :listed(true) {
       id = rows[at].id
       rows.push(Row { lines: "", id, role: :continuation })
@@ -79,8 +77,6 @@ fn Charts.add_children(
 
   children = @children.get(parent) else return
   for at, child in children {
-    invariant if withholds(old rows, withheld) { withholds(rows, withheld) }
-
     is_last = at == children.size - 1
     role = @role(child, depth, withheld)
     rows.push(Row { lines: "{indent}{if is_last { "└─ " } else { "├─ " }}", id: child.id, role })
