@@ -37,7 +37,12 @@ pub fn join(clan: Clan, replies: Returns) -> Edition {
   claim every printed in result.tree.entries { is_truly_marked(clan, replies, result, printed) }
   claim result.tree.has_clear_birth_order()
 
-  // The claims about who is asked rest on this.
+  // The claims about who is asked rest on these.
+  claim identical(result.docket.old_edition, clan.old_edition)
+  claim every branch, listed in replies {
+    every said in listed { result.docket.readings.has(branch, said) }
+  }
+
   claim every id: Id { result.keepers.home(id) == branch_of(clan, result.tree, id) } by {
     home_is_right(result.keepers, clan, result.tree, id)
   }
