@@ -5,6 +5,9 @@
   where the command puts letters and looks for a return. It sends no mail.
 - **Who settles a dispute?** Only the branches concerned, by coming to agree. A majority settles
   nothing, and nor does silence. The editors overrule them only by changing the old edition's file.
+- **Does a branch inside another have a say about its ancestors in the outer one?** No. A shared
+  ancestor is one who's in no branch, so the outer branch alone can correct the inner head's father.
+  The inner branch can still stop that, by returning the old entry.
 - **Whom is an adopted person listed under?** The adoptive parent, who fixes their generation. The
   birth parent may be of any generation, and keeps a pointer to them.
 - **What about a second adoption, an heir to two lines, or a child adopted from outside the clan?**
@@ -29,13 +32,17 @@
   about. Changes that depend on a held entry wait with it, and raise no questions of their own.
 - Both sides hear of a change that needs confirming, but only the silent side is reminded.
 - Names have to match exactly, so a simplified and a traditional spelling are a dispute.
-- Ids with the same name and birth parent are questioned as one person, unless one return, or the old
-  edition, lists them all.
+- Ids with the same birth parent and the same name, ignoring case, are questioned as one person,
+  unless one return, or the old edition, lists them all.
+- An unchanged entry is marked as carried over if it's held, or if its own branch doesn't list it. For
+  a shared ancestor, any one branch that descends from them will do. A proof doesn't mark people who
+  are in no branch as carried over.
 - A birth order may have gaps, and is 1 if it's left out. A child who's adopted away keeps their place
   in it. Under the adoptive parent they come after that parent's own children.
 - A return can't remove anyone from the old edition, or add an ancestor above its founder.
 - An old edition that has a fault is refused at the start. Each branch's head has to be in it.
-- A return with an unknown field or a bad value is refused whole, and the branch is told why.
+- A return with an unknown field or a bad value is refused whole, and the branch is told why. It's
+  reminded until it sends a good one, even if it deletes the bad one.
 - A branch gets proofs once it has sent a return, and a new one whenever its proof changes.
 - A request, a list of questions or a reminder starts the wait for the next reminder. A branch whose
   folder can't be read gets no letters meanwhile.

@@ -43,22 +43,55 @@ that a file in `work` is damaged or couldn't be saved.
 
 ## What's proved
 
-- In the joined tree, each id is one person, and nobody is their own ancestor by any mix of birth
-  and adoption. Each child is one generation after the parent they're listed under. An adopted
-  person's birth parent and adoptive parent are both in the tree.
-- The join loses nobody in the old edition. For anyone whom a return lists, the tree has that very
-  entry, or the old edition's, or leaves a new person out. So no reply wins over one that differs,
-  whichever came first. The join repeats until a check of its tree passes, and these two rest on
-  that check. That it ends, and that it accepts good returns, is only tested.
-- A damaged or deleted return leaves the branch's last good one in force.
+**The tree.** Each id is one person, and nobody is their own ancestor by any mix of birth and
+adoption. Each child is one generation after the parent they're listed under. An adopted person's
+birth parent and adoptive parent are both in the tree.
+
+**The join,** for any old edition and any returns:
+- Nothing is made up. Each entry is the old edition's, or is in a return.
+- Silence settles nothing. A new or changed entry has been returned, exactly, by every branch that
+  it concerns, as [src/concern.stet](src/concern.stet) defines that.
+- No reply wins over one that differs, whichever came first. For anyone whom a return lists, the tree
+  has that very entry. Or else they're held for a question, and the tree has the old edition's entry
+  or leaves a new person out.
+- Nobody in the old edition is lost.
+- No two children of one birth parent share a place in the birth order.
+- Whoever counts as carried over has the old edition's entry. Anyone else's entry is in a return,
+  and if they belong to a branch, in that branch's.
+
+The join repeats until its tree passes two checks, which run on every call: that the tree is up to
+date with the questions, and that its birth order is clear. These proofs rest on those checks. That
+the join ends, and that it accepts a good change, is only tested.
+
+**The letters.**
+- A question is addressed to each branch whose word it waits for, each that lists someone in it, and
+  the branches that those people and both their parents belong to, by any account. Finding the
+  branch of someone who's held out of the tree is only tested. So is putting the question in those
+  branches' letters.
+- In a proof, every row about someone who's held is one that's withheld, and no other row is. Leaving
+  out the people below them, and their names from other rows, is only tested.
+- Once a return is found to be damaged or deleted, the branch's last good one stays in force, and
+  is the one that's picked out for the join. Reading and saving the returns is only tested.
+- A branch's mail has a reminder for as long as it has no return, or its latest can't be read.
 - The choice of the next letter never replaces an unsent one or reuses a number. Given that a branch
   owes a reply, it picks a reminder only when the wait is over, and then always has a letter to send.
 
+The proofs stop short of the printed text and of edition.json, and say nothing about the share, the
+disk or the tasks.
+
 ## What's only tested
 
-- Which branches must confirm a change, get a question or owe a reply; birth order; spotting one
-  person under two ids; and that reordering the returns changes nothing at all. The join is also
-  tried on generated returns.
-- The text of the book, with its numbers and marks, and of the letters and proofs.
-- The whole command, on a simulated share and disk, with hung folders, lost calls and power cuts.
+On generated clans, with adoptions, nested branches and lines with no branch, against the slow rules
+in [src/model.tests](src/model.tests):
+- A sound change needs no branch that it doesn't concern, and a question goes to no other branches.
+- Each branch's letters have just its questions and its proof, and it's reminded if it owes an answer.
+- The book's text marks just the people and sections that are carried over, new or corrected.
+- A proof's text has all of its sections that's settled, and nothing else.
+- Reordering the returns changes nothing at all, and the next edition accepts the joined tree.
+
+In other ways:
+- The book's numbers, on generated trees.
+- Which question a fault raises, spotting one person under two ids, and the wording, on examples.
+- The whole command, on a simulated share and disk, with hung folders, refusals, lost calls and power
+  cuts. The thorough run tries about half of its single faults.
 - The built program, on the demo and on 60 branches with 120,000 people.
