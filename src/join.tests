@@ -48,7 +48,26 @@ test "a disputed name doesn't hold back the children, or hide their faults" {
     Entry { ..printed("e1"), name: "Other" },
   ])
   expect edition.tree.has("x")
-  expect edition.docket.questions.map(question => question.about) == [["e1"], ["y"]]
+  expect edition.subjects() == [["e1"], ["y"]]
+}
+
+// Whom each question is about.
+fn Edition.subjects(self) -> List<List<Id>> { @docket.questions.map(question => question.about) }
+
+test "a dispute over a father's birth order doesn't keep his son's adoption from being asked about" {
+  adopted = Entry { ..child("x", 3, "e", 3), adopted_by: "w" }
+  edition = joined(east: [printed("e")], west: [adopted], south: [child("e", 2, "root", 4)])
+  expect edition.subjects() == [["e"], ["x"]]
+  expect edition.docket.questions[1].problem == :unconfirmed(["east"])
+}
+
+test "a dispute doesn't hide a wrong generation, a clash or a cycle that it has no bearing on" {
+  reordered = [child("e1", 3, "e", 3)]
+  expect joined([printed("e1"), child("x", 9, "e1")], reordered).subjects() == [["e1"], ["x"]]
+  expect joined([printed("e1"), child("e", 4, "e1")], reordered).subjects() == [["e1"], ["e", "e1"]]
+
+  adopted = [Entry { ..printed("e1"), adopted_by: "w" }]
+  expect joined([printed("e1"), child("x", 3, "e")], adopted).subjects() == [["e1"], ["e1", "x"]]
 }
 
 test "a branch that counts every generation wrongly gets one question" {
