@@ -375,3 +375,40 @@ test "a sound change is printed just when every branch that it concerns has retu
     }
   }
 }
+
+fn Edition.has_asked(self, wanted: Question) -> Bool {
+  @docket.questions.any(question => {
+    question.about == wanted.about and match wanted.problem {
+      :wrong_generation(_, _) => question.problem is :wrong_generation(_, _)
+      else => question.problem == wanted.problem
+    }
+  })
+}
+
+// Each outcome is joined with no dispute in it, so what's held back has no say in the verdict.
+test "a question that would stand however a dispute ends is asked while it's open" (seed: u64) {
+  var rng = random.new(seed)
+  chens = trial.draw_clan(edit rng)
+  for _ in 0..10 {
+    change = trial.draw_entry(edit rng, chens.old_edition.entries)
+    sender = chens.branches[rng.below(chens.branches.size)].id
+    var returns = Returns()
+    returns[sender] = [change]
+    [question] = join(chens, returns).docket.questions else continue
+
+    for _ in 0..20 {
+      rival = trial.draw_entry(edit rng, chens.old_edition.entries)
+      before = chens.old_edition.get(rival.id) else continue
+      if rival == before or rival.id == change.id { continue }
+      other_outcome = trial.amended(chens, rival) else continue
+      if not join(other_outcome, returns).has_asked(question) { continue }
+
+      var disputed = copy returns
+      for side in [before, rival] {
+        disputed.get_or_insert(chens.branches[rng.below(chens.branches.size)].id, []).push(side)
+      }
+
+      expect join(chens, disputed).has_asked(question)
+    }
+  }
+}

@@ -91,6 +91,13 @@ pub fn draw_entry(edit rng: Rng, people: [Entry]) -> Entry {
   entry
 }
 
+// The clan as it would be with this entry, and those below it recounted, unless that has a fault.
+pub fn amended(chens: Clan, entry: Entry) -> Clan? {
+  var people = copy chens.old_edition.entries
+  for each in [entry] + recounted(people, entry) { put(edit people, each) }
+  Clan.of(ClanFile { title: chens.title, branches: chens.branches, people }) catch _ { return none }
+}
+
 // Replaces the entry that has this one's id, or adds it.
 pub fn put(edit people: List<Entry>, entry: Entry) {
   people.retain(other => other.id != entry.id)
