@@ -29,7 +29,8 @@
   concerns the branches of the parents before and after it. For a shared ancestor that's every branch
   that descends from them. On a line with no branch, any one's uncontested word is enough.
 - An entry is held back whole, even if only the name is in dispute. So is everyone that a question is
-  about. Changes that depend on a held entry wait with it, and raise no questions of their own.
+  about. A change whose fault would be mended by some account of a held entry waits with that entry,
+  and raises no question of its own. Any other fault is asked about at once.
 - Both sides hear of a change that needs confirming, but only the silent side is reminded.
 - Names have to match exactly, so a simplified and a traditional spelling are a dispute.
 - Ids with the same birth parent and the same name, ignoring case, are questioned as one person,

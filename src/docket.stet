@@ -95,20 +95,16 @@ pub fn Docket.ask(edit self, problem: Problem, about: [Id]) {
   @questions.push(Question { problem, about })
 }
 
-// Like `ask`, for a fault in how entries fit together. If one of those people, or of the `others`
-// that they were checked against, is held out of the place that a return gives them, the fault may
-// only follow from that. Then the changes wait on the earlier question, so that one mistake doesn't
-// raise a question about every descendant.
-pub fn Docket.report(edit self, problem: Problem, about: [Id], others: [Id] = []) {
-  cause = (about + others).first_where(id => @is_displaced(id)) else return @ask(problem, about)
-  question = @held[cause]
+// Like `ask`, unless the fault may only follow from someone's being held. Then the changes wait on
+// the question about that `cause`, so that one mistake doesn't raise one about every descendant.
+pub fn Docket.report(edit self, problem: Problem, about: [Id], cause: Id?) {
+  question = @held[cause else return @ask(problem, about)]
   for id in about {
     if @is_changed(id) { @held[id] = question }
   }
 }
 
-fn Docket.is_displaced(self, id: Str) -> Bool {
-  if not @held.has(id) { return false }
-  before = @old_edition.get(id) else return true
-  @readings.of(id).any(reading => Entry { ..reading.entry, name: before.name } != before)
+// The first of these people who is held, and has a version that would mend a fault.
+pub fn Docket.find_cause(self, suspects: [Id], would_mend: fn(Entry) -> Bool) -> Id? {
+  try suspects.first_where(id => @held.has(id) and @versions(id).any(would_mend))
 }

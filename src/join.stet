@@ -52,7 +52,7 @@ pub fn join(clan: Clan, replies: Returns) -> Edition {
   report_namesakes(edit docket, everyone)
   loop {
     (tree, keepers) = grow(edit docket, clan, everyone)
-    report_cycles(edit docket, everyone.filter(id => not tree.has(id)))
+    report_cycles(edit docket, tree, everyone.filter(id => not tree.has(id)))
     if not is_up_to_date(tree, docket, everyone) { continue }
     if not check_birth_order(edit docket, tree) { continue }
 
@@ -185,7 +185,10 @@ fn check_fit(edit docket: Docket, clan: Clan, tree: Tree, entry: Entry) -> Bool 
     :already_listed => panic("each person is added once")
     :no_birth_parent => docket.ask(:no_birth_parent, [entry.id])
     :adopted_by_birth_parent => docket.ask(:adopted_by_birth_parent, [entry.id])
-    :parent_missing(parent) => docket.report(:unknown_parent(parent), [entry.id], [parent])
+    :parent_missing(parent) => {
+      cause = docket.find_cause([parent], _ => true)
+      docket.report(:unknown_parent(parent), [entry.id], cause)
+    }
     :wrong_generation(under) => report_generation(edit docket, entry, tree.entry(under))
   }
 
@@ -197,11 +200,17 @@ fn check_confirmed(edit docket: Docket, keepers: Keepers, entry: Entry) -> Bool 
   claim if result and (old docket).is_on_record(entry) { is_confirmed(docket, keepers, entry) }
 
   witnesses = docket.readings.witnesses(entry.id)
-  needed = keepers.needed_for(entry, docket.old_edition.get(entry.id))
-  silent = needed.filter(branch => not witnesses.has(branch))
+  before = docket.old_edition.get(entry.id)
+  silent = keepers.needed_for(entry, before).filter(branch => not witnesses.has(branch))
   if silent.is_empty() { return true }
 
-  docket.report(:unconfirmed(silent), [entry.id], entry.parents())
+  // Their word may be needed only because a parent's move to another branch is held.
+  cause = docket.find_cause(entry.parents(), moved => {
+    needed = keepers.needed_after(moved, entry, before) else return false
+    needed.all(branch => witnesses.has(branch))
+  })
+
+  docket.report(:unconfirmed(silent), [entry.id], cause)
   false
 }
 
@@ -211,10 +220,15 @@ fn report_generation(edit docket: Docket, child: Entry, parent: Entry) {
     and before.generation == child.generation
     and before.listed_under() == parent.id
   about: List<Id> = if stands_as_before { [parent.id, child.id] } else { [child.id] }
-  docket.report(:wrong_generation(child, parent), about, [parent.id])
+  cause = docket.find_cause([parent.id, child.id], version => {
+    if version.id == parent.id { return child.generation - 1 == version.generation }
+    version.listed_under() != parent.id or version.generation - 1 == parent.generation
+  })
+
+  docket.report(:wrong_generation(child, parent), about, cause)
 }
 
-fn report_cycles(edit docket: Docket, left_out: [Id]) {
+fn report_cycles(edit docket: Docket, tree: Tree, left_out: [Id]) {
   var links = List<(Id, Id)>()
   for id in left_out {
     entry = docket.entry(id) else continue
@@ -223,7 +237,11 @@ fn report_cycles(edit docket: Docket, left_out: [Id]) {
 
   own_parents = Set.of(links.filter(((id, parent)) => id == parent).map(link => link.0))
   for group in graph.strongly_connected_components(left_out, links) {
-    if group.size > 1 or own_parents.has(group[0]) { docket.report(:own_ancestor, group.sorted()) }
+    if group.size == 1 and not own_parents.has(group[0]) { continue }
+
+    about = group.sorted()
+    cause = docket.find_cause(about, version => parent_to_come(version, tree, docket) is none)
+    docket.report(:own_ancestor, about, cause)
   }
 }
 
@@ -246,8 +264,15 @@ fn check_birth_order(edit docket: Docket, tree: Tree) -> Bool {
   }
 
   if places.all((_, ids) => ids.size <= 1) { return true }
-  for _, ids in places {
-    if ids.size > 1 { docket.report(:same_birth_order, ids.sorted()) }
+  for (parent, order), ids in places {
+    if ids.size <= 1 { continue }
+
+    // If three share a place, it isn't cleared by one who leaves.
+    cause = docket.find_cause(ids, version => {
+      ids.size == 2 and (version.parent != parent or version.order != order)
+    })
+
+    docket.report(:same_birth_order, ids.sorted(), cause)
   }
 
   false

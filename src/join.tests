@@ -70,6 +70,30 @@ test "a dispute doesn't hide a wrong generation, a clash or a cycle that it has 
   expect joined([printed("e1"), child("x", 3, "e")], adopted).subjects() == [["e1"], ["e1", "x"]]
 }
 
+test "two new children in one place are asked about, even if the place's old holder may leave it" {
+  east = [child("e1", 3, "e", 3), child("x", 3, "e"), child("y", 3, "e")]
+  expect joined(east, [printed("e1")]).subjects() == [["e1"], ["e1", "x", "y"]]
+}
+
+test "a disputed adoptee's new child waits for the dispute, unless a third branch is needed too" {
+  born = child("x", 4, "e2")
+  waiting = joined(east: [printed("e2")], west: [adopted_e2(), born])
+  expect waiting.asks_only(:disagreement, ["e2"]) and waiting.docket.held.has("x")
+
+  given_away = Entry { ..born, adopted_by: "s1" }
+  expect joined([printed("e2")], [adopted_e2(), given_away]).subjects() == [["e2"], ["x"]]
+}
+
+test "a father's new generation waits for a dispute over his son, if one side of it fits" {
+  lowered = Entry { ..printed("w1"), generation: 4, adopted_by: "s1" }
+  chens =
+    sample.valid(ClanFile { ..sample.file(), people: sample.file().people + [child("x", 4, "w1")] })
+  for son in [child("x", 5, "w1"), child("x", 3, "w", 2)] {
+    edition = joined_to(chens, [child("x", 4, "w1")], [lowered, son], [lowered])
+    expect edition.asks_only(:disagreement, ["x"]) and edition.docket.held.has("w1")
+  }
+}
+
 test "a branch that counts every generation wrongly gets one question" {
   edition = joined(east: [child("e", 3, "root"), child("e1", 4, "e"), child("x", 5, "e1")])
   expect edition.asks_only(:wrong_generation(child("e", 3, "root"), printed("root")), ["e"])
@@ -408,6 +432,9 @@ test "a question that would stand however a dispute ends is asked while it's ope
         disputed.get_or_insert(chens.branches[rng.below(chens.branches.size)].id, []).push(side)
       }
 
+      // A return that lists both namesakes has answered that question.
+      lists_all = question.about.all(id => model.listing(disputed, id).has(sender))
+      if question.problem is :perhaps_one_person and lists_all { continue }
       expect join(chens, disputed).has_asked(question)
     }
   }

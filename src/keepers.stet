@@ -93,9 +93,11 @@ pub fn Keepers.add(edit self, entry: Entry) {
 // The branch that this person is listed in. It's none above the heads, and on a line that has none.
 pub fn Keepers.home(self, id: Str) -> BranchId? { try @homes.get(id) }
 
-fn Keepers.home_for(self, entry: Entry) -> BranchId? {
+fn Keepers.home_for(self, entry: Entry) -> BranchId? { @home_given(@homes, entry) }
+
+fn Keepers.home_given(self, homes: Map<Id, BranchId>, entry: Entry) -> BranchId? {
   if @headed_by.get(entry.id) is some(branch) { return branch }
-  @home(try entry.listed_under())
+  try homes.get(try entry.listed_under())
 }
 
 // A person's own branch, or for a shared ancestor, every branch that descends from them.
@@ -114,13 +116,41 @@ fn Keepers.home_or_descendants(self, id: Str, home: BranchId?) -> List<BranchId>
 pub fn Keepers.needed_for(self, entry: Entry, old_entry: Entry?) -> List<BranchId> {
   claim every branch: BranchId { result.has(branch) == @need(branch, entry, old_entry) }
 
-  var needed = Set.of(@home_or_descendants(entry.id, @home_for(entry)))
+  @needed_given(@homes, entry, old_entry)
+}
+
+// The branches that would be needed if one of the entry's parents were listed as in `moved`. It's
+// none unless that's known to put the parent in a branch.
+pub fn Keepers.needed_after(
+  self,
+  moved: Entry,
+  entry: Entry,
+  old_entry: Entry?,
+) -> List<BranchId>? {
+  var homes = Map.of_pairs(entry.parents().filter_map(id => (id, try @home(id))))
+
+  // Whoever they'd be listed under may have yet to be added.
+  homes[moved.id] = @home_for(moved) else try @home_given(@old_homes, moved)
+  @needed_given(homes, entry, old_entry)
+}
+
+fn Keepers.needed_given(
+  self,
+  homes: Map<Id, BranchId>,
+  entry: Entry,
+  old_entry: Entry?,
+) -> List<BranchId> {
+  claim every branch: BranchId {
+    result.has(branch) == @need_given(homes, branch, entry, old_entry)
+  }
+
+  var needed = Set.of(@home_or_descendants(entry.id, @home_given(homes, entry)))
   if old_entry is some(before) {
     if before.has_same_links(entry) { return needed.keys().sorted() }
     needed.extend(@of_parents(before, @old_homes))
   }
 
-  needed.extend(@of_parents(entry, @homes))
+  needed.extend(@of_parents(entry, homes))
   needed.keys().sorted()
 }
 
@@ -178,10 +208,20 @@ spec fn Keepers.include_for_a_parent(
 }
 
 pub spec fn Keepers.need(self, branch: BranchId, entry: Entry, old_entry: Entry?) -> Bool {
-  if @include(branch, entry.id, @home_for(entry)) { return true }
-  before = old_entry else return @include_for_a_parent(branch, entry, @homes)
+  @need_given(@homes, branch, entry, old_entry)
+}
+
+spec fn Keepers.need_given(
+  self,
+  homes: Map<Id, BranchId>,
+  branch: BranchId,
+  entry: Entry,
+  old_entry: Entry?,
+) -> Bool {
+  if @include(branch, entry.id, @home_given(homes, entry)) { return true }
+  before = old_entry else return @include_for_a_parent(branch, entry, homes)
   not before.has_same_links(entry)
-    and (@include_for_a_parent(branch, entry, @homes)
+    and (@include_for_a_parent(branch, entry, homes)
       or @include_for_a_parent(branch, before, @old_homes))
 }
 
