@@ -1,6 +1,7 @@
 import ./correspondence { Topic }
 import ./model
 import ./readings { Returns }
+import ./sample { child, printed }
 import ./trial
 
 // A flaw stands for a later return that couldn't be read.
@@ -67,4 +68,15 @@ test "branches that return their old entries raise no question, and confirm thei
     if model.speakers(chens, chens.old_edition, entry.id).is_empty() { continue }
     expect edition.standing(entry.id) == :confirmed
   }
+}
+
+test "a branch hears that its entries wait for another's answer, and isn't reminded of it" {
+  var returns = Returns()
+  returns["east"] = [Entry { ..printed("e2"), generation: 5, adopted_by: "x" }]
+  returns["west"] = [child("x", 9, "w1")]
+  mail = prepare(sample.chens(), inbox_of(sample.chens(), returns, none), Moment.epoch())["east"]
+  draft = mail.drafts.first_where(each => each.topic == :questions) else panic("there's a draft")
+  expect not draft.text.contains("no open questions about your people")
+  expect draft.text.contains("E2 [e2]") and draft.text.contains("X [x] is in generation 9")
+  expect draft.digest != "" and mail.reminder is none
 }
