@@ -53,6 +53,34 @@ test "in any clan, each branch gets its own questions and proof, and is reminded
   }
 }
 
+fn expect_no_surprise(chens: Clan, returns: Returns) {
+  edition = join.join(chens, returns)
+  for branch, mail in prepare(chens, inbox_of(chens, returns, none), Moment.epoch()) {
+    draft = mail.drafts.first_where(each => each.topic == :questions) else panic("there's a draft")
+    var has_any_held = false
+    for id, at in edition.docket.held {
+      is_its_own = edition.tree.has(id) and model.branch_of(chens, edition.tree, id) == branch
+      if not is_its_own and not model.listing(returns, id).has(branch) { continue }
+
+      has_any_held = true
+      expect draft.text.contains(wording.question(edition, edition.docket.questions[at]))
+        or draft.text.contains("[{id}]")
+    }
+
+    // An empty digest would keep the letter from being sent.
+    has_news = has_any_held or draft.text.contains("Asked of")
+    expect draft.text.contains("no open questions about your people") == not has_news
+    expect (draft.digest != "") == has_news
+  }
+}
+
+test "in any clan, a branch hears of whatever holds back a person that it has or lists" (
+  seed: u64,
+) {
+  drawn = trial.draw(seed)
+  for returns in drawn.rounds { expect_no_surprise(drawn.clan, returns) }
+}
+
 test "branches that return their old entries raise no question, and confirm their people" (
   seed: u64,
 ) {
