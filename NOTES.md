@@ -31,6 +31,8 @@
 - An entry is held back whole, even if only the name is in dispute. So is everyone that a question is
   about. A change whose fault would be mended by some account of a held entry waits with that entry,
   and raises no question of its own. Any other fault is asked about at once.
+- A branch that has or lists someone who waits like that, and isn't asked the question, is told so in
+  its list of questions. It isn't reminded of it.
 - Both sides hear of a change that needs confirming, but only the silent side is reminded.
 - Names have to match exactly, so a simplified and a traditional spelling are a dispute.
 - Ids with the same birth parent and the same name, ignoring case, are questioned as one person,

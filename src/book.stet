@@ -124,12 +124,11 @@ fn appendix(edition: Edition) -> Text {
   docket = edition.docket
   if docket.questions.is_empty() { return "" }
 
-  waiting = docket.held.keys().sorted().group_by(id => docket.held[id])
+  waiting = docket.waiting()
   var text = "\n## Questions left open\n"
   for at, question in docket.questions {
     text.add("\n{at + 1}. {wording.question(edition, question)}")
     for id in waiting.get(at) else continue {
-      if question.about.has(id) { continue }
       for reading in docket.readings.of(id) {
         text.add("   Held back with it, from {reading.branch}: ")
         text.add("{wording.describe(edition, reading.entry)}\n")

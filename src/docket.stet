@@ -87,6 +87,12 @@ pub fn Docket.is_changed(self, id: Str) -> Bool {
   entry != before
 }
 
+// For a question's position, those who are held back with it, though it isn't about them.
+pub fn Docket.waiting(self) -> Map<Size, List<Id>> {
+  ids = @held.keys().filter(id => not @questions[@held[id]].about.has(id))
+  ids.sorted().group_by(id => @held[id])
+}
+
 pub fn Docket.ask(edit self, problem: Problem, about: [Id]) {
   for id in about {
     if not @held.has(id) { @held[id] = @questions.size }

@@ -43,6 +43,30 @@ pub fn Edition.addressees(self, question: Question) -> List<BranchId> {
   branches.keys().sorted()
 }
 
+// A question that a branch isn't asked, and those of its people who are held back with it.
+pub data Delay { question: Question, people: List<Id> }
+
+// The delays of each branch that has any. Its people are those that it has or lists.
+pub fn Edition.delays(self) -> Map<BranchId, List<Delay>> {
+  var delays = Map<BranchId, List<Delay>>()
+  for at, waiting in @docket.waiting() {
+    question = @docket.questions[at]
+    asked = @addressees(question)
+    var by_branch = Map<BranchId, List<Id>>()
+    for id in waiting {
+      for branch in Set.of(@docket.readings.witnesses(id) + @own_branches(id)) {
+        if not asked.has(branch) { by_branch.get_or_insert(branch, []).push(id) }
+      }
+    }
+
+    for branch, people in by_branch {
+      delays.get_or_insert(branch, []).push(Delay { question, people })
+    }
+  }
+
+  delays
+}
+
 fn Edition.branches_around(self, id: Id) -> List<BranchId> {
   claim every branch: BranchId {
     if @has_a_stake(branch, id) { result.has(branch) }

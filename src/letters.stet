@@ -5,7 +5,7 @@ import ./charts { Charts }
 import ./clan { Branch, BranchId, Clan }
 import ./correspondence { Draft, Mail }
 import ./docket { Question }
-import ./edition { Edition }
+import ./edition { Delay, Edition }
 import ./inbox { Inbox, Received }
 import ./join
 import ./share { ReturnFile }
@@ -25,6 +25,7 @@ pub fn prepare(clan: Clan, received: Inbox, cutoff: Moment) -> Map<BranchId, Mai
   edition = join.join(clan, inbox.returns(received))
   old_charts = Charts(clan, clan.old_edition)
   proofs = book.proofs(clan, edition)
+  delays = edition.delays()
   var asked = Map<BranchId, List<Question>>()
   for question in edition.docket.questions {
     for branch in edition.addressees(question) { asked.get_or_insert(branch, []).push(question) }
@@ -34,7 +35,12 @@ pub fn prepare(clan: Clan, received: Inbox, cutoff: Moment) -> Map<BranchId, Mai
   for branch in clan.branches {
     heading = "{clan.title}: to {branch.name} ({branch.id})\nReturns close at {cutoff}.\n\n"
     entries = ReturnFile { people: old_entries(clan, old_charts, branch) }
-    owed = Owed { received: received[branch.id], questions: asked.get(branch.id) else [] }
+    owed = Owed {
+      received: received[branch.id],
+      questions: asked.get(branch.id) else [],
+      delays: delays.get(branch.id) else [],
+    }
+
     var drafts: List<Draft> = [
       Draft(:request, heading + request(branch)),
       Draft(:old_entries, json.pretty(json.encode(entries)) + "\n"),
@@ -56,8 +62,8 @@ pub fn prepare(clan: Clan, received: Inbox, cutoff: Moment) -> Map<BranchId, Mai
   all_mail
 }
 
-// What the editors are waiting for from one branch.
-data Owed { received: read Received, questions: [Question] }
+// What the editors are waiting for from one branch, and from others on its behalf.
+data Owed { received: read Received, questions: [Question], delays: [Delay] }
 
 // A branch that has given its word isn't reminded of another's silence.
 fn Owed.is_due_from(self, branch: BranchId) -> Bool {
@@ -75,24 +81,38 @@ fn Owed.text(self, edition: Edition) -> Text {
   }
 
   if @received.people is none { text.add("\n{no_return_yet}") }
-  if @questions.is_empty() {
+  if @questions.is_empty() and @delays.is_empty() {
     return text + "\nThere are no open questions about your people.\n"
   }
 
-  text.add("\nTo answer, replace your return.json. What's still open at the close is printed as\n")
-  text.add("in the old edition, or left out if it's new.\n")
+  if not @questions.is_empty() { text.add("\n{about_questions}") }
   for at, question in @questions {
     text.add("\n{at + 1}. {wording.question(edition, question)}")
   }
 
+  if not @delays.is_empty() { text.add("\n{about_delays}") }
+  for delay in @delays { text.add("\n*  {wording.delay(edition, delay)}") }
   text
 }
 
-// It's empty if there's nothing to ask.
+// It's empty if there's nothing to ask or tell.
 fn Owed.gist(self, edition: Edition) -> Text {
   (@received.flaw else "")
     + @questions.map(question => wording.gist(edition, question)).sorted().join("")
+    + @delays.map(delay => wording.delay_gist(edition, delay)).sorted().join("")
 }
+
+const about_questions = """
+  To answer, replace your return.json. What's still open at the close is printed as
+  in the old edition, or left out if it's new.
+
+  """
+
+const about_delays = """
+  You needn't answer the questions below, which are for other branches. But if one is still open at
+  the close, those that it holds back are printed as in the old edition, or left out if they're new.
+
+  """
 
 const about_proofs = """
   This is a proof of the parts that are settled so far, and replaces any earlier one. If anything in

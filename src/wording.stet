@@ -1,7 +1,7 @@
 // Puts a question into words, for the letters and for the book's appendix.
 import json
 import ./docket { Question }
-import ./edition { Edition }
+import ./edition { Delay, Edition }
 import ./tree { Entry }
 
 // Says what's wrong, what each source has, what would settle it and who is asked.
@@ -28,6 +28,17 @@ pub fn gist(edition: Edition, asked: Question) -> Text {
   }
 
   what + versions.sorted().join("")
+}
+
+// Says what the question is, who has it, and whom it holds back.
+pub fn delay(edition: Edition, delayed: Delay) -> Text {
+  asked = edition.addressees(delayed.question).join(", ")
+  people = delayed.people.map(id => "   - {person(edition, id)}\n").join("")
+  "{problem(edition, delayed.question)}\n   It's been put to {asked}, and holds back:\n{people}"
+}
+
+pub fn delay_gist(edition: Edition, delayed: Delay) -> Text {
+  gist(edition, delayed.question) + json.encode(delayed.people)
 }
 
 fn problem(edition: Edition, asked: Question) -> Text {

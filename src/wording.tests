@@ -16,6 +16,23 @@ test "a dispute names what differs, and who says what" {
     """
 }
 
+fn delay_of(east: [Entry]) -> (Text, Text) {
+  edition = joined(east, [child("x", 9, "w1")])
+  [delayed] = edition.delays()["east"] else panic("east waits for one question")
+  (delay(edition, delayed), delay_gist(edition, delayed))
+}
+
+test "a delay names the question, who has it and whom it holds back, and is told again if it grows" {
+  adopted = Entry { ..printed("e2"), generation: 5, adopted_by: "x" }
+  expect delay_of([adopted]).0 == """
+    X [x] is in generation 9, but is listed under W1 [w1], who is in generation 3.
+       It's been put to west, and holds back:
+       - E2 [e2]
+
+    """
+  expect delay_of([adopted]).1 != delay_of([adopted, child("y", 6, "e2")]).1
+}
+
 fn headline(east: [Entry]) -> Text { worded(joined(east)).lines()[0] }
 
 test headline {
