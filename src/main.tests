@@ -176,6 +176,14 @@ test "a return with a misspelled field is refused whole, even once it's deleted"
   })
 }
 
+test "a name that ends in a full-width space is sent back, and isn't printed as a correction" {
+  with_share(() => {
+    reply("east", [printed("e"), Entry { ..printed("e1"), name: "E1\u{3000}" }])
+    expect not finish(start_command(ten_days)).contains("(corrected)")
+    expect latest("east", "questions").contains("people[1]")
+  })
+}
+
 test "a run is refused if it can't start safely" {
   with_share(() => {
     first = start_command(ten_days)
