@@ -34,6 +34,7 @@
 - A branch that has or lists someone who waits like that, and isn't asked the question, is told so in
   its list of questions. It isn't reminded of it.
 - Both sides hear of a change that needs confirming, but only the silent side is reminded.
+- A person's name or id can't begin or end with a space of any kind, such as a full-width one.
 - Names have to match exactly, so a simplified and a traditional spelling are a dispute.
 - Ids with the same birth parent and the same name, ignoring case, are questioned as one person,
   unless one return, or the old edition, lists them all.

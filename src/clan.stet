@@ -65,6 +65,10 @@ fn plant(people: [Entry]) -> Tree {
   var by_id = Map<Text, Entry>(), links = List<(Text, Text)>()
   for entry in people {
     if by_id.has(entry.id) { refuse(describe(entry.id, :already_listed)) }
+    if entry.padded_label() is some(label) {
+      refuse("{entry.id} has a space at one end of \"{label}\"")
+    }
+
     by_id[entry.id] = entry
     for parent in entry.parents() { links.push((entry.id, parent)) }
   }

@@ -32,6 +32,12 @@ pub fn Share.fetch_return(self, branch: BranchId) -> Found {
 
   // It's read strictly, or a misspelled "adopted_by" would drop a relationship unnoticed.
   file = json.decode_strict<ReturnFile>(response.body) catch e { return :unreadable("{e}") }
+  for at, entry in file.people {
+    if entry.padded_label() is some(label) {
+      return :unreadable("people[{at}] has a space at one end of \"{label}\"")
+    }
+  }
+
   :people(file.people)
 }
 
