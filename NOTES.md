@@ -8,6 +8,20 @@
 - **Does a branch inside another have a say about its ancestors in the outer one?** No. A shared
   ancestor is one who's in no branch, so the outer branch alone can correct the inner head's father.
   The inner branch can still stop that, by returning the old entry.
+- **Who speaks for a line that has no branch?** Anyone. One branch's uncontested word can rename its
+  people, or move them into that branch. That goes for the birth father of an adopted head too, since
+  a branch descends from those whom its head is listed under in the old edition. The alternative is to
+  hold such changes for the editors.
+- **Should a return that came after the cutoff ever count?** It does, with no warning, if the folder's
+  last look is taken late. The alternative is to trust the share's file times.
+- **How is one edition's return told from the last one's?** It isn't. A return that's left on the
+  share, or saved in the editors' folder, counts as a reply: its branch isn't reminded, and its section
+  isn't marked as carried over. The alternative is for each return to name its edition.
+- **What if the share refuses a letter for good,** because it's too large or the folder is missing?
+  It's logged, and tried again each round, and the branch's later letters wait behind it. At the
+  cutoff the run says only that no return came, and exits with 0.
+- **How large may a return be?** There's no limit. It's read whole, so one of 600 MB takes that much
+  memory.
 - **Whom is an adopted person listed under?** The adoptive parent, who fixes their generation. The
   birth parent may be of any generation, and keeps a pointer to them.
 - **What about a second adoption, an heir to two lines, or a child adopted from outside the clan?**

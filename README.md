@@ -24,6 +24,8 @@ That plays four invented branches for ten seconds, and prints [this book](demo/e
   A branch is its head and everyone listed below, down to the head of any other branch.
 - `work` gets `edition.txt`, and `edition.json`, which can be the first file next time. It also
   keeps the returns and the state of the letters, so you can stop the command and start it again.
+- For the next edition, use a new `work` and empty the folders on the share. Otherwise the last
+  edition's returns count as replies.
 - `--poll` is how often the folders are read (5m), and `--remind` the wait before a reminder (72h).
 
 A representative finds numbered letters in their folder: a request, their old entries to start from,
@@ -61,7 +63,8 @@ birth parent and adoptive parent are both in the tree.
 
 The join repeats until its tree passes two checks, which run on every call: that the tree is up to
 date with the questions, and that its birth order is clear. These proofs rest on those checks. That
-the join ends, and that it accepts a good change, is only tested.
+the join ends, that it accepts a good change, and that a held person waits for the right question,
+is only tested.
 
 **The letters.**
 - A question is addressed to each branch whose word it waits for, each that lists someone in it, and
@@ -75,6 +78,7 @@ the join ends, and that it accepts a good change, is only tested.
 - A branch's mail has a reminder for as long as it has no return, or its latest can't be read.
 - The choice of the next letter never replaces an unsent one or reuses a number. Given that a branch
   owes a reply, it picks a reminder only when the wait is over, and then always has a letter to send.
+  When the wait starts is only tested.
 
 The proofs stop short of the printed text and of edition.json, and say nothing about the share, the
 disk or the tasks.
@@ -84,7 +88,9 @@ disk or the tasks.
 On generated clans, with adoptions, nested branches and lines with no branch, against the slow rules
 in [src/model.tests](src/model.tests):
 - A sound change needs no branch that it doesn't concern, and a question goes to no other branches.
+- A question that would stand however a dispute ends is asked while that dispute is open.
 - Each branch's letters have just its questions and its proof, and it's reminded if it owes an answer.
+  It also hears when its people are held back by a question for others.
 - The book's text marks just the people and sections that are carried over, new or corrected.
 - A proof's text has all of its sections that's settled, and nothing else.
 - Reordering the returns changes nothing at all, and the next edition accepts the joined tree.
