@@ -88,7 +88,15 @@ fn with_share(scene: fn()) {
   )
 }
 
+fn with_demo_clan(scene: fn()) {
+  with_share(() => {
+    write_file("clan.json", sample.demo_file)
+    scene()
+  })
+}
+
 const ten_days = "clan.json work --cutoff 2027-03-11T09:00:00Z --poll 6h"
+const a_day_more = "clan.json work --cutoff 2027-03-12T09:00:00Z --poll 6h"
 
 fn finish(run: HostProcess) -> Text {
   expect run.wait_for_exit(24h * 11) == 0
@@ -328,6 +336,59 @@ test "proofs go round while other branches are silent" {
     reply("west", [printed("root"), child("y", 4, "w1")])
     _ = finish(run)
     expect topics("east") == "request old-entries proof" and not topics("south").contains("proof")
+  })
+}
+
+// ## One boy under two ids
+
+const yongning = Entry { ..child("east-2", 4, "P6", 2), name: "陳永寧", adopted_by: "P8" }
+
+test "a boy whom his adoptive branch returns as its own son is questioned, until it uses his id" {
+  with_demo_clan(() => {
+    as_own_son = Entry { ..child("west-1", 4, "P8"), name: "陳永寧" }
+    his_son = Entry { ..child("west-2", 5, "west-1"), name: "陳世昌" }
+    reply("east", [yongning])
+    reply("west", [as_own_son, his_son])
+    run = start_command(ten_days)
+    book = finish(run)
+    expect run.stdout().contains("10 people, 1 question left open")
+
+    question = """
+      1. 陳永寧 [east-2] and 陳永寧 [west-1] have the same name and a parent in common. Are they one person?
+         - 陳永寧 [east-2], generation 4, child 2 of 陳文山 [P6], adopted by 陳文海 [P8]
+           (from east)
+         - 陳永寧 [west-1], generation 4, child 1 of 陳文海 [P8]
+           (from west)
+         If so, please use one id, with the birth parent as "parent" and the adoptive parent as "adopted_by". If not, list them all in one return.
+         Asked of east, west.
+
+      """
+    expect book.contains(question)
+    for branch in ["east", "west"] { expect latest(branch, "questions").ends_with(question) }
+
+    reply("west", [yongning, Entry { ..his_son, parent: "east-2" }])
+    settled = finish(start_command(a_day_more))
+    expect settled.contains("\n12 people.") and not settled.contains("Questions left open")
+  })
+}
+
+test "so is a man of the old edition, until one return lists both ids" {
+  with_demo_clan(() => {
+    adopted = Entry { ..child("P7", 3, "P2", 2), name: "陳文川", adopted_by: "P3" }
+    as_own_son = Entry { ..child("west-1", 3, "P3", 2), name: "陳文川" }
+    reply("east", [adopted])
+    reply("west", [as_own_son])
+    run = start_command(ten_days)
+    book = finish(run)
+    expect run.stdout().contains("10 people, 1 question left open")
+    expect book.contains("陳文川 [P7], generation 3, child 2 (carried over, see question 1)")
+    expect book.contains(
+      "1. 陳文川 [P7] and 陳文川 [west-1] have the same name and a parent in common."
+    )
+
+    reply("west", [as_own_son, adopted])
+    settled = finish(start_command(a_day_more))
+    expect settled.contains("\n11 people.") and not settled.contains("Questions left open")
   })
 }
 

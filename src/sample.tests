@@ -41,6 +41,9 @@ pub fn valid(clan_file: ClanFile) -> Clan {
 
 pub fn chens() -> Clan { valid(file()) }
 
+// The demo's clan, in which P2 to P5 head east, west, south and north.
+pub const demo_file: [u8] = embed "../demo/clan.json"
+
 // East's second son, as an entry that gives him to the head of west.
 pub fn adopted_e2() -> Entry { Entry { ..printed("e2"), adopted_by: "w" } }
 
