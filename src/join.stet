@@ -10,6 +10,7 @@ import ./concern { branch_of, concerns }
 import ./docket { Docket }
 import ./edition { Edition }
 import ./keepers { Keepers, all_concerned_are_needed, home_is_right }
+import ./namesakes { is_in_doubt }
 import ./readings { Returns, has_returned }
 import ./tree { Entry, Id, Misfit, Tree }
 
@@ -37,7 +38,15 @@ pub fn join(clan: Clan, replies: Returns) -> Edition {
   claim every printed in result.tree.entries { is_truly_marked(clan, replies, result, printed) }
   claim result.tree.has_clear_birth_order()
 
-  // The claims about who is asked rest on these.
+  // Ids that may be one person are all held, and none is printed unless the old edition has it.
+  claim every id: Id, name: Text, parent: Text {
+    if is_in_doubt(clan.old_edition, result.docket.readings, id, name, parent) {
+      result.docket.held.has(id) and result.tree.has(id) == clan.old_edition.has(id)
+    }
+  }
+
+  // That claim, and those about who is asked, rest on these.
+  claim result.docket.readings.come_from(replies)
   claim identical(result.docket.old_edition, clan.old_edition)
   claim every branch, listed in replies {
     every said in listed { result.docket.readings.has(branch, said) }

@@ -318,6 +318,15 @@ fn expect_no_harm(chens: Clan, returns: Returns) {
     expect listed.all(entry => people.has(entry) or edition.docket.held.has(entry.id))
   }
 
+  // Whoever may be one person under several ids is asked about once, and no new id is printed.
+  doubted = edition.docket.questions
+    .filter(question => question.problem is :perhaps_one_person)
+    .map(question => question.about)
+  expect doubted.sorted() == model.perhaps_one_person(chens, returns).keys().sorted()
+  for ids in doubted {
+    expect ids.all(id => edition.tree.has(id) == chens.old_edition.has(id))
+  }
+
   // Every question goes to someone, and to just the branches that can settle it.
   for question in edition.docket.questions {
     able = chens.branches
@@ -351,6 +360,29 @@ test "those rules hold in any clan" (seed: u64) {
   for returns in drawn.rounds {
     expect_no_harm(drawn.clan, returns)
     expect_order_changes_nothing(drawn.clan, returns)
+  }
+}
+
+// With so few names and parents, they overlap in every way, and an id's accounts often differ.
+test "those rules hold when most people are namesakes" (seed: u64) {
+  var rng = random.new(seed), returns = Returns()
+  chens = trial.pick(edit rng, [sample.chens(), chens_with_adoption()])
+  for order in 3..9 {
+    entry = Entry {
+      id: trial.pick(edit rng, ["e2", "w1", "x", "y", "z"]),
+      name: trial.pick(edit rng, ["E2", "e2", "W1"]),
+      generation: 3,
+      parent: trial.pick(edit rng, ["e", "w", "s"]),
+      order,
+      adopted_by: if rng.chance(0.5) { trial.pick(edit rng, ["e", "w", "s"]) } else { none },
+    }
+
+    for branch in rng.sample(chens.branches, rng.between(1, 2)) {
+      trial.put(edit returns.get_or_insert(branch.id, []), entry)
+    }
+
+    expect_no_harm(chens, returns)
+    expect_order_changes_nothing(chens, returns)
   }
 }
 

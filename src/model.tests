@@ -1,5 +1,6 @@
 // The rules in NOTES.md about who speaks for whom, written the slow way. It shares nothing with
 // Keepers or Edition, so that a slip in those can't hide here too.
+import unicode
 import ./clan { Clan }
 import ./docket { Question }
 import ./readings { Returns }
@@ -73,4 +74,24 @@ pub fn can_settle(clan: Clan, returns: Returns, tree: Tree, branch: Text, asked:
 // Whether any return has a different entry for this person.
 pub fn is_contradicted(returns: Returns, entry: Entry) -> Bool {
   returns.any((_, listed) => listed.any(other => other.id == entry.id and other != entry))
+}
+
+// The sets of ids to be questioned as one person. Each has everyone whom some account gives a
+// certain name, and some account a certain parent, unless one source lists them all.
+pub fn perhaps_one_person(clan: Clan, returns: Returns) -> Set<List<Id>> {
+  sources = [clan.old_edition.entries] + returns.values()
+  accounts = sources.flat_map(listed => listed)
+  var sets = Set<List<Id>>()
+  for name in Set.of(accounts.map(entry => unicode.lower(entry.name))) {
+    called = accounts.filter(entry => unicode.lower(entry.name) == name).map(entry => entry.id)
+    for parent in Set.of(accounts.flat_map(entry => both_parents(entry))) {
+      children = accounts.filter(entry => both_parents(entry).has(parent)).map(entry => entry.id)
+      ids = Set.of(called.filter(id => children.has(id))).keys().sorted()
+      if not sources.any(listed => ids.all(id => listed.any(entry => entry.id == id))) {
+        sets.add(ids)
+      }
+    }
+  }
+
+  sets
 }

@@ -104,7 +104,7 @@ pub fn put(edit people: List<Entry>, entry: Entry) {
   people.push(entry)
 }
 
-fn pick<T: Copy>(edit rng: Rng, choices: [T]) -> T { choices[rng.below(choices.size)] }
+pub fn pick<T: Copy>(edit rng: Rng, choices: [T]) -> T { choices[rng.below(choices.size)] }
 
 fn next_place(people: [Entry], parent: Id) -> Int {
   (people.filter(other => other.parent == parent).map(other => other.order).max() else 0) + 1
