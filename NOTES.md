@@ -29,7 +29,8 @@
   and at most one adoptive parent. Spouses and dates aren't recorded.
 
 ## Rules that must always hold
-1. A person adopted between branches is one person, with both relationships kept.
+1. A person adopted between branches is one person, with both relationships kept. Two ids that are
+   questioned as one person are never both printed, unless both were in the old edition.
 2. Nobody becomes their own ancestor, by birth, by adoption or by any mix of the two.
 3. Each child's generation is exactly one after that of the parent they're listed under.
 4. A disputed link is never settled by which reply came first.
@@ -50,8 +51,11 @@
 - Both sides hear of a change that needs confirming, but only the silent side is reminded.
 - A person's name or id can't begin or end with a space of any kind, such as a full-width one.
 - Names have to match exactly, so a simplified and a traditional spelling are a dispute.
-- Ids with the same birth parent and the same name, ignoring case, are questioned as one person,
-  unless one return, or the old edition, lists them all.
+- Ids with the same name, ignoring case, and a parent in common, by birth or by adoption, are
+  questioned as one person, unless one return, or the old edition, lists them all. Every name and
+  every parent that a return or the old edition gives an id counts, even from different entries.
+- That question is asked in place of a request to confirm, and once for each set of ids. It speaks of
+  a birth parent if they all share one, and otherwise says how to return an adoption.
 - An unchanged entry is marked as carried over if it's held, or if its own branch doesn't list it. For
   a shared ancestor, any one branch that descends from them will do. A proof doesn't mark people who
   are in no branch as carried over.

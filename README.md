@@ -39,6 +39,10 @@ replacing it. `parent` is the birth parent, and `order` the place among that par
 A new or changed entry is printed once every branch that it concerns has returned it, and no return
 differs. Until then the old entry stands, and a new person is left out.
 
+Ids with the same name and a parent in common, by birth or by adoption, are questioned as one person,
+unless one return or the old edition lists them all. A boy who's returned under two different names
+isn't spotted.
+
 It exits with 0 when the edition is written, even with questions open, and with 1 if it's written
 but a folder couldn't be read at the cutoff (run it again). 2 means that it couldn't start, and 3
 that a file in `work` is damaged or couldn't be saved.
@@ -57,6 +61,8 @@ birth parent and adoptive parent are both in the tree.
   has that very entry. Or else they're held for a question, and the tree has the old edition's entry
   or leaves a new person out.
 - Nobody in the old edition is lost.
+- Ids with the same name and a parent in common, by any account, are all held unless one source lists
+  them all, and none of them is in the tree unless the old edition has it.
 - No two children of one birth parent share a place in the birth order.
 - Whoever counts as carried over has the old edition's entry. Anyone else's entry is in a return,
   and if they belong to a branch, in that branch's.
@@ -88,6 +94,7 @@ disk or the tasks.
 On generated clans, with adoptions, nested branches and lines with no branch, against the slow rules
 in [src/model.tests](src/model.tests):
 - A sound change needs no branch that it doesn't concern, and a question goes to no other branches.
+- Just the right sets of ids are questioned as one person, and each set once.
 - A question that would stand however a dispute ends is asked while that dispute is open.
 - Each branch's letters have just its questions and its proof, and it's reminded if it owes an answer.
   It also hears when its people are held back by a question for others.
@@ -97,7 +104,7 @@ in [src/model.tests](src/model.tests):
 
 In other ways:
 - The book's numbers, on generated trees.
-- Which question a fault raises, spotting one person under two ids, and the wording, on examples.
+- Which question a fault raises, and the wording, on examples.
 - The whole command, on a simulated share and disk, with hung folders, refusals, lost calls and power
   cuts. The thorough run tries about half of its single faults.
 - The built program, on the demo and on 60 branches with 120,000 people.

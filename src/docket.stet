@@ -93,7 +93,16 @@ pub fn Docket.waiting(self) -> Map<Size, List<Id>> {
   ids.sorted().group_by(id => @held[id])
 }
 
+// Whether everyone who was held in an earlier docket is still held.
+pub spec fn Docket.still_holds(self, earlier: Docket) -> Bool {
+  every id: Id {
+    if earlier.held.has(id) { @held.has(id) }
+  }
+}
+
 pub fn Docket.ask(edit self, problem: Problem, about: [Id]) {
+  claim @still_holds(old self) and every id in about { @held.has(id) }
+
   for id in about {
     if not @held.has(id) { @held[id] = @questions.size }
   }
@@ -104,6 +113,8 @@ pub fn Docket.ask(edit self, problem: Problem, about: [Id]) {
 // Like `ask`, unless the fault may only follow from someone's being held. Then the changes wait on
 // the question about that `cause`, so that one mistake doesn't raise one about every descendant.
 pub fn Docket.report(edit self, problem: Problem, about: [Id], cause: Id?) {
+  claim @still_holds(old self)
+
   question = @held[cause else return @ask(problem, about)]
   for id in about {
     if @is_changed(id) { @held[id] = question }

@@ -4,7 +4,6 @@
 // If that undoes someone who's already in the tree, it's grown again. Each such round holds back at
 // least one more change, and the old edition alone has no faults, so the rounds come to an end.
 import graph
-import unicode
 import ./clan { BranchId, Clan }
 import ./concern { branch_of, concerns }
 import ./docket { Docket }
@@ -58,8 +57,20 @@ pub fn join(clan: Clan, replies: Returns) -> Edition {
 
   var docket = Docket(clan, replies)
   everyone = docket.everyone()
-  report_namesakes(edit docket, everyone)
+  doubted = namesakes.find(docket)
+  for at, ids in doubted {
+    invariant every done in doubted[..at] {
+      every id in done { docket.held.has(id) }
+    }
+
+    docket.ask(:perhaps_one_person, ids)
+  }
+
   loop {
+    invariant every ids in doubted {
+      every id in ids { docket.held.has(id) }
+    }
+
     (tree, keepers) = grow(edit docket, clan, everyone)
     report_cycles(edit docket, tree, everyone.filter(id => not tree.has(id)))
     if not is_up_to_date(tree, docket, everyone) { continue }
@@ -105,36 +116,12 @@ fn is_up_to_date(tree: Tree, docket: Docket, everyone: [Id]) -> Bool {
   everyone.all(id => docket.entry(id) == tree.get(id))
 }
 
-// Two branches may each give their own id to a child who passed from one to the other. So ids with
-// the same name and birth parent are questioned, unless one source lists them all as siblings.
-fn report_namesakes(edit docket: Docket, everyone: [Id]) {
-  var namesakes = Map<(Id, Text), List<Id>>()
-  for id in everyone {
-    for entry in docket.versions(id) {
-      edit ids =
-        namesakes.get_or_insert((entry.parent else continue, unicode.name_key(entry.name)), [])
-      if ids.last() != id { ids.push(id) }
-    }
-  }
-
-  for _, ids in namesakes {
-    if ids.size > 1 and not are_listed_together(docket, ids) {
-      docket.ask(:perhaps_one_person, ids)
-    }
-  }
-}
-
-fn are_listed_together(docket: Docket, ids: [Id]) -> Bool {
-  ids.all(id => docket.old_edition.has(id))
-    or docket.readings.witnesses(ids[0])
-      .any(branch => ids.all(id => docket.readings.witnesses(id).has(branch)))
-}
-
 // Adds each person once their parents are there. That leaves out anyone on or below a cycle.
 fn grow(edit docket: Docket, clan: Clan, everyone: [Id]) -> (Tree, Keepers) {
   claim every entry in result.0.entries { docket.is_on_record(entry) }
   claim every entry in result.0.entries { is_confirmed(docket, result.1, entry) }
   claim result.1.are_for(clan) and result.1.have_placed(result.0, result.0.entries.size)
+  claim docket.still_holds(old docket)
 
   var tree = Tree.new(), keepers = Keepers(clan)
   var ready = everyone.reversed(), waiting_for = Map<Id, List<Id>>()
@@ -238,6 +225,8 @@ fn report_generation(edit docket: Docket, child: Entry, parent: Entry) {
 }
 
 fn report_cycles(edit docket: Docket, tree: Tree, left_out: [Id]) {
+  claim docket.still_holds(old docket)
+
   var links = List<(Id, Id)>()
   for id in left_out {
     entry = docket.entry(id) else continue
@@ -257,6 +246,7 @@ fn report_cycles(edit docket: Docket, tree: Tree, left_out: [Id]) {
 // Returns true if no two children share a place, and otherwise reports those who do. A child who
 // was adopted away still has their place among the birth parent's children.
 fn check_birth_order(edit docket: Docket, tree: Tree) -> Bool {
+  claim docket.still_holds(old docket)
   claim if result {
     tree.has_clear_birth_order() and identical(docket, old docket)
   }

@@ -171,6 +171,12 @@ test "one child's two ids are questioned even if the name is typed differently" 
   expect joined(east: [born], west: [other]).asks_only(:perhaps_one_person, ["east-1", "west-1"])
 }
 
+test "a boy isn't printed twice because the return that has his adoption also corrects his name" {
+  renamed = Entry { ..adopted_e2(), name: "Other" }
+  edition = joined(east: [renamed], west: [Entry { ..child("x", 3, "w", 2), name: "E2" }])
+  expect edition.asks_only(:perhaps_one_person, ["e2", "x"]) and edition.is_old_edition()
+}
+
 test "siblings may share a name if the old edition lists them both" {
   var file = sample.file()
   file.people.push(Entry { ..printed("e1"), id: "e3", order: 3 })

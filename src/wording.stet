@@ -2,6 +2,7 @@
 import json
 import ./docket { Question }
 import ./edition { Delay, Edition }
+import ./namesakes { share_a_birth_parent }
 import ./tree { Entry }
 
 // Says what's wrong, what each source has, what would settle it and who is asked.
@@ -13,7 +14,7 @@ pub fn question(edition: Edition, asked: Question) -> Text {
     }
   }
 
-  text + "   {remedy(asked)}\n   Asked of {edition.addressees(asked).join(", ")}.\n"
+  text + "   {remedy(edition, asked)}\n   Asked of {edition.addressees(asked).join(", ")}.\n"
 }
 
 // A question without who has taken which side, so that it isn't asked again each time that one more
@@ -22,7 +23,7 @@ pub fn gist(edition: Edition, asked: Question) -> Text {
   versions =
     asked.about.flat_map(id => edition.docket.versions(id)).map(entry => json.encode(entry))
   what = if asked.problem is :unconfirmed(_) {
-    Text(remedy(asked))
+    Text(remedy(edition, asked))
   } else {
     problem(edition, asked)
   }
@@ -54,11 +55,13 @@ fn problem(edition: Edition, asked: Question) -> Text {
         + "{person(edition, parent.id)}, who is in generation {parent.generation}."
     :own_ancestor => "These links would make someone their own ancestor: {who}."
     :same_birth_order => "{who} have the same place in the birth order."
-    :perhaps_one_person => "{who} have the same name and birth parent. Are they one person?"
+    :perhaps_one_person if share_a_birth_parent(edition.docket, asked.about) =>
+      "{who} have the same name and birth parent. Are they one person?"
+    :perhaps_one_person => "{who} have the same name and a parent in common. Are they one person?"
   }
 }
 
-fn remedy(asked: Question) -> Str {
+fn remedy(edition: Edition, asked: Question) -> Str {
   match asked.problem {
     :disagreement => "Please confer, and return the same entry."
     :unconfirmed(_) => "If it's right, return it too. If it's wrong, correct it or withdraw it."
@@ -67,7 +70,9 @@ fn remedy(asked: Question) -> Str {
     :wrong_generation(_, _) => "Please correct the generation or the parent."
     :own_ancestor => "Please correct the link that's wrong."
     :same_birth_order => "Please number the children again, counting any who were adopted away."
-    :perhaps_one_person => "If so, please use one id. If not, list them all in one return."
+    :perhaps_one_person if share_a_birth_parent(edition.docket, asked.about) =>
+      "If so, please use one id. If not, list them all in one return."
+    :perhaps_one_person => `If so, please use one id, with the birth parent as "parent" and the adoptive parent as "adopted_by". If not, list them all in one return.`
   }
 }
 

@@ -47,6 +47,22 @@ test headline {
   [child("x", 4, "e1"), child("x", 3, "e")]    => "The returns differ on the generation and birth parent of X [x]."
 }
 
+test "ids that share a birth parent are asked about as such, and once, if they share an adopter too" {
+  edition = joined(east: [sample.adopted_e2()], west: [Entry { ..sample.adopted_e2(), id: "x" }])
+  expect edition.docket.questions.size == 1
+  expect worded(edition).starts_with("E2 [e2] and E2 [x] have the same name and birth parent.")
+  expect worded(edition).contains("If so, please use one id. If not, list them all in one return.")
+}
+
+test "of three with a parent in common, two who share a birth parent are asked about as well" {
+  adopted = Entry { ..sample.adopted_e2(), id: "x" }
+  edition = joined([sample.adopted_e2()], [adopted, Entry { ..child("y", 3, "w", 2), name: "e2" }])
+  expect edition.docket.questions.map(asked => problem(edition, asked)) == [
+    "E2 [e2] and E2 [x] have the same name and birth parent. Are they one person?",
+    "E2 [e2] and E2 [x] and e2 [y] have the same name and a parent in common. Are they one person?",
+  ]
+}
+
 fn difference(other: Entry) -> Text { worded(joined([printed("e2")], [other])).lines()[0] }
 
 test difference {
