@@ -5,6 +5,7 @@ import server/scenarios {
   CommandResult, FakeResponse, HostProcess, PeerRequest, Peers, peer_address, power_loss, set_peer,
   read_file, run_command, start_command, wait, write_file,
 }
+import sim
 import ./sample { child, printed }
 import ./share { ReturnFile }
 import ./tree { Entry }
@@ -15,7 +16,11 @@ shared type FakeShare {
   returns: Map<Text, Text> = Map(),
   hung: Set<Text> = Set(),
   refusals: Map<Text, Int> = Map(),  // The status that a branch's folder gives for any request.
-  letters: Map<(Text, Text), Text> = Map(),
+  // The status that a branch's folder gives for any letter on a topic.
+  letter_refusals: Map<(Text, Text), Int> = Map(),
+  tried: Map<(Text, Text), Text> = Map(),
+  letters: Map<(Text, Text), Text> = Map(),  // Those that arrived.
+  arrivals: Int = 0,
 }
 
 FakeShare is Peers {
@@ -32,13 +37,19 @@ FakeShare is Peers {
       }
       ["PUT", "clan", branch, name] => {
         // A letter that's sent again is the same letter, and no number is used for two.
-        for (to, earlier), text in @letters {
+        for (to, earlier), text in @tried {
           if to == branch and earlier[..3] == name[..3] {
             expect earlier == name and text == request.body
           }
         }
 
+        @tried[(branch, name)] = request.body
+        if @letter_refusals.get((branch, topic_of(name))) is some(status) {
+          return FakeResponse { status }
+        }
+
         @letters[(branch, name)] = request.body
+        @arrivals += 1
         FakeResponse { status: 201 }
       }
       else => FakeResponse { status: 404 }
@@ -54,8 +65,15 @@ fn FakeShare.delete_return(edit self, branch: Str) { @returns.swap_remove(branch
 
 fn FakeShare.refuse(edit self, branch: Str, status: Int) { @refusals[branch] = status }
 
+fn FakeShare.refuse_letters(edit self, branch: Str, topic: Str, status: Int) {
+  @letter_refusals[(branch, topic)] = status
+}
+
+fn FakeShare.accept_letters(edit self) { @letter_refusals.clear() }
+
 fn FakeShare.clear(edit self) {
   @returns.clear()
+  @tried.clear()
   @letters.clear()
 }
 
@@ -65,11 +83,21 @@ fn FakeShare.set_hung(edit self, branch: Str, is_hung: Bool) {
 
 fn reply(branch: Str, people: [Entry]) { Peers.upload(branch, json.encode(ReturnFile { people })) }
 
-// The topics of the letters that a branch has had, in order.
-fn topics(branch: Str) -> Text {
-  names = Peers.letters.keys().filter(key => key.0 == branch).map(key => key.1).sorted()
-  names.map(name => Text(name[4..].cut('.').0)).join(" ")
+const all_topics: List<Text> = ["request", "old-entries", "questions", "proof", "reminder"]
+
+fn topic_of(file_name: Str) -> Text { file_name[4..].cut('.').0 }
+
+fn file_names(letters: Map<(Text, Text), Text>, branch: Str) -> List<Text> {
+  letters.keys().filter(key => key.0 == branch).map(key => key.1).sorted()
 }
+
+// The letters that a branch has had, in order.
+fn had(branch: Str) -> List<Text> { file_names(Peers.letters, branch) }
+
+// The letters that were sent to a branch, whether or not they arrived.
+fn tried(branch: Str) -> List<Text> { file_names(Peers.tried, branch) }
+
+fn topics(branch: Str) -> Text { had(branch).map(name => topic_of(name)).join(" ") }
 
 fn latest(branch: Str, topic: Str) -> Text {
   keys = Peers.letters.keys().filter(key => key.0 == branch and key.1.contains(topic))
@@ -389,6 +417,64 @@ test "so is a man of the old edition, until one return lists both ids" {
     reply("west", [as_own_son, adopted])
     settled = finish(start_command(a_day_more))
     expect settled.contains("\n11 people.") and not settled.contains("Questions left open")
+  })
+}
+
+// ## Refused letters
+
+// The share refuses East's proofs, and an hour in, West differs on the name of East's new son.
+fn start_with_proofs_refused() -> HostProcess {
+  son = Entry { ..child("east-1", 4, "P6"), name: "陳永安" }
+  Peers.refuse_letters("east", "proof", 413)
+  reply("east", [son])
+  run = start_command(ten_days)
+  wait(1h)
+  reply("west", [Entry { ..son, name: "陳永平" }])
+  run
+}
+
+test "a proof that's too large keeps no question or reminder from its branch" {
+  with_demo_clan(() => {
+    _ = start_with_proofs_refused().wait_for_exit(24h * 11)
+    expect had("east") == [
+      "001-request.txt",
+      "002-old-entries.json",
+      "004-questions.txt",
+      "006-reminder.txt",
+      "007-reminder.txt",
+      "008-reminder.txt",
+    ]
+    expect tried("east").filter(name => not had("east").has(name))
+      == ["003-proof.txt", "005-proof.txt"]
+  })
+}
+
+// North has no folder, and the run is killed and started again on the second day.
+fn start_without_north() -> HostProcess {
+  for topic in all_topics { Peers.refuse_letters("north", topic, 409) }
+  first = start_command(ten_days)
+  wait(30h)
+  first.signal(:kill)
+  start_command(ten_days)
+}
+
+test "a folder that's made late gets its letters in the next round, and is reminded 72 hours on" {
+  with_demo_clan(() => {
+    sim.set_max_delay(0s)  // The rounds are then six hours apart.
+    run = start_without_north()
+    wait(71h)
+    expect tried("north") == ["001-request.txt", "002-old-entries.json"]
+
+    Peers.accept_letters()
+    wait(2h)
+    expect had("north") == ["001-request.txt", "002-old-entries.json"]
+    wait(70h)
+    expect topics("north") == "request old-entries"
+    wait(2h)
+    expect topics("north") == "request old-entries reminder"
+
+    _ = finish(run)
+    expect Peers.arrivals == Peers.letters.size
   })
 }
 
