@@ -5,10 +5,14 @@ import server/scenarios {
   CommandResult, FakeResponse, HostProcess, PeerRequest, Peers, peer_address, power_loss, set_peer,
   read_file, run_command, start_command, wait, write_file,
 }
-import sim
+import random
+import ./inbox { Received }
+import ./correspondence { Mail }
+import ./letters
 import ./sample { child, printed }
 import ./share { ReturnFile }
 import ./tree { Entry }
+import ./trial
 
 with scenarios
 
@@ -96,6 +100,8 @@ fn had(branch: Str) -> List<Text> { file_names(Peers.letters, branch) }
 
 // The letters that were sent to a branch, whether or not they arrived.
 fn tried(branch: Str) -> List<Text> { file_names(Peers.tried, branch) }
+
+fn missed(branch: Str) -> List<Text> { tried(branch).filter(name => not had(branch).has(name)) }
 
 fn topics(branch: Str) -> Text { had(branch).map(name => topic_of(name)).join(" ") }
 
@@ -444,8 +450,7 @@ test "a proof that's too large keeps no question or reminder from its branch" {
       "007-reminder.txt",
       "008-reminder.txt",
     ]
-    expect tried("east").filter(name => not had("east").has(name))
-      == ["003-proof.txt", "005-proof.txt"]
+    expect missed("east") == ["003-proof.txt", "005-proof.txt"]
   })
 }
 
@@ -460,21 +465,100 @@ fn start_without_north() -> HostProcess {
 
 test "a folder that's made late gets its letters in the next round, and is reminded 72 hours on" {
   with_demo_clan(() => {
-    sim.set_max_delay(0s)  // The rounds are then six hours apart.
     run = start_without_north()
-    wait(71h)
+    wait(71h, jumps: 1000)  // The clock has to move in small steps, or the rounds come late.
     expect tried("north") == ["001-request.txt", "002-old-entries.json"]
 
     Peers.accept_letters()
     wait(2h)
     expect had("north") == ["001-request.txt", "002-old-entries.json"]
-    wait(70h)
+    wait(70h, jumps: 1000)
     expect topics("north") == "request old-entries"
     wait(2h)
     expect topics("north") == "request old-entries reminder"
 
     _ = finish(run)
     expect Peers.arrivals == Peers.letters.size
+  })
+}
+
+type Event = east_replies | west_differs | west_agrees | restart | nothing
+
+const five_stages = "clan.json work --cutoff 2027-03-02T10:50:00Z --poll 1h --remind 2h"
+
+// What there is to say to East, given the returns that are on the share.
+fn mail_for_east() -> Mail {
+  chens = sample.chens()
+  received = Map.of(chens.branches, branch => {
+    people = Peers.returns.get(branch.id).map(text => json.decode<ReturnFile>(text).people)
+    (branch.id, Received { people })
+  })
+
+  letters.prepare(chens, received, Moment.from_seconds(1_803_984_600))["east"]
+}
+
+fn reminders(names: [Text]) -> List<Text> { names.filter(name => topic_of(name) == "reminder") }
+
+// Plays five hours and ten minutes in which the share refuses East's letters on these topics.
+// `dropped` has the reminders that were still undelivered when East came to owe no reply.
+fn expect_all_else_to_arrive(refused: [Text], edit dropped: Set<Text>) {
+  wait(2h + 5m)
+  mail = mail_for_east()
+  for draft in mail.drafts {
+    topic = topic_of("000-{draft.topic.file_name}")
+    has_news = draft.digest != "" or tried("east").any(name => topic_of(name) == topic)
+    if has_news and not refused.has(topic) { expect latest("east", topic) == draft.text }
+  }
+
+  if mail.reminder is none { dropped.extend(reminders(missed("east"))) }
+  (had_before, tried_before) = (had("east"), tried("east"))
+  wait(3h + 5m)
+
+  // A reminder is due two hours after a letter has arrived, and waits for the one before it.
+  waiting = reminders(missed("east")).filter(name => not dropped.has(name))
+  if mail.reminder is none or had_before.is_empty() {
+    expect had("east") == had_before and tried("east") == tried_before and waiting.is_empty()
+  } else if refused.has("reminder") {
+    expect waiting.size == 1
+  } else {
+    expect waiting.is_empty() and reminders(had("east")).size > reminders(had_before).size
+  }
+
+  expect not had("east").any(name => dropped.has(name))
+}
+
+test "whichever letters are refused, the others arrive, and so do those once they're accepted" (
+  seed: u64,
+) {
+  var rng = random.new(seed)
+  with_share(() => {
+    var run = start_command(five_stages), dropped = Set<Text>()
+    for _ in 0..5 {
+      refused = all_topics.filter(_ => rng.chance(0.4))
+      status = trial.pick(edit rng, [302, 403, 409, 413, 429, 500, 503, 507])
+      Peers.accept_letters()
+      for topic in refused { Peers.refuse_letters("east", topic, status) }
+
+      match trial.pick(edit rng, Event.all) {
+        :east_replies => reply("east", [child("x", 4, "e1")])
+        :west_differs => reply("west", [child("x", 4, "e2")])
+        :west_agrees => reply("west", [child("x", 4, "e1")])
+        :restart => {
+          run.signal(:kill)
+          run = start_command(five_stages)
+        }
+        :nothing => {}
+      }
+
+      expect_all_else_to_arrive(refused, edit dropped)
+    }
+
+    // No letter arrives twice, under any number, or after the one that replaced it.
+    expect Peers.arrivals == Peers.letters.size
+    for topic in all_topics {
+      keys = Peers.letters.keys().filter(key => key.0 == "east" and topic_of(key.1) == topic)
+      expect keys.is_sorted() and (keys.size <= 1 or topic is not "request" | "old-entries")
+    }
   })
 }
 
