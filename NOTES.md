@@ -17,9 +17,6 @@
 - **How is one edition's return told from the last one's?** It isn't. A return that's left on the
   share, or saved in the editors' folder, counts as a reply: its branch isn't reminded, and its section
   isn't marked as carried over. The alternative is for each return to name its edition.
-- **What if the share refuses a letter for good,** because it's too large or the folder is missing?
-  It's logged, and tried again each round, and the branch's later letters wait behind it. At the
-  cutoff the run says only that no return came, and exits with 0.
 - **How large may a return be?** There's no limit. It's read whole, so one of 600 MB takes that much
   memory.
 - **Whom is an adopted person listed under?** The adoptive parent, who fixes their generation. The
@@ -38,6 +35,8 @@
 6. Each contradiction goes to the branches able to settle it, and a proof shows only what's settled.
 7. A slow branch, a failure or a restart never holds up the others, loses a return or sends a letter
    twice.
+8. A letter that the share refuses never keeps a question or a reminder from its branch, and no letter
+   arrives under two numbers.
 
 ## Other rules
 - A change concerns the person's own branch. A change of parent, birth order or adoption also
@@ -66,8 +65,16 @@
 - A return with an unknown field or a bad value is refused whole, and the branch is told why. It's
   reminded until it sends a good one, even if it deletes the bad one.
 - A branch gets proofs once it has sent a return, and a new one whenever its proof changes.
-- A request, a list of questions or a reminder starts the wait for the next reminder. A branch whose
-  folder can't be read gets no letters meanwhile.
+- A request, a list of questions or a reminder starts the wait for the next reminder when it arrives.
+  So does the first letter of any kind to arrive, or a refused request would stop all reminders.
+- A branch whose folder can't be read gets no letters meanwhile.
+- A letter is refused if the share's last answer to it in a round is anything but a 2xx. It's tried
+  again each round, with the same number and text, until it arrives or a newer one of its kind
+  replaces it under a new number. The newer one is sent even if it only goes back to what the branch
+  had before. Each reason for a letter's failing is logged once in a run.
+- A letter that has had no answer yet isn't replaced, and holds back that branch's later ones.
+- No reminder is written while one is undelivered, and that one is dropped once the branch owes no
+  reply.
 - Each folder has a last look at the cutoff. If the command isn't running then, or the look fails, the
   next run takes it, so a late return can count. After that, only a new cutoff lets a return in.
 - Each call to the share has 30 seconds, and up to three tries in a round.

@@ -36,6 +36,9 @@ replacing it. `parent` is the birth parent, and `order` the place among that par
       {"id": "east-2", "name": "陳永寧", "generation": 4, "parent": "P6", "order": 2, "adopted_by": "P8"}
     ]}
 
+A letter that the share refuses holds back no others. It's tried again each round, until it arrives
+or a newer one of its kind replaces it.
+
 A new or changed entry is printed once every branch that it concerns has returned it, and no return
 differs. Until then the old entry stands, and a new person is left out.
 
@@ -82,9 +85,14 @@ is only tested.
 - Once a return is found to be damaged or deleted, the branch's last good one stays in force, and
   is the one that's picked out for the join. Reading and saving the returns is only tested.
 - A branch's mail has a reminder for as long as it has no return, or its latest can't be read.
-- The choice of the next letter never replaces an unsent one or reuses a number. Given that a branch
-  owes a reply, it picks a reminder only when the wait is over, and then always has a letter to send.
-  When the wait starts is only tested.
+- The choice of the next letter never reuses a number, or replaces a letter that has had no answer.
+  Whatever has been refused, it has a letter to send if there's anything new to say.
+- Given that a branch owes a reply, it picks a reminder only when the wait is over and none is
+  undelivered. Once the wait is over it always has a letter to send, or a reminder to try again. A
+  refusal doesn't start the wait, and it has started once any letter has arrived. Which letters start
+  it again is only tested.
+- A letter stays on record as undelivered until it's marked as sent, a newer one of its kind replaces
+  it, or it's a reminder to a branch that owes no reply. Trying it again is only tested.
 
 The proofs stop short of the printed text and of edition.json, and say nothing about the share, the
 disk or the tasks.
@@ -107,4 +115,5 @@ In other ways:
 - Which question a fault raises, and the wording, on examples.
 - The whole command, on a simulated share and disk, with hung folders, refusals, lost calls and power
   cuts. The thorough run tries about half of its single faults.
+- The whole command, on a share that refuses drawn kinds of letter, with drawn statuses.
 - The built program, on the demo and on 60 branches with 120,000 people.

@@ -6,7 +6,7 @@ import cores
 import tasks
 import ./archive { Archive }
 import ./clan { BranchId, Clan }
-import ./correspondence { Correspondence, Mail }
+import ./correspondence { Correspondence, Letter, Mail }
 import ./desk { Desk, Trays }
 import ./inbox { Inbox, Received }
 import ./letters
@@ -43,6 +43,7 @@ type Courier {
   received: Received,
   letters: Correspondence,
   trouble: Text? = none,
+  logged_letters: Set<(Int, Text)> = Set(),  // The number of each that failed, and why.
 }
 
 fn Campaign.attend(self, branch: BranchId, saved: Received) -> Received {
@@ -77,6 +78,13 @@ fn Courier.report(self, why: Text) -> Text? {
   why
 }
 
+// Logs why a letter didn't arrive, unless it has failed that way before.
+fn Courier.report_letter(edit self, letter: Letter, why: Text) {
+  if @logged_letters.add((letter.number, why)) and not tasks.is_canceled() {
+    Log.line("{@branch}: the share didn't take {letter.file_name()}: {why}")
+  }
+}
+
 fn Campaign.collect(self, edit courier: Courier) {
   received = courier.received.after(@share.fetch_return(courier.branch))
   if received == courier.received { return }
@@ -93,15 +101,44 @@ fn Campaign.collect(self, edit courier: Courier) {
 }
 
 fn Campaign.send_letters(self, edit courier: Courier, mail: Mail) {
+  @drop_needless_reminder(edit courier, mail)
+  for letter in courier.letters.to_try_again(mail) {
+    if Clock.now() >= @schedule.cutoff { return }
+
+    // Once it's been refused it holds back no others, even if it gets no answer this time.
+    _ = @send(edit courier, letter) catch share.Unreachable(e) {
+      courier.report_letter(letter, e.why)
+    }
+  }
+
   while Clock.now() < @schedule.cutoff {
     if courier.letters.write_next(mail, Clock.now(), @schedule.patience) {
       @archive.save_correspondence(courier.branch, courier.letters)
     }
 
     letter = courier.letters.unsent else return
-    @share.deliver(courier.branch, letter)
-    Console.print("{courier.branch}: sent {letter.file_name()}")
-    courier.letters.mark_sent(Clock.now())
+    if not @send(edit courier, letter) {
+      courier.letters.mark_refused()
+      @archive.save_correspondence(courier.branch, courier.letters)
+    }
+  }
+}
+
+// Returns false if the share refuses the letter, and fails if it doesn't answer.
+fn Campaign.send(self, edit courier: Courier, letter: Letter) -> Bool {
+  @share.deliver(courier.branch, letter) catch share.Refused(e) {
+    courier.report_letter(letter, "status {e.status}")
+    return false
+  }
+
+  Console.print("{courier.branch}: sent {letter.file_name()}")
+  courier.letters.mark_sent(letter, Clock.now())
+  @archive.save_correspondence(courier.branch, courier.letters)
+  true
+}
+
+fn Campaign.drop_needless_reminder(self, edit courier: Courier, mail: Mail) {
+  if courier.letters.drop_needless_reminder(mail) {
     @archive.save_correspondence(courier.branch, courier.letters)
   }
 }

@@ -69,6 +69,8 @@ fn FakeShare.delete_return(edit self, branch: Str) { @returns.swap_remove(branch
 
 fn FakeShare.refuse(edit self, branch: Str, status: Int) { @refusals[branch] = status }
 
+const no_answer = 0  // As a status, it ends the call with no response.
+
 fn FakeShare.refuse_letters(edit self, branch: Str, topic: Str, status: Int) {
   @letter_refusals[(branch, topic)] = status
 }
@@ -451,6 +453,21 @@ test "a proof that's too large keeps no question or reminder from its branch" {
       "008-reminder.txt",
     ]
     expect missed("east") == ["003-proof.txt", "005-proof.txt"]
+  })
+}
+
+test "a letter that was refused holds back no others when it later gets no answer" {
+  with_share(() => {
+    Peers.refuse_letters("east", "proof", 413)
+    reply("east", [printed("e")])
+    run = start_command(ten_days)
+    wait(1h)
+    Peers.refuse_letters("east", "proof", no_answer)
+    reply("west", [printed("w"), Entry { ..child("x", 3, "e", 3), adopted_by: "w" }])
+    wait(24h * 4)
+    expect topics("east") == "request old-entries questions reminder"
+    expect missed("east") == ["003-proof.txt"]
+    expect run.stderr().count("the share didn't take 003-proof.txt") == 2
   })
 }
 

@@ -10,7 +10,9 @@ import ./tree { Entry }
 pub type Share { api: web.Client }
 
 pub fn at(url: Url) -> Share {
-  var api = web.Client { site: web.site(url), timeout: 30s, retry: web.Retry { max_attempts: 3 } }
+  // Without the last response, a letter that got 503 on every try would seem to have had no answer.
+  retry = web.Retry { max_attempts: 3, keep_last_response: true }
+  var api = web.Client { site: web.site(url), timeout: 30s, retry }
   if settings.has("SHARE_TOKEN") { api.auth = web.bearer_from_env("SHARE_TOKEN", url) }
   Share { api }
 }
@@ -23,6 +25,9 @@ pub ReturnFile is Json
 pub type Found = nothing | people(List<Entry>) | unreadable(why: Text)
 
 pub data Unreachable { why: Text }
+
+// The share answered a letter with an error.
+pub data Refused { status: Int }
 
 pub fn Share.fetch_return(self, branch: BranchId) -> Found {
   sent = @api.send("/{branch}/return.json", web.Request { max_body: system.no_limit })
@@ -42,8 +47,14 @@ pub fn Share.fetch_return(self, branch: BranchId) -> Found {
 }
 
 pub fn Share.deliver(self, branch: BranchId, letter: Letter) {
-  put = web.Request { method: "PUT", body: :bytes("text/plain; charset=utf-8", letter.text) }
+  // An error is an answer even if its page breaks off.
+  put = web.Request {
+    method: "PUT",
+    body: :bytes("text/plain; charset=utf-8", letter.text),
+    truncate_body: true,
+  }
+
   sent = @api.send("/{branch}/{letter.file_name()}", put)
   :response(response) = sent else fail Unreachable { why: sent.describe() }
-  if response.status is not 200..=299 { fail Unreachable { why: "status {response.status}" } }
+  if response.status is not 200..=299 { fail Refused { status: response.status } }
 }
