@@ -499,6 +499,62 @@ test "a folder that's made late gets its letters in the next round, and is remin
   })
 }
 
+// The lines at the end of a run that name a letter.
+fn undelivered(run: HostProcess) -> List<Text> {
+  run.stderr().lines().filter(line => line.contains("delivered")).map(line => Text(line))
+}
+
+test "a letter that's still refused at the cutoff is reported, and not the one that it replaced" {
+  with_demo_clan(() => {
+    run = start_with_proofs_refused()
+    expect run.wait_for_exit(24h * 11) == 1 and read_file("work/edition.txt") is not none
+    expect undelivered(run) == ["clanbook: east: 005-proof.txt couldn't be delivered"]
+
+    Peers.accept_letters()
+    again = run_command(ten_days)
+    expect again == CommandResult {
+      exit_code: 1,
+      stdout: """
+        wrote edition.txt: 10 people, 1 question left open
+        south: no return came
+        north: no return came
+
+        """,
+      stderr: "clanbook: east: 005-proof.txt couldn't be delivered\n",
+    }
+
+    expect run.stdout().ends_with(again.stdout) and not topics("east").contains("proof")
+
+    _ = finish(start_command(a_day_more))
+    expect topics("east").count("proof") == 1
+  })
+}
+
+test "a branch that was never asked, since its folder is missing, is reported" {
+  with_demo_clan(() => {
+    run = start_without_north()
+    expect run.wait_for_exit(24h * 11) == 1 and run.stdout().ends_with("north: no return came\n")
+    expect undelivered(run) == [
+      "clanbook: north: 001-request.txt couldn't be delivered",
+      "clanbook: north: 002-old-entries.json couldn't be delivered",
+    ]
+
+    // The request names the cutoff, so a new one replaces it.
+    Peers.accept_letters()
+    _ = finish(start_command(a_day_more))
+    expect had("north") == ["002-old-entries.json", "003-request.txt"]
+  })
+}
+
+test "a letter that gets no answer is reported, and those behind it were never tried" {
+  with_share(() => {
+    Peers.refuse_letters("east", "request", no_answer)
+    run = start_command(ten_days)
+    expect run.wait_for_exit(24h * 11) == 1 and tried("east") == ["001-request.txt"]
+    expect undelivered(run) == ["clanbook: east: 001-request.txt couldn't be delivered"]
+  })
+}
+
 type Event = east_replies | west_differs | west_agrees | restart | nothing
 
 const five_stages = "clan.json work --cutoff 2027-03-02T10:50:00Z --poll 1h --remind 2h"
