@@ -557,7 +557,20 @@ test "a letter that gets no answer is reported, and those behind it were never t
 
 type Event = east_replies | west_differs | west_agrees | restart | nothing
 
-const five_stages = "clan.json work --cutoff 2027-03-02T10:50:00Z --poll 1h --remind 2h"
+const five_stages = "clan.json work --cutoff 2027-03-02T10:52:00Z --poll 1h --remind 2h"
+
+fn play(event: Event, edit run: HostProcess) {
+  match event {
+    :east_replies => reply("east", [child("x", 4, "e1")])
+    :west_differs => reply("west", [child("x", 4, "e2")])
+    :west_agrees => reply("west", [child("x", 4, "e1")])
+    :restart => {
+      run.signal(:kill)
+      run = start_command(five_stages)
+    }
+    :nothing => {}
+  }
+}
 
 // What there is to say to East, given the returns that are on the share.
 fn mail_for_east() -> Mail {
@@ -567,7 +580,7 @@ fn mail_for_east() -> Mail {
     (branch.id, Received { people })
   })
 
-  letters.prepare(chens, received, Moment.from_seconds(1_803_984_600))["east"]
+  letters.prepare(chens, received, Moment.from_seconds(1_803_984_720))["east"]
 }
 
 fn reminders(names: [Text]) -> List<Text> { names.filter(name => topic_of(name) == "reminder") }
@@ -600,7 +613,26 @@ fn expect_all_else_to_arrive(refused: [Text], edit dropped: Set<Text>) {
   expect not had("east").any(name => dropped.has(name))
 }
 
-test "whichever letters are refused, the others arrive, and so do those once they're accepted" (
+// Judges the run by what the share saw, and then has another run say the same and send nothing.
+fn expect_true_report(run: HostProcess, dropped: Set<Text>) {
+  exit_code = run.wait_for_exit(1h)
+  is_owing = mail_for_east().reminder is not none
+  lines = missed("east")
+    .filter(
+      name => not tried("east").any(later => later > name and topic_of(later) == topic_of(name))
+    )
+    .filter(name => topic_of(name) != "reminder" or (is_owing and not dropped.has(name)))
+    .map(name => "clanbook: east: {name} couldn't be delivered")
+  expect undelivered(run) == lines and exit_code == if lines.is_empty() { 0 } else { 1 }
+
+  Peers.accept_letters()
+  arrivals = Peers.arrivals
+  again = start_command(five_stages)
+  expect again.wait_for_exit(1h) == exit_code and undelivered(again) == lines
+  expect Peers.arrivals == arrivals
+}
+
+test "whichever letters are refused, the others arrive, and each arrives in the end or is reported" (
   seed: u64,
 ) {
   var rng = random.new(seed)
@@ -612,19 +644,13 @@ test "whichever letters are refused, the others arrive, and so do those once the
       Peers.accept_letters()
       for topic in refused { Peers.refuse_letters("east", topic, status) }
 
-      match trial.pick(edit rng, Event.all) {
-        :east_replies => reply("east", [child("x", 4, "e1")])
-        :west_differs => reply("west", [child("x", 4, "e2")])
-        :west_agrees => reply("west", [child("x", 4, "e1")])
-        :restart => {
-          run.signal(:kill)
-          run = start_command(five_stages)
-        }
-        :nothing => {}
-      }
-
+      play(trial.pick(edit rng, Event.all), edit run)
       expect_all_else_to_arrive(refused, edit dropped)
     }
+
+    // A return that comes now is only seen at the last look.
+    play(trial.pick(edit rng, Event.all), edit run)
+    expect_true_report(run, dropped)
 
     // No letter arrives twice, under any number, or after the one that replaced it.
     expect Peers.arrivals == Peers.letters.size
