@@ -37,6 +37,8 @@
    twice.
 8. A letter that the share refuses never keeps a question or a reminder from its branch, and no letter
    arrives under two numbers.
+9. A run never exits with 0 while a letter that it tried is still undelivered, unless it was replaced
+   or dropped.
 
 ## Other rules
 - A change concerns the person's own branch. A change of parent, birth order or adoption also
@@ -74,7 +76,9 @@
   had before. Each reason for a letter's failing is logged once in a run.
 - A letter that has had no answer yet isn't replaced, and holds back that branch's later ones.
 - No reminder is written while one is undelivered, and that one is dropped once the branch owes no
-  reply.
+  reply, even if that's only found at the last look.
+- A letter counts as undelivered from when it's saved until its arrival is, so one that had no answer,
+  or whose run was killed as it went, is reported even though it may have arrived.
 - Each folder has a last look at the cutoff. If the command isn't running then, or the look fails, the
   next run takes it, so a late return can count. After that, only a new cutoff lets a return in.
 - Each call to the share has 30 seconds, and up to three tries in a round.

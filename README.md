@@ -46,9 +46,13 @@ Ids with the same name and a parent in common, by birth or by adoption, are ques
 unless one return or the old edition lists them all. A boy who's returned under two different names
 isn't spotted.
 
-It exits with 0 when the edition is written, even with questions open, and with 1 if it's written
-but a folder couldn't be read at the cutoff (run it again). 2 means that it couldn't start, and 3
-that a file in `work` is damaged or couldn't be saved.
+It exits with 0 when the edition is written, even with questions open. 1 means that it's written,
+but with a gap, which standard error names:
+- A folder couldn't be read at the cutoff. Run it again.
+- A letter is still undelivered, as in `clanbook: east: 005-proof.txt couldn't be delivered`. Running
+  it again with the same cutoff sends nothing and reports the same. With a later one, delivery goes on.
+
+2 means that it couldn't start, and 3 that a file in `work` is damaged or couldn't be saved.
 
 ## What's proved
 
@@ -93,6 +97,8 @@ is only tested.
   it again is only tested.
 - A letter stays on record as undelivered until it's marked as sent, a newer one of its kind replaces
   it, or it's a reminder to a branch that owes no reply. Trying it again is only tested.
+- The closing report gives an exit code of 0 only if it's handed no undelivered letter. Handing it
+  every branch's is only tested.
 
 The proofs stop short of the printed text and of edition.json, and say nothing about the share, the
 disk or the tasks.
@@ -115,5 +121,6 @@ In other ways:
 - Which question a fault raises, and the wording, on examples.
 - The whole command, on a simulated share and disk, with hung folders, refusals, lost calls and power
   cuts. The thorough run tries about half of its single faults.
-- The whole command, on a share that refuses drawn kinds of letter, with drawn statuses.
+- The whole command, on a share that refuses drawn kinds of letter, with drawn statuses. What
+  it reports as undelivered is compared with what the share saw.
 - The built program, on the demo and on 60 branches with 120,000 people.

@@ -16,16 +16,30 @@ pub data Schedule { cutoff: Moment, poll: Duration, patience: Duration }
 
 pub data Campaign { clan: read Clan, share: read Share, archive: read Archive, schedule: Schedule }
 
-// Returns what each branch had sent by the cutoff.
-pub fn Campaign.run(self) -> Inbox {
+// What each branch had sent by the cutoff, and the letters that were tried and never arrived.
+pub data Outcome { received: Inbox, undelivered: List<(BranchId, Letter)> }
+
+pub fn Campaign.run(self) -> Outcome {
   branches = @clan.branches.map(branch => branch.id)
   saved = Map.of(branches, branch => (branch, @archive.received(branch)))
-  with Desk = Trays(saved) {
+  var couriers = with Desk = Trays(saved) {
     tasks.cancel_when(
-      () => Map.of_pairs(tasks.map(branches, branch => (branch, @attend(branch, saved[branch])))),
+      () => tasks.map(branches, branch => @attend(branch, saved[branch])),
       () => prepare_mail(@clan, @schedule.cutoff),
     )
   }
+
+  // The last look at any folder may have found the reply that a reminder was for.
+  received = Map.of(couriers, courier => (courier.branch, courier.received))
+  if couriers.any(courier => courier.letters.has_undelivered_reminder()) {
+    mail = letters.prepare(@clan, received, @schedule.cutoff)
+    for edit courier in couriers { @drop_needless_reminder(edit courier, mail[courier.branch]) }
+  }
+
+  undelivered = couriers.flat_map(
+    courier => courier.letters.undelivered().map(letter => (courier.branch, letter))
+  )
+  Outcome { received, undelivered }
 }
 
 // The join runs on another thread, or a large one would make the calls in progress time out.
@@ -46,7 +60,7 @@ type Courier {
   logged_letters: Set<(Int, Text)> = Set(),  // The number of each that failed, and why.
 }
 
-fn Campaign.attend(self, branch: BranchId, saved: Received) -> Received {
+fn Campaign.attend(self, branch: BranchId, saved: Received) -> Courier {
   var courier = Courier { branch, received: saved, letters: @archive.correspondence(branch) }
   while Clock.now() < @schedule.cutoff {
     courier.trouble = {
@@ -66,7 +80,7 @@ fn Campaign.attend(self, branch: BranchId, saved: Received) -> Received {
   }
 
   @close(edit courier) catch share.Unreachable(e) { _ = courier.report(e.why) }
-  courier.received
+  courier
 }
 
 // Logs a failure, unless it's the same as in the last round, and returns it.

@@ -137,7 +137,14 @@ pub fn Correspondence.drop_needless_reminder(edit self, mail: Mail) -> Bool {
   true
 }
 
-fn Correspondence.has_undelivered_reminder(self) -> Bool {
+// The letters that were tried and haven't arrived, but for those replaced or dropped, in order.
+pub fn Correspondence.undelivered(self) -> List<Letter> {
+  claim every letter: Letter { result.has(letter) == @is_undelivered(letter) }
+
+  if @unsent is some(letter) { @refused + [letter] } else { @refused }
+}
+
+pub fn Correspondence.has_undelivered_reminder(self) -> Bool {
   @unsent?.topic == :reminder or @refused.any(letter => letter.topic == :reminder)
 }
 

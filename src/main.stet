@@ -11,7 +11,7 @@ import settings
 import system
 import ./archive { Archive }
 import ./book
-import ./campaign { Campaign, Schedule }
+import ./campaign { Campaign, Outcome, Schedule }
 import ./clan { Clan, ClanFile }
 import ./inbox { Inbox }
 import ./join
@@ -55,9 +55,11 @@ fn publish(the_clan: Clan, received: Inbox, folder: Archive) {
 }
 
 // Names each branch that the edition may not do justice to, and returns the exit code.
-fn report_gaps(received: Inbox, cutoff: Moment) -> u8 {
+fn report_gaps(outcome: Outcome, cutoff: Moment) -> u8 {
+  claim if result == 0 { outcome.undelivered.is_empty() }
+
   var exit_code: u8 = 0
-  for branch, latest in received {
+  for branch, latest in outcome.received {
     if latest.closed_at != cutoff {
       exit_code = report(1, "{branch}'s folder couldn't be read at the cutoff, so run this again")
     } else if latest.flaw is not none {
@@ -65,6 +67,10 @@ fn report_gaps(received: Inbox, cutoff: Moment) -> u8 {
     } else if latest.people is none {
       Console.print("{branch}: no return came")
     }
+  }
+
+  for (branch, letter) in outcome.undelivered {
+    exit_code = report(1, "{branch}: {letter.file_name()} couldn't be delivered")
   }
 
   exit_code
@@ -93,9 +99,9 @@ fn main() -> u8 {
   schedule = Schedule { cutoff: options.cutoff, poll: options.poll, patience: options.remind }
   with Http = client.new_pool(quiet: true) {
     {
-      received = Campaign { clan: the_clan, share: the_share, archive: folder, schedule }.run()
-      publish(the_clan, received, folder)
-      report_gaps(received, options.cutoff)
+      outcome = Campaign { clan: the_clan, share: the_share, archive: folder, schedule }.run()
+      publish(the_clan, outcome.received, folder)
+      report_gaps(outcome, options.cutoff)
     } catch e {
       report(3, "{e}")
     }

@@ -555,6 +555,21 @@ test "a letter that gets no answer is reported, and those behind it were never t
   })
 }
 
+test "a refused reminder is dropped if the last look finds the reply, even another branch's" {
+  with_share(() => {
+    Peers.refuse_letters("east", "reminder", 503)
+    reply("east", [printed("e2")])
+    reply("west", [adoption])
+    run = start_command(ten_days)
+    wait(24h * 10 - 1m)
+    expect missed("east").size == 1
+
+    reply("west", [printed("e2")])
+    _ = finish(run)
+    expect undelivered(run).is_empty()
+  })
+}
+
 type Event = east_replies | west_differs | west_agrees | restart | nothing
 
 const five_stages = "clan.json work --cutoff 2027-03-02T10:52:00Z --poll 1h --remind 2h"
