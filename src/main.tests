@@ -252,6 +252,19 @@ test "a run is refused if it can't start safely" {
   })
 }
 
+test "a run that lacks the share, a cutoff or a wait exits with 2, and says which" {
+  (options, at_fault) = each(
+    ("--cutoff 2020-01-01T00:00:00Z", "SHARE_URL"),
+    ("", "cutoff"),
+    ("--cutoff Qingming", "cutoff"),
+    ("--cutoff 2020-01-01T00:00:00Z --remind 0s", "remind"),
+  )
+  scenarios.run(main, autostart: false, files: [("clan.json", sample.demo_file)], () => {
+    refused = run_command("clan.json work {options}".trim())
+    expect refused.exit_code == 2 and refused.stdout == "" and refused.stderr.contains(at_fault)
+  })
+}
+
 test "each branch is asked once, and reminded until it replies, while another's folder hangs" {
   with_share(() => {
     Peers.set_hung("east", true)
