@@ -1,29 +1,9 @@
 # Notes
 
 ## Open questions about the spec
-- **How are the branches reached?** The spec doesn't say. Each has a folder on one web file share,
-  where the command puts letters and looks for a return. It sends no mail.
-- **Who settles a dispute?** Only the branches concerned, by coming to agree. A majority settles
-  nothing, and nor does silence. The editors overrule them only by changing the old edition's file.
-- **Does a branch inside another have a say about its ancestors in the outer one?** No. A shared
-  ancestor is one who's in no branch, so the outer branch alone can correct the inner head's father.
-  The inner branch can still stop that, by returning the old entry.
-- **Who speaks for a line that has no branch?** Anyone. One branch's uncontested word can rename its
-  people, or move them into that branch. That goes for the birth father of an adopted head too, since
-  a branch descends from those whom its head is listed under in the old edition. The alternative is to
-  hold such changes for the editors.
-- **Should a return that came after the cutoff ever count?** It does, with no warning, if the folder's
-  last look is taken late. The alternative is to trust the share's file times.
-- **How is one edition's return told from the last one's?** It isn't. A return that's left on the
-  share, or saved in the editors' folder, counts as a reply: its branch isn't reminded, and its section
-  isn't marked as carried over. The alternative is for each return to name its edition.
-- **How large may a return be?** There's no limit. It's read whole, so one of 600 MB takes that much
-  memory.
-- **Whom is an adopted person listed under?** The adoptive parent, who fixes their generation. The
-  birth parent may be of any generation, and keeps a pointer to them.
-- **What about a second adoption, an heir to two lines, or a child adopted from outside the clan?**
-  The spec speaks only of adoption between branches, so an entry has one birth parent in the clan
-  and at most one adoptive parent. Spouses and dates aren't recorded.
+- **Should a refused reminder be rewritten when the questions change?** It isn't, since a refused
+  letter keeps its text and no new reminder is written meanwhile. So it can arrive after a newer list
+  of questions, with the old ones in it, and only its lower number shows that it's out of date.
 
 ## Rules that must always hold
 1. A person adopted between branches is one person, with both relationships kept. Two ids that are
@@ -41,9 +21,23 @@
    or dropped.
 
 ## Other rules
+- Each branch has a folder on one web file share, where the command puts letters and looks for a
+  return. It sends no mail.
+- Only the branches concerned settle a dispute, by coming to agree. A majority settles nothing, and
+  nor does silence. The editors overrule them only by changing the old edition's file.
+- An adopted person is listed under the adoptive parent, who fixes their generation. The birth parent
+  may be of any generation, and keeps a pointer to them.
+- An entry has one birth parent in the clan and at most one adoptive parent. A second adoption, an heir
+  to two lines, a child adopted from outside the clan, spouses and dates aren't recorded.
 - A change concerns the person's own branch. A change of parent, birth order or adoption also
   concerns the branches of the parents before and after it. For a shared ancestor that's every branch
-  that descends from them. On a line with no branch, any one's uncontested word is enough.
+  that descends from them.
+- A shared ancestor is one who's in no branch. So a branch inside another has no say about its
+  ancestors in the outer one, which alone can correct the inner head's father. The inner branch can
+  still stop that, by returning the old entry.
+- On a line with no branch, any one branch's uncontested word can rename its people, or move them into
+  that branch. That goes for the birth father of an adopted head too, since a branch descends from
+  those whom its head is listed under in the old edition.
 - An entry is held back whole, even if only the name is in dispute. So is everyone that a question is
   about. A change whose fault would be mended by some account of a held entry waits with that entry,
   and raises no question of its own. Any other fault is asked about at once.
@@ -80,5 +74,9 @@
 - A letter counts as undelivered from when it's saved until its arrival is, so one that had no answer,
   or whose run was killed as it went, is reported even though it may have arrived.
 - Each folder has a last look at the cutoff. If the command isn't running then, or the look fails, the
-  next run takes it, so a late return can count. After that, only a new cutoff lets a return in.
+  next run takes it, so a late return can count, with no warning. After that, only a new cutoff lets a
+  return in.
+- Each edition has to start clean. A return that's left on the share, or saved in the editors' folder,
+  counts as a reply: its branch isn't reminded, and its section isn't marked as carried over.
+- A return may be of any size. It's read whole, so one of 600 MB takes that much memory.
 - Each call to the share has 30 seconds, and up to three tries in a round.
