@@ -39,14 +39,6 @@ fn find_among(docket: Docket, namesakes: [Id]) -> List<List<Id>> {
     }
   }
 
-  prove every name: Text, parent: Text {
-    if has_all_called(docket, namesakes, name) and have_one_source(docket, namesakes) {
-      are_told_apart(docket.old_edition, docket.readings, name, parent)
-    }
-  } by {
-    one_source_tells_apart(docket, namesakes, name, parent)
-  }
-
   if are_listed_together(docket, namesakes) { return [] }  // As when a name is unique.
   by_parent = group(docket, namesakes, :parent)
   prove every name: Text, parent: Text {
