@@ -1,13 +1,15 @@
 # Notes
 
 ## Open questions about the spec
-- **Should a refused reminder be rewritten when the questions change?** It isn't, since a refused
-  letter keeps its text and no new reminder is written meanwhile. So it can arrive after a newer list
-  of questions, with the old ones in it, and only its lower number shows that it's out of date.
+- **Should a proof show a ruled person who's listed below someone held?** It doesn't, since a proof
+  leaves out the whole line below a held person. The book always has them.
+- **Should one ruling be enough to tell a new person from a namesake in the old edition?** It is, since
+  ruled entries count as the old edition's. So if the editors rule in a man who's already there under
+  another id, he's printed twice, with no question.
 
 ## Rules that must always hold
 1. A person adopted between branches is one person, with both relationships kept. Two ids that are
-   questioned as one person are never both printed, unless both were in the old edition.
+   questioned as one person are never both printed, unless each is ruled or was in the old edition.
 2. Nobody becomes their own ancestor, by birth, by adoption or by any mix of the two.
 3. Each child's generation is exactly one after that of the parent they're listed under.
 4. A disputed link is never settled by which reply came first.
@@ -19,12 +21,17 @@
    arrives under two numbers.
 9. A run never exits with 0 while a letter that it tried is still undelivered, unless it was replaced
    or dropped.
+10. A ruling in force is printed as given, and marked, whatever any branch returns. The book keeps
+    every account that it overrules.
+11. No ruling loses anyone from the old edition, makes anyone their own ancestor, or breaks the
+    generations or the birth order.
+12. Asking for the status changes nothing.
 
 ## Other rules
 - Each branch has a folder on one web file share, where the command puts letters and looks for a
   return. It sends no mail.
-- Only the branches concerned settle a dispute, by coming to agree. A majority settles nothing, and
-  nor does silence. The editors overrule them only by changing the old edition's file.
+- The branches concerned settle a dispute by coming to agree, or the editors do by a ruling. A majority
+  settles nothing, and nor does silence.
 - An adopted person is listed under the adoptive parent, who fixes their generation. The birth parent
   may be of any generation, and keeps a pointer to them.
 - An entry has one birth parent in the clan and at most one adoptive parent. A second adoption, an heir
@@ -39,8 +46,8 @@
   that branch. That goes for the birth father of an adopted head too, since a branch descends from
   those whom its head is listed under in the old edition.
 - An entry is held back whole, even if only the name is in dispute. So is everyone that a question is
-  about. A change whose fault would be mended by some account of a held entry waits with that entry,
-  and raises no question of its own. Any other fault is asked about at once.
+  about, unless they're ruled. A change whose fault would be mended by some account of a held entry
+  waits with that entry, and raises no question of its own. Any other fault is asked about at once.
 - A branch that has or lists someone who waits like that, and isn't asked the question, is told so in
   its list of questions. It isn't reminded of it.
 - Both sides hear of a change that needs confirming, but only the silent side is reminded.
@@ -70,7 +77,8 @@
   had before. Each reason for a letter's failing is logged once in a run.
 - A letter that has had no answer yet isn't replaced, and holds back that branch's later ones.
 - No reminder is written while one is undelivered, and that one is dropped once the branch owes no
-  reply, even if that's only found at the last look.
+  reply, even if that's only found at the last look. A refused one is also dropped when a newer list
+  of questions is written.
 - A letter counts as undelivered from when it's saved until its arrival is, so one that had no answer,
   or whose run was killed as it went, is reported even though it may have arrived.
 - Each folder has a last look at the cutoff. If the command isn't running then, or the look fails, the
@@ -80,3 +88,22 @@
   counts as a reply: its branch isn't reminded, and its section isn't marked as carried over.
 - A return may be of any size. It's read whole, so one of 600 MB takes that much memory.
 - Each call to the share has 30 seconds, and up to three tries in a round.
+
+### Rulings
+- Wherever a rule above judges a change against the old edition, that's the old edition with the ruled
+  entries put in. The old entries that are sent to the branches have no rulings in them.
+- What a return says of a ruled or struck id counts only for spotting namesakes. So listing a ruled
+  person gets a branch asked about their namesakes, and about nothing else.
+- For namesakes, a ruled id has the names and parents of its ruled entry, its old one and every
+  returned one. A struck id is nobody's namesake, but can be the parent that two have in common.
+- A child of a struck id, by birth or by adoption, is questioned.
+- A branch is told of a ruling only while its return has an entry that the ruling overrules.
+- The editors may strike an id that nobody lists. A reason may have several lines.
+- A rulings.json that's empty or can't be read is refused. Only a missing one means no rulings.
+- A refusal during a run is logged once, and again only if the fault changes, or is mended and comes
+  back. The last good rulings aren't saved, so a restart with refused ones exits with 2.
+
+### Status
+- A branch whose latest return couldn't be read is shown as that, with no count. Its last good return
+  still counts toward the people and the questions.
+- `--cutoff`, `--poll` and `--remind` make no difference to it.
