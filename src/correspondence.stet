@@ -12,6 +12,11 @@ pub table Topic | file_name: Str {
   reminder      | "reminder.txt"
 }
 
+// A reminder repeats the questions, so a newer list of them puts it out of date too.
+fn Topic.supersedes(self, earlier: Topic) -> Bool {
+  self == earlier or (self == :questions and earlier == :reminder)
+}
+
 // What there is to say on a topic. It's sent whenever the digest of its gist changes.
 pub data Draft { topic: Topic, text: Text, digest: Text }
 
@@ -50,10 +55,13 @@ pub fn Correspondence.write_next(edit self, mail: Mail, now: Moment, patience: D
     @unsent is some(letter) and letter.number == @letters_written == old @letters_written + 1
   }
 
-  // A refused letter is kept until a newer one on its topic replaces it, and no longer.
+  // A refused letter is kept until a newer one on its topic is written, and no longer. A newer list
+  // of questions ends a reminder too.
   claim every letter: Letter {
     @refused.has(letter)
-      == ((old @refused).has(letter) and not (result and @unsent?.topic == letter.topic))
+      == ((old @refused).has(letter)
+        and not (result and @unsent?.topic == letter.topic)
+        and not (result and @unsent?.topic == :questions and letter.topic == :reminder))
   }
 
   // Whatever has been refused, a letter is on its way if there's anything new to say.
@@ -91,15 +99,15 @@ fn Correspondence.is_news(self, draft: Draft) -> Bool {
 }
 
 fn Correspondence.write(edit self, topic: Topic, text: Str) {
-  @refused.retain(earlier => earlier.topic != topic)
+  @refused.retain(earlier => not topic.supersedes(earlier.topic))
   @letters_written += 1
   @unsent = Letter { number: @letters_written, topic, text }
 }
 
-// The refused letters, but for any that `write_next` is about to replace.
+// The refused letters, but for any that `write_next` is about to replace or drop.
 pub fn Correspondence.to_try_again(self, mail: Mail) -> List<Letter> {
   @refused.filter(
-    letter => not mail.drafts.any(draft => draft.topic == letter.topic and @is_news(draft))
+    letter => not mail.drafts.any(draft => draft.topic.supersedes(letter.topic) and @is_news(draft))
   )
 }
 

@@ -52,6 +52,20 @@ test "a reminder is dropped once the branch owes no reply, whether or not the sh
   expect letters.unsent is none and letters.refused.is_empty()
 }
 
+test "a refused reminder is dropped for a newer list of questions, and not for a proof" {
+  topic = each(Topic.questions, Topic.proof)
+  var letters = Correspondence()
+  var mail = Mail { drafts: [Draft(:request, "Please reply.")], reminder: "Please do." }
+  _ = letters.send(mail, start)
+  expect letters.write_next(mail, start + 72h, 72h)
+  letters.mark_refused()
+
+  mail.drafts.push(Draft(topic, "Something new."))
+  expect letters.to_try_again(mail).is_empty() == (topic == :questions)
+  expect letters.send(mail, start + 73h) == [topic]
+  expect letters.has_undelivered_reminder() == (topic == :proof)
+}
+
 test "letters that were saved with no list of refusals go on from the one that's unsent" {
   saved = `{"letters_written":3,"unsent":{"number":3,"topic":"proof","text":"A proof."},"gists":[]}`
   var letters = json.decode_saved<Correspondence>(saved)

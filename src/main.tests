@@ -583,6 +583,23 @@ test "a refused reminder is dropped if the last look finds the reply, even anoth
   })
 }
 
+test "a refused reminder doesn't arrive after the questions have changed" {
+  with_share(() => {
+    Peers.refuse_letters("east", "reminder", 503)
+    run = start_command(ten_days)
+    wait(24h * 4)
+    expect missed("east") == ["003-reminder.txt"]
+
+    Peers.accept_letters()
+    reply("west", [adoption])
+    reply("east", [printed("e2")])
+    _ = finish(run)
+    expect missed("east") == ["003-reminder.txt"]
+    expect topics("east") == "request old-entries questions proof reminder"
+    expect latest("east", "reminder").contains("The returns differ on the adoption of E2 [e2].")
+  })
+}
+
 type Event = east_replies | west_differs | west_agrees | restart | nothing
 
 const five_stages = "clan.json work --cutoff 2027-03-02T10:52:00Z --poll 1h --remind 2h"
@@ -613,8 +630,13 @@ fn mail_for_east() -> Mail {
 
 fn reminders(names: [Text]) -> List<Text> { names.filter(name => topic_of(name) == "reminder") }
 
+fn has_newer_questions(name: Text) -> Bool {
+  tried("east").any(later => later > name and topic_of(later) == "questions")
+}
+
 // Plays five hours and ten minutes in which the share refuses East's letters on these topics.
-// `dropped` has the reminders that were still undelivered when East came to owe no reply.
+// `dropped` has the reminders that were still undelivered when East came to owe no reply, or when a
+// newer list of questions was written.
 fn expect_all_else_to_arrive(refused: [Text], edit dropped: Set<Text>) {
   wait(2h + 5m)
   mail = mail_for_east()
@@ -625,6 +647,7 @@ fn expect_all_else_to_arrive(refused: [Text], edit dropped: Set<Text>) {
   }
 
   if mail.reminder is none { dropped.extend(reminders(missed("east"))) }
+  dropped.extend(reminders(missed("east")).filter(name => has_newer_questions(name)))
   (had_before, tried_before) = (had("east"), tried("east"))
   wait(3h + 5m)
 
