@@ -120,7 +120,7 @@ fn Book.mark(self, id: Str) -> Text {
 }
 
 // Records what was still open, so that no branch's account is lost.
-fn appendix(edition: Edition) -> Text {
+pub fn appendix(edition: Edition) -> Text {
   docket = edition.docket
   if docket.questions.is_empty() { return "" }
 

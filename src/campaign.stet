@@ -21,7 +21,7 @@ pub data Outcome { received: Inbox, undelivered: List<(BranchId, Letter)> }
 
 pub fn Campaign.run(self) -> Outcome {
   branches = @clan.branches.map(branch => branch.id)
-  saved = Map.of(branches, branch => (branch, @archive.received(branch)))
+  saved = Map.of(branches, branch => (branch, @archive.view.received(branch)))
   var couriers = with Desk = Trays(saved) {
     tasks.cancel_when(
       () => tasks.map(branches, branch => @attend(branch, saved[branch])),
@@ -61,7 +61,7 @@ type Courier {
 }
 
 fn Campaign.attend(self, branch: BranchId, saved: Received) -> Courier {
-  var courier = Courier { branch, received: saved, letters: @archive.correspondence(branch) }
+  var courier = Courier { branch, received: saved, letters: @archive.view.correspondence(branch) }
   while Clock.now() < @schedule.cutoff {
     courier.trouble = {
       // A branch whose folder can't be read gets no letters, since it may well have replied.

@@ -17,6 +17,12 @@ pub type Problem =
 
 pub data Question { problem: Problem, about: List<Id> }
 
+// Whether a branch that's asked this owes an answer. One that has given its word isn't reminded of
+// another's silence.
+pub fn Question.is_due_from(self, branch: BranchId) -> Bool {
+  @problem is not :unconfirmed(silent) or silent.has(branch)
+}
+
 pub type Docket {
   pub readonly old_edition: Tree,
   pub readonly readings: Readings,

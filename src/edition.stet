@@ -43,6 +43,15 @@ pub fn Edition.addressees(self, question: Question) -> List<BranchId> {
   branches.keys().sorted()
 }
 
+// The branches that would be reminded of a question.
+pub fn Edition.owing_an_answer(self) -> Set<BranchId> {
+  Set.of(
+    @docket.questions.flat_map(
+      question => @addressees(question).filter(branch => question.is_due_from(branch))
+    )
+  )
+}
+
 // A question that a branch isn't asked, and those of its people who are held back with it.
 pub data Delay { question: Question, people: List<Id> }
 

@@ -65,13 +65,10 @@ pub fn prepare(clan: Clan, received: Inbox, cutoff: Moment) -> Map<BranchId, Mai
 // What the editors are waiting for from one branch, and from others on its behalf.
 data Owed { received: read Received, questions: [Question], delays: [Delay] }
 
-// A branch that has given its word isn't reminded of another's silence.
 fn Owed.is_due_from(self, branch: BranchId) -> Bool {
   @received.people is none
     or @received.flaw is not none
-    or @questions.any(
-      question => question.problem is not :unconfirmed(silent) or silent.has(branch)
-    )
+    or @questions.any(question => question.is_due_from(branch))
 }
 
 fn Owed.text(self, edition: Edition) -> Text {

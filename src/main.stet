@@ -1,4 +1,5 @@
 // clanbook CLAN FOLDER --cutoff TIME
+// clanbook CLAN FOLDER --status
 //
 // SHARE_URL is the web file share that has the branches' folders, and SHARE_TOKEN its token, if it
 // needs one.
@@ -16,13 +17,15 @@ import ./clan { Clan, ClanFile }
 import ./inbox { Inbox }
 import ./join
 import ./share { Share }
+import ./status
 
 // Collects the branches' returns for a new edition of a clan's genealogy, from the file share at
 // SHARE_URL. CLAN has the old edition, and FOLDER gets the new one.
 data Options {
   clan_file: cli.File,
   folder: cli.File,
-  cutoff: Moment,          // when returns close, such as 2027-04-05T00:00:00+08:00
+  status: Bool,            // print how the edition stands, and change nothing
+  cutoff: Moment?,         // when returns close, such as 2027-04-05T00:00:00+08:00 (a run needs it)
   poll: Interval = 5m,     // how often to look in each branch's folder
   remind: Interval = 72h,  // how long to wait for a reply before each reminder
 }
@@ -37,6 +40,12 @@ fn report(exit_code: u8, message: Str) -> u8 {
 
 fn connect() -> Share {
   share.at(settings.url("SHARE_URL") else fail error.bad_request("SHARE_URL isn't set"))
+}
+
+fn read_clan(options: Options) -> Clan {
+  clan.parse(io.read(options.clan_file.path())) catch e {
+    fail clan.Invalid { message: "can't use the clan's file: {e}" }
+  }
 }
 
 fn publish(the_clan: Clan, received: Inbox, folder: Archive) {
@@ -76,13 +85,24 @@ fn report_gaps(outcome: Outcome, cutoff: Moment) -> u8 {
   exit_code
 }
 
-fn main() -> u8 {
-  options = cli.read<Options>("clanbook") catch e { return cli.report(e) }
-  the_share = connect() catch e { return report(2, "{e}") }
-  the_clan = clan.parse(io.read(options.clan_file.path())) catch e {
-    return report(2, "can't use the clan's file: {e}")
+fn print_status(options: Options) -> u8 {
+  // Asking for the status changes nothing, on the disk or on the share.
+  claim never uses files except [files.read]
+  claim never uses network
+
+  the_clan = read_clan(options) catch e { return report(2, "{e}") }
+  folder = archive.view(options.folder.path()) catch e { return report(2, "{e}") }
+  received = Map.of(the_clan.branches, branch => (branch.id, folder.received(branch.id))) catch e {
+    return report(3, "{e}")
   }
 
+  Console.print(status.render(the_clan, received).trim_suffix("\n"))
+  0
+}
+
+fn collect(options: Options, cutoff: Moment) -> u8 {
+  the_share = connect() catch e { return report(2, "{e}") }
+  the_clan = read_clan(options) catch e { return report(2, "{e}") }
   folder = archive.open(options.folder.path()) catch e {
     return report(2, if e.reason is :busy { "another run is using the folder" } else { "{e}" })
   }
@@ -96,14 +116,21 @@ fn main() -> u8 {
     return report(2, "the clan's file has to be outside the folder")
   }
 
-  schedule = Schedule { cutoff: options.cutoff, poll: options.poll, patience: options.remind }
+  schedule = Schedule { cutoff, poll: options.poll, patience: options.remind }
   with Http = client.new_pool(quiet: true) {
     {
       outcome = Campaign { clan: the_clan, share: the_share, archive: folder, schedule }.run()
       publish(the_clan, outcome.received, folder)
-      report_gaps(outcome, options.cutoff)
+      report_gaps(outcome, cutoff)
     } catch e {
       report(3, "{e}")
     }
   }
+}
+
+fn main() -> u8 {
+  options = cli.read<Options>("clanbook") catch e { return cli.report(e) }
+  if options.status { return print_status(options) }
+  cutoff = options.cutoff else return cli.report(cli.invalid("clanbook", "--cutoff is needed"))
+  collect(options, cutoff)
 }

@@ -712,6 +712,103 @@ test "whichever letters are refused, the others arrive, and each arrives in the 
   })
 }
 
+// ## The status
+
+const ask_status = "clan.json work --status"
+
+const founder_as_yuan = Entry { id: "P1", name: "陳淵", generation: 1 }
+const founder_as_printed = Entry { id: "P1", name: "陳源", generation: 1 }
+const yongning_in_west = Entry { ..child("west-1", 4, "P8"), name: "陳永寧" }
+const shichang = Entry { ..child("west-2", 5, "west-1"), name: "陳世昌" }
+
+fn saved(branch: Str, people: [Entry]) -> (Text, Text) {
+  ("returns/{branch}.json", json.encode(ReturnFile { people }))
+}
+
+// The status of the demo's clan, with no share, when `work` has these files.
+fn status_with(files: [(Text, Text)]) -> CommandResult {
+  var answer = CommandResult {}
+  scenarios.run(main, autostart: false, files: [("clan.json", sample.demo_file)], () => {
+    for (name, text) in files { write_file("work/{name}", text) }
+    answer = run_command(ask_status)
+  })
+
+  answer
+}
+
+test "the status has a line for each branch, and the questions as the book would list them" {
+  answer = status_with([
+    saved("east", [founder_as_yuan, yongning]),
+    saved("west", [founder_as_printed, yongning_in_west, shichang]),
+    ("returns/south.json", `{"flaw": "\"people[0].name\": is needed"}`),
+  ])
+  stdout = """
+    east: 2 entries, owes an answer
+    west: 3 entries, owes an answer
+    south: the last return couldn't be read
+    north: no return yet
+    10 people, 2 questions open
+
+    ## Questions left open
+
+    1. The returns differ on the name of 陳源 [P1].
+       - 陳淵 [P1], generation 1
+         (from east)
+       - 陳源 [P1], generation 1
+         (from west, the old edition)
+       Please confer, and return the same entry.
+       Asked of east, west.
+
+    2. 陳永寧 [east-2] and 陳永寧 [west-1] have the same name and a parent in common. Are they one person?
+       - 陳永寧 [east-2], generation 4, child 2 of 陳文山 [P6], adopted by 陳文海 [P8]
+         (from east)
+       - 陳永寧 [west-1], generation 4, child 1 of 陳文海 [P8]
+         (from west)
+       If so, please use one id, with the birth parent as "parent" and the adoptive parent as "adopted_by". If not, list them all in one return.
+       Asked of east, west.
+       Held back with it, from west: 陳世昌 [west-2], generation 5, child 1 of 陳永寧 [west-1]
+
+    """
+  expect answer == CommandResult { stdout }
+}
+
+test "the status exits with 3 for a damaged saved return" {
+  answer = status_with([("returns/east.json", "[")])
+  expect answer.exit_code == 3 and answer.stdout == ""
+  expect answer.stderr.contains("returns/east.json is damaged")
+}
+
+test "the status exits with 2 if there's no such folder, and doesn't make one" {
+  with_share(() => {
+    if each(true, false) { write_file("work", "A file.") }
+    for _ in 0..2 {
+      answer = run_command(ask_status)
+      expect answer.exit_code == 2 and answer.stdout == "" and answer.stderr.contains("work")
+    }
+  })
+}
+
+test "the status works during a run, and only the silent side of an adoption owes an answer" {
+  with_share(() => {
+    reply("east", [printed("e")])
+    reply("west", [adoption])
+    reply("south", [child("x", 4, "s1")])
+    run = start_command(ten_days)
+    wait(1h)
+    Peers.upload("south", "[")
+    wait(6h)
+    answer = run_command(ask_status)
+    (summary, some(questions)) = answer.stdout.cut_text("\n\n") else panic("a question is open")
+    expect answer.exit_code == 0 and summary == """
+      east: 1 entry, owes an answer
+      west: 1 entry
+      south: the last return couldn't be read
+      9 people, 1 question open
+      """
+    expect finish(run).ends_with(questions)
+  })
+}
+
 // ## Failures
 
 const one_hour = "clan.json work --cutoff 2027-03-01T10:00:00Z --poll 20m --remind 30m"
