@@ -1,6 +1,7 @@
-// What the editors start from: the old edition, and the branches to ask.
+// What the editors start from: the old edition, the branches to ask, and their own rulings.
 import graph
 import json { Json }
+import ./rulings { Rulings }
 import ./tree { Entry, Id, Label, Misfit, Tree }
 
 // It names the branch's folder, so it's kept to what every file system spells the same way.
@@ -23,8 +24,11 @@ pub type Clan {
   pub readonly title: Label,
   pub readonly branches: List<Branch>,
   pub readonly old_edition: Tree,
+  pub readonly rulings: Rulings,
+  // The old edition with the ruled entries put in, which is what the returns are joined to.
+  pub readonly baseline: Tree,
 }
-  claim @old_edition.has_clear_birth_order()
+  claim @old_edition.has_clear_birth_order() and @baseline.has_clear_birth_order()
   claim every branch in @branches { @old_edition.has(branch.head) }
   claim every later in 0..@branches.size {
     every earlier in 0..later {
@@ -45,18 +49,44 @@ pub fn Clan.of(file: ClanFile) -> Clan {
     if not old_edition.has(branch.head) { refuse("{branch.head} is a head, but isn't listed") }
   }
 
-  Clan { title: file.title, branches: file.branches, old_edition }
+  Clan {
+    title: file.title,
+    branches: file.branches,
+    old_edition,
+    rulings: Rulings(),
+    baseline: old_edition,
+  }
 }
 
-pub fn Clan.founder(self) -> read Entry { @old_edition.entries[0] }
+// The clan with these rulings in place of any that it had. They're held to the old edition's rules,
+// since they too are printed whatever the returns say.
+pub fn Clan.with_rulings(self, rulings: Rulings) -> Clan {
+  for id, ruling in rulings {
+    if ruling.entry is none and @old_edition.has(id) {
+      refuse("{id} is in the old edition, and can't be struck out")
+    }
+  }
 
-pub data Invalid { message: Text }
+  people = @old_edition.entries.filter(entry => not rulings.has(entry.id))
+    + rulings.filter_map((_, ruling) => ruling.entry)
+  baseline = plant(people) catch e {
+    ruled = e.about.filter(id => rulings.has(id)).join(" and ")
+    refuse("with the ruling on {ruled} put in, {e.message}")
+  }
+
+  Clan { title: @title, branches: @branches, old_edition: @old_edition, rulings, baseline }
+}
+
+pub fn Clan.founder(self) -> read Entry { @baseline.entries[0] }
+
+// `about` has the people whose entries bear on a fault in the tree.
+pub data Invalid { message: Text, about: List<Text> = [] }
 
 Invalid is Shown {
   fn text(self) -> Text { @message }
 }
 
-fn refuse(message: Str) -> never { fail Invalid { message } }
+pub fn refuse(message: Str, about: [Text] = []) -> never { fail Invalid { message, about } }
 
 fn plant(people: [Entry]) -> Tree {
   claim if succeeds { result.has_clear_birth_order() }
@@ -66,7 +96,7 @@ fn plant(people: [Entry]) -> Tree {
   for entry in people {
     if by_id.has(entry.id) { refuse(describe(entry.id, :already_listed)) }
     if entry.padded_label() is some(label) {
-      refuse("{entry.id} has a space at one end of \"{label}\"")
+      refuse("{entry.id} has a space at one end of \"{label}\"", [entry.id])
     }
 
     by_id[entry.id] = entry
@@ -75,7 +105,7 @@ fn plant(people: [Entry]) -> Tree {
 
   parents_first = match graph.dependency_order(by_id.keys(), links) {
     :sorted(ids) => ids
-    :cycle(ids) => refuse("{ids[0]} is their own ancestor")
+    :cycle(ids) => refuse("{ids[0]} is their own ancestor", ids)
   }
 
   var family = Tree.new(), births = Set<(Text, Int)>()
@@ -86,9 +116,15 @@ fn plant(people: [Entry]) -> Tree {
     }
 
     entry = by_id.get(id) else continue  // An unlisted parent is reported at their child.
-    if family.add(entry) is some(misfit) { refuse(describe(id, misfit)) }
+    if family.add(entry) is some(misfit) {
+      // Someone with no parent clashes with the founder.
+      above = entry.listed_under() else family.entries.first()?.id else id
+      refuse(describe(id, misfit), [id, above])
+    }
+
     if entry.parent is some(parent) and not births.add((parent, entry.order)) {
-      refuse("two people are child {entry.order} of {parent}")
+      rivals = people.filter(other => other.parent == parent and other.order == entry.order)
+      refuse("two people are child {entry.order} of {parent}", rivals.map(rival => rival.id))
     }
   }
 

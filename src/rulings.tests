@@ -1,0 +1,84 @@
+import ./sample { child, printed }
+
+fn on(entry: Entry) -> Text { "\{\"entry\": {json.encode(entry)}, \"reason\": \"Seen.\"}" }
+
+fn file_of(rulings: [Text]) -> Text { "\{\"rulings\": [{rulings.join(", ")}]}" }
+
+fn verdict(file: Str) -> Text {
+  _ = sample.chens().with_rulings(parse(file)) catch e { return "{e}" }
+  "accepted"
+}
+
+test "rulings keep the file's order, and are put into a copy of the old edition" {
+  renamed = Entry { ..printed("e1"), name: "Other" }
+  file = file_of([
+    on(child("y", 5, "x")),
+    `{"strike": "z", "reason": "Twice."}`,
+    on(child("x", 4, "e1")),
+    on(renamed),
+  ])
+  ruled = sample.chens().with_rulings(parse(file))
+  expect ruled.rulings.keys() == ["y", "z", "x", "e1"]
+  expect ruled.rulings["z"] == Ruling { entry: none, reason: "Twice." }
+  expect ruled.baseline.entries.size == 10 and ruled.baseline.entry("e1") == renamed
+  expect ruled.old_edition.entries == sample.chens().old_edition.entries
+  expect ruled.with_rulings(Rulings()).baseline.entry("e1") == printed("e1")
+}
+
+fn form(ruling: Str) -> Text { verdict(file_of([on(printed("w")), ruling])) }
+
+test form {
+  `{"strike": "x", "reason": "One.\nTwo. "}` => "accepted"
+  `{"strike": "w", "reason": "No."}`         => "there are two rulings on w"
+  `{"strike": "e2", "reason": "No."}`        => "e2 is in the old edition, and can't be struck out"
+  `{"strike": "x", "reason": ""}`            => "ruling 2, on x: the reason is blank"
+  `{"strike": "x", "reason": " \u3000\n"}`   => "ruling 2, on x: the reason is blank"
+  `{"strike": "x\u3000", "reason": "No."}`   => "ruling 2, on x\u{3000}: the id has a space at one end"
+  `{"reason": "No."}`                        => `ruling 2: it needs either "entry" or "strike"`
+}
+
+test "a ruling in the wrong form is refused, with its id and the field at fault" {
+  (ruling, field) = each(
+    (`{"strike": "x"}`, "reason"),
+    (`{"strike": "x", "reason": "No.", "by": "Li"}`, "by"),
+    (`{"entry": {"id": "x", "name": "X", "generation": 0}, "reason": "No."}`, "generation"),
+    (
+      `{"entry": {"id": "x", "name": "X", "generation": 2, "father": "e"}, "reason": "No."}`,
+      "father",
+    ),
+    (
+      `{"entry": {"id": "x", "name": "X", "generation": 1}, "strike": "y", "reason": "No."}`,
+      "strike",
+    ),
+  )
+  expect form(ruling).starts_with("ruling 2, on x: ") and form(ruling).contains(field)
+}
+
+test "a file in the wrong form is refused, and one with an empty list isn't" {
+  expect verdict(file_of([])) == "accepted"
+  file = each(
+    "",
+    "[]",
+    `{}`,
+    `{"rulings": null}`,
+    `{"rulings": [3]}`,
+    `{"rulings": [`,
+    `{"rulings": [], "more": []}`,
+    `{"rulings": [], "rulings": []}`,
+  )
+  expect verdict(file) != "accepted"
+}
+
+fn fit(entry: Entry) -> Text { verdict(file_of([on(printed("w")), on(entry)])) }
+
+test fit {
+  child("x", 4, "e1")                                    => "accepted"
+  child("x", 4, "y")                                     => "with the ruling on x put in, x is a child of y, who isn't listed"
+  child("x", 5, "e1")                                    => "with the ruling on x put in, x isn't one generation after e1"
+  Entry { ..child("s", 4, "root", 3), adopted_by: "e1" } => "with the ruling on s put in, s1 isn't one generation after s"
+  child("s", 4, "s1")                                    => "with the ruling on s put in, s1 is their own ancestor"
+  child("e1", 3, "e", 2)                                 => "with the ruling on e1 put in, two people are child 2 of e"
+  child("x", 3, "e")                                     => "with the ruling on x put in, two people are child 1 of e"
+  Entry { id: "a", name: "A", generation: 1 }            => "with the ruling on a put in, a has no birth parent, and isn't the only founder"
+  Entry { ..printed("e1"), name: "E1\u{3000}" }          => "with the ruling on e1 put in, e1 has a space at one end of \"E1\u{3000}\""
+}
