@@ -109,6 +109,7 @@ fn Book.cite(self, id: Str) -> Text {
 
 fn Book.mark(self, id: Str) -> Text {
   match @edition.standing(id) {
+    :ruled => " (ruled)"
     :new => " (new)"
     :corrected => " (corrected)"
     :confirmed => ""

@@ -79,6 +79,12 @@ pub fn Clan.with_rulings(self, rulings: Rulings) -> Clan {
 
 pub fn Clan.founder(self) -> read Entry { @baseline.entries[0] }
 
+pub fn Clan.ruled_entry(self, id: Str) -> Entry? { try @rulings.get(id)?.entry }
+
+pub fn Clan.has_struck(self, id: Str) -> Bool {
+  @rulings.get(id) is some(ruling) and ruling.entry is none
+}
+
 // `about` has the people whose entries bear on a fault in the tree.
 pub data Invalid { message: Text, about: List<Text> = [] }
 

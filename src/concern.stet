@@ -28,7 +28,7 @@ pub spec fn is_listed_below(tree: Tree, id: Id, ancestor: Id) -> Bool {
 // A branch speaks for its own people, and for its head's ancestors who are in no branch.
 pub spec fn speaks_for(clan: Clan, tree: Tree, branch: Branch, id: Id) -> Bool {
   if branch_of(clan, tree, id) is some(own) { return own == branch.id }
-  is_listed_below(clan.old_edition, branch.head, id)
+  is_listed_below(clan.baseline, branch.head, id)
 }
 
 pub spec fn speaks_for_a_parent(clan: Clan, tree: Tree, branch: Branch, entry: Entry) -> Bool {
@@ -39,11 +39,11 @@ pub spec fn speaks_for_a_parent(clan: Clan, tree: Tree, branch: Branch, entry: E
 // Whether a new or changed entry in `tree` concerns this branch.
 pub spec fn concerns(clan: Clan, tree: Tree, branch: Branch, entry: Entry) -> Bool {
   if speaks_for(clan, tree, branch, entry.id) { return true }
-  before = clan.old_edition.get(entry.id) else return speaks_for_a_parent(clan, tree, branch, entry)
+  before = clan.baseline.get(entry.id) else return speaks_for_a_parent(clan, tree, branch, entry)
   is_relinked = before.parent != entry.parent
     or before.order != entry.order
     or before.adopted_by != entry.adopted_by
   is_relinked
     and (speaks_for_a_parent(clan, tree, branch, entry)
-      or speaks_for_a_parent(clan, clan.old_edition, branch, before))
+      or speaks_for_a_parent(clan, clan.baseline, branch, before))
 }

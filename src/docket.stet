@@ -1,5 +1,6 @@
 // The open questions, and the people who are held back until they're settled. A held person keeps
-// the old edition's entry, or stays out of the tree if they're new.
+// the old edition's entry, or stays out of the tree if they're new. Nobody whom the editors have
+// ruled on is held.
 import ./clan { BranchId, Clan }
 import ./readings { Readings, Returns, agreed }
 import ./tree { Entry, Id, Tree }
@@ -9,6 +10,7 @@ pub type Problem =
   | no_birth_parent
   | adopted_by_birth_parent
   | unknown_parent(Id)
+  | struck_parent(Id)
   | wrong_generation(child: Entry, parent: Entry)
   | own_ancestor
   | same_birth_order
@@ -24,20 +26,25 @@ pub fn Question.is_due_from(self, branch: BranchId) -> Bool {
 }
 
 pub type Docket {
-  pub readonly old_edition: Tree,
+  pub readonly clan: Clan,
   pub readonly readings: Readings,
   pub readonly questions: List<Question> = [],
   // For each held person, the position of the question that they're waiting on.
   pub readonly held: Map<Id, Size> = Map(),
 }
   claim every _, question in @held { question < @questions.size }
-  // Everyone whom the returns differ on is held.
-  claim every id, said in @readings.by_person { agreed(said) is not none or @held.has(id) }
+  claim every id, _ in @held { not @clan.rulings.has(id) }
+  // Everyone whom the returns differ on is held, or has been ruled on.
+  claim every id, said in @readings.by_person {
+    agreed(said) is not none or @held.has(id) or @clan.rulings.has(id)
+  }
 
 // It starts with a question about each person whom the returns differ on.
 pub fn Docket.new(clan: Clan, replies: Returns) -> Docket {
   all = Readings(replies)
-  disputed = all.by_person.keys().filter(id => agreed(all.of(id)) is none).sorted()
+  disputed = all.by_person.keys()
+    .filter(id => agreed(all.of(id)) is none and not clan.rulings.has(id))
+    .sorted()
   var questions = List<Question>(), held = Map<Id, Size>()
   for at, id in disputed {
     invariant every done in disputed[..at] { held.has(done) }
@@ -47,49 +54,61 @@ pub fn Docket.new(clan: Clan, replies: Returns) -> Docket {
     questions.push(Question { problem: :disagreement, about: [id] })
   }
 
-  Docket { old_edition: clan.old_edition, readings: all, questions, held }
+  Docket { clan, readings: all, questions, held }
 }
 
-// Everyone whom the old edition or a return lists, sorted so that no return comes first.
+// Everyone whom the baseline or a return lists, sorted so that no return comes first.
 pub fn Docket.everyone(self) -> List<Id> {
   claim every id: Id {
-    if @old_edition.has(id) or @readings.by_person.has(id) { result.has(id) }
+    if @clan.baseline.has(id) or @readings.by_person.has(id) { result.has(id) }
   }
 
-  newcomers = @readings.by_person.keys().filter(id => not @old_edition.has(id))
-  (@old_edition.entries.map(entry => entry.id) + newcomers).sorted()
+  newcomers = @readings.by_person.keys().filter(id => not @clan.baseline.has(id))
+  (@clan.baseline.entries.map(entry => entry.id) + newcomers).sorted()
 }
 
 // Each different entry that the returns or the old edition have for this person.
-pub fn Docket.versions(self, id: Str) -> List<Entry> {
+pub fn Docket.accounts(self, id: Str) -> List<Entry> {
   claim every reading in @readings.of(id) { result.has(reading.entry) }
-  claim if @old_edition.get(id) is some(before) { result.has(before) }
+  claim if @clan.old_edition.get(id) is some(before) { result.has(before) }
 
-  var versions = Set.of(@readings.of(id).map(reading => reading.entry))
-  if @old_edition.get(id) is some(before) { versions.add(before) }
-  versions.keys()
+  var accounts = Set.of(@readings.of(id).map(reading => reading.entry))
+  if @clan.old_edition.get(id) is some(before) { accounts.add(before) }
+  accounts.keys()
 }
 
-// Whether this is the old edition's entry, or else the one that all who list the person agree on.
+// The entries that could yet be printed for this person. A ruling leaves no choice.
+pub fn Docket.versions(self, id: Str) -> List<Entry> {
+  ruling = @clan.rulings.get(id) else return @accounts(id)
+  if ruling.entry is some(entry) { [entry] } else { [] }
+}
+
+// The branches that list this person, unless what they say is overruled.
+pub fn Docket.witnesses(self, id: Str) -> List<BranchId> {
+  if @clan.rulings.has(id) { [] } else { @readings.witnesses(id) }
+}
+
+// Whether this is the baseline's entry, or else the one that all who list the person agree on.
 pub spec fn Docket.is_on_record(self, entry: Entry) -> Bool {
-  @old_edition.get(entry.id) == entry or agreed(@readings.of(entry.id)) == entry
+  @clan.baseline.get(entry.id) == entry or agreed(@readings.of(entry.id)) == entry
 }
 
 // The entry to print for this person, as the questions stand.
 pub fn Docket.entry(self, id: Str) -> Entry? {
-  claim result == @old_edition.get(id)
+  claim result == @clan.baseline.get(id)
     or every reading in @readings.of(id) { result == reading.entry }
-  claim if @old_edition.has(id) { result is not none }
+  claim if @clan.baseline.has(id) { result is not none }
   claim if result is some(entry) { entry.id == id and @is_on_record(entry) }
 
-  if not @held.has(id) and agreed(@readings.of(id)) is some(entry) { return entry }
-  try @old_edition.get(id)
+  is_up_to_the_returns = not @held.has(id) and not @clan.rulings.has(id)
+  if is_up_to_the_returns and agreed(@readings.of(id)) is some(entry) { return entry }
+  try @clan.baseline.get(id)
 }
 
-// Whether the entry to print is new, or differs from the old edition's.
+// Whether the entry to print is new, or differs from the baseline's.
 pub fn Docket.is_changed(self, id: Str) -> Bool {
   entry = @entry(id) else return false
-  before = @old_edition.get(id) else return true
+  before = @clan.baseline.get(id) else return true
   entry != before
 }
 
@@ -107,10 +126,10 @@ pub spec fn Docket.still_holds(self, earlier: Docket) -> Bool {
 }
 
 pub fn Docket.ask(edit self, problem: Problem, about: [Id]) {
-  claim @still_holds(old self) and every id in about { @held.has(id) }
+  claim @still_holds(old self) and every id in about { @held.has(id) or @clan.rulings.has(id) }
 
   for id in about {
-    if not @held.has(id) { @held[id] = @questions.size }
+    if not @held.has(id) and not @clan.rulings.has(id) { @held[id] = @questions.size }
   }
 
   @questions.push(Question { problem, about })

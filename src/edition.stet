@@ -7,6 +7,7 @@ import ./tree { Entry, Id, Tree }
 pub data Edition { tree: Tree, keepers: Keepers, docket: Docket }
 
 pub type Standing =
+  | ruled
   | new
   | corrected
   | confirmed
@@ -16,7 +17,8 @@ pub type Standing =
 // How a person in the tree came to be printed as they are.
 pub fn Edition.standing(self, id: Str) -> Standing {
   if @docket.held.get(id) is some(question) { return :held(question) }
-  if not @docket.old_edition.has(id) { return :new }
+  if @docket.clan.rulings.has(id) { return :ruled }
+  if not @docket.clan.baseline.has(id) { return :new }
   if @docket.is_changed(id) { return :corrected }
 
   keepers = @keepers.of(id)
@@ -38,8 +40,20 @@ pub fn Edition.addressees(self, question: Question) -> List<BranchId> {
     }
   }
 
+  claim if question.problem is :perhaps_one_person {
+    every id in question.about {
+      every said in @docket.readings.of(id) { result.has(said.branch) }
+    }
+  }
+
   var branches = Set.of(question.about.flat_map(id => @branches_around(id)))
   if question.problem is :unconfirmed(silent) { branches.extend(silent) }
+
+  // Even an overruled entry can make a namesake, and only its branch can withdraw it.
+  if question.problem is :perhaps_one_person {
+    branches.extend(question.about.flat_map(id => @docket.readings.witnesses(id)))
+  }
+
   branches.keys().sorted()
 }
 
@@ -81,7 +95,7 @@ fn Edition.branches_around(self, id: Id) -> List<BranchId> {
     if @has_a_stake(branch, id) { result.has(branch) }
   }
 
-  @docket.readings.witnesses(id)
+  @docket.witnesses(id)
     + @own_branches(id)
     + @docket.versions(id).flat_map(entry => @parents_branches(entry))
 }
@@ -97,14 +111,20 @@ fn Edition.parents_branches(self, entry: Entry) -> List<BranchId> {
 // A shared ancestor has no branch of their own, so a slip about one of their children isn't sent
 // to the whole clan. Someone who's held out of the tree belongs to whoever lists them.
 fn Edition.own_branches(self, id: Str) -> List<BranchId> {
-  if not @tree.has(id) { return @docket.readings.witnesses(id) }
+  if not @tree.has(id) { return @docket.witnesses(id) }
   if @keepers.home(id) is some(branch) { [branch] } else { [] }
 }
 
-// Whether a branch lists this person, or is home to them, or to either parent by any account.
+// Whether a branch lists this person, or is home to them, or to either parent by any account. A
+// ruling takes the place of every listing and account.
 spec fn Edition.has_a_stake(self, branch: BranchId, id: Id) -> Bool {
+  if @docket.clan.rulings.get(id) is some(ruling) {
+    return @is_home_to(branch, id)
+      or (ruling.entry is some(entry) and @is_home_to_a_parent(branch, entry))
+  }
+
   @is_home_to(branch, id)
-    or (@docket.old_edition.get(id) is some(before) and @is_home_to_a_parent(branch, before))
+    or (@docket.clan.old_edition.get(id) is some(before) and @is_home_to_a_parent(branch, before))
     or any said in @docket.readings.of(id) {
       said.branch == branch or @is_home_to_a_parent(branch, said.entry)
     }

@@ -1,8 +1,9 @@
-// Joins the returns to each other and to the old edition.
+// Joins the returns to each other and to the baseline, which is the old edition with the editors'
+// rulings put in.
 //
 // The tree is grown from the founder, and a change that doesn't fit is held back with a question.
 // If that undoes someone who's already in the tree, it's grown again. Each such round holds back at
-// least one more change, and the old edition alone has no faults, so the rounds come to an end.
+// least one more change, and the baseline alone has no faults, so the rounds come to an end.
 import graph
 import ./clan { BranchId, Clan }
 import ./concern { branch_of, concerns }
@@ -17,19 +18,27 @@ pub fn join(clan: Clan, replies: Returns) -> Edition {
   // Nobody in the old edition is lost.
   claim every before in clan.old_edition.entries { result.tree.has(before.id) }
 
-  // Nothing is changed or added against the word of any branch.
+  // Whatever is returned, a ruled entry is printed as given and marked, and a struck id is left
+  // out.
+  claim every id, ruling in clan.rulings {
+    result.tree.get(id) == ruling.entry and result.standing(id) is :ruled
+  }
+
+  // Nothing but a ruling is changed or added against the word of any branch.
   claim every _, listed in replies {
     every said in listed {
       if result.tree.get(said.id) is some(printed) {
-        printed == said or clan.old_edition.get(said.id) == printed
+        printed == said or clan.old_edition.get(said.id) == printed or clan.rulings.has(said.id)
       }
     }
   }
 
-  // Whatever a branch says is printed, or else that person is held for a question.
+  // Whatever a branch says is printed, or else that person is held for a question, or ruled on.
   claim every _, listed in replies {
     every said in listed {
-      result.tree.get(said.id) == said or result.docket.held.has(said.id)
+      result.tree.get(said.id) == said
+        or result.docket.held.has(said.id)
+        or clan.rulings.has(said.id)
     }
   }
 
@@ -38,15 +47,16 @@ pub fn join(clan: Clan, replies: Returns) -> Edition {
   claim result.tree.has_clear_birth_order()
 
   // Ids that may be one person are all held, and none is printed unless the old edition has it.
+  // That leaves out any of them that's ruled.
   claim every id: Id, name: Text, parent: Text {
-    if is_in_doubt(clan.old_edition, result.docket.readings, id, name, parent) {
+    if is_in_doubt(clan, result.docket.readings, id, name, parent) and not clan.rulings.has(id) {
       result.docket.held.has(id) and result.tree.has(id) == clan.old_edition.has(id)
     }
   }
 
   // That claim, and those about who is asked, rest on these.
   claim result.docket.readings.come_from(replies)
-  claim identical(result.docket.old_edition, clan.old_edition)
+  claim identical(result.docket.clan, clan)
   claim every branch, listed in replies {
     every said in listed { result.docket.readings.has(branch, said) }
   }
@@ -60,7 +70,7 @@ pub fn join(clan: Clan, replies: Returns) -> Edition {
   doubted = namesakes.find(docket)
   for at, ids in doubted {
     invariant every done in doubted[..at] {
-      every id in done { docket.held.has(id) }
+      every id in done { docket.held.has(id) or clan.rulings.has(id) }
     }
 
     docket.ask(:perhaps_one_person, ids)
@@ -68,7 +78,7 @@ pub fn join(clan: Clan, replies: Returns) -> Edition {
 
   loop {
     invariant every ids in doubted {
-      every id in ids { docket.held.has(id) }
+      every id in ids { docket.held.has(id) or clan.rulings.has(id) }
     }
 
     (tree, keepers) = grow(edit docket, clan, everyone)
@@ -89,20 +99,26 @@ pub fn join(clan: Clan, replies: Returns) -> Edition {
   }
 }
 
-// Nothing is made up, and silence settles nothing. An entry that isn't the old edition's is in a
-// return, and in that of every branch that it concerns.
+// Nothing is made up, and silence settles nothing. An entry that isn't ruled or the old edition's
+// is in a return, and in that of every branch that it concerns.
 spec fn is_backed(clan: Clan, replies: Returns, tree: Tree, printed: Entry) -> Bool {
+  if clan.rulings.get(printed.id) is some(ruling) { return ruling.entry == printed }
   if clan.old_edition.get(printed.id) == printed { return true }
   (any _, listed in replies { listed.has(printed) }) and every branch in clan.branches {
     if concerns(clan, tree, branch, printed) { has_returned(replies, branch.id, printed) }
   }
 }
 
-// Whoever is marked as carried over is printed as in the old edition. Anyone else's entry is in a
-// return, and if they belong to a branch, in that branch's.
+// Whoever is marked as carried over is printed as in the old edition, and whoever is marked as
+// ruled is printed as ruled. Anyone else's entry is in a return, and if they belong to a branch, in
+// that branch's.
 spec fn is_truly_marked(clan: Clan, replies: Returns, edition: Edition, printed: Entry) -> Bool {
   if edition.standing(printed.id) is :carried_over | :held(_) {
     return clan.old_edition.get(printed.id) == printed
+  }
+
+  if edition.standing(printed.id) is :ruled {
+    return clan.rulings.get(printed.id) is some(ruling) and ruling.entry == printed
   }
 
   if branch_of(clan, edition.tree, printed.id) is some(own) {
@@ -162,7 +178,7 @@ fn grow(edit docket: Docket, clan: Clan, everyone: [Id]) -> (Tree, Keepers) {
 
 // Whether the entry is unchanged, or has been returned by every branch that the keepers need.
 spec fn is_confirmed(docket: Docket, keepers: Keepers, entry: Entry) -> Bool {
-  before = docket.old_edition.get(entry.id)
+  before = docket.clan.baseline.get(entry.id)
   before == entry or every branch: BranchId {
     if keepers.need(branch, entry, before) { docket.readings.has(branch, entry) }
   }
@@ -174,6 +190,11 @@ fn parent_to_come(entry: Entry, tree: Tree, docket: Docket) -> Id? {
 
 // Returns true if the entry fits into the tree, and otherwise reports why it doesn't.
 fn check_fit(edit docket: Docket, clan: Clan, tree: Tree, entry: Entry) -> Bool {
+  if entry.parents().first_where(id => clan.has_struck(id)) is some(parent) {
+    docket.ask(:struck_parent(parent), [entry.id])
+    return false
+  }
+
   // An empty tree would take anyone as its founder.
   is_rival_founder = entry.parent is none and entry.id != clan.founder().id
   misfit: Misfit? = if is_rival_founder { :no_birth_parent } else { tree.misfit(entry) }
@@ -196,7 +217,7 @@ fn check_confirmed(edit docket: Docket, keepers: Keepers, entry: Entry) -> Bool 
   claim if result and (old docket).is_on_record(entry) { is_confirmed(docket, keepers, entry) }
 
   witnesses = docket.readings.witnesses(entry.id)
-  before = docket.old_edition.get(entry.id)
+  before = docket.clan.baseline.get(entry.id)
   silent = keepers.needed_for(entry, before).filter(branch => not witnesses.has(branch))
   if silent.is_empty() { return true }
 
@@ -212,7 +233,7 @@ fn check_confirmed(edit docket: Docket, keepers: Keepers, entry: Entry) -> Bool 
 
 fn report_generation(edit docket: Docket, child: Entry, parent: Entry) {
   // If the child stands as in the old edition, it's the parent's generation that was changed.
-  stands_as_before = docket.old_edition.get(child.id) is some(before)
+  stands_as_before = docket.clan.baseline.get(child.id) is some(before)
     and before.generation == child.generation
     and before.listed_under() == parent.id
   about: List<Id> = if stands_as_before { [parent.id, child.id] } else { [child.id] }
@@ -284,7 +305,7 @@ proof fn each_entry_is_accounted_for(
   printed: Entry,
 ) {
   require edition.tree.entries.has(printed), edition.docket.entry(printed.id) == printed
-  require identical(edition.docket.old_edition, clan.old_edition)
+  require identical(edition.docket.clan, clan)
   require edition.docket.readings.come_from(replies)
   require is_confirmed(edition.docket, edition.keepers, printed), edition.keepers.are_for(clan)
   require edition.keepers.have_placed(edition.tree, edition.tree.entries.size)

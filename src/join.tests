@@ -2,7 +2,7 @@ import random
 import ./clan { ClanFile }
 import ./docket { Problem, Question }
 import ./model
-import ./sample { adopted_e2, child, chens_with_adoption, joined, joined_to, printed }
+import ./sample { adopted_e2, child, chens_ruling, chens_with_adoption, joined, joined_to, printed }
 import ./trial
 
 fn Edition.asks_only(self, problem: Problem, about: [Id]) -> Bool {
@@ -252,6 +252,73 @@ test "someone is carried over unless their own branch lists them" {
     joined(east: [printed("root"), printed("w"), child("x", 4, "e1"), child("e2", 9, "e", 2)])
   expect ["root", "w", "e1", "x", "e2"].map(id => edition.standing(id))
     == [:confirmed, :carried_over, :carried_over, :new, :held(0)]
+}
+
+// ## Rulings
+
+test "a ruled entry needs no branch's word, and what the returns say of it raises no question" {
+  rulings = chens_ruling([adopted_e2(), child("x", 4, "e2")], struck: ["y"])
+  said = each(List<Entry>(), [printed("e2"), child("x", 9, "x"), child("y", 4, "nobody")])
+  edition = joined_to(rulings, east: said, south: [child("x", 4, "s1"), child("y", 4, "s1")])
+  expect edition.docket.questions.is_empty() and edition.docket.held.is_empty()
+  expect Set.of(edition.tree.entries) == Set.of(rulings.baseline.entries)
+  expect edition.standing("e2") == :ruled and edition.standing("x") == :ruled
+}
+
+test "a ruled move takes a person's children into the new branch" {
+  rulings = chens_ruling([adopted_e2()])
+  expect joined_to(rulings, west: [child("x", 4, "e2")]).standing("x") == :new
+  expect joined_to(rulings, east: [child("x", 4, "e2")]).asks_only(:unconfirmed(["west"]), ["x"])
+}
+
+test "a change that clashes with a ruled entry is held, and the ruled one isn't" {
+  rulings = chens_ruling([child("x", 4, "e1")])
+  lowered = child("e1", 4, "e2")
+  (change, problem, about) = each(
+    (child("y", 4, "e1"), Problem.same_birth_order, ["x", "y"]),
+    (child("e1", 5, "x"), Problem.own_ancestor, ["e1", "x"]),
+    (lowered, Problem.wrong_generation(child("x", 4, "e1"), lowered), ["e1", "x"]),
+  )
+  edition = joined_to(rulings, east: [change], south: [child("x", 4, "s1")])
+  expect edition.asks_only(problem, about.map(id => Id(id)))
+    and edition.docket.held.keys() == [change.id]
+  expect Set.of(edition.tree.entries) == Set.of(rulings.baseline.entries)
+
+  // Nothing that South says of x could settle it.
+  expect edition.asked() == [["east"]]
+}
+
+test "a child of a struck id is questioned, even while the other parent is in dispute" {
+  rulings = chens_ruling([], struck: ["y"])
+  born =
+    joined_to(rulings, east: [child("x", 5, "y"), child("z", 6, "x")], west: [child("y", 4, "w1")])
+  expect born.asks_only(:struck_parent("y"), ["x"]) and born.is_old_edition()
+  expect born.asked() == [["east"]]
+
+  adopted = Entry { ..child("x", 5, "a"), adopted_by: "y" }
+  edition = joined_to(rulings, east: [child("a", 4, "e1"), adopted], west: [child("a", 4, "e2")])
+  expect edition.subjects() == [["a"], ["x"]]
+  expect edition.docket.questions[1].problem == :struck_parent("y")
+}
+
+test "namesakes are settled by ruling on both or striking one, and not by ruling on one" {
+  (x, y) = (child("x", 4, "e1"), Entry { ..child("y", 4, "w1"), name: "X" })
+  adopted = Entry { ..x, adopted_by: "w1" }
+  one = joined_to(chens_ruling([adopted]), [adopted], [y])
+  expect one.asks_only(:perhaps_one_person, ["x", "y"]) and one.docket.held.keys() == ["y"]
+  expect joined_to(chens_ruling([adopted, y]), [adopted], [y]).docket.questions.is_empty()
+  expect joined_to(chens_ruling([], ["y"]), [adopted], [y]).subjects() == [["x"]]
+}
+
+test "an overruled entry still makes a namesake, and its branch is asked" {
+  renamed = chens_ruling([Entry { ..printed("e2"), name: "Other" }])
+  as_before = Entry { ..child("x", 3, "e", 3), name: "E2" }
+  expect joined_to(renamed, east: [as_before]).asks_only(:perhaps_one_person, ["e2", "x"])
+
+  edition =
+    joined_to(renamed, east: [child("x", 3, "e", 3)], south: [Entry { ..printed("e2"), name: "X" }])
+  expect edition.asks_only(:perhaps_one_person, ["e2", "x"])
+    and edition.asked() == [["east", "south"]]
 }
 
 // ## Generated returns

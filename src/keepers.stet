@@ -5,7 +5,7 @@ import ./tree { Entry, Id, Tree }
 
 pub type Keepers {
   headed_by: Map<Id, BranchId>,
-  // For each ancestor of a head in the old edition, the branches that descend from them.
+  // For each ancestor of a head in the baseline, the branches that descend from them.
   descendants: Map<Id, List<BranchId>> = Map(),
   old_homes: Map<Id, BranchId> = Map(),
   homes: Map<Id, BranchId> = Map(),
@@ -17,16 +17,14 @@ pub fn Keepers.new(clan: Clan) -> Keepers {
 
   var keepers = Keepers { headed_by: Map.of(clan.branches, branch => (branch.head, branch.id)) }
   prove keepers.know_the_heads(clan)
-  for at, entry in clan.old_edition.entries {
-    invariant keepers.have_placed(clan.old_edition, at)
+  for at, entry in clan.baseline.entries {
+    invariant keepers.have_placed(clan.baseline, at)
 
     keepers.add(entry)
   }
 
-  prove every id: Id {
-    keepers.homes.get(id) == branch_of(clan, clan.old_edition, id)
-  } by {
-    home_is_right(keepers, clan, clan.old_edition, id)
+  prove every id: Id { keepers.homes.get(id) == branch_of(clan, clan.baseline, id) } by {
+    home_is_right(keepers, clan, clan.baseline, id)
   }
 
   keepers.old_homes = replace(edit keepers.homes, Map())
@@ -47,23 +45,23 @@ fn Keepers.add_line(edit self, clan: Clan, branch: Branch) {
   }
 
   var id = branch.head
-  while clan.old_edition.entry(id).listed_under() is some(ancestor) {
+  while clan.baseline.entry(id).listed_under() is some(ancestor) {
     invariant every other: BranchId, any_id: Id {
       if (old self).descends(other, any_id) { @descends(other, any_id) }
     }
 
     invariant every above: Id {
-      if is_listed_below(clan.old_edition, branch.head, above) {
-        @descends(branch.id, above) or is_listed_below(clan.old_edition, id, above)
+      if is_listed_below(clan.baseline, branch.head, above) {
+        @descends(branch.id, above) or is_listed_below(clan.baseline, id, above)
       }
     }
 
     prove every above: Id {
-      if is_listed_below(clan.old_edition, id, above) {
-        above == ancestor or is_listed_below(clan.old_edition, ancestor, above)
+      if is_listed_below(clan.baseline, id, above) {
+        above == ancestor or is_listed_below(clan.baseline, ancestor, above)
       }
     } by {
-      unfold is_listed_below(clan.old_edition, id, above) 1
+      unfold is_listed_below(clan.baseline, id, above) 1
     }
 
     spec earlier = self
@@ -174,13 +172,13 @@ spec fn Keepers.descends(self, branch: BranchId, id: Str) -> Bool {
 
 spec fn Keepers.know_the_line(self, clan: Clan, branch: Branch) -> Bool {
   every id: Id {
-    if is_listed_below(clan.old_edition, branch.head, id) { @descends(branch.id, id) }
+    if is_listed_below(clan.baseline, branch.head, id) { @descends(branch.id, id) }
   }
 }
 
 pub spec fn Keepers.are_for(self, clan: Clan) -> Bool {
   @know_the_heads(clan)
-    and (every id: Id { @old_homes.get(id) == branch_of(clan, clan.old_edition, id) })
+    and (every id: Id { @old_homes.get(id) == branch_of(clan, clan.baseline, id) })
     and every branch in clan.branches { @know_the_line(clan, branch) }
 }
 
@@ -243,7 +241,7 @@ pub proof fn all_concerned_are_needed(keepers: Keepers, clan: Clan, tree: Tree, 
 
   claim every branch in clan.branches {
     if concerns(clan, tree, branch, entry) {
-      keepers.need(branch.id, entry, clan.old_edition.get(entry.id))
+      keepers.need(branch.id, entry, clan.baseline.get(entry.id))
     }
   }
 

@@ -1,16 +1,17 @@
 // Which ids may be one person. Two branches may each give their own id to a child who passed from
 // one to the other, and the adoptive branch may well list him as simply its own.
 import unicode
-import ./clan { BranchId }
+import ./clan { BranchId, Clan }
 import ./docket { Docket }
 import ./readings { Readings }
-import ./tree { Entry, Id, Tree }
+import ./tree { Entry, Id }
 
 // The sets of ids that have the same name and a parent in common, by birth or by adoption, and that
-// no one source lists in full. A set that shares several parents or names is there once.
+// no one source lists in full. A set that shares several parents or names is there once. The
+// ruled entries count as part of the old edition, and the overruled ones still count too.
 pub fn find(docket: Docket) -> List<List<Id>> {
   claim every id: Id, name: Text, parent: Text {
-    if is_in_doubt(docket.old_edition, docket.readings, id, name, parent) {
+    if is_in_doubt(docket.clan, docket.readings, id, name, parent) {
       any ids in result { ids.has(id) }
     }
   }
@@ -19,8 +20,7 @@ pub fn find(docket: Docket) -> List<List<Id>> {
   by_name = group(docket, docket.everyone(), :name)
   for _, namesakes in by_name {
     invariant every id: Id, name: Text, parent: Text {
-      if is_in_doubt(docket.old_edition, docket.readings, id, name, parent)
-          and not _rest.has(name) {
+      if is_in_doubt(docket.clan, docket.readings, id, name, parent) and not _rest.has(name) {
         any ids in doubted { ids.has(id) }
       }
     }
@@ -33,7 +33,7 @@ pub fn find(docket: Docket) -> List<List<Id>> {
 
 fn find_among(docket: Docket, namesakes: [Id]) -> List<List<Id>> {
   claim every id: Id, name: Text, parent: Text {
-    if is_in_doubt(docket.old_edition, docket.readings, id, name, parent)
+    if is_in_doubt(docket.clan, docket.readings, id, name, parent)
         and has_all_called(docket, namesakes, name) {
       any ids in result { ids.has(id) }
     }
@@ -45,7 +45,7 @@ fn find_among(docket: Docket, namesakes: [Id]) -> List<List<Id>> {
     if has_all_called(docket, namesakes, name)
         and by_parent.get(parent) is some(ids)
         and have_one_source(docket, ids) {
-      are_told_apart(docket.old_edition, docket.readings, name, parent)
+      are_told_apart(docket.clan, docket.readings, name, parent)
     }
   } by {
     one_source_tells_apart(docket, by_parent[parent], name, parent)
@@ -57,7 +57,7 @@ fn find_among(docket: Docket, namesakes: [Id]) -> List<List<Id>> {
 fn are_listed_together(docket: Docket, ids: [Id]) -> Bool {
   claim if result { have_one_source(docket, ids) }
 
-  ids.all(id => docket.old_edition.has(id))
+  ids.all(id => docket.clan.baseline.has(id))
     or docket.readings.witnesses(ids[0])
       .any(branch => ids.all(id => docket.readings.witnesses(id).has(branch)))
 }
@@ -74,9 +74,7 @@ type Likeness = name | parent | birth_parent
 fn group(docket: Docket, ids: [Id], likeness: Likeness) -> Map<Text, List<Id>> {
   claim every id in ids {
     every key: Text {
-      if is_given(docket.old_edition, docket.readings, id, likeness, key) {
-        is_under(result, key, id)
-      }
+      if is_given(docket.clan, docket.readings, id, likeness, key) { is_under(result, key, id) }
     }
   }
 
@@ -84,7 +82,7 @@ fn group(docket: Docket, ids: [Id], likeness: Likeness) -> Map<Text, List<Id>> {
   for at, id in ids {
     invariant every done in ids[..at] {
       every key: Text {
-        if is_given(docket.old_edition, docket.readings, done, likeness, key) {
+        if is_given(docket.clan, docket.readings, done, likeness, key) {
           is_under(groups, key, done)
         }
       }
@@ -109,10 +107,13 @@ fn group(docket: Docket, ids: [Id], likeness: Likeness) -> Map<Text, List<Id>> {
 
 fn keys(docket: Docket, id: Id, likeness: Likeness) -> List<Text> {
   claim every key: Text {
-    if is_given(docket.old_edition, docket.readings, id, likeness, key) { result.has(key) }
+    if is_given(docket.clan, docket.readings, id, likeness, key) { result.has(key) }
   }
 
-  docket.versions(id).flat_map(entry => keys_in(entry, likeness))
+  if docket.clan.has_struck(id) { return [] }
+  var entries = docket.accounts(id)
+  if docket.clan.ruled_entry(id) is some(ruled) { entries.push(ruled) }
+  entries.flat_map(entry => keys_in(entry, likeness))
 }
 
 fn keys_in(entry: Entry, likeness: Likeness) -> List<Text> {
@@ -127,32 +128,38 @@ fn keys_in(entry: Entry, likeness: Likeness) -> List<Text> {
 
 // ## What's proved of them
 
-// Whether this is one of a parent's children of one name, and neither the old edition nor any one
+// Whether this is one of a parent's children of one name, and neither the baseline nor any one
 // return lists all of those.
-pub spec fn is_in_doubt(before: Tree, said: Readings, id: Id, name: Text, parent: Text) -> Bool {
-  is_child_called(before, said, id, name, parent) and not are_told_apart(before, said, name, parent)
+pub spec fn is_in_doubt(clan: Clan, said: Readings, id: Id, name: Text, parent: Text) -> Bool {
+  is_child_called(clan, said, id, name, parent) and not are_told_apart(clan, said, name, parent)
 }
 
-spec fn are_told_apart(before: Tree, said: Readings, name: Text, parent: Text) -> Bool {
+spec fn are_told_apart(clan: Clan, said: Readings, name: Text, parent: Text) -> Bool {
   (every id: Id {
-    if is_child_called(before, said, id, name, parent) { before.has(id) }
+    if is_child_called(clan, said, id, name, parent) { clan.baseline.has(id) }
   })
     or any branch: BranchId {
       every id: Id {
-        if is_child_called(before, said, id, name, parent) {
+        if is_child_called(clan, said, id, name, parent) {
           any reading in said.of(id) { reading.branch == branch }
         }
       }
     }
 }
 
-spec fn is_child_called(before: Tree, said: Readings, id: Id, name: Text, parent: Text) -> Bool {
-  is_given(before, said, id, :name, name) and is_given(before, said, id, :parent, parent)
+spec fn is_child_called(clan: Clan, said: Readings, id: Id, name: Text, parent: Text) -> Bool {
+  is_given(clan, said, id, :name, name) and is_given(clan, said, id, :parent, parent)
 }
 
-// Whether the old edition or some return gives a person this name or parent.
-spec fn is_given(before: Tree, said: Readings, id: Id, likeness: Likeness, key: Text) -> Bool {
-  (before.get(id) is some(entry) and gives(entry, likeness, key))
+// Whether the old edition, a ruling or some return gives a person this name or parent. Nothing
+// counts for an id that's struck out.
+spec fn is_given(clan: Clan, said: Readings, id: Id, likeness: Likeness, key: Text) -> Bool {
+  if clan.rulings.get(id) is some(ruling) {
+    ruled = ruling.entry else return false
+    if gives(ruled, likeness, key) { return true }
+  }
+
+  (clan.old_edition.get(id) is some(entry) and gives(entry, likeness, key))
     or any reading in said.of(id) { gives(reading.entry, likeness, key) }
 }
 
@@ -166,12 +173,12 @@ spec fn gives(entry: Entry, likeness: Likeness, key: Text) -> Bool {
 
 spec fn has_all_called(docket: Docket, ids: [Id], name: Text) -> Bool {
   every id: Id {
-    if is_given(docket.old_edition, docket.readings, id, :name, name) { ids.has(id) }
+    if is_given(docket.clan, docket.readings, id, :name, name) { ids.has(id) }
   }
 }
 
 spec fn have_one_source(docket: Docket, ids: [Id]) -> Bool {
-  (every id in ids { docket.old_edition.has(id) }) or any branch: BranchId {
+  (every id in ids { docket.clan.baseline.has(id) }) or any branch: BranchId {
     every id in ids {
       any reading in docket.readings.of(id) { reading.branch == branch }
     }
@@ -185,8 +192,8 @@ spec fn is_under(groups: Map<Text, List<Id>>, key: Text, id: Id) -> Bool {
 proof fn one_source_tells_apart(docket: Docket, ids: [Id], name: Text, parent: Text) {
   require have_one_source(docket, ids)
   require every id: Id {
-    if is_child_called(docket.old_edition, docket.readings, id, name, parent) { ids.has(id) }
+    if is_child_called(docket.clan, docket.readings, id, name, parent) { ids.has(id) }
   }
 
-  claim are_told_apart(docket.old_edition, docket.readings, name, parent)
+  claim are_told_apart(docket.clan, docket.readings, name, parent)
 }

@@ -8,6 +8,7 @@ import ./clan { Branch, Clan, ClanFile }
 import ./edition { Edition }
 import ./join
 import ./readings { Returns }
+import ./rulings { Ruling, Rulings }
 import ./tree { Entry, Id, Ordinal }
 
 pub fn child(id: Id, generation: Ordinal, parent: Id, order: Ordinal = 1) -> Entry {
@@ -51,6 +52,17 @@ pub fn adopted_e2() -> Entry { Entry { ..printed("e2"), adopted_by: "w" } }
 pub fn chens_with_adoption() -> Clan {
   people = file().people.map(entry => if entry.id == "e2" { adopted_e2() } else { entry })
   valid(ClanFile { ..file(), people })
+}
+
+pub fn rulings_of(entries: [Entry], struck: [Id] = []) -> Rulings {
+  var all = Map.of(entries, entry => (entry.id, Ruling { entry, reason: "{entry.id} was seen." }))
+  for id in struck { all[id] = Ruling { entry: none, reason: "{id} never was." } }
+  all
+}
+
+// The same clan, with these entries ruled and these ids struck out.
+pub fn chens_ruling(entries: [Entry], struck: [Id] = []) -> Clan {
+  chens().with_rulings(rulings_of(entries, struck)) catch e { panic("the rulings are valid: {e}") }
 }
 
 // The old edition's entry for this person.

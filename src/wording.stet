@@ -50,6 +50,7 @@ fn problem(edition: Edition, asked: Question) -> Text {
     :no_birth_parent => "{who} has no birth parent."
     :adopted_by_birth_parent => "{who} is adopted by their own birth parent."
     :unknown_parent(parent) => "{who} is a child of [{parent}], whom nobody lists."
+    :struck_parent(parent) => "{who} is a child of [{parent}], whom the editors struck out."
     :wrong_generation(child, parent) =>
       "{person(edition, child.id)} is in generation {child.generation}, but is listed under "
         + "{person(edition, parent.id)}, who is in generation {parent.generation}."
@@ -65,7 +66,8 @@ fn remedy(edition: Edition, asked: Question) -> Str {
   match asked.problem {
     :disagreement => "Please confer, and return the same entry."
     :unconfirmed(_) => "If it's right, return it too. If it's wrong, correct it or withdraw it."
-    :no_birth_parent | :adopted_by_birth_parent => "Please give the right parents."
+    :no_birth_parent | :adopted_by_birth_parent | :struck_parent(_) =>
+      "Please give the right parents."
     :unknown_parent(_) => "Please list the parent, or correct the id."
     :wrong_generation(_, _) => "Please correct the generation or the parent."
     :own_ancestor => "Please correct the link that's wrong."
@@ -97,7 +99,8 @@ pub fn describe(edition: Edition, entry: Entry) -> Text {
 
 fn person(edition: Edition, id: Str) -> Text {
   if edition.tree.get(id) is some(entry) { return "{entry.name} [{id}]" }
-  if edition.docket.readings.of(id).first() is some(said) {
+  if not edition.docket.clan.has_struck(id)
+      and edition.docket.readings.of(id).first() is some(said) {
     "{said.entry.name} [{id}]"
   } else {
     "[{id}]"
@@ -105,11 +108,12 @@ fn person(edition: Edition, id: Str) -> Text {
 }
 
 fn sources(edition: Edition, entry: Entry) -> Text {
+  if edition.docket.clan.ruled_entry(entry.id) == entry { return "the editors" }
   var names = List<Text>()
   for reading in edition.docket.readings.of(entry.id) {
     if reading.entry == entry { names.push_unique(reading.branch) }
   }
 
-  if edition.docket.old_edition.get(entry.id) == entry { names.push("the old edition") }
+  if edition.docket.clan.old_edition.get(entry.id) == entry { names.push("the old edition") }
   names.join(", ")
 }

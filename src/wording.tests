@@ -80,3 +80,29 @@ test "a question is asked again when an account changes, but not when one more b
   expect gist_of(joined([one], [other])) == gist_of(joined([one], [other], [other]))
   expect gist_of(joined([one], [other])) != gist_of(joined([one], [printed("root")]))
 }
+
+test "a question shows a ruled person's ruled entry alone" {
+  rulings = sample.chens_ruling([Entry { ..printed("e1"), name: "Other" }])
+  expect worded(sample.joined_to(rulings, east: [printed("e1"), child("x", 3, "e")])) == """
+    Other [e1] and X [x] have the same place in the birth order.
+       - Other [e1], generation 3, child 1 of E [e]
+         (from the editors)
+       - X [x], generation 3, child 1 of E [e]
+         (from east)
+       Please number the children again, counting any who were adopted away.
+       Asked of east.
+
+    """
+}
+
+test "a struck parent has no name in a question" {
+  rulings = sample.chens_ruling([], struck: ["y"])
+  expect worded(sample.joined_to(rulings, east: [child("y", 4, "e1"), child("x", 5, "y")])) == """
+    X [x] is a child of [y], whom the editors struck out.
+       - X [x], generation 5, child 1 of [y]
+         (from east)
+       Please give the right parents.
+       Asked of east.
+
+    """
+}
