@@ -120,8 +120,10 @@ fn Book.mark(self, id: Str) -> Text {
   }
 }
 
-// Records what was still open, so that no branch's account is lost.
-pub fn appendix(edition: Edition) -> Text {
+// Records what was still open and what was overruled, so that no branch's account is lost.
+pub fn appendix(edition: Edition) -> Text { list_questions(edition) + list_rulings(edition) }
+
+fn list_questions(edition: Edition) -> Text {
   docket = edition.docket
   if docket.questions.is_empty() { return "" }
 
@@ -135,6 +137,20 @@ pub fn appendix(edition: Edition) -> Text {
         text.add("{wording.describe(edition, reading.entry)}\n")
       }
     }
+  }
+
+  text
+}
+
+fn list_rulings(edition: Edition) -> Text {
+  docket = edition.docket
+  if docket.clan.rulings.is_empty() { return "" }
+
+  var text = "\n## Rulings\n"
+  for at, id in docket.clan.rulings.keys() {
+    ruling = docket.clan.rulings[id]
+    text.add("\n{at + 1}. {wording.ruling(edition, id, ruling)}")
+    for entry in docket.overruled(id, ruling) { text.add(wording.account(edition, entry)) }
   }
 
   text

@@ -140,6 +140,56 @@ test "a branch may head the whole clan, or lie inside another, and a line may ha
   expect render(partial, join.join(partial, sent)).contains("6. Y [y], generation 4, child 1 (new)")
 }
 
+test "the book marks what's ruled, and ends with the rulings and all that they overrule" {
+  renamed = Entry { ..printed("root"), name: "Other" }
+  var rulings = sample.rulings_of([renamed, printed("s1")], struck: ["x"])
+  rulings["x"].reason = "He is e1.\n2. See the deed."
+  chens = sample.chens().with_rulings(rulings)
+  edition = sample.joined_to(
+    chens,
+    east: [renamed, child("x", 4, "e1")],
+    west: [printed("root")],
+    south: [Entry { ..renamed, name: "Third" }],
+  )
+  book = render(chens, edition)
+  expect book.contains("## Shared ancestors\n\n1. Other [root], generation 1 (ruled)\n")
+  expect book.ends_with("""
+    ## South House
+
+    7. S [s], generation 2, child 3 of Other (no. 1) (carried over)
+    └─ 8. S1 [s1], generation 3, child 1 (ruled)
+
+    ## Rulings
+
+    1. Other [root], generation 1
+       Reason: root was seen.
+       - Third [root], generation 1
+         (from south)
+       - ROOT [root], generation 1
+         (from west, the old edition)
+
+    2. S1 [s1], generation 3, child 1 of S [s]
+       Reason: s1 was seen.
+
+    3. [x] is struck out.
+       Reason: He is e1.
+               2. See the deed.
+       - X [x], generation 4, child 1 of E1 [e1]
+         (from east)
+
+    """)
+  expect proofs(chens, edition)["west"].contains("\nOther [root], generation 1 (ruled)\n")
+}
+
+test "a ruling can put an ancestor above the founder" {
+  people = sample.file().people.map(entry => Entry { ..entry, generation: entry.generation + 1 })
+  above = [Entry { id: "top", name: "TOP", generation: 1 }, child("root", 2, "top")]
+  chens = sample.valid(ClanFile { ..sample.file(), people }).with_rulings(sample.rulings_of(above))
+  expect render(chens, sample.joined_to(chens)).contains(
+    "1. TOP [top], generation 1 (ruled)\n└─ 2. ROOT [root], generation 2, child 1 (ruled)\n"
+  )
+}
+
 // ## Generated clans
 
 // The one line of a book or a proof on which this person is listed in full, if there is one.

@@ -3,6 +3,7 @@
 // ruled on is held.
 import ./clan { BranchId, Clan }
 import ./readings { Readings, Returns, agreed }
+import ./rulings { Ruling }
 import ./tree { Entry, Id, Tree }
 
 pub type Problem =
@@ -81,6 +82,16 @@ pub fn Docket.accounts(self, id: Str) -> List<Entry> {
 pub fn Docket.versions(self, id: Str) -> List<Entry> {
   ruling = @clan.rulings.get(id) else return @accounts(id)
   if ruling.entry is some(entry) { [entry] } else { [] }
+}
+
+// Each entry in a return or the old edition that differs from the ruling on this person.
+pub fn Docket.overruled(self, id: Str, ruling: Ruling) -> List<Entry> {
+  claim every said in @readings.of(id) { said.entry == ruling.entry or result.has(said.entry) }
+  claim if @clan.old_edition.get(id) is some(before) {
+    before == ruling.entry or result.has(before)
+  }
+
+  @accounts(id).filter(entry => entry != ruling.entry)
 }
 
 // The branches that list this person, unless what they say is overruled.

@@ -1,17 +1,16 @@
-// Puts a question into words, for the letters and for the book's appendix.
+// Puts a question or a ruling into words, for the letters and for the book's appendix.
 import json
 import ./docket { Question }
 import ./edition { Delay, Edition }
 import ./namesakes { share_a_birth_parent }
+import ./rulings { Ruling }
 import ./tree { Entry }
 
 // Says what's wrong, what each source has, what would settle it and who is asked.
 pub fn question(edition: Edition, asked: Question) -> Text {
   var text = "{problem(edition, asked)}\n"
   for id in asked.about {
-    for entry in edition.docket.versions(id) {
-      text.add("   - {describe(edition, entry)}\n     (from {sources(edition, entry)})\n")
-    }
+    for entry in edition.docket.versions(id) { text.add(account(edition, entry)) }
   }
 
   text + "   {remedy(edition, asked)}\n   Asked of {edition.addressees(asked).join(", ")}.\n"
@@ -40,6 +39,23 @@ pub fn delay(edition: Edition, delayed: Delay) -> Text {
 
 pub fn delay_gist(edition: Edition, delayed: Delay) -> Text {
   gist(edition, delayed.question) + json.encode(delayed.people)
+}
+
+// Says what the editors ruled, and why.
+pub fn ruling(edition: Edition, id: Str, ruled: Ruling) -> Text {
+  verdict = if ruled.entry is some(entry) {
+    describe(edition, entry)
+  } else {
+    "[{id}] is struck out."
+  }
+
+  // Further lines go under the first, where they can't be taken for anything else.
+  "{verdict}\n   Reason: {ruled.reason.lines().join("\n           ")}\n"
+}
+
+// An entry, and who gives it.
+pub fn account(edition: Edition, entry: Entry) -> Text {
+  "   - {describe(edition, entry)}\n     (from {sources(edition, entry)})\n"
 }
 
 fn problem(edition: Edition, asked: Question) -> Text {
