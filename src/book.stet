@@ -148,9 +148,10 @@ fn list_rulings(edition: Edition) -> Text {
 
   var text = "\n## Rulings\n"
   for at, id in docket.clan.rulings.keys() {
-    ruling = docket.clan.rulings[id]
-    text.add("\n{at + 1}. {wording.ruling(edition, id, ruling)}")
-    for entry in docket.overruled(id, ruling) { text.add(wording.account(edition, entry)) }
+    text.add("\n{at + 1}. {wording.ruling(edition, id)}")
+    for entry in docket.overruled(id, docket.clan.rulings[id]) {
+      text.add(wording.account(edition, entry))
+    }
   }
 
   text

@@ -94,6 +94,19 @@ pub fn Docket.overruled(self, id: Str, ruling: Ruling) -> List<Entry> {
   @accounts(id).filter(entry => entry != ruling.entry)
 }
 
+// For each branch, the ids on which a ruling overrules its return, in the rulings' order.
+pub fn Docket.overruled_by_branch(self) -> Map<BranchId, List<Id>> {
+  var ids = Map<BranchId, List<Id>>()
+  for id, ruling in @clan.rulings {
+    differing = @readings.of(id).filter(said => said.entry != ruling.entry)
+    for branch in Set.of(differing.map(said => said.branch)) {
+      ids.get_or_insert(branch, []).push(id)
+    }
+  }
+
+  ids
+}
+
 // The branches that list this person, unless what they say is overruled.
 pub fn Docket.witnesses(self, id: Str) -> List<BranchId> {
   if @clan.rulings.has(id) { [] } else { @readings.witnesses(id) }

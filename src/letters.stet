@@ -9,7 +9,7 @@ import ./edition { Delay, Edition }
 import ./inbox { Inbox, Received }
 import ./join
 import ./share { ReturnFile }
-import ./tree { Entry }
+import ./tree { Entry, Id }
 import ./wording
 
 // Joins the returns so far, and works out what there is to say to each branch.
@@ -26,6 +26,7 @@ pub fn prepare(clan: Clan, received: Inbox, cutoff: Moment) -> Map<BranchId, Mai
   old_charts = Charts(clan, clan.old_edition)
   proofs = book.proofs(clan, edition)
   delays = edition.delays()
+  overruled = edition.docket.overruled_by_branch()
   var asked = Map<BranchId, List<Question>>()
   for question in edition.docket.questions {
     for branch in edition.addressees(question) { asked.get_or_insert(branch, []).push(question) }
@@ -39,6 +40,7 @@ pub fn prepare(clan: Clan, received: Inbox, cutoff: Moment) -> Map<BranchId, Mai
       received: received[branch.id],
       questions: asked.get(branch.id) else [],
       delays: delays.get(branch.id) else [],
+      overruled: overruled.get(branch.id) else [],
     }
 
     var drafts: List<Draft> = [
@@ -62,8 +64,9 @@ pub fn prepare(clan: Clan, received: Inbox, cutoff: Moment) -> Map<BranchId, Mai
   all_mail
 }
 
-// What the editors are waiting for from one branch, and from others on its behalf.
-data Owed { received: read Received, questions: [Question], delays: [Delay] }
+// What the editors are waiting for from one branch, and from others on its behalf. It's also told
+// where they've overruled it.
+data Owed { received: read Received, questions: [Question], delays: [Delay], overruled: [Id] }
 
 fn Owed.is_due_from(self, branch: BranchId) -> Bool {
   @received.people is none
@@ -79,7 +82,7 @@ fn Owed.text(self, edition: Edition) -> Text {
 
   if @received.people is none { text.add("\n{no_return_yet}") }
   if @questions.is_empty() and @delays.is_empty() {
-    return text + "\nThere are no open questions about your people.\n"
+    text.add("\nThere are no open questions about your people.\n")
   }
 
   if not @questions.is_empty() { text.add("\n{about_questions}") }
@@ -89,6 +92,9 @@ fn Owed.text(self, edition: Edition) -> Text {
 
   if not @delays.is_empty() { text.add("\n{about_delays}") }
   for delay in @delays { text.add("\n*  {wording.delay(edition, delay)}") }
+
+  if not @overruled.is_empty() { text.add("\n{about_rulings}") }
+  for id in @overruled { text.add("\n*  {wording.ruling(edition, id)}") }
   text
 }
 
@@ -97,6 +103,7 @@ fn Owed.gist(self, edition: Edition) -> Text {
   (@received.flaw else "")
     + @questions.map(question => wording.gist(edition, question)).sorted().join("")
     + @delays.map(delay => wording.delay_gist(edition, delay)).sorted().join("")
+    + @overruled.map(id => wording.ruling_gist(edition, id)).sorted().join("")
 }
 
 const about_questions = """
@@ -108,6 +115,12 @@ const about_questions = """
 const about_delays = """
   You needn't answer the questions below, which are for other branches. But if one is still open at
   the close, those that it holds back are printed as in the old edition, or left out if they're new.
+
+  """
+
+const about_rulings = """
+  The editors have made the rulings below, which overrule what your return says of these people. You
+  needn't reply to them.
 
   """
 

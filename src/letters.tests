@@ -108,3 +108,54 @@ test "a branch hears that its entries wait for another's answer, and isn't remin
   expect draft.text.contains("E2 [e2]") and draft.text.contains("X [x] is in generation 9")
   expect draft.digest != "" and mail.reminder is none
 }
+
+// East returns e1 and a son of his, West gives e1 another name, and South has yet to reply.
+fn mail_under(chens: Clan) -> Map<BranchId, Mail> {
+  var returns = Returns()
+  returns["east"] = [printed("e1"), child("x", 4, "e1")]
+  returns["west"] = [Entry { ..printed("e1"), name: "Other" }]
+  prepare(chens, inbox_of(chens, returns, none), Moment.epoch())
+}
+
+fn Mail.digest_of_questions(self) -> Text {
+  (@drafts.first_where(draft => draft.topic == :questions) else panic("there's a draft")).digest
+}
+
+test "a branch is told of the rulings that overrule it, and owes no reply for them" {
+  mail = mail_under(sample.chens_ruling([printed("e1")], struck: ["x"]))
+  expect (mail["west"].on(:questions) else "").ends_with("""
+    There are no open questions about your people.
+
+    The editors have made the rulings below, which overrule what your return says of these people. You
+    needn't reply to them.
+
+    *  E1 [e1], generation 3, child 1 of E [e]
+       Reason: e1 was seen.
+
+    """)
+  expect (mail["east"].on(:questions) else "").ends_with(
+    "reply to them.\n\n*  [x] is struck out.\n   Reason: x never was.\n"
+  )
+  expect mail["east"].reminder is none and mail["west"].reminder is none
+  expect mail["south"].digest_of_questions() == ""
+}
+
+test "a branch is told again if its ruling or the reason changes, and not for another's" {
+  told = mail_under(sample.chens_ruling([printed("e1")]))["west"].digest_of_questions()
+  var reworded = sample.rulings_of([printed("e1")])
+  reworded["e1"].reason = "The tablet says so."
+  (rulings, is_news) = each(
+    (reworded, true),
+    (sample.rulings_of([Entry { ..printed("e1"), name: "Third" }]), true),
+    (sample.rulings_of([printed("s1"), printed("e1")], struck: ["x"]), false),
+  )
+  now = mail_under(sample.chens().with_rulings(rulings))["west"].digest_of_questions()
+  expect told != "" and (now != told) == is_news
+}
+
+test "the old entries that a branch is sent have no rulings in them" {
+  ruled = sample.chens_ruling([Entry { ..printed("root"), name: "Other" }, sample.adopted_e2()])
+  for branch, mail in mail_under(ruled) {
+    expect mail.on(:old_entries) == mail_under(sample.chens())[branch].on(:old_entries)
+  }
+}

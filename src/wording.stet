@@ -3,7 +3,6 @@ import json
 import ./docket { Question }
 import ./edition { Delay, Edition }
 import ./namesakes { share_a_birth_parent }
-import ./rulings { Ruling }
 import ./tree { Entry }
 
 // Says what's wrong, what each source has, what would settle it and who is asked.
@@ -42,7 +41,8 @@ pub fn delay_gist(edition: Edition, delayed: Delay) -> Text {
 }
 
 // Says what the editors ruled, and why.
-pub fn ruling(edition: Edition, id: Str, ruled: Ruling) -> Text {
+pub fn ruling(edition: Edition, id: Str) -> Text {
+  ruled = edition.docket.clan.rulings[id]
   verdict = if ruled.entry is some(entry) {
     describe(edition, entry)
   } else {
@@ -51,6 +51,11 @@ pub fn ruling(edition: Edition, id: Str, ruled: Ruling) -> Text {
 
   // Further lines go under the first, where they can't be taken for anything else.
   "{verdict}\n   Reason: {ruled.reason.lines().join("\n           ")}\n"
+}
+
+pub fn ruling_gist(edition: Edition, id: Str) -> Text {
+  ruled = edition.docket.clan.rulings[id]
+  json.encode((Text(id), ruled.entry, ruled.reason))
 }
 
 // An entry, and who gives it.
