@@ -4,6 +4,7 @@ import json { Json }
 import ./clan { BranchId }
 import ./correspondence { Correspondence }
 import ./inbox { Received }
+import ./rulebook { Look }
 
 pub type Archive { pub readonly view: View, _lock: io.Lock }
 
@@ -43,6 +44,12 @@ pub fn View.received(self, branch: BranchId) -> Received {
 
 pub fn View.correspondence(self, branch: BranchId) -> Correspondence {
   @load<Correspondence>("letters", branch) else Correspondence()
+}
+
+pub fn View.look_at_rulings(self) -> Look {
+  :contents(io.read("{@folder}/rulings.json") catch e {
+    return if e.reason is :missing { :nothing } else { :unreadable("{e}") }
+  })
 }
 
 pub fn Archive.save_correspondence(self, branch: BranchId, letters: Correspondence) {

@@ -16,11 +16,13 @@ import ./campaign { Campaign, Outcome, Schedule }
 import ./clan { Clan, ClanFile }
 import ./inbox { Inbox }
 import ./join
+import ./rulebook { Rulebook }
 import ./share { Share }
 import ./status
 
 // Collects the branches' returns for a new edition of a clan's genealogy, from the file share at
-// SHARE_URL. CLAN has the old edition, and FOLDER gets the new one.
+// SHARE_URL. CLAN has the old edition, and FOLDER gets the new one. The editors' rulings go in
+// FOLDER/rulings.json.
 data Options {
   clan_file: cli.File,
   folder: cli.File,
@@ -92,11 +94,14 @@ fn print_status(options: Options) -> u8 {
 
   the_clan = read_clan(options) catch e { return report(2, "{e}") }
   folder = archive.view(options.folder.path()) catch e { return report(2, "{e}") }
+  rules = Rulebook(the_clan, folder.look_at_rulings())
+  if rules.refusal is some(why) { return report(2, why) }
+
   received = Map.of(the_clan.branches, branch => (branch.id, folder.received(branch.id))) catch e {
     return report(3, "{e}")
   }
 
-  Console.print(status.render(the_clan, received).trim_suffix("\n"))
+  Console.print(status.render(rules.clan, received).trim_suffix("\n"))
   0
 }
 
@@ -116,11 +121,14 @@ fn collect(options: Options, cutoff: Moment) -> u8 {
     return report(2, "the clan's file has to be outside the folder")
   }
 
+  rules = Rulebook(the_clan, folder.view.look_at_rulings())
+  if rules.refusal is some(why) { return report(2, why) }
+
   schedule = Schedule { cutoff, poll: options.poll, patience: options.remind }
   with Http = client.new_pool(quiet: true) {
     {
-      outcome = Campaign { clan: the_clan, share: the_share, archive: folder, schedule }.run()
-      publish(the_clan, outcome.received, folder)
+      outcome = Campaign { clan: rules.clan, share: the_share, archive: folder, schedule }.run()
+      publish(rules.clan, outcome.received, folder)
       report_gaps(outcome, cutoff)
     } catch e {
       report(3, "{e}")

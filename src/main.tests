@@ -3,7 +3,7 @@
 import json
 import server/scenarios {
   CommandResult, FakeResponse, HostProcess, PeerRequest, Peers, peer_address, power_loss, set_peer,
-  read_file, run_command, start_command, wait, write_file,
+  read_file, remove_file, run_command, start_command, wait, write_file,
 }
 import random
 import ./inbox { Received }
@@ -806,6 +806,222 @@ test "the status works during a run, and only the silent side of an adoption owe
       9 people, 1 question open
       """
     expect finish(run).ends_with(questions)
+  })
+}
+
+// ## Rulings
+
+const on_founder =
+  `{"entry": {"id": "P1", "name": "陳淵", "generation": 1}, "reason": "The tombstone reads 淵."}`
+
+const on_yongning = `{"entry": {"id": "east-2", "name": "陳永寧", "generation": 4, "parent": "P6", "order": 2, "adopted_by": "P8"}, "reason": "The deed of adoption was seen."}`
+
+fn rulings_file(rulings: [Text]) -> Text { "\{\"rulings\": [{rulings.join(", ")}]}" }
+
+fn ruled(rulings: [Text]) -> (Text, Text) { ("rulings.json", rulings_file(rulings)) }
+
+test "the status lists the rulings, and questions a child of a struck id" {
+  answer = status_with([
+    saved("east", [founder_as_yuan, yongning]),
+    saved("west", [founder_as_printed, yongning_in_west, shichang]),
+    ruled([on_founder, `{"strike": "west-1", "reason": "He is east-2."}`, on_yongning]),
+  ])
+  stdout = """
+    east: 2 entries
+    west: 3 entries, owes an answer
+    south: no return yet
+    north: no return yet
+    11 people, 1 question open
+
+    ## Questions left open
+
+    1. 陳世昌 [west-2] is a child of [west-1], whom the editors struck out.
+       - 陳世昌 [west-2], generation 5, child 1 of [west-1]
+         (from west)
+       Please give the right parents.
+       Asked of west.
+
+    ## Rulings
+
+    1. 陳淵 [P1], generation 1
+       Reason: The tombstone reads 淵.
+       - 陳源 [P1], generation 1
+         (from west, the old edition)
+
+    2. [west-1] is struck out.
+       Reason: He is east-2.
+       - 陳永寧 [west-1], generation 4, child 1 of 陳文海 [P8]
+         (from west)
+
+    3. 陳永寧 [east-2], generation 4, child 2 of 陳文山 [P6], adopted by 陳文海 [P8]
+       Reason: The deed of adoption was seen.
+
+    """
+  expect answer == CommandResult { stdout }
+}
+
+test "a ruling on one of two namesakes leaves the question open" {
+  answer = status_with([
+    saved("east", [yongning]),
+    saved("west", [yongning_in_west]),
+    ruled([on_yongning]),
+  ])
+  stdout = """
+    east: 1 entry, owes an answer
+    west: 1 entry, owes an answer
+    south: no return yet
+    north: no return yet
+    11 people, 1 question open
+
+    ## Questions left open
+
+    1. 陳永寧 [east-2] and 陳永寧 [west-1] have the same name and a parent in common. Are they one person?
+       - 陳永寧 [east-2], generation 4, child 2 of 陳文山 [P6], adopted by 陳文海 [P8]
+         (from the editors)
+       - 陳永寧 [west-1], generation 4, child 1 of 陳文海 [P8]
+         (from west)
+       If so, please use one id, with the birth parent as "parent" and the adoptive parent as "adopted_by". If not, list them all in one return.
+       Asked of east, west.
+
+    ## Rulings
+
+    1. 陳永寧 [east-2], generation 4, child 2 of 陳文山 [P6], adopted by 陳文海 [P8]
+       Reason: The deed of adoption was seen.
+
+    """
+  expect answer == CommandResult { stdout }
+}
+
+test "a ruling on both namesakes says that they're two people" {
+  answer = status_with([
+    saved("east", [founder_as_yuan, yongning]),
+    saved("west", [founder_as_printed, yongning_in_west, shichang]),
+    ruled([
+      `{"entry": {"id": "west-1", "name": "陳永寧", "generation": 4, "parent": "P8", "order": 1}, "reason": "Two boys had this name."}`,
+      on_yongning,
+      `{"entry": {"id": "P1", "name": "陳源", "generation": 1, "order": 1}, "reason": "The hall tablet reads 源."}`,
+    ]),
+  ])
+  stdout = """
+    east: 2 entries
+    west: 3 entries
+    south: no return yet
+    north: no return yet
+    13 people, 0 questions open
+
+    ## Rulings
+
+    1. 陳永寧 [west-1], generation 4, child 1 of 陳文海 [P8]
+       Reason: Two boys had this name.
+
+    2. 陳永寧 [east-2], generation 4, child 2 of 陳文山 [P6], adopted by 陳文海 [P8]
+       Reason: The deed of adoption was seen.
+
+    3. 陳源 [P1], generation 1
+       Reason: The hall tablet reads 源.
+       - 陳淵 [P1], generation 1
+         (from east)
+
+    """
+  expect answer == CommandResult { stdout }
+}
+
+test "a brother who has a ruled man's place is questioned, and the ruled man's son is printed" {
+  answer = status_with([
+    saved("south", [
+      Entry { ..child("south-1", 4, "P9", 2), name: "陳永福" },
+      Entry { ..child("south-2", 4, "P9"), name: "陳永祿" },
+      Entry { ..child("south-3", 5, "south-1"), name: "陳世安" },
+    ]),
+    ruled([
+      `{"entry": {"id": "south-1", "name": "陳永福", "generation": 4, "parent": "P9", "order": 1}, "reason": "He was born first."}`,
+    ]),
+  ])
+  stdout = """
+    east: no return yet
+    west: no return yet
+    south: 3 entries, owes an answer
+    north: no return yet
+    12 people, 1 question open
+
+    ## Questions left open
+
+    1. 陳永福 [south-1] and 陳永祿 [south-2] have the same place in the birth order.
+       - 陳永福 [south-1], generation 4, child 1 of 陳文林 [P9]
+         (from the editors)
+       - 陳永祿 [south-2], generation 4, child 1 of 陳文林 [P9]
+         (from south)
+       Please number the children again, counting any who were adopted away.
+       Asked of south.
+
+    ## Rulings
+
+    1. 陳永福 [south-1], generation 4, child 1 of 陳文林 [P9]
+       Reason: He was born first.
+       - 陳永福 [south-1], generation 4, child 2 of 陳文林 [P9]
+         (from south)
+
+    """
+  expect answer == CommandResult { stdout }
+}
+
+test "the rulings are refused whole if one strikes a man of the old edition" {
+  answer = status_with([
+    saved("east", [yongning]),
+    ruled([on_yongning, `{"strike": "P7", "reason": "He left the clan."}`]),
+  ])
+  expect answer == CommandResult {
+    exit_code: 2,
+    stderr: "clanbook: can't use rulings.json: P7 is in the old edition, and can't be struck out\n",
+  }
+}
+
+test "a rulings.json that's empty or can't be read isn't taken for a missing one" {
+  answer = status_with([(each("rulings.json", "rulings.json/inside"), "")])
+  expect answer.exit_code == 2 and answer.stderr.contains("can't use rulings.json")
+}
+
+fn differ_on_the_founder() {
+  reply("east", [founder_as_yuan])
+  reply("west", [founder_as_printed])
+}
+
+fn expect_founder_ruled(book: Str) {
+  expect book.contains("## Shared ancestors\n\n1. 陳淵 [P1], generation 1 (ruled)\n")
+  expect not book.contains("Questions left open") and book.ends_with("""
+
+    ## Rulings
+
+    1. 陳淵 [P1], generation 1
+       Reason: The tombstone reads 淵.
+       - 陳源 [P1], generation 1
+         (from west, the old edition)
+
+    """)
+  next = clan.parse(read_file("work/edition.json") else "")
+  expect next.old_edition.entry("P1") == founder_as_yuan
+}
+
+test "running again reprints the book with the current rulings, and sends nothing" {
+  with_demo_clan(() => {
+    differ_on_the_founder()
+    run = start_command(ten_days)
+    first_book = finish(run)
+    expect run.stdout().contains("1 question left open")
+    arrivals = Peers.arrivals
+
+    write_file("work/rulings.json", rulings_file([on_founder]))
+    ruled_book = finish(start_command(ten_days))
+    expect_founder_ruled(ruled_book)
+
+    cycle = `{"entry": {"id": "P2", "name": "陳德仁", "generation": 4, "parent": "P6", "order": 1}, "reason": "A slip."}`
+    write_file("work/rulings.json", rulings_file([on_founder, cycle]))
+    refused = run_command(ten_days)
+    expect refused.exit_code == 2 and read_file("work/edition.txt") == ruled_book
+    expect ["rulings.json", "P2", "their own ancestor"].all(part => refused.stderr.contains(part))
+
+    remove_file("work/rulings.json")
+    expect finish(start_command(ten_days)) == first_book and Peers.arrivals == arrivals
   })
 }
 
