@@ -144,7 +144,7 @@ test "the book marks what's ruled, and ends with the rulings and all that they o
   renamed = Entry { ..printed("root"), name: "Other" }
   var rulings = sample.rulings_of([renamed, printed("s1")], struck: ["x"])
   rulings["x"].reason = "He is e1.\n2. See the deed."
-  chens = sample.chens().with_rulings(rulings)
+  chens = sample.ruling(sample.chens(), rulings)
   edition = sample.joined_to(
     chens,
     east: [renamed, child("x", 4, "e1")],
@@ -184,7 +184,8 @@ test "the book marks what's ruled, and ends with the rulings and all that they o
 test "a ruling can put an ancestor above the founder" {
   people = sample.file().people.map(entry => Entry { ..entry, generation: entry.generation + 1 })
   above = [Entry { id: "top", name: "TOP", generation: 1 }, child("root", 2, "top")]
-  chens = sample.valid(ClanFile { ..sample.file(), people }).with_rulings(sample.rulings_of(above))
+  chens =
+    sample.ruling(sample.valid(ClanFile { ..sample.file(), people }), sample.rulings_of(above))
   expect render(chens, sample.joined_to(chens)).contains(
     "1. TOP [top], generation 1 (ruled)\n└─ 2. ROOT [root], generation 2, child 1 (ruled)\n"
   )

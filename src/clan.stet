@@ -58,9 +58,13 @@ pub fn Clan.of(file: ClanFile) -> Clan {
   }
 }
 
-// The clan with these rulings in place of any that it had. They're held to the old edition's rules,
-// since they too are printed whatever the returns say.
-pub fn Clan.with_rulings(self, rulings: Rulings) -> Clan {
+// Puts these rulings in place of any earlier ones. They're held to the old edition's rules, since
+// they too are printed whatever the returns say.
+pub fn Clan.set_rulings(edit self, rulings: Rulings) {
+  claim if fails { identical(self, old self) }
+  claim if succeeds { identical(@rulings, rulings) }
+  claim identical(@old_edition, old @old_edition)
+
   for id, ruling in rulings {
     if ruling.entry is none and @old_edition.has(id) {
       refuse("{id} is in the old edition, and can't be struck out")
@@ -69,12 +73,12 @@ pub fn Clan.with_rulings(self, rulings: Rulings) -> Clan {
 
   people = @old_edition.entries.filter(entry => not rulings.has(entry.id))
     + rulings.filter_map((_, ruling) => ruling.entry)
-  baseline = plant(people) catch e {
+  @baseline = plant(people) catch e {
     ruled = e.about.filter(id => rulings.has(id)).join(" and ")
     refuse("with the ruling on {ruled} put in, {e.message}")
   }
 
-  Clan { title: @title, branches: @branches, old_edition: @old_edition, rulings, baseline }
+  @rulings = rulings
 }
 
 pub fn Clan.founder(self) -> read Entry { @baseline.entries[0] }

@@ -149,7 +149,7 @@ test "a branch is told again if its ruling or the reason changes, and not for an
     (sample.rulings_of([Entry { ..printed("e1"), name: "Third" }]), true),
     (sample.rulings_of([printed("s1"), printed("e1")], struck: ["x"]), false),
   )
-  now = mail_under(sample.chens().with_rulings(rulings))["west"].digest_of_questions()
+  now = mail_under(sample.ruling(sample.chens(), rulings))["west"].digest_of_questions()
   expect told != "" and (now != told) == is_news
 }
 

@@ -8,9 +8,10 @@ pub type Look = nothing | contents(List<u8>) | unreadable(why: Text)
 pub type Rulebook {
   pub readonly clan: Clan,             // It has the last good rulings.
   pub readonly refusal: Text? = none,  // Why the file can't be used as it is now.
-  last_look: Look? = none,
+  last_look: Look = :nothing,
 }
 
+// `clan` is as its own file has it, with no rulings.
 pub fn Rulebook.new(clan: Clan, look: Look) -> Rulebook {
   var rulebook = Rulebook { clan }
   _ = rulebook.update(look)
@@ -28,7 +29,7 @@ pub fn Rulebook.update(edit self, look: Look) -> Bool {
 
   if @last_look == look { return false }
   @last_look = look
-  @clan = @clan.with_rulings(rulings_in(look)) catch e {
+  @clan.set_rulings(rulings_in(look)) catch e {
     @refusal = "can't use rulings.json: {e}"
     return false
   }

@@ -14,7 +14,7 @@ data Written { entry: Entry? = none, strike: Id? = none, reason: Text }
 
 Written is Json
 
-// Checks the form of the rulings. `Clan.with_rulings` checks that they fit the old edition.
+// Checks the form of the rulings. `Clan.set_rulings` checks that they fit the old edition.
 pub fn parse(text: [u8]) -> Rulings {
   file = json.parse(text)
   file.root().deny_unknown_names(["rulings"])

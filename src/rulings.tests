@@ -5,7 +5,8 @@ fn on(entry: Entry) -> Text { "\{\"entry\": {json.encode(entry)}, \"reason\": \"
 fn file_of(rulings: [Text]) -> Text { "\{\"rulings\": [{rulings.join(", ")}]}" }
 
 fn verdict(file: Str) -> Text {
-  _ = sample.chens().with_rulings(parse(file)) catch e { return "{e}" }
+  var chens = sample.chens()
+  chens.set_rulings(parse(file)) catch e { return "{e}" }
   "accepted"
 }
 
@@ -17,12 +18,12 @@ test "rulings keep the file's order, and are put into a copy of the old edition"
     on(child("x", 4, "e1")),
     on(renamed),
   ])
-  ruled = sample.chens().with_rulings(parse(file))
+  ruled = sample.ruling(sample.chens(), parse(file))
   expect ruled.rulings.keys() == ["y", "z", "x", "e1"]
   expect ruled.rulings["z"] == Ruling { entry: none, reason: "Twice." }
   expect ruled.baseline.entries.size == 10 and ruled.baseline.entry("e1") == renamed
   expect ruled.old_edition.entries == sample.chens().old_edition.entries
-  expect ruled.with_rulings(Rulings()).baseline.entry("e1") == printed("e1")
+  expect sample.ruling(ruled, Rulings()).baseline.entry("e1") == printed("e1")
 }
 
 fn form(ruling: Str) -> Text { verdict(file_of([on(printed("w")), ruling])) }

@@ -60,9 +60,15 @@ pub fn rulings_of(entries: [Entry], struck: [Id] = []) -> Rulings {
   all
 }
 
+pub fn ruling(clan: Clan, rulings: Rulings) -> Clan {
+  var ruled = copy clan
+  ruled.set_rulings(rulings) catch e { panic("the rulings are valid: {e}") }
+  ruled
+}
+
 // The same clan, with these entries ruled and these ids struck out.
 pub fn chens_ruling(entries: [Entry], struck: [Id] = []) -> Clan {
-  chens().with_rulings(rulings_of(entries, struck)) catch e { panic("the rulings are valid: {e}") }
+  ruling(chens(), rulings_of(entries, struck))
 }
 
 // The old edition's entry for this person.
