@@ -1,38 +1,44 @@
 // Attends to all the branches at once, until the cutoff. Each has a task of its own, so a folder
-// that's slow to answer holds up nobody else. One more task joins the returns as they come, and
-// prepares everyone's mail.
+// that's slow to answer holds up nobody else. One more task reads the rulings, joins the returns as
+// they come, and prepares everyone's mail.
 import clock
 import cores
+import system
 import tasks
 import ./archive { Archive }
-import ./clan { BranchId, Clan }
+import ./clan { BranchId }
 import ./correspondence { Correspondence, Letter, Mail }
 import ./desk { Desk, Trays }
 import ./inbox { Inbox, Received }
 import ./letters
+import ./rulebook { Rulebook }
 import ./share { Share }
 
 pub data Schedule { cutoff: Moment, poll: Duration, patience: Duration }
 
-pub data Campaign { clan: read Clan, share: read Share, archive: read Archive, schedule: Schedule }
+pub data Campaign { share: read Share, archive: read Archive, schedule: Schedule }
 
 // What each branch had sent by the cutoff, and the letters that were tried and never arrived.
 pub data Outcome { received: Inbox, undelivered: List<(BranchId, Letter)> }
 
-pub fn Campaign.run(self) -> Outcome {
-  branches = @clan.branches.map(branch => branch.id)
+// It leaves `rules` as they stand at the cutoff.
+pub fn Campaign.run(self, edit rules: Rulebook) -> Outcome {
+  branches = rules.clan.branches.map(branch => branch.id)
   saved = Map.of(branches, branch => (branch, @archive.view.received(branch)))
   var couriers = with Desk = Trays(saved) {
-    tasks.cancel_when(
+    tasks.cancel_when_with(
+      edit rules,
       () => tasks.map(branches, branch => @attend(branch, saved[branch])),
-      () => prepare_mail(@clan, @schedule.cutoff),
+      lent => @prepare_mail(edit lent),
     )
   }
 
-  // The last look at any folder may have found the reply that a reminder was for.
+  _ = rules.update(@archive.view.look_at_rulings())
+
+  // The last looks may have found the reply that a reminder was for, or a ruling that settles it.
   received = Map.of(couriers, courier => (courier.branch, courier.received))
   if couriers.any(courier => courier.letters.has_undelivered_reminder()) {
-    mail = letters.prepare(@clan, received, @schedule.cutoff)
+    mail = letters.prepare(rules.clan, received, @schedule.cutoff)
     for edit courier in couriers { @drop_needless_reminder(edit courier, mail[courier.branch]) }
   }
 
@@ -43,12 +49,29 @@ pub fn Campaign.run(self) -> Outcome {
 }
 
 // The join runs on another thread, or a large one would make the calls in progress time out.
-fn prepare_mail(clan: Clan, cutoff: Moment) {
+fn Campaign.prepare_mail(self, edit rules: Rulebook) {
+  cutoff = @schedule.cutoff
   while desk.wait_for_news() {
-    (version, received) = Desk.snapshot()
-    mail = cores.compute(() => letters.prepare(clan, received, cutoff)) else return
-    Desk.publish(version, mail)
+    version = Desk.version()
+    if @read_rulings(edit rules) or Desk.has_new_returns() {
+      received = Desk.snapshot()
+      Desk.publish(cores.compute(() => letters.prepare(rules.clan, received, cutoff)) else return)
+    }
+
+    Desk.mark_fresh(version)
   }
+}
+
+// Returns true if the rulings in force may have changed. Only one task calls it, so an earlier look
+// at the file can't overtake a later one.
+fn Campaign.read_rulings(self, edit rules: Rulebook) -> Bool {
+  earlier_refusal = rules.refusal
+  is_changed = rules.update(@archive.view.look_at_rulings())
+  if rules.refusal is some(why) and why != earlier_refusal and not tasks.is_canceled() {
+    Log.line("the last good rulings stay in force: {system.unquoted_line(why)}")
+  }
+
+  is_changed
 }
 
 // The state of one branch's task.
@@ -63,6 +86,7 @@ type Courier {
 fn Campaign.attend(self, branch: BranchId, saved: Received) -> Courier {
   var courier = Courier { branch, received: saved, letters: @archive.view.correspondence(branch) }
   while Clock.now() < @schedule.cutoff {
+    Desk.begin_round()
     courier.trouble = {
       // A branch whose folder can't be read gets no letters, since it may well have replied.
       @collect(edit courier)

@@ -65,9 +65,10 @@ fn publish(the_clan: Clan, received: Inbox, folder: Archive) {
   Console.print("wrote edition.txt: {people}, {questions} left open")
 }
 
-// Names each branch that the edition may not do justice to, and returns the exit code.
-fn report_gaps(outcome: Outcome, cutoff: Moment) -> u8 {
-  claim if result == 0 { outcome.undelivered.is_empty() }
+// Names each branch, or the rulings, that the edition may not do justice to, and returns the exit
+// code.
+fn report_gaps(outcome: Outcome, rules: Rulebook, cutoff: Moment) -> u8 {
+  claim if result == 0 { outcome.undelivered.is_empty() and rules.refusal is none }
 
   var exit_code: u8 = 0
   for branch, latest in outcome.received {
@@ -82,6 +83,10 @@ fn report_gaps(outcome: Outcome, cutoff: Moment) -> u8 {
 
   for (branch, letter) in outcome.undelivered {
     exit_code = report(1, "{branch}: {letter.file_name()} couldn't be delivered")
+  }
+
+  if rules.refusal is some(why) {
+    exit_code = report(1, "the book has the last good rulings: {why}")
   }
 
   exit_code
@@ -121,15 +126,15 @@ fn collect(options: Options, cutoff: Moment) -> u8 {
     return report(2, "the clan's file has to be outside the folder")
   }
 
-  rules = Rulebook(the_clan, folder.view.look_at_rulings())
+  var rules = Rulebook(the_clan, folder.view.look_at_rulings())
   if rules.refusal is some(why) { return report(2, why) }
 
   schedule = Schedule { cutoff, poll: options.poll, patience: options.remind }
   with Http = client.new_pool(quiet: true) {
     {
-      outcome = Campaign { clan: rules.clan, share: the_share, archive: folder, schedule }.run()
+      outcome = Campaign { share: the_share, archive: folder, schedule }.run(edit rules)
       publish(rules.clan, outcome.received, folder)
-      report_gaps(outcome, cutoff)
+      report_gaps(outcome, rules, cutoff)
     } catch e {
       report(3, "{e}")
     }

@@ -1025,6 +1025,89 @@ test "running again reprints the book with the current rulings, and sends nothin
   })
 }
 
+test "a ruling settles a dispute during a run, and stays in force when its file is cut off" {
+  with_demo_clan(() => {
+    differ_on_the_founder()
+    run = start_command(ten_days)
+    wait(24h * 3 + 13h, jumps: 1000)
+    for branch in ["east", "west"] {
+      expect latest(branch, "reminder").contains("The returns differ on the name of 陳源 [P1].")
+    }
+
+    before = Map.of(["east", "west"], branch => (Text(branch), topics(branch)))
+    file = rulings_file([on_founder])
+    write_file("work/rulings.json", file)
+    wait(6h)
+    expect latest("east", "questions").ends_with("no open questions about your people.\n")
+    expect latest("west", "questions")
+      .ends_with("陳淵 [P1], generation 1\n   Reason: The tombstone reads 淵.\n")
+    for branch in ["east", "west"] {
+      expect latest(branch, "proof").contains("陳淵 [P1], generation 1 (ruled)")
+    }
+
+    wait(18h)
+    write_file("work/rulings.json", file.bytes[..file.size / 2])
+    wait(24h * 5, jumps: 1000)
+    expect run.stderr().count("rulings.json") == 1
+
+    expect run.wait_for_exit(24h * 2) == 1 and run.stderr().count("rulings.json") == 2
+    expect run.stderr()
+      .contains("clanbook: the book has the last good rulings: can't use rulings.json")
+    expect_founder_ruled(read_file("work/edition.txt") else "")
+    for branch, letters in before { expect topics(branch) == "{letters} questions proof" }
+  })
+}
+
+test "removing a ruling, or the file, reopens what it settled" {
+  with_demo_clan(() => {
+    differ_on_the_founder()
+    write_file("work/rulings.json", rulings_file([on_founder]))
+    run = start_command(ten_days)
+    wait(1h)
+    expect topics("east") == "request old-entries proof"
+
+    if each(true, false) {
+      remove_file("work/rulings.json")
+    } else {
+      write_file("work/rulings.json", rulings_file([]))
+    }
+
+    book = finish(run)
+    expect book.contains("Questions left open") and not book.contains("ruled")
+    for branch in ["east", "west"] { expect latest(branch, "reminder").contains("returns differ") }
+  })
+}
+
+test "the rulings are read at the cutoff, where they can mend a refusal and drop a reminder" {
+  with_demo_clan(() => {
+    differ_on_the_founder()
+    Peers.refuse_letters("east", "reminder", 503)
+    run = start_command(ten_days)
+    wait(1h)
+    write_file("work/rulings.json", "[")
+    wait(24h * 10 - 61m)
+    expect missed("east").size == 1
+
+    write_file("work/rulings.json", rulings_file([on_founder]))
+    expect_founder_ruled(finish(run))
+    expect run.stderr().count("rulings.json") == 1
+  })
+}
+
+test "the rulings are read each round, even while no folder can be" {
+  with_demo_clan(() => {
+    differ_on_the_founder()
+    run = start_command(ten_days)
+    wait(1h)
+    for branch in ["east", "west", "south", "north"] { Peers.refuse(branch, 403) }
+    write_file("work/rulings.json", rulings_file([on_founder]))
+    wait(7h)
+    write_file("work/rulings.json", "[")
+    expect run.wait_for_exit(24h * 11) == 1
+    expect_founder_ruled(read_file("work/edition.txt") else "")
+  })
+}
+
 // ## Failures
 
 const one_hour = "clan.json work --cutoff 2027-03-01T10:00:00Z --poll 20m --remind 30m"
