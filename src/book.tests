@@ -200,13 +200,46 @@ fn full_row(text: Str, id: Str) -> Text? {
   try rows.first()
 }
 
+// Each ruling has its reason, and just the entries that differ from it, each with all its sources.
+fn expect_all_accounts_kept(chens: Clan, returns: Returns, text: Str) {
+  edition = join.join(chens, returns)
+  items = text.split_text("\n\n").filter(item => not item.is_empty()).map(item => item.trim())
+  expect items.size == chens.rulings.size
+  for at, id in chens.rulings.keys() {
+    ruling = chens.rulings[id]
+    expect items[at].starts_with("{at + 1}. ") and items[at].contains("Reason: {ruling.reason}")
+
+    accounts = chens.old_edition.entries + returns.values().flat_map(listed => listed)
+    differing = Set.of(accounts.filter(entry => entry.id == id and entry != ruling.entry))
+    expect items[at].count("(from ") == differing.size
+    for entry in differing {
+      var sources = returns.keys()
+        .filter(branch => returns[branch].has(entry))
+        .map(branch => Text(branch))
+        .sorted()
+      if chens.old_edition.entries.has(entry) { sources.push("the old edition") }
+      expect items[at].contains(
+        "{wording.describe(edition, entry)}\n     (from {sources.join(", ")})"
+      )
+    }
+  }
+}
+
 fn expect_true_marks(chens: Clan, returns: Returns) {
   edition = join.join(chens, returns)
-  (charts, appendix) = render(chens, edition).cut_text("## Questions left open\n")
+  (body, rulings) = render(chens, edition).cut_text("\n## Rulings\n")
+  expect_all_accounts_kept(chens, returns, rulings else "")
+  (charts, appendix) = body.cut_text("## Questions left open\n")
   for entry in edition.tree.entries {
     row = full_row(charts, entry.id) else panic("{entry.id} is left out of the book")
     expect row.contains(". {entry.name} [{entry.id}], generation {entry.generation}")
     expect row.contains("adopted by") == (entry.adopted_by is not none)
+
+    expect row.contains("(ruled)") == chens.rulings.has(entry.id)
+    if chens.rulings.has(entry.id) {
+      expect ["(new", "(corrected", "(carried over"].all(mark => not row.contains(mark))
+      continue
+    }
 
     before = chens.old_edition.get(entry.id)
     expect row.contains("(new)") == (before is none)
@@ -243,16 +276,17 @@ fn expect_true_marks(chens: Clan, returns: Returns) {
   }
 }
 
-test "in any clan, the book marks just what's new, corrected or carried over" (seed: u64) {
-  drawn = trial.draw(seed)
+test "in any clan, the book marks just what's new, corrected, ruled or carried over" (seed: u64) {
+  drawn = each(trial.draw(seed), trial.draw_ruled(seed))
   for returns in drawn.rounds { expect_true_marks(drawn.clan, returns) }
 }
 
 fn expect_settled_proofs(chens: Clan, returns: Returns) {
   edition = join.join(chens, returns)
   tree = edition.tree
+  standing = model.not_ruled_on(chens, returns)
   unsettled = Set.of(
-    tree.entries.filter(entry => model.is_contradicted(returns, entry)).map(entry => entry.id)
+    tree.entries.filter(entry => model.is_contradicted(standing, entry)).map(entry => entry.id)
       + edition.docket.held.keys()
   )
   for branch, text in proofs(chens, edition) {
@@ -273,11 +307,14 @@ fn expect_settled_proofs(chens: Clan, returns: Returns) {
         .any(id => unsettled.has(id) and model.branch_of(chens, tree, id) == own)
       is_due = (own is none or own == branch) and not is_cut_off
       expect (full_row(text, entry.id) is not none) == is_due
+      if full_row(text, entry.id) is some(row) {
+        expect row.contains("(ruled)") == chens.rulings.has(entry.id)
+      }
     }
   }
 }
 
 test "in any clan, a proof shows all that's settled and nothing else" (seed: u64) {
-  drawn = trial.draw(seed)
+  drawn = each(trial.draw(seed), trial.draw_ruled(seed))
   for returns in drawn.rounds { expect_settled_proofs(drawn.clan, returns) }
 }

@@ -372,8 +372,13 @@ fn expect_no_harm(chens: Clan, returns: Returns) {
   expect people.all(a => people.count(b => a.parent == b.parent and a.order == b.order) == 1)
   expect Clan.of(ClanFile { title: chens.title, branches: chens.branches, people }) succeeds
 
+  for id, ruling in chens.rulings {
+    expect people.filter(entry => entry.id == id) == [ruling.entry].filter_map(entry => entry)
+    expect not edition.docket.held.has(id)
+  }
+
   for entry in people {
-    if chens.old_edition.get(entry.id) == entry { continue }
+    if chens.old_edition.get(entry.id) == entry or chens.rulings.has(entry.id) { continue }
     expect edition.standing(entry.id) is :new | :corrected
     expect returns.any((_, listed) => listed.has(entry))
     for _, listed in returns {
@@ -386,18 +391,21 @@ fn expect_no_harm(chens: Clan, returns: Returns) {
     }
   }
 
-  // Nothing that a branch sent is dropped without a question.
-  for _, listed in returns {
+  // Nothing that a branch sent is dropped without a question or a ruling.
+  for _, listed in model.not_ruled_on(chens, returns) {
     expect listed.all(entry => people.has(entry) or edition.docket.held.has(entry.id))
   }
 
-  // Whoever may be one person under several ids is asked about once, and no new id is printed.
+  // Whoever may be one person under several ids is asked about once, and no new id is printed
+  // unless it's ruled.
   doubted = edition.docket.questions
     .filter(question => question.problem is :perhaps_one_person)
     .map(question => question.about)
   expect doubted.sorted() == model.perhaps_one_person(chens, returns).keys().sorted()
   for ids in doubted {
-    expect ids.all(id => edition.tree.has(id) == chens.old_edition.has(id))
+    expect ids.all(
+      id => edition.tree.has(id) == (chens.old_edition.has(id) or chens.rulings.has(id))
+    )
   }
 
   // Every question goes to someone, and to just the branches that can settle it.
@@ -428,8 +436,8 @@ test "the order of returns, and of the people in them, changes nothing" (listing
   expect_order_changes_nothing(sample.chens(), returns_of(listings))
 }
 
-test "those rules hold in any clan" (seed: u64) {
-  drawn = trial.draw(seed)
+test "those rules hold in any clan, with or without rulings" (seed: u64) {
+  drawn = each(trial.draw(seed), trial.draw_ruled(seed))
   for returns in drawn.rounds {
     expect_no_harm(drawn.clan, returns)
     expect_order_changes_nothing(drawn.clan, returns)
@@ -439,7 +447,11 @@ test "those rules hold in any clan" (seed: u64) {
 // With so few names and parents, they overlap in every way, and an id's accounts often differ.
 test "those rules hold when most people are namesakes" (seed: u64) {
   var rng = random.new(seed), returns = Returns()
-  chens = trial.pick(edit rng, [sample.chens(), chens_with_adoption()])
+  chens = each(
+    trial.pick(edit rng, [sample.chens(), chens_with_adoption()]),
+    chens_ruling([Entry { ..adopted_e2(), name: "W1" }], struck: ["z"]),
+    chens_ruling([Entry { ..child("x", 3, "s", 2), name: "E2" }, child("y", 3, "w", 2)]),
+  )
   for order in 3..9 {
     entry = Entry {
       id: trial.pick(edit rng, ["e2", "w1", "x", "y", "z"]),
@@ -456,6 +468,31 @@ test "those rules hold when most people are namesakes" (seed: u64) {
 
     expect_no_harm(chens, returns)
     expect_order_changes_nothing(chens, returns)
+  }
+}
+
+// Namesakes are left out, since overruled entries count for those.
+test "other people are joined as if the ruled entries were the old edition's" (seed: u64) {
+  drawn = trial.draw_ruled(seed)
+  amended = model.as_if_printed(drawn.clan, drawn.clan.rulings) else panic("they were accepted")
+  for returns in drawn.rounds {
+    (ruled, plain) =
+      (join(drawn.clan, returns), join(amended, model.not_ruled_on(drawn.clan, returns)))
+    if (ruled.docket.questions + plain.docket.questions).any(
+      each => each.problem is :perhaps_one_person
+    ) {
+      continue
+    }
+
+    expect Set.of(ruled.tree.entries) == Set.of(plain.tree.entries)
+    expect Set.of(ruled.docket.held.keys())
+      == Set.of(plain.docket.held.keys().filter(id => not drawn.clan.rulings.has(id)))
+    for question in plain.docket.questions {
+      expect ruled.has_asked(question)
+        or question.about.all(
+          id => ruled.docket.questions[ruled.docket.held[id]].problem is :struck_parent(_)
+        )
+    }
   }
 }
 

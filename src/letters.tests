@@ -30,11 +30,18 @@ fn expect_right_mail(chens: Clan, returns: Returns, flawed: BranchId?) {
     for question in asked { expect letter.contains(wording.question(edition, question)) }
     expect letter.contains("a stray comma") == (flawed == branch)
 
+    for id, ruling in chens.rulings {
+      is_overruled = returns.get(branch) is some(listed)
+        and listed.any(entry => entry.id == id and entry != ruling.entry)
+      expect letter.contains("Reason: {ruling.reason}") == is_overruled
+    }
+
     owes_an_answer = asked.any(question => match question.problem {
       :unconfirmed(silent) => silent.has(branch)
       else => true
     })
 
+    expect edition.owing_an_answer().has(branch) == owes_an_answer
     expect (mail.reminder is not none)
       == (owes_an_answer or flawed == branch or not returns.has(branch))
     if mail.reminder is some(reminder) { expect reminder.count("Asked of") == asked.size }
@@ -47,7 +54,7 @@ fn expect_right_mail(chens: Clan, returns: Returns, flawed: BranchId?) {
 test "in any clan, each branch gets its own questions and proof, and is reminded if it owes a reply" (
   seed: u64,
 ) {
-  drawn = trial.draw(seed)
+  drawn = each(trial.draw(seed), trial.draw_ruled(seed))
   for at, returns in drawn.rounds {
     expect_right_mail(drawn.clan, returns, drawn.clan.branches.get(at % 6).map(branch => branch.id))
   }
@@ -70,14 +77,14 @@ fn expect_no_surprise(chens: Clan, returns: Returns) {
     // An empty digest would keep the letter from being sent.
     has_news = has_any_held or draft.text.contains("Asked of")
     expect draft.text.contains("no open questions about your people") == not has_news
-    expect (draft.digest != "") == has_news
+    expect (draft.digest != "") == (has_news or draft.text.contains("Reason: "))
   }
 }
 
 test "in any clan, a branch hears of whatever holds back a person that it has or lists" (
   seed: u64,
 ) {
-  drawn = trial.draw(seed)
+  drawn = each(trial.draw(seed), trial.draw_ruled(seed))
   for returns in drawn.rounds { expect_no_surprise(drawn.clan, returns) }
 }
 

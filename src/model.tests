@@ -1,10 +1,33 @@
 // The rules in NOTES.md about who speaks for whom, written the slow way. It shares nothing with
 // Keepers or Edition, so that a slip in those can't hide here too.
 import unicode
-import ./clan { Clan }
+import ./clan { Clan, ClanFile }
 import ./docket { Question }
 import ./readings { Returns }
+import ./rulings { Rulings }
 import ./tree { Entry, Id, Tree }
+
+// The clan that the editors would have if they wrote these rulings into the old edition's file.
+pub fn as_if_printed(clan: Clan, rulings: Rulings) -> Clan? {
+  var people = copy clan.old_edition.entries
+  for id, ruling in rulings {
+    if people.find_where(entry => entry.id == id) is some(at) {
+      people[at] = try ruling.entry
+    } else if ruling.entry is some(entry) {
+      people.push(entry)
+    }
+  }
+
+  Clan.of(ClanFile { title: clan.title, branches: clan.branches, people }) catch _ { return none }
+}
+
+// The returns, without what they say of anyone who's ruled on.
+pub fn not_ruled_on(clan: Clan, returns: Returns) -> Returns {
+  Map.of(
+    returns.keys(),
+    branch => (branch, returns[branch].filter(entry => not clan.rulings.has(entry.id))),
+  )
+}
 
 // The person, the parent that they're listed under, and so on up to the founder.
 pub fn line_of(tree: Tree, id: Id) -> List<Id> {
@@ -25,7 +48,7 @@ pub fn branch_of(clan: Clan, tree: Tree, id: Id) -> Text? {
 pub fn speakers(clan: Clan, tree: Tree, id: Id) -> List<Text> {
   if branch_of(clan, tree, id) is some(own) { return [own] }
   clan.branches
-    .filter(branch => line_of(clan.old_edition, branch.head).has(id))
+    .filter(branch => line_of(clan.baseline, branch.head).has(id))
     .map(branch => Text(branch.id))
 }
 
@@ -34,12 +57,12 @@ fn both_parents(entry: Entry) -> List<Id> { [entry.parent, entry.adopted_by].fil
 // The branches that a new or changed entry concerns, given a tree that has it.
 pub fn concerned(clan: Clan, tree: Tree, entry: Entry) -> Set<Text> {
   var branches = Set.of(speakers(clan, tree, entry.id))
-  if clan.old_edition.get(entry.id) is some(before) {
+  if clan.baseline.get(entry.id) is some(before) {
     if Entry { ..entry, name: before.name, generation: before.generation } == before {
       return branches
     }
 
-    for id in both_parents(before) { branches.extend(speakers(clan, clan.old_edition, id)) }
+    for id in both_parents(before) { branches.extend(speakers(clan, clan.baseline, id)) }
   }
 
   for id in both_parents(entry) { branches.extend(speakers(clan, tree, id)) }
@@ -54,12 +77,15 @@ pub fn listing(returns: Returns, id: Id) -> List<Text> {
 }
 
 // Whether a branch can help to settle a question: it's waited for, it lists someone in question, or
-// it has one of them, or one of their parents by any account.
-pub fn can_settle(clan: Clan, returns: Returns, tree: Tree, branch: Text, asked: Question) -> Bool {
+// it has one of them, or one of their parents by any account. Overruled entries count only as
+// listings of namesakes.
+pub fn can_settle(clan: Clan, sent: Returns, tree: Tree, branch: Text, asked: Question) -> Bool {
   if asked.problem is :unconfirmed(silent) and silent.any(id => id == branch) { return true }
-  if asked.about.any(id => listing(returns, id).has(branch)) { return true }
+  returns = not_ruled_on(clan, sent)
+  listings = if asked.problem is :perhaps_one_person { sent } else { returns }
+  if asked.about.any(id => listing(listings, id).has(branch)) { return true }
 
-  accounts = (clan.old_edition.entries + returns.values().flat_map(listed => listed)).filter(
+  accounts = (clan.baseline.entries + returns.values().flat_map(listed => listed)).filter(
     entry => asked.about.has(entry.id)
   )
   (asked.about + accounts.flat_map(entry => both_parents(entry))).any(id => {
@@ -77,10 +103,13 @@ pub fn is_contradicted(returns: Returns, entry: Entry) -> Bool {
 }
 
 // The sets of ids to be questioned as one person. Each has everyone whom some account gives a
-// certain name, and some account a certain parent, unless one source lists them all.
+// certain name, and some account a certain parent, unless one source lists them all. Ruled entries
+// are added to the old edition's, and struck ids are ignored.
 pub fn perhaps_one_person(clan: Clan, returns: Returns) -> Set<List<Id>> {
-  sources = [clan.old_edition.entries] + returns.values()
-  accounts = sources.flat_map(listed => listed)
+  ruled = clan.rulings.values().filter_map(ruling => ruling.entry)
+  struck = clan.rulings.keys().filter(id => clan.rulings[id].entry is none)
+  sources = [clan.old_edition.entries + ruled] + returns.values()
+  accounts = sources.flat_map(listed => listed).filter(entry => not struck.has(entry.id))
   var sets = Set<List<Id>>()
   for name in Set.of(accounts.map(entry => unicode.lower(entry.name))) {
     called = accounts.filter(entry => unicode.lower(entry.name) == name).map(entry => entry.id)

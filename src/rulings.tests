@@ -1,4 +1,7 @@
+import random
+import ./model
 import ./sample { child, printed }
+import ./trial
 
 fn on(entry: Entry) -> Text { "\{\"entry\": {json.encode(entry)}, \"reason\": \"Seen.\"}" }
 
@@ -82,4 +85,19 @@ test fit {
   child("x", 3, "e")                                     => "with the ruling on x put in, two people are child 1 of e"
   Entry { id: "a", name: "A", generation: 1 }            => "with the ruling on a put in, a has no birth parent, and isn't the only founder"
   Entry { ..printed("e1"), name: "E1\u{3000}" }          => "with the ruling on e1 put in, e1 has a space at one end of \"E1\u{3000}\""
+}
+
+test "rulings are refused just when the old edition would be with them put in" (seed: u64) {
+  var drawn = trial.draw(seed), rng = random.new(seed)
+  for _ in 0..20 {
+    proposed = trial.draw_one_more_ruling(edit rng, drawn)
+    expected = model.as_if_printed(drawn.clan, proposed)
+    drawn.clan.set_rulings(proposed) catch e {
+      expect expected is none and proposed.keys().any(id => e.message.contains(id))
+      continue
+    }
+
+    amended = expected else panic("faulty rulings were accepted")
+    expect Set.of(drawn.clan.baseline.entries) == Set.of(amended.old_edition.entries)
+  }
 }

@@ -4,6 +4,7 @@
 import random { Rng }
 import ./clan { Branch, Clan, ClanFile }
 import ./readings { Returns }
+import ./rulings { Ruling, Rulings }
 import ./sample { Birth }
 import ./tree { Entry, Id }
 
@@ -30,6 +31,37 @@ pub fn draw(seed: u64) -> Trial {
   }
 
   Trial { clan: chens, rounds }
+}
+
+// The same trial, with rulings in force from the start.
+pub fn draw_ruled(seed: u64) -> Trial {
+  var drawn = draw(seed), rng = random.new(seed +% 1)
+  for _ in 0..rng.between(1, 8) {
+    proposed = draw_one_more_ruling(edit rng, drawn)
+    drawn.clan.set_rulings(proposed) catch _ {}
+  }
+
+  drawn
+}
+
+// The trial's rulings with one added or replaced, which may make them faulty. Most are about
+// someone whom a return lists.
+pub fn draw_one_more_ruling(edit rng: Rng, drawn: Trial) -> Rulings {
+  returned = drawn.rounds.flat_map(returns => returns.values().flat_map(listed => listed))
+  entry = if rng.chance(0.6) {
+    pick(edit rng, returned)
+  } else {
+    draw_entry(edit rng, drawn.clan.baseline.entries)
+  }
+
+  var rulings = copy drawn.clan.rulings
+  is_struck = rng.chance(if drawn.clan.old_edition.has(entry.id) { 0.1 } else { 0.5 })
+  rulings[entry.id] = Ruling {
+    entry: if is_struck { none } else { entry },
+    reason: "Of {entry.id}.",
+  }
+
+  rulings
 }
 
 pub fn draw_clan(edit rng: Rng) -> Clan {
