@@ -1,5 +1,5 @@
 import random
-import ./clan { ClanFile }
+import ./clan { Branch, ClanFile }
 import ./docket { Problem, Question }
 import ./model
 import ./sample { adopted_e2, child, chens_ruling, chens_with_adoption, joined, joined_to, printed }
@@ -551,6 +551,28 @@ fn Edition.has_asked(self, wanted: Question) -> Bool {
   })
 }
 
+// Whether one branch's change is printed when every branch returns what's new in `outcome`.
+fn is_printed_once_agreed(chens: Clan, outcome: Clan, sender: BranchId, change: Entry) -> Bool {
+  agreed = outcome.old_edition.entries.filter(entry => not chens.old_edition.entries.has(entry))
+  var returns = Map.of(chens.branches, branch => (branch.id, agreed))
+  trial.put(edit returns[sender], change)
+  join(chens, returns).tree.entries.has(change)
+}
+
+test "a child waits for a dispute that would leave both his parents to the branch that returned him" {
+  branches = ["s1", "e1"].map(head => Branch { id: head, name: head, head })
+  chens = sample.valid(ClanFile { ..sample.file(), branches })
+  moved = Entry { ..printed("e"), generation: 4, adopted_by: "s1" }
+  son = Entry { ..child("x", 3, "e", 3), adopted_by: "s" }
+  var returns = Returns()
+  returns["s1"] = [son, moved]
+  returns["e1"] = [printed("e")]
+  expect join(chens, returns).asks_only(:disagreement, ["e"])
+
+  outcome = trial.amended(chens, moved) else panic("the move is sound")
+  expect is_printed_once_agreed(chens, outcome, "s1", son)
+}
+
 // Each outcome is joined with no dispute in it, so what's held back has no say in the verdict.
 test "a question that would stand however a dispute ends is asked while it's open" (seed: u64) {
   var rng = random.new(seed)
@@ -568,6 +590,13 @@ test "a question that would stand however a dispute ends is asked while it's ope
       if rival == before or rival.id == change.id { continue }
       other_outcome = trial.amended(chens, rival) else continue
       if not join(other_outcome, returns).has_asked(question) { continue }
+
+      // Who descends from a shared ancestor goes by the old edition, which a real outcome leaves
+      // alone.
+      if question.problem is :unconfirmed(_)
+          and is_printed_once_agreed(chens, other_outcome, sender, change) {
+        continue
+      }
 
       var disputed = copy returns
       for side in [before, rival] {
