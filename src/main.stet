@@ -102,7 +102,10 @@ fn print_status(options: Options) -> u8 {
   rules = Rulebook(the_clan, folder.look_at_rulings())
   if rules.refusal is some(why) { return report(2, why) }
 
-  received = Map.of(the_clan.branches, branch => (branch.id, folder.received(branch.id))) catch e {
+  received = Map.of(
+    rules.clan.branches,
+    branch => (branch.id, folder.received(branch.id)),
+  ) catch e {
     return report(3, "{e}")
   }
 

@@ -12,7 +12,7 @@ pub type Rulebook {
 }
 
 // `clan` is as its own file has it, with no rulings.
-pub fn Rulebook.new(clan: Clan, look: Look) -> Rulebook {
+pub fn Rulebook.new(take clan: Clan, look: Look) -> Rulebook {
   var rulebook = Rulebook { clan }
   _ = rulebook.update(look)
   rulebook

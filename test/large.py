@@ -1,10 +1,12 @@
 #!/usr/bin/env python3
 # Runs the built program on 60 branches and 120,000 people, half of them new. The returns are there
-# from the start, so the book doesn't depend on this machine's speed.
+# from the start, so the book doesn't depend on this machine's speed. Then the editors rule on
+# 60,000 of them, ask for the status and print the book again.
 import json
 import os
 import pathlib
 import random
+import subprocess
 import sys
 
 sys.dont_write_bytecode = True
@@ -58,3 +60,25 @@ assert f"{len(expected)}. " in book and f"{len(expected) + 1}. " not in book
 assert book.count("adopted away by") == BRANCHES - 4
 assert book.count("(carried over from the old edition)") == 2
 assert book.count("Asked of") == 1 and "Asked of b1." in book
+
+# The last person of branch 0 is struck out, and everyone else who's new is ruled, under another name.
+ruled = [{**entry, "name": entry["name"] + "公"} for tree in trees for entry in tree[SIZE // 2:]]
+struck = ruled.pop(SIZE // 2 - 1)["id"]
+rulings = [{"entry": entry, "reason": "Seen."} for entry in ruled] + [{"strike": struck, "reason": "Twice."}]
+pathlib.Path("work/rulings.json").write_text(json.dumps({"rulings": rulings}))
+
+
+def files():
+    return {path: (path.stat().st_mtime_ns, path.stat().st_size) for path in pathlib.Path("work").rglob("*")}
+
+
+before = files()
+status = subprocess.check_output([os.environ["PROGRAM"], "clan.json", "work", "--status"]).decode()
+assert files() == before
+assert "\nb1: 2,000 entries, owes an answer\nb2: no return yet\n" in status
+assert f"\n{BRANCHES * SIZE:,} people, 1 question open\n" in status
+
+share.run(os.environ["PROGRAM"], "clan.json", "work", 0)
+book = pathlib.Path("work/edition.txt").read_text("utf-8")
+assert book.count("(ruled)") == len(ruled) and book.count("Reason: ") == len(rulings)
+assert book.endswith(status[status.index("\n## Questions left open"):])
