@@ -29,6 +29,16 @@ pub type Clan {
   pub readonly baseline: Tree,
 }
   claim @old_edition.has_clear_birth_order() and @baseline.has_clear_birth_order()
+  // A ruling decides its own id in the baseline and no other, and strikes nobody from the old
+  // edition.
+  claim every id: Id {
+    if @rulings.get(id) is some(ruling) {
+      @baseline.get(id) == ruling.entry
+    } else {
+      @baseline.get(id) == @old_edition.get(id)
+    }
+  }
+  claim every id, ruling in @rulings { ruling.entry is not none or not @old_edition.has(id) }
   claim every branch in @branches { @old_edition.has(branch.head) }
   claim every later in 0..@branches.size {
     every earlier in 0..later {
@@ -61,6 +71,8 @@ pub fn Clan.of(file: ClanFile) -> Clan {
 // Puts these rulings in place of any earlier ones. They're held to the old edition's rules, since
 // they too are printed whatever the returns say.
 pub fn Clan.set_rulings(edit self, rulings: Rulings) {
+  require every id, ruling in rulings { ruling.entry is not some(entry) or entry.id == id }
+
   claim if fails { identical(self, old self) }
   claim if succeeds { identical(@rulings, rulings) }
   claim identical(@old_edition, old @old_edition)
@@ -100,6 +112,13 @@ pub fn refuse(message: Str, about: [Text] = []) -> never { fail Invalid { messag
 
 fn plant(people: [Entry]) -> Tree {
   claim if succeeds { result.has_clear_birth_order() }
+  claim if succeeds {
+    every entry in people { result.get(entry.id) == entry }
+  }
+
+  claim if succeeds {
+    every entry in result.entries { people.has(entry) }
+  }
 
   if people.is_empty() { refuse("the old edition has nobody in it") }
   var by_id = Map<Text, Entry>(), links = List<(Text, Text)>()
@@ -121,6 +140,7 @@ fn plant(people: [Entry]) -> Tree {
   var family = Tree.new(), births = Set<(Text, Int)>()
   for id in parents_first {
     invariant family.has_clear_birth_order()
+    invariant every done in family.entries { people.has(done) }
     invariant every done in family.entries {
       if done.parent is some(parent) { births.has((parent, done.order)) }
     }
@@ -136,6 +156,10 @@ fn plant(people: [Entry]) -> Tree {
       rivals = people.filter(other => other.parent == parent and other.order == entry.order)
       refuse("two people are child {entry.order} of {parent}", rivals.map(rival => rival.id))
     }
+  }
+
+  if not people.all(entry => family.get(entry.id) == entry) {
+    panic("the order has everyone in it")
   }
 
   family

@@ -50,11 +50,16 @@ pub fn Edition.addressees(self, question: Question) -> List<BranchId> {
   if question.problem is :unconfirmed(silent) { branches.extend(silent) }
 
   // Even an overruled entry can make a namesake, and only its branch can withdraw it.
-  if question.problem is :perhaps_one_person {
-    branches.extend(question.about.flat_map(id => @docket.readings.witnesses(id)))
+  if question.problem is :perhaps_one_person { branches.extend(@listing_any(question.about)) }
+  branches.keys().sorted()
+}
+
+fn Edition.listing_any(self, ids: [Id]) -> List<BranchId> {
+  claim every id in ids {
+    every said in @docket.readings.of(id) { result.has(said.branch) }
   }
 
-  branches.keys().sorted()
+  ids.flat_map(id => @docket.readings.witnesses(id))
 }
 
 // The branches that would be reminded of a question.
