@@ -4,7 +4,8 @@ Collects the returns of a clan's branches for a new edition of its genealogy boo
 branch for its tree at once, joins the returns at their shared ancestors, and checks generations,
 birth order and adoptions. Until the cutoff it sends each contradiction to the branches concerned,
 reminds the slow ones, and sends proofs of what's settled. Then it writes a numbered tree, which
-marks what's carried over from the old edition and lists the questions left open.
+marks what's carried over from the old edition and lists the questions left open. The editors can
+see what's open at any time, and settle it by a ruling.
 
 ## Try it
 
@@ -37,7 +38,7 @@ replacing it. `parent` is the birth parent, and `order` the place among that par
     ]}
 
 A letter that the share refuses holds back no others. It's tried again each round, until it arrives
-or a newer one of its kind replaces it.
+or a newer one of its kind replaces it. A refused reminder is dropped for a newer list of questions.
 
 A new or changed entry is printed once every branch that it concerns has returned it, and no return
 differs. Until then the old entry stands, and a new person is left out.
@@ -51,8 +52,49 @@ but with a gap, which standard error names:
 - A folder couldn't be read at the cutoff. Run it again.
 - A letter is still undelivered, as in `clanbook: east: 005-proof.txt couldn't be delivered`. Running
   it again with the same cutoff sends nothing and reports the same. With a later one, delivery goes on.
+- `rulings.json` was refused at the cutoff, so the book has the last good rulings. Mend it, and run
+  it again.
 
 2 means that it couldn't start, and 3 that a file in `work` is damaged or couldn't be saved.
+
+## See what's open
+
+    tmp/main demo/clan.json work --status
+
+That reads the saved returns and the rulings, and changes nothing. It needs no share or cutoff, and
+works during a run. The questions and rulings follow these lines, as the book would list them.
+
+    east: 2 entries
+    west: 1 entry, owes an answer
+    south: the last return couldn't be read
+    north: no return yet
+    11 people, 1 question open
+
+It exits with 0, or 2 if the folder is missing or the clan's file or the rulings are refused, or 3 for
+a damaged saved return.
+
+## Rule on it
+
+The editors may keep `work/rulings.json`. Each ruling gives an entry, or strikes out an id.
+
+    {"rulings": [
+      {"entry": {"id": "P1", "name": "陳淵", "generation": 1}, "reason": "The tombstone reads 淵."},
+      {"strike": "west-1", "reason": "He is east-2."}
+    ]}
+
+- A ruled entry needs no branch's word, is never held, and is marked (ruled). A struck id is left out.
+- Everyone else is joined as if the ruled entries were the old edition's. So a change that clashes with
+  one is questioned, and so is a child of a struck id.
+- To settle two namesakes, strike one, or rule on both to say that they're two people.
+- The book ends with the rulings, their reasons and every entry that they overrule. A branch that's
+  overruled is told why in its list of questions, and owes no reply for that.
+- The rulings are refused whole if the old edition would be, with them put in. So a ruled person's new
+  parent needs a ruling too. They're also refused for two rulings on one id, striking someone in the
+  old edition, a blank reason or a wrong form.
+- The file is read at the start, each round and at the cutoff. If it's refused at the start, the exit
+  code is 2. Later, that's logged once and the last good rulings stay in force.
+- Removing a ruling, or the file, reopens what it settled. Running again with the same cutoff reprints
+  the book with the current rulings, and sends nothing.
 
 ## What's proved
 
@@ -60,30 +102,41 @@ but with a gap, which standard error names:
 adoption. Each child is one generation after the parent they're listed under. An adopted person's
 birth parent and adoptive parent are both in the tree.
 
-**The join,** for any old edition and any returns:
-- Nothing is made up. Each entry is the old edition's, or is in a return.
-- Silence settles nothing. A new or changed entry has been returned, exactly, by every branch that
-  it concerns, as [src/concern.stet](src/concern.stet) defines that.
+**The join,** for any old edition, any returns and any rulings that were accepted:
+- A ruled entry is in the tree as given, counts as ruled and is never held. A struck id isn't there.
+- Nothing is made up. Each entry is the old edition's, is ruled, or is in a return.
+- Silence settles nothing. Unless it's ruled, a new or changed entry has been returned, exactly, by
+  every branch that it concerns, as [src/concern.stet](src/concern.stet) defines that.
 - No reply wins over one that differs, whichever came first. For anyone whom a return lists, the tree
   has that very entry. Or else they're held for a question, and the tree has the old edition's entry
-  or leaves a new person out.
+  or leaves a new person out. Or else the editors have ruled on them.
 - Nobody in the old edition is lost.
 - Ids with the same name and a parent in common, by any account, are all held unless one source lists
-  them all, and none of them is in the tree unless the old edition has it.
+  them all, and none of them is in the tree unless the old edition has it. That leaves out any of
+  them that's ruled or struck, and the ruled entries count as part of the old edition.
 - No two children of one birth parent share a place in the birth order.
-- Whoever counts as carried over has the old edition's entry. Anyone else's entry is in a return,
-  and if they belong to a branch, in that branch's.
+- Whoever counts as carried over has the old edition's entry, and whoever counts as ruled has the
+  ruling's. Anyone else's entry is in a return, and if they belong to a branch, in that branch's.
 
 The join repeats until its tree passes two checks, which run on every call: that the tree is up to
 date with the questions, and that its birth order is clear. These proofs rest on those checks. That
 the join ends, that it accepts a good change, and that a held person waits for the right question,
-is only tested.
+is only tested. They also rest on a check, whenever the old edition or the rulings are read, that
+sorting them lost nobody.
+
+**The rulings and the status.**
+- Rulings that are refused leave the last good ones in force, and no rulings alter the old edition
+  that's kept beside them. Which ones are refused, and when the file is read, is only tested.
+- The entries that are picked out to be listed under a ruling include every one that differs from it,
+  in a return or the old edition. Printing them is only tested.
+- The compiler checks that the code for the status only reads files, and uses no network.
 
 **The letters.**
 - A question is addressed to each branch whose word it waits for, each that lists someone in it, and
   the branches that those people and both their parents belong to, by any account. Finding the
   branch of someone who's held out of the tree is only tested. So is putting the question in those
-  branches' letters.
+  branches' letters. For a ruled person only the ruled entry counts, except that a question about
+  namesakes also goes to each branch that lists them.
 - In a proof, every row about someone who's held is one that's withheld, and no other row is. Leaving
   out the people below them, and their names from other rows, is only tested.
 - Once a return is found to be damaged or deleted, the branch's last good one stays in force, and
@@ -96,12 +149,13 @@ is only tested.
   refusal doesn't start the wait, and it has started once any letter has arrived. Which letters start
   it again is only tested.
 - A letter stays on record as undelivered until it's marked as sent, a newer one of its kind replaces
-  it, or it's a reminder to a branch that owes no reply. Trying it again is only tested.
-- The closing report gives an exit code of 0 only if it's handed no undelivered letter. Handing it
-  every branch's is only tested.
+  it, or it's a reminder and either the branch owes no reply or a newer list of questions is written.
+  Trying it again is only tested.
+- The closing report gives an exit code of 0 only if it's handed no undelivered letter and no refusal
+  of the rulings. Handing it those is only tested.
 
-The proofs stop short of the printed text and of edition.json, and say nothing about the share, the
-disk or the tasks.
+The proofs stop short of the printed text and of edition.json, and say nothing more about the share,
+the disk or the tasks.
 
 ## What's only tested
 
@@ -112,15 +166,18 @@ in [src/model.tests](src/model.tests):
 - A question that would stand however a dispute ends is asked while that dispute is open.
 - Each branch's letters have just its questions and its proof, and it's reminded if it owes an answer.
   It also hears when its people are held back by a question for others.
-- The book's text marks just the people and sections that are carried over, new or corrected.
+- The book's text marks just the people and sections that are carried over, new, corrected or ruled.
 - A proof's text has all of its sections that's settled, and nothing else.
 - Reordering the returns changes nothing at all, and the next edition accepts the joined tree.
+- Rulings are refused just when the old edition would be with them put in, and everyone else is joined
+  as if they had been.
+- The book lists just the accounts that each ruling overrules, and just those branches are told.
 
 In other ways:
 - The book's numbers, on generated trees.
-- Which question a fault raises, and the wording, on examples.
+- Which question a fault raises, the wording, the form of rulings.json and the status, on examples.
 - The whole command, on a simulated share and disk, with hung folders, refusals, lost calls and power
   cuts. The thorough run tries about half of its single faults.
 - The whole command, on a share that refuses drawn kinds of letter, with drawn statuses. What
   it reports as undelivered is compared with what the share saw.
-- The built program, on the demo and on 60 branches with 120,000 people.
+- The built program, on the demo and on 60 branches with 120,000 people and 60,000 rulings.
