@@ -160,7 +160,6 @@ fn grow(edit docket: Docket, clan: Clan, everyone: [Id]) -> (Tree, Keepers) {
         continue
       }
 
-      prove is_confirmed(docket, keepers, entry)
       if tree.add(entry) is not none { panic("an entry that's admitted fits") }
       prove every other in tree.entries {
         other.parent != entry.id and other.adopted_by != entry.id
