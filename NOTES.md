@@ -1,11 +1,10 @@
 # Notes
 
 ## Open questions about the spec
-- **Should a proof show a ruled person who's listed below someone held?** It doesn't, since a proof
-  leaves out the whole line below a held person. The book always has them.
-- **Should one ruling be enough to tell a new person from a namesake in the old edition?** It is, since
-  ruled entries count as the old edition's. So if the editors rule in a man who's already there under
-  another id, he's printed twice, with no question.
+- **Should a branch be told of a merge if it only gives the first id as a parent?** It isn't, since it
+  doesn't list that id. So its questions and proofs can show a parent's id that it never wrote.
+- **Should a merge be refused if only the first id's entry has the adoption?** It isn't. He's printed
+  with the second id's entry, and the adoption is overruled, as by a strike, and kept under the ruling.
 
 ## Rules that must always hold
 1. A person adopted between branches is one person, with both relationships kept. Two ids that are
@@ -26,6 +25,9 @@
 11. No ruling loses anyone from the old edition, makes anyone their own ancestor, or breaks the
     generations or the birth order.
 12. Asking for the status changes nothing.
+13. Every child that a return gives to a merged id is printed as a child of the id that it's merged
+    into, unless they're held for a question or ruled on.
+14. A merge alters no saved return, so removing it brings back just what was there before.
 
 ## Other rules
 - Each branch has a folder on one web file share, where the command puts letters and looks for a
@@ -92,6 +94,8 @@
 ### Rulings
 - Wherever a rule above judges a change against the old edition, that's the old edition with the ruled
   entries put in. The old entries that are sent to the branches have no rulings in them.
+- A proof leaves out a ruled person who's listed below someone held, with the rest of that line. The
+  book always has them.
 - What a return says of a ruled or struck id counts only for spotting namesakes. So listing a ruled
   person gets a branch asked about their namesakes, and about nothing else.
 - For namesakes, a ruled id has the names and parents of its ruled entry, its old one and every
@@ -102,6 +106,18 @@
 - A rulings.json that's empty or can't be read is refused. Only a missing one means no rulings.
 - A refusal during a run is logged once, and again only if the fault changes, or is mended and comes
   back. The last good rulings aren't saved, so a restart with refused ones exits with 2.
+
+### Merges
+- The first id counts as struck, except that its children are read as the second id's. Wherever a rule
+  above speaks of a returned entry, that's the entry as it's read, even one that a ruling overrules.
+- Listing the first id isn't a branch's word for the second id's entry, and gives that id no name or
+  parent for spotting namesakes.
+- The two ids' children have a parent in common, so they can be namesakes or share a place in the birth
+  order. A child who's born to one of the ids and adopted by the other is questioned.
+- Only returns are read that way. A ruled entry that has the first id as a parent is refused.
+- Several ids may be merged into one, and nobody need list either id.
+- A branch is told again if a strike becomes a merge, or the second id changes, but not if only his
+  name does.
 
 ### Status
 - A branch whose latest return couldn't be read is shown as that, with no count. Its last good return
