@@ -78,6 +78,7 @@ pub fn Clan.set_rulings(edit self, rulings: Rulings) {
   claim identical(@old_edition, old @old_edition)
 
   for id, ruling in rulings {
+    if ruling.merged_into is some(into) { @check_merge(rulings, id, into) }
     if ruling.entry is none and @old_edition.has(id) {
       refuse("{id} is in the old edition, and can't be struck out")
     }
@@ -93,10 +94,23 @@ pub fn Clan.set_rulings(edit self, rulings: Rulings) {
   @rulings = rulings
 }
 
+fn Clan.check_merge(self, rulings: Rulings, id: Id, into: Id) {
+  if into == id { refuse("{id} can't be merged into itself") }
+  if rulings.get(into) is some(other) and other.entry is none {
+    fate = if other.merged_into is some(third) { "merged into {third}" } else { "struck out" }
+    refuse("{id} can't be merged into {into}, which is {fate}")
+  }
+
+  if @old_edition.has(id) {
+    refuse("{id} is in the old edition, and can't be merged into {into}")
+  }
+}
+
 pub fn Clan.founder(self) -> read Entry { @baseline.entries[0] }
 
 pub fn Clan.ruled_entry(self, id: Str) -> Entry? { try @rulings.get(id)?.entry }
 
+// It's true of a merged id too.
 pub fn Clan.has_struck(self, id: Str) -> Bool {
   @rulings.get(id) is some(ruling) and ruling.entry is none
 }

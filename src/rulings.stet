@@ -4,13 +4,20 @@ import unicode
 import ./clan { refuse }
 import ./tree { Entry, Id }
 
-// With no entry, the id is struck out.
-pub data Ruling { entry: Entry?, reason: Text }
+// With no entry, the id is struck out. A merge strikes it out too, and says who it really is.
+pub data Ruling { entry: Entry?, merged_into: Id? = none, reason: Text }
+  where entry is none or merged_into is none
 
 // The ruling on each id, in the file's order.
 pub type Rulings = Map<Id, Ruling>
 
-data Written { entry: Entry? = none, strike: Id? = none, reason: Text }
+data Written {
+  entry: Entry? = none,
+  strike: Id? = none,
+  merge: Id? = none,
+  into: Id? = none,
+  reason: Text,
+}
 
 Written is Json
 
@@ -32,19 +39,26 @@ pub fn parse(text: [u8]) -> Rulings {
 fn read_one(item: json.Node) -> (Id, Ruling) {
   // The error's own text would hide the name of a misspelled field.
   written = item.decode_strict<Written>() catch e { refuse("\"{e.path}\": {e.reason}") }
-  id = match (written.entry, written.strike) {
-    (some(entry), none) => entry.id
-    (none, some(struck)) => struck
-    else => refuse(`it needs either "entry" or "strike"`)
+  id = match (written.entry, written.strike, written.merge, written.into) {
+    (some(entry), none, none, none) => entry.id
+    (none, some(struck), none, none) => struck
+    (none, none, some(merged), some(_)) => merged
+    else => refuse(`it needs either "entry", or "strike", or "merge" and "into"`)
   }
 
   if id != unicode.trim(id) { refuse("the id has a space at one end") }
+  if written.into is some(into) and into != unicode.trim(into) {
+    refuse(`"into" has a space at one end`)
+  }
+
   if written.reason.is_blank() { refuse("the reason is blank") }
-  (id, Ruling { entry: written.entry, reason: written.reason })
+  (id, Ruling { entry: written.entry, merged_into: written.into, reason: written.reason })
 }
 
 // What to call a ruling that may have any form.
 fn name(item: json.Node, number: Int) -> Text {
-  id = item.at("entry").at("id").as_text() else item.at("strike").as_text()
+  id = item.at("entry").at("id").as_text()
+    else item.at("strike").as_text()
+    else item.at("merge").as_text()
   if id is some(text) { "ruling {number}, on {text}" } else { "ruling {number}" }
 }

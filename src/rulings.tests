@@ -38,12 +38,19 @@ test form {
   `{"strike": "x", "reason": ""}`            => "ruling 2, on x: the reason is blank"
   `{"strike": "x", "reason": " \u3000\n"}`   => "ruling 2, on x: the reason is blank"
   `{"strike": "x\u3000", "reason": "No."}`   => "ruling 2, on x\u{3000}: the id has a space at one end"
-  `{"reason": "No."}`                        => `ruling 2: it needs either "entry" or "strike"`
+  `{"reason": "No."}`                        => `ruling 2: it needs either "entry", or "strike", or "merge" and "into"`
 }
 
 test "a ruling in the wrong form is refused, with its id and the field at fault" {
   (ruling, field) = each(
     (`{"strike": "x"}`, "reason"),
+    (`{"merge": "x", "into": "y"}`, "reason"),
+    (`{"merge": "x", "reason": "One."}`, "into"),
+    (`{"merge": "x", "into": "", "reason": "One."}`, "into"),
+    (`{"merge": "x", "into": "y\u3000", "reason": "One."}`, "into"),
+    (`{"strike": "x", "into": "y", "reason": "One."}`, "into"),
+    (`{"strike": "x", "merge": "x", "into": "y", "reason": "One."}`, "merge"),
+    (`{"entry": {"id": "x", "name": "X", "generation": 1}, "into": "y", "reason": "One."}`, "into"),
     (`{"strike": "x", "reason": "No.", "by": "Li"}`, "by"),
     (`{"entry": {"id": "x", "name": "X", "generation": 0}, "reason": "No."}`, "generation"),
     (
@@ -85,6 +92,35 @@ test fit {
   child("x", 3, "e")                                     => "with the ruling on x put in, two people are child 1 of e"
   Entry { id: "a", name: "A", generation: 1 }            => "with the ruling on a put in, a has no birth parent, and isn't the only founder"
   Entry { ..printed("e1"), name: "E1\u{3000}" }          => "with the ruling on e1 put in, e1 has a space at one end of \"E1\u{3000}\""
+}
+
+fn merge(id: Str, into: Str) -> Text {
+  "\{\"merge\": \"{id}\", \"into\": \"{into}\", \"reason\": \"One.\"}"
+}
+
+fn strike(id: Str) -> Text { "\{\"strike\": \"{id}\", \"reason\": \"No.\"}" }
+
+test "a merge is a ruling on its first id" {
+  rulings = parse(file_of([merge("x", "y")]))
+  expect rulings.keys() == ["x"]
+  expect rulings["x"] == Ruling { entry: none, merged_into: "y", reason: "One." }
+}
+
+fn merging(rulings: [Text]) -> Text { verdict(file_of(rulings)) }
+
+test merging {
+  [merge("x", "y")]                          => "accepted"
+  [merge("x", "e1"), merge("y", "e1")]       => "accepted"
+  [merge("x", "y"), on(child("y", 4, "e1"))] => "accepted"
+  [merge("x", "x")]                          => "x can't be merged into itself"
+  [merge("x", "y"), strike("y")]             => "x can't be merged into y, which is struck out"
+  [strike("y"), merge("x", "y")]             => "x can't be merged into y, which is struck out"
+  [merge("y", "z"), merge("x", "y")]         => "x can't be merged into y, which is merged into z"
+  [merge("x", "y"), merge("y", "x")]         => "x can't be merged into y, which is merged into x"
+  [merge("e2", "e1")]                        => "e2 is in the old edition, and can't be merged into e1"
+  [merge("x", "y"), merge("x", "z")]         => "there are two rulings on x"
+  [merge("x", "e1"), on(child("y", 4, "x"))] => "with the ruling on y and x put in, y is a child of x, who isn't listed"
+  [merge("x\u{3000}", "y")]                  => "ruling 1, on x\u{3000}: the id has a space at one end"
 }
 
 test "rulings are refused just when the old edition would be with them put in" (seed: u64) {
