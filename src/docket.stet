@@ -42,7 +42,7 @@ pub type Docket {
 
 // It starts with a question about each person whom the returns differ on.
 pub fn Docket.new(clan: Clan, replies: Returns) -> Docket {
-  all = Readings(replies)
+  all = Readings(replies, clan.rulings)
   disputed = all.by_person.keys()
     .filter(id => agreed(all.of(id)) is none and not clan.rulings.has(id))
     .sorted()

@@ -1,5 +1,5 @@
 // Joins the returns to each other and to the baseline, which is the old edition with the editors'
-// rulings put in.
+// rulings put in. A child of a merged id is read as a child of the id that it's merged into.
 //
 // The tree is grown from the founder, and a change that doesn't fit is held back with a question.
 // If that undoes someone who's already in the tree, it's grown again. Each such round holds back at
@@ -11,15 +11,16 @@ import ./docket { Docket }
 import ./edition { Edition }
 import ./keepers { Keepers, all_concerned_are_needed, home_is_right }
 import ./namesakes { is_in_doubt }
-import ./readings { Returns, has_returned }
+import ./readings { Returns, has_returned, lists }
+import ./rulings { as_read }
 import ./tree { Entry, Id, Misfit, Tree }
 
 pub fn join(clan: Clan, replies: Returns) -> Edition {
   // Nobody in the old edition is lost.
   claim every before in clan.old_edition.entries { result.tree.has(before.id) }
 
-  // Whatever is returned, a ruled entry is printed as given and marked, and a struck id is left
-  // out.
+  // Whatever is returned, a ruled entry is printed as given and marked, and a struck or merged id
+  // is left out.
   claim every id, ruling in clan.rulings {
     result.tree.get(id) == ruling.entry and result.standing(id) is :ruled
   }
@@ -28,7 +29,9 @@ pub fn join(clan: Clan, replies: Returns) -> Edition {
   claim every _, listed in replies {
     every said in listed {
       if result.tree.get(said.id) is some(printed) {
-        printed == said or clan.old_edition.get(said.id) == printed or clan.rulings.has(said.id)
+        printed == as_read(clan.rulings, said)
+          or clan.old_edition.get(said.id) == printed
+          or clan.rulings.has(said.id)
       }
     }
   }
@@ -36,7 +39,7 @@ pub fn join(clan: Clan, replies: Returns) -> Edition {
   // Whatever a branch says is printed, or else that person is held for a question, or ruled on.
   claim every _, listed in replies {
     every said in listed {
-      result.tree.get(said.id) == said
+      result.tree.get(said.id) == as_read(clan.rulings, said)
         or result.docket.held.has(said.id)
         or clan.rulings.has(said.id)
     }
@@ -55,10 +58,12 @@ pub fn join(clan: Clan, replies: Returns) -> Edition {
   }
 
   // That claim, and those about who is asked, rest on these.
-  claim result.docket.readings.come_from(replies)
+  claim result.docket.readings.come_from(replies, clan.rulings)
   claim identical(result.docket.clan, clan)
   claim every branch, listed in replies {
-    every said in listed { result.docket.readings.has(branch, said) }
+    every said in listed {
+      result.docket.readings.has(branch, as_read(clan.rulings, said))
+    }
   }
 
   claim every id: Id { result.keepers.home(id) == branch_of(clan, result.tree, id) } by {
@@ -104,9 +109,12 @@ pub fn join(clan: Clan, replies: Returns) -> Edition {
 spec fn is_backed(clan: Clan, replies: Returns, tree: Tree, printed: Entry) -> Bool {
   if clan.rulings.get(printed.id) is some(ruling) { return ruling.entry == printed }
   if clan.old_edition.get(printed.id) == printed { return true }
-  (any _, listed in replies { listed.has(printed) }) and every branch in clan.branches {
-    if concerns(clan, tree, branch, printed) { has_returned(replies, branch.id, printed) }
-  }
+  (any _, listed in replies { lists(listed, clan.rulings, printed) })
+    and every branch in clan.branches {
+      if concerns(clan, tree, branch, printed) {
+        has_returned(replies, clan.rulings, branch.id, printed)
+      }
+    }
 }
 
 // Whoever is marked as carried over is printed as in the old edition, and whoever is marked as
@@ -122,10 +130,10 @@ spec fn is_truly_marked(clan: Clan, replies: Returns, edition: Edition, printed:
   }
 
   if branch_of(clan, edition.tree, printed.id) is some(own) {
-    return has_returned(replies, own, printed)
+    return has_returned(replies, clan.rulings, own, printed)
   }
 
-  any _, listed in replies { listed.has(printed) }
+  any _, listed in replies { lists(listed, clan.rulings, printed) }
 }
 
 fn is_up_to_date(tree: Tree, docket: Docket, everyone: [Id]) -> Bool {
@@ -305,7 +313,7 @@ proof fn each_entry_is_accounted_for(
 ) {
   require edition.tree.entries.has(printed), edition.docket.entry(printed.id) == printed
   require identical(edition.docket.clan, clan)
-  require edition.docket.readings.come_from(replies)
+  require edition.docket.readings.come_from(replies, clan.rulings)
   require is_confirmed(edition.docket, edition.keepers, printed), edition.keepers.are_for(clan)
   require edition.keepers.have_placed(edition.tree, edition.tree.entries.size)
 
@@ -314,5 +322,5 @@ proof fn each_entry_is_accounted_for(
 
   all_concerned_are_needed(edition.keepers, clan, edition.tree, printed)
   home_is_right(edition.keepers, clan, edition.tree, printed.id)
-  readings.what_is_agreed_was_returned(edition.docket.readings, replies, printed)
+  readings.what_is_agreed_was_returned(edition.docket.readings, replies, clan.rulings, printed)
 }

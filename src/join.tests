@@ -2,7 +2,9 @@ import random
 import ./clan { Branch, ClanFile }
 import ./docket { Problem, Question }
 import ./model
-import ./sample { adopted_e2, child, chens_ruling, chens_with_adoption, joined, joined_to, printed }
+import ./sample {
+  adopted_e2, child, chens_merging, chens_ruling, chens_with_adoption, joined, joined_to, printed,
+}
 import ./trial
 
 fn Edition.asks_only(self, problem: Problem, about: [Id]) -> Bool {
@@ -319,6 +321,47 @@ test "an overruled entry still makes a namesake, and its branch is asked" {
     joined_to(renamed, east: [child("x", 3, "e", 3)], south: [Entry { ..printed("e2"), name: "X" }])
   expect edition.asks_only(:perhaps_one_person, ["e2", "x"])
     and edition.asked() == [["east", "south"]]
+}
+
+// ## Merges
+
+test "a merged id is left out and is nobody's namesake, and its line goes under the second id" {
+  twin = Entry { ..printed("e1"), id: "x" }
+  adopted = Entry { ..printed("e2"), generation: 4, adopted_by: "x" }
+  edition = joined_to(chens_merging("x", "e1"), east: [
+    twin,
+    child("a", 4, "x", 2),
+    child("b", 5, "a"),
+    adopted,
+  ])
+  expect edition.docket.questions.is_empty() and not edition.tree.has("x")
+  expect edition.tree.entry("a") == child("a", 4, "e1", 2) and edition.tree.has("b")
+  expect edition.tree.entry("e2") == Entry { ..adopted, adopted_by: "e1" }
+}
+
+test "an entry that differs only by a merged parent agrees with a return, a ruling or the old edition" {
+  chens = chens_merging("x", "e", [child("b", 3, "e", 4)])
+  east = [child("e1", 3, "x"), child("a", 3, "x", 3), child("b", 3, "x", 4)]
+  edition = joined_to(chens, east, west: [child("a", 3, "e", 3)])
+  expect edition.docket.questions.is_empty() and edition.docket.overruled_by_branch().is_empty()
+  expect edition.standing("e1") == :confirmed and edition.standing("a") == :new
+}
+
+test "a fault that a merge brings about is questioned like any other" {
+  (entry, problem, about) = each(
+    (child("a", 3, "x"), Problem.same_birth_order, "a e1"),
+    (child("a", 4, "x", 3), Problem.wrong_generation(child("a", 4, "e", 3), printed("e")), "a"),
+    (child("e", 3, "x"), Problem.own_ancestor, "e"),
+    (Entry { ..printed("e1"), adopted_by: "x" }, Problem.adopted_by_birth_parent, "e1"),
+    (Entry { ..child("a", 3, "x", 3), name: "E1" }, Problem.perhaps_one_person, "a e1"),
+  )
+  edition = joined_to(chens_merging("x", "e"), east: [entry])
+  expect edition.asks_only(problem, about.words().map(id => Id(id))) and edition.is_old_edition()
+}
+
+test "a merge doesn't let one branch give a child to another's man" {
+  edition = joined_to(chens_merging("x", "e1"), west: [child("x", 3, "w", 2), child("a", 4, "x")])
+  expect edition.asks_only(:unconfirmed(["east"]), ["a"]) and edition.is_old_edition()
 }
 
 // ## Generated returns

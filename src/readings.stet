@@ -1,15 +1,25 @@
 // The returns, laid side by side and sorted by person. Nothing here records when a return came.
 import ./clan { BranchId }
+import ./rulings { Rulings, as_read }
 import ./tree { Entry, Id }
 
 // Each branch's latest return. A branch that hasn't replied has none.
 pub type Returns = Map<BranchId, List<Entry>>
 
-// What one branch says about one person.
+// What one branch says about one person, read with the editors' merges.
 pub data Reading { branch: BranchId, entry: Entry }
 
-pub spec fn has_returned(replies: Returns, branch: BranchId, entry: Entry) -> Bool {
-  replies.get(branch) is some(listed) and listed.has(entry)
+pub spec fn has_returned(
+  replies: Returns,
+  rulings: Rulings,
+  branch: BranchId,
+  entry: Entry,
+) -> Bool {
+  replies.get(branch) is some(listed) and lists(listed, rulings, entry)
+}
+
+pub spec fn lists(listed: [Entry], rulings: Rulings, entry: Entry) -> Bool {
+  any said in listed { as_read(rulings, said) == entry }
 }
 
 pub type Readings { pub readonly by_person: Map<Id, List<Reading>> }
@@ -17,33 +27,34 @@ pub type Readings { pub readonly by_person: Map<Id, List<Reading>> }
     every reading in found { reading.entry.id == id }
   }
 
-pub fn Readings.new(replies: Returns) -> Readings {
+pub fn Readings.new(replies: Returns, rulings: Rulings) -> Readings {
   // No branch's word is dropped, made up or credited to another.
   claim every branch, listed in replies {
-    every entry in listed { result.has(branch, entry) }
+    every entry in listed { result.has(branch, as_read(rulings, entry)) }
   }
 
-  claim result.come_from(replies)
+  claim result.come_from(replies, rulings)
 
   var all = Readings { by_person: Map() }
   branches = replies.keys().sorted()
   for at, branch in branches {
     invariant every done in branches[..at] {
-      every entry in replies[done] { all.has(done, entry) }
+      every entry in replies[done] { all.has(done, as_read(rulings, entry)) }
     }
 
-    all.add_return(branch, replies[branch])
+    all.add_return(branch, replies[branch], rulings)
   }
 
   all
 }
 
-fn Readings.add_return(edit self, branch: BranchId, listed: [Entry]) {
+fn Readings.add_return(edit self, branch: BranchId, listed: [Entry], rulings: Rulings) {
   claim every other: BranchId, entry: Entry {
-    @has(other, entry) == ((old self).has(other, entry) or (other == branch and listed.has(entry)))
+    @has(other, entry)
+      == ((old self).has(other, entry) or (other == branch and lists(listed, rulings, entry)))
   }
 
-  for entry in listed { @add(Reading { branch, entry }) }
+  for entry in listed { @add(Reading { branch, entry: as_read(rulings, entry) }) }
 }
 
 fn Readings.add(edit self, reading: Reading) {
@@ -64,9 +75,9 @@ pub spec fn Readings.has(self, branch: BranchId, entry: Entry) -> Bool {
     and any reading in found { reading.branch == branch and reading.entry == entry }
 }
 
-pub spec fn Readings.come_from(self, replies: Returns) -> Bool {
+pub spec fn Readings.come_from(self, replies: Returns, rulings: Rulings) -> Bool {
   every branch: BranchId, entry: Entry {
-    if @has(branch, entry) { has_returned(replies, branch, entry) }
+    if @has(branch, entry) { has_returned(replies, rulings, branch, entry) }
   }
 }
 
@@ -96,11 +107,16 @@ pub fn agreed(readings: [Reading]) -> Entry? {
   if readings.all(reading => reading.entry == first.entry) { first.entry } else { none }
 }
 
-pub proof fn what_is_agreed_was_returned(all: Readings, replies: Returns, entry: Entry) {
-  require all.come_from(replies)
+pub proof fn what_is_agreed_was_returned(
+  all: Readings,
+  replies: Returns,
+  rulings: Rulings,
+  entry: Entry,
+) {
+  require all.come_from(replies, rulings)
 
   claim if agreed(all.of(entry.id)) == entry {
-    any _, listed in replies { listed.has(entry) }
+    any _, listed in replies { lists(listed, rulings, entry) }
   }
 
   if agreed(all.of(entry.id)) == entry {

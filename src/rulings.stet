@@ -21,6 +21,18 @@ data Written {
 
 Written is Json
 
+// A returned entry as it's read, with each merged parent replaced by the id that they're merged
+// into.
+pub fn as_read(rulings: Rulings, said: Entry) -> Entry {
+  Entry {
+    ..said,
+    parent: said.parent.map(id => true_id(rulings, id)),
+    adopted_by: said.adopted_by.map(id => true_id(rulings, id)),
+  }
+}
+
+fn true_id(rulings: Rulings, id: Id) -> Id { rulings.get(id)?.merged_into else id }
+
 // Checks the form of the rulings. `Clan.set_rulings` checks that they fit the old edition.
 pub fn parse(text: [u8]) -> Rulings {
   file = json.parse(text)

@@ -71,6 +71,13 @@ pub fn chens_ruling(entries: [Entry], struck: [Id] = []) -> Clan {
   ruling(chens(), rulings_of(entries, struck))
 }
 
+// The same clan, with one id merged into another, and these entries ruled.
+pub fn chens_merging(id: Id, into: Id, entries: [Entry] = []) -> Clan {
+  var all = rulings_of(entries)
+  all[id] = Ruling { entry: none, merged_into: into, reason: "{id} is {into}." }
+  ruling(chens(), all)
+}
+
 // The old edition's entry for this person.
 pub fn printed(id: Str) -> Entry { chens().old_edition.entry(id) }
 
