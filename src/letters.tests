@@ -160,6 +160,19 @@ test "a branch is told again if its ruling or the reason changes, and not for an
   expect told != "" and (now != told) == is_news
 }
 
+test "a branch that lists a merged id is told, and told again if the second id changes" {
+  mail = mail_under(sample.chens_merging("x", "e2"))
+  expect (mail["east"].on(:questions) else "").ends_with(
+    "reply to them.\n\n*  [x] is merged into E2 [e2].\n   Reason: x is e2.\n"
+  )
+  expect not (mail["west"].on(:questions) else "").contains("merged")
+
+  var rulings = copy sample.chens_merging("x", "e2").rulings
+  rulings["x"].merged_into = each(some(Id("w1")), none)
+  now = mail_under(sample.ruling(sample.chens(), rulings))["east"].digest_of_questions()
+  expect now != mail["east"].digest_of_questions()
+}
+
 test "the old entries that a branch is sent have no rulings in them" {
   ruled = sample.chens_ruling([Entry { ..printed("root"), name: "Other" }, sample.adopted_e2()])
   for branch, mail in mail_under(ruled) {

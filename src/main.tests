@@ -1108,6 +1108,220 @@ test "the rulings are read each round, even while no folder can be" {
   })
 }
 
+// ## Merges
+
+const one_boy = `{"merge": "west-1", "into": "east-2", "reason": "He is one boy."}`
+
+test "a merge brings the whole line below the first id into the book" {
+  answer = status_with([
+    saved("east", [yongning]),
+    saved("west", [
+      yongning_in_west,
+      shichang,
+      Entry { ..child("west-3", 6, "west-2"), name: "陳家和" },
+    ]),
+    ruled([one_boy, on_yongning]),
+  ])
+  stdout = """
+    east: 1 entry
+    west: 3 entries
+    south: no return yet
+    north: no return yet
+    13 people, 0 questions open
+
+    ## Rulings
+
+    1. [west-1] is merged into 陳永寧 [east-2].
+       Reason: He is one boy.
+       - 陳永寧 [west-1], generation 4, child 1 of 陳文海 [P8]
+         (from west)
+
+    2. 陳永寧 [east-2], generation 4, child 2 of 陳文山 [P6], adopted by 陳文海 [P8]
+       Reason: The deed of adoption was seen.
+
+    """
+  expect answer == CommandResult { stdout }
+}
+
+test "listing the first id isn't a branch's word for the second, and his children wait with him" {
+  answer = status_with([
+    saved("east", [yongning]),
+    saved("west", [yongning_in_west, shichang]),
+    ruled([one_boy]),
+  ])
+  stdout = """
+    east: 1 entry
+    west: 2 entries, owes an answer
+    south: no return yet
+    north: no return yet
+    10 people, 1 question open
+
+    ## Questions left open
+
+    1. The entry for 陳永寧 [east-2] needs the word of west.
+       - 陳永寧 [east-2], generation 4, child 2 of 陳文山 [P6], adopted by 陳文海 [P8]
+         (from east)
+       If it's right, return it too. If it's wrong, correct it or withdraw it.
+       Asked of east, west.
+       Held back with it, from west: 陳世昌 [west-2], generation 5, child 1 of 陳永寧 [east-2]
+
+    ## Rulings
+
+    1. [west-1] is merged into 陳永寧 [east-2].
+       Reason: He is one boy.
+       - 陳永寧 [west-1], generation 4, child 1 of 陳文海 [P8]
+         (from west)
+
+    """
+  expect answer == CommandResult { stdout }
+}
+
+test "returns that give a child to either id agree, and an adoption by the first id is the second's" {
+  answer = status_with([
+    saved("east", [yongning, Entry { ..shichang, parent: "east-2" }]),
+    saved("west", [
+      yongning_in_west,
+      shichang,
+      Entry { ..child("west-4", 4, "P8", 2), name: "陳永康" },
+      Entry { ..child("west-5", 5, "west-4"), name: "陳世隆", adopted_by: "west-1" },
+    ]),
+    ruled([one_boy, on_yongning]),
+  ])
+  stdout = """
+    east: 2 entries
+    west: 4 entries
+    south: no return yet
+    north: no return yet
+    14 people, 0 questions open
+
+    ## Rulings
+
+    1. [west-1] is merged into 陳永寧 [east-2].
+       Reason: He is one boy.
+       - 陳永寧 [west-1], generation 4, child 1 of 陳文海 [P8]
+         (from west)
+
+    2. 陳永寧 [east-2], generation 4, child 2 of 陳文山 [P6], adopted by 陳文海 [P8]
+       Reason: The deed of adoption was seen.
+
+    """
+  expect answer == CommandResult { stdout }
+}
+
+test "the two ids' children keep their birth order, and are questioned if it clashes" {
+  answer = status_with([
+    saved("south", [
+      Entry { ..child("south-1", 4, "P9"), name: "陳永福" },
+      Entry { ..child("south-2", 4, "P9", 2), name: "陳阿福" },
+      Entry { ..child("south-3", 5, "south-1"), name: "陳世榮" },
+      Entry { ..child("south-4", 5, "south-2"), name: "陳世華" },
+    ]),
+    ruled([`{"merge": "south-2", "into": "south-1", "reason": "阿福 was his pet name."}`]),
+  ])
+  stdout = """
+    east: no return yet
+    west: no return yet
+    south: 4 entries, owes an answer
+    north: no return yet
+    11 people, 1 question open
+
+    ## Questions left open
+
+    1. 陳世榮 [south-3] and 陳世華 [south-4] have the same place in the birth order.
+       - 陳世榮 [south-3], generation 5, child 1 of 陳永福 [south-1]
+         (from south)
+       - 陳世華 [south-4], generation 5, child 1 of 陳永福 [south-1]
+         (from south)
+       Please number the children again, counting any who were adopted away.
+       Asked of south.
+
+    ## Rulings
+
+    1. [south-2] is merged into 陳永福 [south-1].
+       Reason: 阿福 was his pet name.
+       - 陳阿福 [south-2], generation 4, child 2 of 陳文林 [P9]
+         (from south)
+
+    """
+  expect answer == CommandResult { stdout }
+}
+
+test "an id may be merged into a man of the old edition" {
+  answer = status_with([
+    saved("north", [
+      Entry { ..child("north-1", 3, "P5"), name: "陳文石" },
+      Entry { ..child("north-2", 4, "north-1"), name: "陳永貴" },
+      Entry { ..child("north-3", 4, "north-1", 2), name: "陳永富" },
+    ]),
+    ruled([`{"merge": "north-1", "into": "P10", "reason": "He is in the old edition."}`]),
+  ])
+  stdout = """
+    east: no return yet
+    west: no return yet
+    south: no return yet
+    north: 3 entries
+    12 people, 0 questions open
+
+    ## Rulings
+
+    1. [north-1] is merged into 陳文石 [P10].
+       Reason: He is in the old edition.
+       - 陳文石 [north-1], generation 3, child 1 of 陳德智 [P5]
+         (from north)
+
+    """
+  expect answer == CommandResult { stdout }
+}
+
+test "an id may be merged into one that nobody lists, and then its children are questioned" {
+  answer = status_with([saved("west", [shichang]), ruled([one_boy])])
+  stdout = """
+    east: no return yet
+    west: 1 entry, owes an answer
+    south: no return yet
+    north: no return yet
+    10 people, 1 question open
+
+    ## Questions left open
+
+    1. 陳世昌 [west-2] is a child of [east-2], whom nobody lists.
+       - 陳世昌 [west-2], generation 5, child 1 of [east-2]
+         (from west)
+       Please list the parent, or correct the id.
+       Asked of west.
+
+    ## Rulings
+
+    1. [west-1] is merged into [east-2].
+       Reason: He is one boy.
+
+    """
+  expect answer == CommandResult { stdout }
+}
+
+test "a merge into an id that's merged is refused" {
+  answer = status_with([
+    saved("east", [yongning]),
+    saved("west", [yongning_in_west, shichang]),
+    ruled([one_boy, `{"merge": "east-2", "into": "east-7", "reason": "He was renumbered."}`]),
+  ])
+  expect answer == CommandResult {
+    exit_code: 2,
+    stderr: "clanbook: can't use rulings.json: west-1 can't be merged into east-2, which is merged into east-7\n",
+  }
+}
+
+test "a merge of an id into itself is refused" {
+  answer = status_with([
+    saved("west", [yongning_in_west, shichang]),
+    ruled([`{"merge": "west-1", "into": "west-1", "reason": "A slip of the pen."}`]),
+  ])
+  expect answer == CommandResult {
+    exit_code: 2,
+    stderr: "clanbook: can't use rulings.json: west-1 can't be merged into itself\n",
+  }
+}
+
 // ## Failures
 
 const one_hour = "clan.json work --cutoff 2027-03-01T10:00:00Z --poll 20m --remind 30m"

@@ -45,6 +45,8 @@ pub fn ruling(edition: Edition, id: Str) -> Text {
   ruled = edition.docket.clan.rulings[id]
   verdict = if ruled.entry is some(entry) {
     describe(edition, entry)
+  } else if ruled.merged_into is some(into) {
+    "[{id}] is merged into {person(edition, into)}."
   } else {
     "[{id}] is struck out."
   }
@@ -55,7 +57,9 @@ pub fn ruling(edition: Edition, id: Str) -> Text {
 
 pub fn ruling_gist(edition: Edition, id: Str) -> Text {
   ruled = edition.docket.clan.rulings[id]
-  json.encode((Text(id), ruled.entry, ruled.reason))
+
+  // Digests of it are saved, so a new form for the other rulings would have them told again.
+  json.encode((Text(id), ruled.entry, ruled.reason)) + (ruled.merged_into else "")
 }
 
 // An entry, and who gives it.
