@@ -225,8 +225,9 @@ fn expect_all_accounts_kept(chens: Clan, returns: Returns, text: Str) {
   }
 }
 
-fn expect_true_marks(chens: Clan, returns: Returns) {
-  edition = join.join(chens, returns)
+fn expect_true_marks(chens: Clan, sent: Returns) {
+  edition = join.join(chens, sent)
+  returns = model.retyped(chens, sent)
   (body, rulings) = render(chens, edition).cut_text("\n## Rulings\n")
   expect_all_accounts_kept(chens, returns, rulings else "")
   (charts, appendix) = body.cut_text("## Questions left open\n")
@@ -277,12 +278,31 @@ fn expect_true_marks(chens: Clan, returns: Returns) {
 }
 
 test "in any clan, the book marks just what's new, corrected, ruled or carried over" (seed: u64) {
-  drawn = each(trial.draw(seed), trial.draw_ruled(seed))
+  drawn = each(trial.draw(seed), trial.draw_ruled(seed), trial.draw_merged(seed))
   for returns in drawn.rounds { expect_true_marks(drawn.clan, returns) }
 }
 
-fn expect_settled_proofs(chens: Clan, returns: Returns) {
-  edition = join.join(chens, returns)
+test "a merge prints the book that a strike and retyped returns would, but for its own line" (
+  seed: u64,
+) {
+  drawn = trial.draw_merged(seed)
+  var strikes = copy drawn.clan.rulings
+  for id in strikes.keys() { strikes[id].merged_into = none }
+  struck = sample.ruling(drawn.clan, strikes)
+  for sent in drawn.rounds {
+    lines = render(drawn.clan, join.join(drawn.clan, sent)).lines().map(line => {
+      (before, rest) = line.cut_text(" is merged into ")
+      if rest is none { Text(line) } else { "{before} is struck out." }
+    })
+
+    expect lines.join("\n") + "\n"
+      == render(struck, join.join(struck, model.retyped(drawn.clan, sent)))
+  }
+}
+
+fn expect_settled_proofs(chens: Clan, sent: Returns) {
+  edition = join.join(chens, sent)
+  returns = model.retyped(chens, sent)
   tree = edition.tree
   standing = model.not_ruled_on(chens, returns)
   unsettled = Set.of(
@@ -315,6 +335,6 @@ fn expect_settled_proofs(chens: Clan, returns: Returns) {
 }
 
 test "in any clan, a proof shows all that's settled and nothing else" (seed: u64) {
-  drawn = each(trial.draw(seed), trial.draw_ruled(seed))
+  drawn = each(trial.draw(seed), trial.draw_ruled(seed), trial.draw_merged(seed))
   for returns in drawn.rounds { expect_settled_proofs(drawn.clan, returns) }
 }

@@ -408,8 +408,9 @@ fn returns_of(listings: [Listing]) -> Returns {
   returns
 }
 
-fn expect_no_harm(chens: Clan, returns: Returns) {
-  edition = join(chens, returns)
+fn expect_no_harm(chens: Clan, sent: Returns) {
+  edition = join(chens, sent)
+  returns = model.retyped(chens, sent)
   people = edition.tree.entries
   expect chens.old_edition.entries.all(before => edition.tree.has(before.id))
   expect people.all(a => people.count(b => a.parent == b.parent and a.order == b.order) == 1)
@@ -480,7 +481,7 @@ test "the order of returns, and of the people in them, changes nothing" (listing
 }
 
 test "those rules hold in any clan, with or without rulings" (seed: u64) {
-  drawn = each(trial.draw(seed), trial.draw_ruled(seed))
+  drawn = each(trial.draw(seed), trial.draw_ruled(seed), trial.draw_merged(seed))
   for returns in drawn.rounds {
     expect_no_harm(drawn.clan, returns)
     expect_order_changes_nothing(drawn.clan, returns)
@@ -535,6 +536,23 @@ test "other people are joined as if the ruled entries were the old edition's" (s
         or question.about.all(
           id => ruled.docket.questions[ruled.docket.held[id]].problem is :struck_parent(_)
         )
+    }
+  }
+}
+
+test "every child of a merged id is printed as the second id's, unless held or ruled on" (
+  seed: u64,
+) {
+  drawn = trial.draw_merged(seed)
+  for returns in drawn.rounds {
+    edition = join(drawn.clan, returns)
+    for said in returns.values().flat_map(listed => listed) {
+      if edition.docket.held.has(said.id) or drawn.clan.rulings.has(said.id) { continue }
+      for first, ruling in drawn.clan.rulings {
+        second = ruling.merged_into else continue
+        if said.parent == first { expect edition.tree.entry(said.id).parent == second }
+        if said.adopted_by == first { expect edition.tree.entry(said.id).adopted_by == second }
+      }
     }
   }
 }

@@ -16,10 +16,11 @@ fn Mail.on(self, topic: Topic) -> Text? {
   @drafts.first_where(draft => draft.topic == topic).map(draft => draft.text)
 }
 
-fn expect_right_mail(chens: Clan, returns: Returns, flawed: BranchId?) {
-  edition = join.join(chens, returns)
+fn expect_right_mail(chens: Clan, sent: Returns, flawed: BranchId?) {
+  edition = join.join(chens, sent)
+  returns = model.retyped(chens, sent)
   proofs = book.proofs(chens, edition)
-  all_mail = prepare(chens, inbox_of(chens, returns, flawed), Moment.epoch())
+  all_mail = prepare(chens, inbox_of(chens, sent, flawed), Moment.epoch())
   expect all_mail.keys() == chens.branches.map(branch => branch.id)
   for branch, mail in all_mail {
     letter = mail.on(:questions) else panic("there's always a draft of the questions")
@@ -54,7 +55,7 @@ fn expect_right_mail(chens: Clan, returns: Returns, flawed: BranchId?) {
 test "in any clan, each branch gets its own questions and proof, and is reminded if it owes a reply" (
   seed: u64,
 ) {
-  drawn = each(trial.draw(seed), trial.draw_ruled(seed))
+  drawn = each(trial.draw(seed), trial.draw_ruled(seed), trial.draw_merged(seed))
   for at, returns in drawn.rounds {
     expect_right_mail(drawn.clan, returns, drawn.clan.branches.get(at % 6).map(branch => branch.id))
   }
@@ -84,7 +85,7 @@ fn expect_no_surprise(chens: Clan, returns: Returns) {
 test "in any clan, a branch hears of whatever holds back a person that it has or lists" (
   seed: u64,
 ) {
-  drawn = each(trial.draw(seed), trial.draw_ruled(seed))
+  drawn = each(trial.draw(seed), trial.draw_ruled(seed), trial.draw_merged(seed))
   for returns in drawn.rounds { expect_no_surprise(drawn.clan, returns) }
 }
 

@@ -11,6 +11,7 @@ import ./tree { Entry, Id, Tree }
 pub fn as_if_printed(clan: Clan, rulings: Rulings) -> Clan? {
   var people = copy clan.old_edition.entries
   for id, ruling in rulings {
+    if rulings.any((_, other) => other.merged_into == id) and ruling.entry is none { return none }
     if people.find_where(entry => entry.id == id) is some(at) {
       people[at] = try ruling.entry
     } else if ruling.entry is some(entry) {
@@ -19,6 +20,22 @@ pub fn as_if_printed(clan: Clan, rulings: Rulings) -> Clan? {
   }
 
   Clan.of(ClanFile { title: clan.title, branches: clan.branches, people }) catch _ { return none }
+}
+
+// The returns as they'd be if each branch had retyped its merged parents.
+pub fn retyped(clan: Clan, sent: Returns) -> Returns {
+  var returns = copy sent
+  for first, ruling in clan.rulings {
+    second = ruling.merged_into else continue
+    for branch in sent.keys() {
+      for edit entry in returns[branch] {
+        if entry.parent == first { entry.parent = second }
+        if entry.adopted_by == first { entry.adopted_by = second }
+      }
+    }
+  }
+
+  returns
 }
 
 // The returns, without what they say of anyone who's ruled on.

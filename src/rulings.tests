@@ -125,8 +125,14 @@ test merging {
 
 test "rulings are refused just when the old edition would be with them put in" (seed: u64) {
   var drawn = trial.draw(seed), rng = random.new(seed)
+  has_merges = each(false, true)
   for _ in 0..20 {
-    proposed = trial.draw_one_more_ruling(edit rng, drawn)
+    proposed = if has_merges and rng.chance(0.5) {
+      trial.draw_one_more_merge(edit rng, drawn)
+    } else {
+      trial.draw_one_more_ruling(edit rng, drawn)
+    }
+
     expected = model.as_if_printed(drawn.clan, proposed)
     drawn.clan.set_rulings(proposed) catch e {
       expect expected is none and proposed.keys().any(id => e.message.contains(id))

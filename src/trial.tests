@@ -64,6 +64,56 @@ pub fn draw_one_more_ruling(edit rng: Rng, drawn: Trial) -> Rulings {
   rulings
 }
 
+// The same trial, with merges among its rulings. Some are of people whom it had already. Others are
+// of a new id, which one branch has used for someone all along.
+pub fn draw_merged(seed: u64) -> Trial {
+  var drawn = draw_ruled(seed), rng = random.new(seed +% 2)
+  for number in 0..rng.between(1, 4) {
+    var proposed = draw_one_more_merge(edit rng, drawn)
+    if rng.chance(0.7) {
+      (branch, listed) = draw_return(edit rng, drawn)
+      entry = pick(edit rng, listed)
+      id = pick(edit rng, [entry.id] + entry.parents())
+      twin: Id = "twin{number}"
+      for edit returns in drawn.rounds {
+        if edit returns.get(branch) is some(people) { misname(edit people, id, twin) }
+      }
+
+      proposed = with_merge(drawn.clan.rulings, twin, id)
+    }
+
+    drawn.clan.set_rulings(proposed) catch _ {}
+  }
+
+  drawn
+}
+
+// The trial's rulings with a merge added, which may make them faulty.
+pub fn draw_one_more_merge(edit rng: Rng, drawn: Trial) -> Rulings {
+  ids = draw_return(edit rng, drawn).1.flat_map(entry => [entry.id] + entry.parents())
+  first = pick(edit rng, ids)
+  with_merge(drawn.clan.rulings, first, pick(edit rng, ids + drawn.clan.rulings.keys()))
+}
+
+fn draw_return(edit rng: Rng, drawn: Trial) -> (Text, List<Entry>) {
+  returns = drawn.rounds[drawn.rounds.size - 1]
+  branch = pick(edit rng, returns.keys())
+  (branch, returns[branch])
+}
+
+fn with_merge(take rulings: Rulings, id: Id, into: Id) -> Rulings {
+  rulings[id] = Ruling { entry: none, merged_into: into, reason: "Of {id}." }
+  rulings
+}
+
+fn misname(edit people: List<Entry>, id: Id, twin: Id) {
+  for edit entry in people {
+    if entry.id == id { entry.id = twin }
+    if entry.parent == id { entry.parent = twin }
+    if entry.adopted_by == id { entry.adopted_by = twin }
+  }
+}
+
 pub fn draw_clan(edit rng: Rng) -> Clan {
   var births = List<Birth>()
   for _ in 0..rng.below(12) {
