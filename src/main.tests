@@ -1322,6 +1322,53 @@ test "a merge of an id into itself is refused" {
   }
 }
 
+fn return_one_boy_twice() {
+  reply("east", [yongning])
+  reply("west", [yongning_in_west, shichang])
+}
+
+test "a merge settles a question during a run, and only the branch that lists the first id is told" {
+  with_demo_clan(() => {
+    return_one_boy_twice()
+    run = start_command(ten_days)
+    wait(1h)
+    expect latest("west", "questions").contains("Are they one person?")
+
+    write_file("work/rulings.json", rulings_file([one_boy, on_yongning]))
+    book = finish(run)
+    expect book.contains("└─ 8. 陳世昌 [west-2], generation 5, child 1 (new)")
+    expect latest("west", "proof").contains("陳世昌 [west-2]")
+    expect latest("west", "questions")
+      .ends_with("*  [west-1] is merged into 陳永寧 [east-2].\n   Reason: He is one boy.\n")
+    expect latest("east", "questions").ends_with("no open questions about your people.\n")
+    expect not topics("west").contains("reminder")
+
+    next = clan.parse(read_file("work/edition.json") else "").old_edition
+    expect next.entry("west-2").parent == "east-2" and not next.has("west-1")
+  })
+}
+
+test "a return that's saved under a merge is kept as it came, so removing the merge undoes it" {
+  var unmerged = ""
+  with_demo_clan(() => {
+    return_one_boy_twice()
+    write_file("work/rulings.json", rulings_file([on_yongning]))
+    unmerged = finish(start_command(ten_days))
+  })
+
+  Peers.clear()
+  with_demo_clan(() => {
+    return_one_boy_twice()
+    write_file("work/rulings.json", rulings_file([one_boy, on_yongning]))
+    expect finish(start_command(ten_days)) != unmerged
+    kept = json.decode_saved<Received>(read_file("work/returns/west.json") else "")
+    expect kept.people is some(people) and people == [yongning_in_west, shichang]
+
+    write_file("work/rulings.json", rulings_file([on_yongning]))
+    expect finish(start_command(ten_days)) == unmerged
+  })
+}
+
 // ## Failures
 
 const one_hour = "clan.json work --cutoff 2027-03-01T10:00:00Z --poll 20m --remind 30m"
