@@ -1,7 +1,7 @@
 #!/usr/bin/env python3
 # Runs the built program on 60 branches and 120,000 people, half of them new. The returns are there
 # from the start, so the book doesn't depend on this machine's speed. Then the editors rule on
-# 60,000 of them, ask for the status and print the book again.
+# 60,000 of them, ask for the status and print the book again. Last, they merge 59,000 duplicate ids.
 import json
 import os
 import pathlib
@@ -51,7 +51,8 @@ share = Share(lambda *_: None)
 share.returns = {f"b{n}": json.dumps({"people": people}).encode() for n, people in returns.items()}
 share.run(os.environ["PROGRAM"], "clan.json", "work", 10, "--poll", "2s")
 
-people = json.loads(pathlib.Path("work/edition.json").read_text("utf-8"))["people"]
+first_edition = pathlib.Path("work/edition.json").read_text("utf-8")
+people = json.loads(first_edition)["people"]
 expected = [founder] + [entry for n, tree in enumerate(trees) for entry in tree[:SIZE // 2 if n in (1, 2) else SIZE]]
 assert {entry["id"]: entry for entry in people} == {entry["id"]: {"order": 1, **entry} for entry in expected}
 
@@ -82,3 +83,21 @@ share.run(os.environ["PROGRAM"], "clan.json", "work", 0)
 book = pathlib.Path("work/edition.txt").read_text("utf-8")
 assert book.count("(ruled)") == len(ruled) and book.count("Reason: ") == len(rulings)
 assert book.endswith(status[status.index("\n## Questions left open"):])
+
+# Each return now has its new people twice, and gives their children to the second copy. The editors
+# merge them all, and the first tree comes back.
+merges = []
+for n, people in returns.items():
+    twins = {entry["id"]: "twin-" + entry["id"] for entry in trees[n][SIZE // 2:]}
+    merges += [{"merge": twin, "into": id, "reason": "One man."} for id, twin in twins.items()]
+    misnamed = [{**entry, "parent": twins[entry["parent"]]} if entry.get("parent") in twins else entry for entry in people]
+    doubles = [{**entry, "id": twins[entry["id"]]} for entry in people if entry["id"] in twins]
+    saved = pathlib.Path(f"work/returns/b{n}.json")
+    saved.write_text(json.dumps({**json.loads(saved.read_text("utf-8")), "people": misnamed + doubles}))
+pathlib.Path("work/rulings.json").write_text(json.dumps({"rulings": merges}))
+
+status = subprocess.check_output([os.environ["PROGRAM"], "clan.json", "work", "--status"]).decode()
+assert f"\n{len(expected):,} people, 1 question open\n" in status and status.count(" is merged into 陳") == len(merges)
+
+share.run(os.environ["PROGRAM"], "clan.json", "work", 0)
+assert pathlib.Path("work/edition.json").read_text("utf-8") == first_edition
