@@ -39,6 +39,12 @@ pub type Clan {
     }
   }
   claim every id, ruling in @rulings { ruling.entry is not none or not @old_edition.has(id) }
+  // Nobody is merged into an id that's left out of the book by a ruling, which includes their own.
+  claim every _, ruling in @rulings {
+    if ruling.merged_into is some(into) and @rulings.get(into) is some(other) {
+      other.entry is not none
+    }
+  }
   claim every branch in @branches { @old_edition.has(branch.head) }
   claim every later in 0..@branches.size {
     every earlier in 0..later {

@@ -45,6 +45,16 @@ pub fn join(clan: Clan, replies: Returns) -> Edition {
     }
   }
 
+  // Every child that a return gives to a merged id is printed as a child of the id that it's merged
+  // into, unless they're held for a question or ruled on.
+  claim every _, listed in replies {
+    every said in listed {
+      result.docket.held.has(said.id)
+        or clan.rulings.has(said.id)
+        or (result.tree.get(said.id) is some(printed) and follows_merges(clan, said, printed))
+    }
+  }
+
   claim every printed in result.tree.entries { is_backed(clan, replies, result.tree, printed) }
   claim every printed in result.tree.entries { is_truly_marked(clan, replies, result, printed) }
   claim result.tree.has_clear_birth_order()
@@ -101,6 +111,15 @@ pub fn join(clan: Clan, replies: Returns) -> Edition {
     }
 
     return edition
+  }
+}
+
+spec fn follows_merges(clan: Clan, said: Entry, printed: Entry) -> Bool {
+  every first, ruling in clan.rulings {
+    if ruling.merged_into is some(second) {
+      (said.parent != first or printed.parent == second)
+        and (said.adopted_by != first or printed.adopted_by == second)
+    }
   }
 }
 

@@ -24,6 +24,11 @@ Written is Json
 // A returned entry as it's read, with each merged parent replaced by the id that they're merged
 // into.
 pub fn as_read(rulings: Rulings, said: Entry) -> Entry {
+  // Nothing else is changed: not the birth order, and not a parent who isn't merged.
+  claim result == Entry { ..said, parent: result.parent, adopted_by: result.adopted_by }
+  claim result.parent == said.parent or is_merged(rulings, said.parent)
+  claim result.adopted_by == said.adopted_by or is_merged(rulings, said.adopted_by)
+
   Entry {
     ..said,
     parent: said.parent.map(id => true_id(rulings, id)),
@@ -32,6 +37,10 @@ pub fn as_read(rulings: Rulings, said: Entry) -> Entry {
 }
 
 fn true_id(rulings: Rulings, id: Id) -> Id { rulings.get(id)?.merged_into else id }
+
+spec fn is_merged(rulings: Rulings, parent: Id?) -> Bool {
+  parent is some(id) and rulings.get(id) is some(ruling) and ruling.merged_into is not none
+}
 
 // Checks the form of the rulings. `Clan.set_rulings` checks that they fit the old edition.
 pub fn parse(text: [u8]) -> Rulings {
