@@ -75,22 +75,33 @@ a damaged saved return.
 
 ## Rule on it
 
-The editors may keep `work/rulings.json`. Each ruling gives an entry, or strikes out an id.
+The editors may keep `work/rulings.json`. Each ruling gives an entry, strikes out an id, or merges one
+into another.
 
     {"rulings": [
       {"entry": {"id": "P1", "name": "陳淵", "generation": 1}, "reason": "The tombstone reads 淵."},
-      {"strike": "west-1", "reason": "He is east-2."}
+      {"strike": "south-7", "reason": "He is of another clan."},
+      {"merge": "west-1", "into": "east-2", "reason": "He is one boy."}
     ]}
 
 - A ruled entry needs no branch's word, is never held, and is marked (ruled). A struck id is left out.
 - Everyone else is joined as if the ruled entries were the old edition's. So a change that clashes with
   one is questioned, and so is a child of a struck id.
-- To settle two namesakes, strike one, or rule on both to say that they're two people.
+- A merge says that two ids are one person. The first is left out, as if struck, but wherever a return
+  has it as `parent` or `adopted_by`, that's read as the second. Birth orders stay as returned, so two
+  first children are questioned. The saved returns aren't altered.
+- He's printed with the second id's entry alone, so merge into the one that has his adoption, if any.
+  That entry is joined as usual: it may still need a branch's word, or a ruling of its own.
+- To settle two namesakes, merge them, strike one, or rule on both to say that they're two people.
+- **Look in the old edition before you rule in a new person.** One ruling is enough to tell him from a
+  namesake there, so a man who's already in it under another id is printed twice, with no question.
+  Merge the new id into the old one instead.
 - The book ends with the rulings, their reasons and every entry that they overrule. A branch that's
   overruled is told why in its list of questions, and owes no reply for that.
 - The rulings are refused whole if the old edition would be, with them put in. So a ruled person's new
-  parent needs a ruling too. They're also refused for two rulings on one id, striking someone in the
-  old edition, a blank reason or a wrong form.
+  parent needs a ruling too, and can't be a merged id. They're also refused for two rulings on one id,
+  striking or merging away someone in the old edition, merging an id into itself or into one that's
+  struck or merged, a blank reason or a wrong form.
 - The file is read at the start, each round and at the cutoff. If it's refused at the start, the exit
   code is 2. Later, that's logged once and the last good rulings stay in force.
 - Removing a ruling, or the file, reopens what it settled. Running again with the same cutoff reprints
@@ -102,8 +113,12 @@ The editors may keep `work/rulings.json`. Each ruling gives an entry, or strikes
 adoption. Each child is one generation after the parent they're listed under. An adopted person's
 birth parent and adoptive parent are both in the tree.
 
-**The join,** for any old edition, any returns and any rulings that were accepted:
+**The join,** for any old edition, any returns and any rulings that were accepted. From here on, a
+return's entry means the entry as it's read with the merges, and a merged id counts as struck.
 - A ruled entry is in the tree as given, counts as ruled and is never held. A struck id isn't there.
+- Every child that a return gives to a merged id, by birth or by adoption, is in the tree as that child
+  of the second id, unless they're held for a question or ruled on. Nothing else in an entry is read
+  differently.
 - Nothing is made up. Each entry is the old edition's, is ruled, or is in a return.
 - Silence settles nothing. Unless it's ruled, a new or changed entry has been returned, exactly, by
   every branch that it concerns, as [src/concern.stet](src/concern.stet) defines that.
@@ -126,7 +141,8 @@ sorting them lost nobody.
 
 **The rulings and the status.**
 - Rulings that are refused leave the last good ones in force, and no rulings alter the old edition
-  that's kept beside them. Which ones are refused, and when the file is read, is only tested.
+  that's kept beside them. No merge in force is into an id that's struck or merged. Beyond that, which
+  ones are refused, and when the file is read, is only tested.
 - The entries that are picked out to be listed under a ruling include every one that differs from it,
   in a return or the old edition. Printing them is only tested.
 - The compiler checks that the code for the status only reads files, and uses no network.
@@ -172,6 +188,8 @@ in [src/model.tests](src/model.tests):
 - Rulings are refused just when the old edition would be with them put in, and everyone else is joined
   as if they had been.
 - The book lists just the accounts that each ruling overrules, and just those branches are told.
+- A merge gives the book that a strike would if the branches had retyped their returns, but for the
+  ruling's own line.
 
 In other ways:
 - The book's numbers, on generated trees.
@@ -180,4 +198,6 @@ In other ways:
   cuts. The thorough run tries about half of its single faults.
 - The whole command, on a share that refuses drawn kinds of letter, with drawn statuses. What
   it reports as undelivered is compared with what the share saw.
-- The built program, on the demo and on 60 branches with 120,000 people and 60,000 rulings.
+- That a merge alters no saved return, and that removing it brings the same book back, on a whole run.
+- The built program, on the demo and on 60 branches with 120,000 people, with 60,000 rulings and with
+  59,000 merges.
