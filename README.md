@@ -109,69 +109,73 @@ into another.
 
 ## What's proved
 
-**The tree.** Each id is one person, and nobody is their own ancestor by any mix of birth and
-adoption. Each child is one generation after the parent they're listed under. An adopted person's
-birth parent and adoptive parent are both in the tree.
+The proofs are about the joined tree and the choice of letters. Reading and saving the files, the
+printed text, edition.json, the share and the tasks are only tested.
 
-**The join,** for any old edition, any returns and any rulings that were accepted. From here on, a
-return's entry means the entry as it's read with the merges, and a merged id counts as struck.
+**The tree.** No id is in it twice, and nobody is their own ancestor by any mix of birth and adoption.
+Each child is one generation after the parent they're listed under. An adopted person's birth parent
+and adoptive parent are both in the tree.
+
+**The join,** for any old edition, any returns and any rulings that were accepted. Someone is *held*
+if they're waiting on a question. A return's entry means the entry as it's read with the merges, and a
+merged id counts as struck.
 - A ruled entry is in the tree as given, counts as ruled and is never held. A struck id isn't there.
 - Every child that a return gives to a merged id, by birth or by adoption, is in the tree as that child
-  of the second id, unless they're held for a question or ruled on. Nothing else in an entry is read
-  differently.
+  of the second id, unless they're held or ruled on. Nothing else in an entry is read differently.
 - Nothing is made up. Each entry is the old edition's, is ruled, or is in a return.
 - Silence settles nothing. Unless it's ruled, a new or changed entry has been returned, exactly, by
   every branch that it concerns, as [src/concern.stet](src/concern.stet) defines that.
-- No reply wins over one that differs, whichever came first. For anyone whom a return lists, the tree
-  has that very entry. Or else they're held for a question, and the tree has the old edition's entry
-  or leaves a new person out. Or else the editors have ruled on them.
-- Nobody in the old edition is lost.
-- Ids with the same name and a parent in common, by any account, are all held unless one source lists
-  them all, and none of them is in the tree unless the old edition has it. That leaves out any of
-  them that's ruled or struck, and the ruled entries count as part of the old edition.
-- No two children of one birth parent share a place in the birth order.
+- No reply wins over one that differs, whichever came first. Each returned entry is in the tree, unless
+  that person is held or ruled on. If they're held, the old entry stands, or a new person is left out.
+- Every id in the old edition is still in the tree. That doesn't prove that nobody is lost: if a branch
+  gives an old id to a new person, that's taken as a correction, and can replace the old one.
+- Ids with the same name and a parent in common, by any account, are all held, unless one return or
+  the old edition lists them all. Those that are new stay out of the tree. Here a ruled id counts as
+  the old edition's and isn't held, and a struck one is ignored.
+- No two children of one birth parent share a place in the tree's birth order.
 - Whoever counts as carried over has the old edition's entry, and whoever counts as ruled has the
   ruling's. Anyone else's entry is in a return, and if they belong to a branch, in that branch's.
 
-The join repeats until its tree passes two checks, which run on every call: that the tree is up to
-date with the questions, and that its birth order is clear. These proofs rest on those checks. That
-the join ends, that it accepts a good change, and that a held person waits for the right question,
-is only tested. They also rest on a check, whenever the old edition or the rulings are read, that
-sorting them lost nobody.
+These rest on three checks that run on every call. The join repeats until its tree is up to date with
+the questions, and until its birth order is clear. And the program stops if sorting the old edition
+or the rulings has lost anyone.
+
+It's only tested that the join ends, that it accepts a good change, that each fault raises a question,
+and that a held person waits on the right one.
 
 **The rulings and the status.**
 - Rulings that are refused leave the last good ones in force, and no rulings alter the old edition
   that's kept beside them. No merge in force is into an id that's struck or merged. Beyond that, which
-  ones are refused, and when the file is read, is only tested.
+  ones are refused, and when a change to the file takes effect, is only tested.
 - The entries that are picked out to be listed under a ruling include every one that differs from it,
-  in a return or the old edition. Printing them is only tested.
+  in a return or the old edition.
 - The compiler checks that the code for the status only reads files, and uses no network.
 
 **The letters.**
-- A question is addressed to each branch whose word it waits for, each that lists someone in it, and
-  the branches that those people and both their parents belong to, by any account. Finding the
-  branch of someone who's held out of the tree is only tested. So is putting the question in those
-  branches' letters. For a ruled person only the ruled entry counts, except that a question about
-  namesakes also goes to each branch that lists them.
-- In a proof, every row about someone who's held is one that's withheld, and no other row is. Leaving
-  out the people below them, and their names from other rows, is only tested.
-- Once a return is found to be damaged or deleted, the branch's last good one stays in force, and
-  is the one that's picked out for the join. Reading and saving the returns is only tested.
-- A branch's mail has a reminder for as long as it has no return, or its latest can't be read.
-- The choice of the next letter never reuses a number, or replaces a letter that has had no answer.
-  Whatever has been refused, it has a letter to send if there's anything new to say.
-- Given that a branch owes a reply, it picks a reminder only when the wait is over and none is
-  undelivered. Once the wait is over it always has a letter to send, or a reminder to try again. A
-  refusal doesn't start the wait, and it has started once any letter has arrived. Which letters start
+- Once a question is raised, it's addressed to each branch whose word it asks for, and each that lists
+  someone in it. It's also addressed to the branches of those people, and of every parent that any
+  account gives them. For a ruled person only the ruled entry counts, except that a question about
+  namesakes also goes to each branch that lists them. Finding the branch of someone who's held out of
+  the tree is only tested. So is putting the question in those branches' letters.
+- A branch's proof withholds every row about someone who's held, and no other row. Leaving out the
+  people below them, and their names from other rows, is only tested.
+- Once a return is found to be damaged or deleted, the branch's last good one is still the one that's
+  joined.
+- A branch owes a reply for as long as it has no return, or its latest can't be read. That it also owes
+  one for an open question is only tested.
+- The next letter never reuses a number, or replaces a letter that has had no answer.
+- Whatever has been refused, there's a letter to send if there's anything new to say. Telling what's
+  new is only tested.
+- A reminder is written only if the branch owes a reply, the wait is over and no reminder is
+  undelivered. Once the wait is over, such a branch always has a letter to be sent or a reminder to be
+  tried again.
+- The wait has started once any letter has arrived, and a refusal doesn't start it. Which letters start
   it again is only tested.
-- A letter stays on record as undelivered until it's marked as sent, a newer one of its kind replaces
-  it, or it's a reminder and either the branch owes no reply or a newer list of questions is written.
-  Trying it again is only tested.
+- A letter stays on record as undelivered until it's marked as sent, or a newer one of its kind replaces
+  it. A reminder is also dropped if the branch owes no reply, or a newer list of questions is written.
+  Trying a letter again is only tested.
 - The closing report gives an exit code of 0 only if it's handed no undelivered letter and no refusal
   of the rulings. Handing it those is only tested.
-
-The proofs stop short of the printed text and of edition.json, and say nothing more about the share,
-the disk or the tasks.
 
 ## What's only tested
 
@@ -179,7 +183,8 @@ On generated clans, with adoptions, nested branches and lines with no branch, ag
 in [src/model.tests](src/model.tests):
 - A sound change needs no branch that it doesn't concern, and a question goes to no other branches.
 - Just the right sets of ids are questioned as one person, and each set once.
-- A question that would stand however a dispute ends is asked while that dispute is open.
+- A question that would stand however a dispute ends is asked while that dispute is open. Only disputes
+  over someone in the old edition are tried.
 - Each branch's letters have just its questions and its proof, and it's reminded if it owes an answer.
   It also hears when its people are held back by a question for others.
 - The book's text marks just the people and sections that are carried over, new, corrected or ruled.
