@@ -1322,6 +1322,106 @@ test "a merge of an id into itself is refused" {
   }
 }
 
+const into_west = `{"merge": "east-2", "into": "west-1", "reason": "He is one boy."}`
+
+test "a merge that would lose an adoption holds the second id, and his son waits" {
+  answer = status_with([
+    saved("east", [yongning]),
+    saved("west", [yongning_in_west, shichang]),
+    ruled([into_west]),
+  ])
+  stdout = """
+    east: 1 entry, owes an answer
+    west: 2 entries, owes an answer
+    south: no return yet
+    north: no return yet
+    10 people, 1 question open
+
+    ## Questions left open
+
+    1. Merging [east-2] into 陳永寧 [west-1] would lose an adoption.
+       - 陳永寧 [east-2], generation 4, child 2 of 陳文山 [P6], adopted by 陳文海 [P8]
+         (from east)
+       - 陳永寧 [west-1], generation 4, child 1 of 陳文海 [P8]
+         (from west)
+       Please return the adoption under [west-1], or withdraw it.
+       Asked of east, west.
+       Held back with it, from west: 陳世昌 [west-2], generation 5, child 1 of 陳永寧 [west-1]
+
+    ## Rulings
+
+    1. [east-2] is merged into 陳永寧 [west-1].
+       Reason: He is one boy.
+       - 陳永寧 [east-2], generation 4, child 2 of 陳文山 [P6], adopted by 陳文海 [P8]
+         (from east)
+
+    """
+  expect answer == CommandResult { stdout }
+}
+
+test "so does a merge into a man of the old edition" {
+  adopted = Entry { ..child("west-9", 3, "P2", 2), name: "陳文川", adopted_by: "P3" }
+  answer = status_with([
+    saved("east", [adopted]),
+    saved("west", [adopted]),
+    ruled([`{"merge": "west-9", "into": "P7", "reason": "He is one boy."}`]),
+  ])
+  stdout = """
+    east: 1 entry, owes an answer
+    west: 1 entry, owes an answer
+    south: no return yet
+    north: no return yet
+    10 people, 1 question open
+
+    ## Questions left open
+
+    1. Merging [west-9] into 陳文川 [P7] would lose an adoption.
+       - 陳文川 [west-9], generation 3, child 2 of 陳德仁 [P2], adopted by 陳德義 [P3]
+         (from east, west)
+       - 陳文川 [P7], generation 3, child 2 of 陳德仁 [P2]
+         (from the old edition)
+       Please return the adoption under [P7], or withdraw it.
+       Asked of east, west.
+
+    ## Rulings
+
+    1. [west-9] is merged into 陳文川 [P7].
+       Reason: He is one boy.
+       - 陳文川 [west-9], generation 3, child 2 of 陳德仁 [P2], adopted by 陳德義 [P3]
+         (from east, west)
+
+    """
+  expect answer == CommandResult { stdout }
+}
+
+test "a ruling on the second id settles what becomes of the adoption" {
+  on_west = `{"entry": {"id": "west-1", "name": "陳永寧", "generation": 4, "parent": "P8"}, "reason": "There was no adoption."}`
+  answer = status_with([
+    saved("east", [yongning]),
+    saved("west", [yongning_in_west, shichang]),
+    ruled([into_west, on_west]),
+  ])
+  stdout = """
+    east: 1 entry
+    west: 2 entries
+    south: no return yet
+    north: no return yet
+    12 people, 0 questions open
+
+    ## Rulings
+
+    1. [east-2] is merged into 陳永寧 [west-1].
+       Reason: He is one boy.
+       - 陳永寧 [east-2], generation 4, child 2 of 陳文山 [P6], adopted by 陳文海 [P8]
+         (from east)
+
+    2. 陳永寧 [west-1], generation 4, child 1 of 陳文海 [P8]
+       Reason: There was no adoption.
+
+    """
+  expect answer == CommandResult { stdout }
+}
+
 fn return_one_boy_twice() {
   reply("east", [yongning])
   reply("west", [yongning_in_west, shichang])
