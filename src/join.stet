@@ -55,6 +55,17 @@ pub fn join(clan: Clan, replies: Returns) -> Edition {
     }
   }
 
+  // No merge drops a returned adoption without an open question or a ruling on the second id.
+  claim every _, listed in replies {
+    every said in listed {
+      if said.adopted_by is not none and clan.rulings.get(said.id)?.merged_into is some(second) {
+        result.docket.held.has(second)
+          or clan.rulings.has(second)
+          or has_the_adoption(result.tree.get(second), as_read(clan.rulings, said))
+      }
+    }
+  }
+
   claim every printed in result.tree.entries { is_backed(clan, replies, result.tree, printed) }
   claim every printed in result.tree.entries { is_truly_marked(clan, replies, result, printed) }
   claim result.tree.has_clear_birth_order()
@@ -121,6 +132,12 @@ spec fn follows_merges(clan: Clan, said: Entry, printed: Entry) -> Bool {
         and (said.adopted_by != first or printed.adopted_by == second)
     }
   }
+}
+
+spec fn has_the_adoption(printed: Entry?, said: Entry) -> Bool {
+  printed is some(entry)
+    and entry.adopted_by == said.adopted_by
+    and (said.parent is none or entry.parent == said.parent)
 }
 
 // Nothing is made up, and silence settles nothing. An entry that isn't ruled or the old edition's

@@ -440,6 +440,13 @@ fn expect_no_harm(chens: Clan, sent: Returns) {
     expect listed.all(entry => people.has(entry) or edition.docket.held.has(entry.id))
   }
 
+  // Nor is an adoption, whatever id it came under.
+  for said in returns.values().flat_map(listed => listed) {
+    id = chens.rulings.get(said.id)?.merged_into else said.id
+    if said.adopted_by is none or chens.rulings.has(id) or edition.docket.held.has(id) { continue }
+    expect people.any(entry => entry.id == id and model.keeps_adoption(entry, said))
+  }
+
   // Whoever may be one person under several ids is asked about once, and no new id is printed
   // unless it's ruled.
   doubted = edition.docket.questions

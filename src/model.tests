@@ -46,6 +46,11 @@ pub fn not_ruled_on(clan: Clan, returns: Returns) -> Returns {
   )
 }
 
+// Whether an entry has each parent that an adopted person was returned with, in the same role.
+pub fn keeps_adoption(entry: Entry, said: Entry) -> Bool {
+  entry.adopted_by == said.adopted_by and [none, entry.parent].has(said.parent)
+}
+
 // The person, the parent that they're listed under, and so on up to the founder.
 pub fn line_of(tree: Tree, id: Id) -> List<Id> {
   entry = tree.entry(id)
