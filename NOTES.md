@@ -1,10 +1,7 @@
 # Notes
 
 ## Open questions about the spec
-- **Should a branch be told of a merge if it only gives the first id as a parent?** It isn't, since it
-  doesn't list that id. So its questions and proofs can show a parent's id that it never wrote.
-- **Should a merge be refused if only the first id's entry has the adoption?** It isn't. He's printed
-  with the second id's entry, and the adoption is overruled, as by a strike, and kept under the ruling.
+None.
 
 ## Rules that must always hold
 1. A person adopted between branches is one person, with both relationships kept. Two ids that are
@@ -28,6 +25,7 @@
 13. Every child that a return gives to a merged id is printed as a child of the id that it's merged
     into, unless they're held for a question or ruled on.
 14. A merge alters no saved return, so removing it brings back just what was there before.
+15. No merge drops a returned adoption without an open question or a ruling on the second id.
 
 ## Other rules
 - Each branch has a folder on one web file share, where the command puts letters and looks for a
@@ -116,6 +114,12 @@
   order. A child who's born to one of the ids and adopted by the other is questioned.
 - Only returns are read that way. A ruled entry that has the first id as a parent is refused.
 - Several ids may be merged into one, and nobody need list either id.
+- The second id's entry is the one that's returned, or else the old one. It keeps an adoption only if
+  it has both parents in the same roles. If the returns differ on him, the merge is questioned only if
+  no account of him keeps it.
+- That question is asked in place of a request to confirm the second id's entry. His children are
+  judged by that entry, and not by the first id's.
+- A branch that gives the first id only as a parent isn't told of the merge.
 - A branch is told again if a strike becomes a merge, or the second id changes, but not if only his
   name does.
 

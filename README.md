@@ -90,8 +90,11 @@ into another.
 - A merge says that two ids are one person. The first is left out, as if struck, but wherever a return
   has it as `parent` or `adopted_by`, that's read as the second. Birth orders stay as returned, so two
   first children are questioned. The saved returns aren't altered.
-- He's printed with the second id's entry alone, so merge into the one that has his adoption, if any.
-  That entry is joined as usual: it may still need a branch's word, or a ruling of its own.
+- He's printed with the second id's entry alone. That entry is joined as usual: it may still need a
+  branch's word, or a ruling of its own.
+- If a return gives the first id an adoption that the second id's entry lacks, he's held. The branches
+  that list either id, or have him or his parents, are asked to return it under the second id or
+  withdraw it. A ruling on the second id settles that too.
 - To settle two namesakes, merge them, strike one, or rule on both to say that they're two people.
 - **Look in the old edition before you rule in a new person.** One ruling is enough to tell him from a
   namesake there, so a man who's already in it under another id is printed twice, with no question.
@@ -194,7 +197,7 @@ in [src/model.tests](src/model.tests):
   as if they had been.
 - The book lists just the accounts that each ruling overrules, and just those branches are told.
 - A merge gives the book that a strike would if the branches had retyped their returns, but for the
-  ruling's own line.
+  ruling's own line, unless it would lose an adoption. Just those merges are questioned, each once.
 
 In other ways:
 - The book's numbers, on generated trees.

@@ -290,6 +290,11 @@ test "a merge prints the book that a strike and retyped returns would, but for i
   for id in strikes.keys() { strikes[id].merged_into = none }
   struck = sample.ruling(drawn.clan, strikes)
   for sent in drawn.rounds {
+    // A strike may drop an adoption, and a merge may not.
+    if not model.losing_an_adoption(drawn.clan, model.retyped(drawn.clan, sent)).is_empty() {
+      continue
+    }
+
     lines = render(drawn.clan, join.join(drawn.clan, sent)).lines().map(line => {
       (before, rest) = line.cut_text(" is merged into ")
       if rest is none { Text(line) } else { "{before} is struck out." }

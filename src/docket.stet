@@ -16,6 +16,7 @@ pub type Problem =
   | own_ancestor
   | same_birth_order
   | perhaps_one_person
+  | lost_adoption(merged: Id)  // The question is about the id that this one is merged into.
   | unconfirmed(silent: List<BranchId>)
 
 pub data Question { problem: Problem, about: List<Id> }
@@ -82,6 +83,12 @@ pub fn Docket.accounts(self, id: Str) -> List<Entry> {
 pub fn Docket.versions(self, id: Str) -> List<Entry> {
   ruling = @clan.rulings.get(id) else return @accounts(id)
   if ruling.entry is some(entry) { [entry] } else { [] }
+}
+
+// The entries that a question lays side by side.
+pub fn Docket.entries_in(self, question: Question) -> List<Entry> {
+  versions = question.about.flat_map(id => @versions(id))
+  if question.problem is :lost_adoption(merged) { @accounts(merged) + versions } else { versions }
 }
 
 // Each entry in a return or the old edition that differs from the ruling on this person.

@@ -46,11 +46,24 @@ pub fn Edition.addressees(self, question: Question) -> List<BranchId> {
     }
   }
 
+  claim if question.problem is :lost_adoption(merged) {
+    every said in @docket.readings.of(merged) {
+      every branch: BranchId {
+        if said.branch == branch or @is_home_to_a_parent(branch, said.entry) { result.has(branch) }
+      }
+    }
+  }
+
   var branches = Set.of(question.about.flat_map(id => @branches_around(id)))
   if question.problem is :unconfirmed(silent) { branches.extend(silent) }
 
   // Even an overruled entry can make a namesake, and only its branch can withdraw it.
   if question.problem is :perhaps_one_person { branches.extend(@listing_any(question.about)) }
+  if question.problem is :lost_adoption(merged) {
+    branches.extend(@listing_any([merged]))
+    branches.extend(@docket.accounts(merged).flat_map(entry => @parents_branches(entry)))
+  }
+
   branches.keys().sorted()
 }
 

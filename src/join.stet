@@ -10,6 +10,7 @@ import ./concern { branch_of, concerns }
 import ./docket { Docket }
 import ./edition { Edition }
 import ./keepers { Keepers, all_concerned_are_needed, home_is_right }
+import ./merges
 import ./namesakes { is_in_doubt }
 import ./readings { Returns, has_returned, lists }
 import ./rulings { as_read }
@@ -92,6 +93,7 @@ pub fn join(clan: Clan, replies: Returns) -> Edition {
   }
 
   var docket = Docket(clan, replies)
+  ask_about_merges(edit docket)
   everyone = docket.everyone()
   doubted = namesakes.find(docket)
   for at, ids in doubted {
@@ -170,6 +172,12 @@ spec fn is_truly_marked(clan: Clan, replies: Returns, edition: Edition, printed:
   }
 
   any _, listed in replies { lists(listed, clan.rulings, printed) }
+}
+
+fn ask_about_merges(edit docket: Docket) {
+  for (first, second) in merges.losing_an_adoption(docket) {
+    docket.ask(:lost_adoption(first), [second])
+  }
 }
 
 fn is_up_to_date(tree: Tree, docket: Docket, everyone: [Id]) -> Bool {

@@ -364,6 +364,33 @@ test "a merge doesn't let one branch give a child to another's man" {
   expect edition.asks_only(:unconfirmed(["east"]), ["a"]) and edition.is_old_edition()
 }
 
+test "a merge is questioned unless the second id has both parents of the adoption, in their roles" {
+  adopted = Entry { ..child("x", 4, "e1"), adopted_by: "w1" }
+  kept = Entry { ..adopted, id: "y", name: "Y", order: 2 }
+  chens = chens_merging("x", "y")
+  expect joined_to(chens, [adopted, kept], [kept]).tree.entry("y") == kept
+
+  lacking = each(
+    List<Entry>(),
+    [Entry { ..kept, adopted_by: none }],
+    [Entry { ..kept, parent: "e2" }],
+    [Entry { ..kept, parent: "w1", adopted_by: "e1" }],
+  )
+  edition = joined_to(chens, lacking, south: [adopted])
+  expect edition.asks_only(:lost_adoption("x"), ["y"]) and edition.is_old_edition()
+  expect edition.owing_an_answer() == Set.of(["east", "south", "west"].map(id => BranchId(id)))
+}
+
+test "a merge waits for a dispute over the second id only if one side of it has the adoption" {
+  adopted = Entry { ..child("x", 4, "e1"), adopted_by: "w1" }
+  (chens, born) = (chens_merging("x", "y"), child("y", 4, "e1"))
+  expect joined_to(chens, [adopted, born], [Entry { ..born, adopted_by: "w1" }])
+    .asks_only(:disagreement, ["y"])
+  expect joined_to(chens, [adopted, born], [Entry { ..born, name: "Other" }]).docket.questions
+      .map(question => question.problem)
+    == [:disagreement, :lost_adoption("x")]
+}
+
 // ## Generated returns
 
 type Who = root | e | w | s | e1 | e2 | w1 | x | y | z
@@ -446,6 +473,11 @@ fn expect_no_harm(chens: Clan, sent: Returns) {
     if said.adopted_by is none or chens.rulings.has(id) or edition.docket.held.has(id) { continue }
     expect people.any(entry => entry.id == id and model.keeps_adoption(entry, said))
   }
+
+  // There's one question for each merge that would lose one, and none for any other merge.
+  expect edition.docket.questions.filter(question => question.problem is :lost_adoption(_))
+    == model.losing_an_adoption(chens, returns)
+      .map(((first, second)) => Question { problem: :lost_adoption(first), about: [second] })
 
   // Whoever may be one person under several ids is asked about once, and no new id is printed
   // unless it's ruled.

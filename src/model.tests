@@ -51,6 +51,23 @@ pub fn keeps_adoption(entry: Entry, said: Entry) -> Bool {
   entry.adopted_by == said.adopted_by and [none, entry.parent].has(said.parent)
 }
 
+// The merges to be questioned, as a first and a second id. The second's entry is the returned one,
+// or else the old one. If the returns differ on it, it may yet be any of them.
+pub fn losing_an_adoption(clan: Clan, returns: Returns) -> List<(Id, Id)> {
+  returned = returns.values().flat_map(listed => listed)
+  clan.rulings.filter_map((first, ruling) => {
+    second = try ruling.merged_into
+    adoptions = returned.filter(said => said.id == first and said.adopted_by is not none)
+    var entries = Set.of(returned.filter(said => said.id == second))
+    if entries.size != 1 {
+      entries.extend(clan.old_edition.entries.filter(e => e.id == second))
+    }
+
+    is_kept = entries.any(entry => adoptions.all(said => keeps_adoption(entry, said)))
+    if adoptions.is_empty() or is_kept or clan.rulings.has(second) { none } else { (first, second) }
+  })
+}
+
 // The person, the parent that they're listed under, and so on up to the founder.
 pub fn line_of(tree: Tree, id: Id) -> List<Id> {
   entry = tree.entry(id)
@@ -100,16 +117,21 @@ pub fn listing(returns: Returns, id: Id) -> List<Text> {
 
 // Whether a branch can help to settle a question: it's waited for, it lists someone in question, or
 // it has one of them, or one of their parents by any account. Overruled entries count only as
-// listings of namesakes.
+// listings of namesakes, or if a merge would lose their adoption.
 pub fn can_settle(clan: Clan, sent: Returns, tree: Tree, branch: Text, asked: Question) -> Bool {
   if asked.problem is :unconfirmed(silent) and silent.any(id => id == branch) { return true }
   returns = not_ruled_on(clan, sent)
   listings = if asked.problem is :perhaps_one_person { sent } else { returns }
   if asked.about.any(id => listing(listings, id).has(branch)) { return true }
 
-  accounts = (clan.baseline.entries + returns.values().flat_map(listed => listed)).filter(
+  var accounts = (clan.baseline.entries + returns.values().flat_map(listed => listed)).filter(
     entry => asked.about.has(entry.id)
   )
+  if asked.problem is :lost_adoption(first) {
+    if listing(sent, first).has(branch) { return true }
+    accounts.extend(sent.values().flat_map(listed => listed).filter(entry => entry.id == first))
+  }
+
   (asked.about + accounts.flat_map(entry => both_parents(entry))).any(id => {
     if tree.has(id) {
       branch_of(clan, tree, id) == branch

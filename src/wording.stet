@@ -8,20 +8,16 @@ import ./tree { Entry }
 // Says what's wrong, what each source has, what would settle it and who is asked.
 pub fn question(edition: Edition, asked: Question) -> Text {
   var text = "{problem(edition, asked)}\n"
-  for id in asked.about {
-    for entry in edition.docket.versions(id) { text.add(account(edition, entry)) }
-  }
-
+  for entry in edition.docket.entries_in(asked) { text.add(account(edition, entry)) }
   text + "   {remedy(edition, asked)}\n   Asked of {edition.addressees(asked).join(", ")}.\n"
 }
 
 // A question without who has taken which side, so that it isn't asked again each time that one more
 // of dozens of branches replies.
 pub fn gist(edition: Edition, asked: Question) -> Text {
-  versions =
-    asked.about.flat_map(id => edition.docket.versions(id)).map(entry => json.encode(entry))
+  versions = edition.docket.entries_in(asked).map(entry => json.encode(entry))
   what = if asked.problem is :unconfirmed(_) {
-    Text(remedy(edition, asked))
+    remedy(edition, asked)
   } else {
     problem(edition, asked)
   }
@@ -84,10 +80,11 @@ fn problem(edition: Edition, asked: Question) -> Text {
     :perhaps_one_person if share_a_birth_parent(edition.docket, asked.about) =>
       "{who} have the same name and birth parent. Are they one person?"
     :perhaps_one_person => "{who} have the same name and a parent in common. Are they one person?"
+    :lost_adoption(merged) => "Merging [{merged}] into {who} would lose an adoption."
   }
 }
 
-fn remedy(edition: Edition, asked: Question) -> Str {
+fn remedy(edition: Edition, asked: Question) -> Text {
   match asked.problem {
     :disagreement => "Please confer, and return the same entry."
     :unconfirmed(_) => "If it's right, return it too. If it's wrong, correct it or withdraw it."
@@ -100,6 +97,7 @@ fn remedy(edition: Edition, asked: Question) -> Str {
     :perhaps_one_person if share_a_birth_parent(edition.docket, asked.about) =>
       "If so, please use one id. If not, list them all in one return."
     :perhaps_one_person => `If so, please use one id, with the birth parent as "parent" and the adoptive parent as "adopted_by". If not, list them all in one return.`
+    :lost_adoption(_) => "Please return the adoption under [{asked.about[0]}], or withdraw it."
   }
 }
 

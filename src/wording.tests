@@ -106,3 +106,19 @@ test "a struck parent has no name in a question" {
 
     """
 }
+
+test "a merge into an id that nobody lists is asked about again when the adoption changes" {
+  adopted = Entry { ..child("x", 4, "e1"), adopted_by: "w1" }
+  edition = sample.joined_to(sample.chens_merging("x", "y"), east: [adopted])
+  expect worded(edition) == """
+    Merging [x] into [y] would lose an adoption.
+       - X [x], generation 4, child 1 of E1 [e1], adopted by W1 [w1]
+         (from east)
+       Please return the adoption under [y], or withdraw it.
+       Asked of east, west.
+
+    """
+  moved =
+    sample.joined_to(sample.chens_merging("x", "y"), east: [Entry { ..adopted, parent: "e2" }])
+  expect gist_of(moved) != gist_of(edition)
+}
