@@ -167,6 +167,34 @@ test "the new edition can be the old one next time" {
   })
 }
 
+// The id that a branch's latest request offers for a new person.
+fn offered_id(branch: Str) -> Text {
+  rest = latest(branch, "request").cut_text("\"{branch}-").1 else panic("a request offers an id")
+  "{branch}-{rest.cut('"').0}"
+}
+
+test "in the next edition, the id that a request offers replaces nobody" {
+  var last_edition = ""
+  with_share(() => {
+    run = start_command(ten_days)
+    wait(1h)
+    expect offered_id("east") == "east-1"
+    reply("east", [child("east-1", 4, "e1")])
+    _ = finish(run)
+    last_edition = read_file("work/edition.json") else ""
+  })
+
+  Peers.clear()
+  with_share(() => {
+    write_file("clan.json", last_edition)
+    run = start_command(ten_days)
+    wait(1h)
+    reply("east", [Entry { ..child(offered_id("east"), 4, "e2"), name: "Newborn" }])
+    book = finish(run)
+    expect book.contains("EAST-1 [east-1]") and book.contains("Newborn [east-2]")
+  })
+}
+
 test "an objection outlasts a damaged return and a restart" {
   with_share(() => {
     reply("east", [child("x", 4, "e1")])
