@@ -1,3 +1,5 @@
+import random
+import ./clan { ClanFile }
 import ./correspondence { Topic }
 import ./model
 import ./readings { Returns }
@@ -179,4 +181,40 @@ test "the old entries that a branch is sent have no rulings in them" {
   for branch, mail in mail_under(ruled) {
     expect mail.on(:old_entries) == mail_under(sample.chens())[branch].on(:old_entries)
   }
+}
+
+// East's request, if the old edition also has these ids. They're all in West.
+fn request_given(ids: [Text]) -> Text {
+  var people = sample.file().people
+  for at, id in ids { people.push(child(id, 4, "w1", at + 1)) }
+  chens = sample.valid(ClanFile { ..sample.file(), people })
+  prepare(chens, inbox_of(chens, Returns(), none), Moment.epoch())["east"].on(:request) else ""
+}
+
+// The number in the id that it offers.
+fn offered(ids: [Text]) -> Text {
+  (request_given(ids).cut_text(`"east-`).1 else panic("a request offers an id")).cut('"').0
+}
+
+test offered {
+  []                                         => "1"
+  ["east-1", "east-7"]                       => "8"
+  ["east-10", "east-9"]                      => "11"
+  ["east-007"]                               => "8"
+  ["west-3", "east-2-5", "east-", "east-x"]  => "1"
+  ["east--4", "east-+4", "northeast-4"]      => "1"
+  ["east-9223372036854775807"]               => "9223372036854775808"
+  ["east-99999999999999999999999", "east-5"] => "100000000000000000000000"
+}
+
+test "a branch that counts up from the id in its request never comes to an old one" (seed: u64) {
+  var rng = random.new(seed), ids = Set<Text>()
+  for _ in 0..rng.below(12) {
+    start = trial.pick(edit rng, ["east-", "east-", "east-0", "east-1-", "west-", "east"])
+    ids.add("{start}{rng.below(30)}")
+  }
+
+  first = offered(ids.keys()).to_int() else panic("it's a number")
+  expect every number in first..first + 30 { not ids.has("east-{number}") }
+  expect first == 1 or ids.has("east-{first - 1}") or ids.has("east-0{first - 1}")
 }
