@@ -26,6 +26,7 @@ None.
     into, unless they're held for a question or ruled on.
 14. A merge alters no saved return, so removing it brings back just what was there before.
 15. No merge drops a returned adoption without an open question or a ruling on the second id.
+16. A request never suggests an old id.
 
 ## Other rules
 - Each branch has a folder on one web file share, where the command puts letters and looks for a
@@ -67,6 +68,8 @@ None.
 - An old edition that has a fault is refused at the start. Each branch's head has to be in it.
 - A return with an unknown field or a bad value is refused whole, and the branch is told why. It's
   reminded until it sends a good one, even if it deletes the bad one.
+- A request suggests the number after the highest that the old edition has in that branch's form, such
+  as east-7 or east-007, anywhere in the clan. Rulings and returns make no difference to it.
 - A branch gets proofs once it has sent a return, and a new one whenever its proof changes.
 - A request, a list of questions or a reminder starts the wait for the next reminder when it arrives.
   So does the first letter of any kind to arrive, or a refused request would stop all reminders.

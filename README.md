@@ -37,6 +37,9 @@ replacing it. `parent` is the birth parent, and `order` the place among that par
       {"id": "east-2", "name": "陳永寧", "generation": 4, "parent": "P6", "order": 2, "adopted_by": "P8"}
     ]}
 
+The request gives the id to count up from for new people, such as `east-8` if the old edition has
+`east-7`. An old id that's given to a new person anyway counts as a correction, and replaces its owner.
+
 A letter that the share refuses holds back no others. It's tried again each round, until it arrives
 or a newer one of its kind replaces it. A refused reminder is dropped for a newer list of questions.
 
@@ -155,6 +158,8 @@ and that a held person waits on the right one.
 - The compiler checks that the code for the status only reads files, and uses no network.
 
 **The letters.**
+- The id that's picked for a request to suggest isn't in the old edition. That the ones after it aren't
+  either is only tested.
 - Once a question is raised, it's addressed to each branch whose word it asks for, and each that lists
   someone in it. It's also addressed to the branches of those people, and of every parent that any
   account gives them. For a ruled person only the ruled entry counts, except that a question about

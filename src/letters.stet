@@ -1,5 +1,7 @@
 // What the editors write to the branches.
+import big { Nat }
 import json
+import system
 import ./book
 import ./charts { Charts }
 import ./clan { Branch, BranchId, Clan }
@@ -44,7 +46,7 @@ pub fn prepare(clan: Clan, received: Inbox, cutoff: Moment) -> Map<BranchId, Mai
     }
 
     var drafts: List<Draft> = [
-      Draft(:request, heading + request(branch)),
+      Draft(:request, heading + request(clan, branch)),
       Draft(:old_entries, json.pretty(json.encode(entries)) + "\n"),
       Draft(:questions, heading + owed.text(edition), gist: owed.gist(edition)),
     ]
@@ -136,19 +138,42 @@ const no_return_yet = """
 
   """
 
-fn request(branch: Branch) -> Text {
+fn request(clan: Clan, branch: Branch) -> Text {
   """
     Please send us your branch's family tree for the new edition, as return.json in this folder.
     Start from the file of old entries that comes with this letter. Correct them, and add whoever is
     missing. You may replace your return as often as you like, and that's how to answer a question.
 
-    - Keep each id from the old edition. Give each new person an id such as "{branch.id}-1".
+    - Keep each id from the old edition. Give the first new person the id "{first_new_id(clan, branch)}", and count up
+      from there.
     - "parent" is the birth parent's id, and "order" is the place among that parent's children.
     - For an adoption, add "adopted_by" with the adoptive parent's id, and count the generation from
       that parent. Both branches have to return the same entry, with the same id.
     - Anyone that you leave out is carried over from the old edition, and marked so.
 
     """
+}
+
+// The id after the highest of its form, such as east-7, anywhere in the old edition.
+fn first_new_id(clan: Clan, branch: Branch) -> Text {
+  // A request never suggests an old id.
+  claim every entry in clan.old_edition.entries { entry.id != result }
+
+  prefix = "{branch.id}-"
+  var highest = Nat.zero()
+  for at, entry in clan.old_edition.entries {
+    invariant every done in clan.old_edition.entries[..at] {
+      every number: Nat {
+        if done.id == prefix + decimal(number.value()) { number.value() <= highest.value() }
+      }
+    }
+
+    digits = entry.id.strip_prefix(prefix) else continue
+    number = Nat.parse_decimal(digits, system.no_limit) else continue
+    if number.compare(highest) > 0 { highest = number }
+  }
+
+  prefix + highest.add(Nat.from_u64(1)).decimal()
 }
 
 // The branch's section of the old edition, after the line of ancestors that joins it to the others.

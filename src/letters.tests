@@ -207,6 +207,11 @@ test offered {
   ["east-99999999999999999999999", "east-5"] => "100000000000000000000000"
 }
 
+test "a request says to count up, and a ruling doesn't bring a new one" {
+  request = mail_under(sample.chens_ruling([child("east-1", 4, "e2")]))["east"].on(:request)
+  expect request == request_given([]) and request_given([]).contains(`"east-1", and count up`)
+}
+
 test "a branch that counts up from the id in its request never comes to an old one" (seed: u64) {
   var rng = random.new(seed), ids = Set<Text>()
   for _ in 0..rng.below(12) {
