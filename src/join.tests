@@ -63,6 +63,22 @@ test "a dispute over a father's birth order doesn't keep his son's adoption from
   expect edition.docket.questions[1].problem == :unconfirmed(["east"])
 }
 
+test "a new man who's in dispute, or awaits a word, hides no fault in his family" {
+  man = child("x", 4, "e1")
+  (family, problem, about) = each<(List<Entry>, Problem, Text)>(
+    ([child("y", 9, "x")], Problem.wrong_generation(child("y", 9, "x"), man), "y"),
+    ([child("y", 5, "x"), child("z", 5, "x")], Problem.same_birth_order, "y z"),
+    ([child("y", 4, "e1")], Problem.same_birth_order, "x y"),
+    ([Entry { ..child("y", 5, "x"), adopted_by: "z" }], Problem.unknown_parent("z"), "y"),
+  )
+  edition = each(
+    joined(east: [man] + family, west: [Entry { ..man, name: "Other" }]),
+    joined(east: family, west: [man]),
+  )
+  expect edition.subjects() == [["x"], about.words().map(id => Id(id))]
+  expect edition.docket.questions[1].problem == problem and edition.is_old_edition()
+}
+
 test "a dispute doesn't hide a wrong generation, a clash or a cycle that it has no bearing on" {
   reordered = [child("e1", 3, "e", 3)]
   expect joined([printed("e1"), child("x", 9, "e1")], reordered).subjects() == [["e1"], ["x"]]

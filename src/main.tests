@@ -754,9 +754,9 @@ fn saved(branch: Str, people: [Entry]) -> (Text, Text) {
 }
 
 // The status of the demo's clan, with no share, when `work` has these files.
-fn status_with(files: [(Text, Text)]) -> CommandResult {
+fn status_with(files: [(Text, Text)], clan_file: [u8] = sample.demo_file) -> CommandResult {
   var answer = CommandResult {}
-  scenarios.run(main, autostart: false, files: [("clan.json", sample.demo_file)], () => {
+  scenarios.run(main, autostart: false, files: [("clan.json", clan_file)], () => {
     for (name, text) in files { write_file("work/{name}", text) }
     answer = run_command(ask_status)
   })
@@ -1495,6 +1495,133 @@ test "a return that's saved under a merge is kept as it came, so removing the me
     write_file("work/rulings.json", rulings_file([on_yongning]))
     expect finish(start_command(ten_days)) == unmerged
   })
+}
+
+// ## Questions that another could hide
+
+const yongan = Entry { ..child("east-1", 4, "P6"), name: "陳永安" }
+const yongping = Entry { ..yongan, name: "陳永平" }
+
+test "a dispute over a new man's name doesn't keep his son's adoption from being asked about" {
+  answer = status_with([
+    saved("east", [
+      yongan,
+      Entry { ..child("east-2", 4, "east-1"), name: "陳世昌", adopted_by: "P9" },
+      Entry { ..child("east-3", 5, "east-1", 2), name: "陳世隆" },
+    ]),
+    saved("west", [yongping]),
+    saved("south", [
+      Entry { ..child("P4", 2, "P1", 3), name: "陳德禮" },
+      Entry { ..child("P9", 3, "P4"), name: "陳文林" },
+    ]),
+  ])
+  stdout = """
+    east: 3 entries, owes an answer
+    west: 1 entry, owes an answer
+    south: 2 entries, owes an answer
+    north: no return yet
+    10 people, 2 questions open
+
+    ## Questions left open
+
+    1. The returns differ on the name of 陳永安 [east-1].
+       - 陳永安 [east-1], generation 4, child 1 of 陳文山 [P6]
+         (from east)
+       - 陳永平 [east-1], generation 4, child 1 of 陳文山 [P6]
+         (from west)
+       Please confer, and return the same entry.
+       Asked of east, west.
+       Held back with it, from east: 陳世隆 [east-3], generation 5, child 2 of 陳永安 [east-1]
+
+    2. The entry for 陳世昌 [east-2] needs the word of south.
+       - 陳世昌 [east-2], generation 4, child 1 of 陳永安 [east-1], adopted by 陳文林 [P9]
+         (from east)
+       If it's right, return it too. If it's wrong, correct it or withdraw it.
+       Asked of east, south.
+
+    """
+  expect answer == CommandResult { stdout }
+}
+
+test "nor does it hide another first son of his father" {
+  answer = status_with([
+    saved("east", [yongan, Entry { ..yongan, id: "east-2", name: "陳永福" }]),
+    saved("west", [yongping]),
+  ])
+  stdout = """
+    east: 2 entries, owes an answer
+    west: 1 entry, owes an answer
+    south: no return yet
+    north: no return yet
+    10 people, 2 questions open
+
+    ## Questions left open
+
+    1. The returns differ on the name of 陳永安 [east-1].
+       - 陳永安 [east-1], generation 4, child 1 of 陳文山 [P6]
+         (from east)
+       - 陳永平 [east-1], generation 4, child 1 of 陳文山 [P6]
+         (from west)
+       Please confer, and return the same entry.
+       Asked of east, west.
+
+    2. 陳永安 [east-1] and 陳永福 [east-2] have the same place in the birth order.
+       - 陳永安 [east-1], generation 4, child 1 of 陳文山 [P6]
+         (from east)
+       - 陳永平 [east-1], generation 4, child 1 of 陳文山 [P6]
+         (from west)
+       - 陳永福 [east-2], generation 4, child 1 of 陳文山 [P6]
+         (from east)
+       Please number the children again, counting any who were adopted away.
+       Asked of east, west.
+
+    """
+  expect answer == CommandResult { stdout }
+}
+
+test "a dispute over one old son's name doesn't hide his brother's generation" {
+  var file = json.decode_strict<ClanFile>(sample.demo_file)
+  file.people.push(Entry { ..child("P11", 4, "P6"), name: "陳永康" })
+  file.people.push(Entry { ..child("P12", 4, "P6", 2), name: "陳永泰" })
+  lowered = Entry { ..child("P6", 4, "P2"), name: "陳文山", adopted_by: "P8" }
+  answer = status_with(
+    [
+      saved("east", [lowered, Entry { ..child("P12", 5, "P6", 2), name: "陳永泰" }]),
+      saved("west", [lowered, Entry { ..child("P12", 5, "P6", 2), name: "陳永平" }]),
+    ],
+    json.encode(file),
+  )
+  stdout = """
+    east: 2 entries, owes an answer
+    west: 2 entries, owes an answer
+    south: no return yet
+    north: no return yet
+    12 people, 2 questions open
+
+    ## Questions left open
+
+    1. The returns differ on the name of 陳永泰 [P12].
+       - 陳永泰 [P12], generation 5, child 2 of 陳文山 [P6]
+         (from east)
+       - 陳永平 [P12], generation 5, child 2 of 陳文山 [P6]
+         (from west)
+       - 陳永泰 [P12], generation 4, child 2 of 陳文山 [P6]
+         (from the old edition)
+       Please confer, and return the same entry.
+       Asked of east, west.
+
+    2. 陳永康 [P11] is in generation 4, but is listed under 陳文山 [P6], who is in generation 4.
+       - 陳文山 [P6], generation 4, child 1 of 陳德仁 [P2], adopted by 陳文海 [P8]
+         (from east, west)
+       - 陳文山 [P6], generation 3, child 1 of 陳德仁 [P2]
+         (from the old edition)
+       - 陳永康 [P11], generation 4, child 1 of 陳文山 [P6]
+         (from the old edition)
+       Please correct the generation or the parent.
+       Asked of east, west.
+
+    """
+  expect answer == CommandResult { stdout }
 }
 
 // ## Failures
