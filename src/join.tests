@@ -1,6 +1,7 @@
 import random
 import ./clan { Branch, ClanFile }
 import ./docket { Problem, Question }
+import ./endings { Fault }
 import ./model
 import ./sample {
   adopted_e2, child, chens_merging, chens_ruling, chens_with_adoption, joined, joined_to, printed,
@@ -723,6 +724,92 @@ test "a question that would stand however a dispute ends is asked while it's ope
       lists_all = question.about.all(id => model.listing(disputed, id).has(sender))
       if question.problem is :perhaps_one_person and lists_all { continue }
       expect join(chens, disputed).has_asked(question)
+    }
+  }
+}
+
+// An entry is asked about for one fault of its own at a time, and isn't sent round to be confirmed
+// while it has to change. Namesakes may be one person, with one place.
+fn Edition.asks_about(self, fault: Fault) -> Bool {
+  @docket.questions.any(question => {
+    about = question.about
+    (faulty, is_to_change): (List<Id>, Bool) = match question.problem {
+      :disagreement | :same_birth_order | :unconfirmed(_) => ([], false)
+      :perhaps_one_person | :lost_adoption(_) => ([], true)
+      :wrong_generation(entry, _) => ([entry.id], false)
+      else => (question.about, false)
+    }
+
+    match fault {
+      :misfit(id, _) => faulty.has(id)
+      :needs_word(id, branch) => faulty.has(id)
+        or (about.has(id) and is_to_change)
+        or (about.has(id)
+          and question.problem is :unconfirmed(silent)
+          and silent.any(each => each == branch))
+      :same_place(one, other) => question.problem is :same_birth_order | :perhaps_one_person
+        and about.has(one)
+        and about.has(other)
+      :cycle(ids) => question.problem is :own_ancestor and ids.any(id => about.has(id))
+    }
+  })
+}
+
+fn expect_nothing_hidden(chens: Clan, sent: Returns) {
+  edition = join(chens, sent)
+  held = Set.of(edition.docket.held.keys())
+  faults = endings.lasting_faults(chens, model.retyped(chens, sent), edition.docket.questions, held)
+    else return
+  expect faults.filter(fault => not edition.asks_about(fault)) == []
+}
+
+test "a fault that no account of a held entry would mend is asked about at once" (seed: u64) {
+  var rng = random.new(seed)
+  for _ in 0..4 {
+    (chens, returns) = trial.draw_family(edit rng)
+    returned = returns.values().flat_map(listed => listed)
+    entry = trial.pick(edit rng, returned)
+    other = trial.draw_entry(edit rng, returned + chens.old_edition.entries)
+    rival = if rng.chance(0.6) {
+      Entry { ..entry, name: "Rival" }
+    } else {
+      Entry { ..other, id: entry.id }
+    }
+
+    for sent in [returns, trial.disputing(returns, entry, rival)] {
+      expect_nothing_hidden(chens, sent)
+      expect_no_harm(chens, sent)
+      expect_order_changes_nothing(chens, sent)
+    }
+  }
+}
+
+test "that holds with rulings and merges too" (seed: u64) {
+  drawn = trial.draw_merged(seed)
+  for returns in drawn.rounds[..6] { expect_nothing_hidden(drawn.clan, returns) }
+}
+
+// With two or more, which of them is found first can change the others.
+test "a dispute over a new man's name leaves another question as it was" (seed: u64) {
+  var rng = random.new(seed)
+  for _ in 0..10 {
+    (chens, returns) = trial.draw_family(edit rng)
+    settled = join(chens, returns)
+    if settled.docket.questions.size > 1 { continue }
+    for man in settled.tree.entries.filter(entry => not chens.old_edition.has(entry.id)) {
+      edition = join(chens, trial.disputing(returns, man, Entry { ..man, name: "Rival" }))
+      for question in settled.docket.questions {
+        same = edition.docket.questions.filter(
+          each => each.problem == question.problem and each.about == question.about
+        )
+        expect same is [asked]
+          and settled.addressees(question).all(branch => edition.addressees(asked).has(branch))
+      }
+
+      // Sound entries just wait.
+      if edition.docket.held.keys().all(id => not chens.old_edition.has(id)) {
+        expect edition.docket.questions.size == settled.docket.questions.size + 1
+      }
     }
   }
 }

@@ -33,6 +33,46 @@ pub fn draw(seed: u64) -> Trial {
   Trial { clan: chens, rounds }
 }
 
+// A clan and returns whose changes build on each other, so that a question about one bears on the
+// rest. Now and then a branch leaves an entry out, or they all forget to recount someone.
+pub fn draw_family(edit rng: Rng) -> (Clan, Returns) {
+  chens = draw_clan(edit rng)
+  var people = copy chens.old_edition.entries, changed = List<Entry>()
+  var returns = Map.of(chens.branches, branch => (branch.id, List<Entry>()))
+  for _ in 0..rng.between(2, 7) {
+    var entry = draw_entry(edit rng, people)
+    near = rng.choice(changed) else entry
+    if rng.chance(0.6) {
+      entry = match rng.below(4) {
+        0 => Entry { ..entry, adopted_by: near.id, generation: near.generation + 1 }
+        1 => Entry { ..near, id: "kin{people.size}", name: "Kin {people.size}" }
+        else => sample.child("kin{people.size}", near.generation + 1, near.id, rng.between(1, 3))
+      }
+    }
+
+    for each in [entry] + recounted(people, entry).filter(_ => rng.chance(0.8)) {
+      put(edit people, each)
+      put(edit changed, each)
+      for at, branch in rng.sample(chens.branches, chens.branches.size) {
+        if at == 0 or rng.chance(0.9) {
+          put(edit returns[branch.id], each)
+        } else {
+          returns[branch.id].retain(other => other.id != each.id)
+        }
+      }
+    }
+  }
+
+  (chens, returns)
+}
+
+// The returns, with one branch that lists this entry giving a rival account of it as well.
+pub fn disputing(take returns: Returns, entry: Entry, rival: Entry) -> Returns {
+  branch = returns.keys().first_where(id => returns[id].has(entry)) else panic("it was returned")
+  returns[branch].push(rival)
+  returns
+}
+
 // The same trial, with rulings in force from the start.
 pub fn draw_ruled(seed: u64) -> Trial {
   var drawn = draw(seed), rng = random.new(seed +% 1)
