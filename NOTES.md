@@ -1,7 +1,10 @@
 # Notes
 
 ## Open questions about the spec
-None.
+- **Does the old entry count as an account of a disputed man, if no branch returns it?** It does, since
+  they may both withdraw. So if two houses move P6 down a generation, differ on his own name and forget
+  his son, the son is asked about only once they agree. Likewise, only one forgotten son is asked about
+  at a time, since that question puts the father's move in doubt.
 
 ## Rules that must always hold
 1. A person adopted between branches is one person, with both relationships kept. Two ids that are
@@ -27,6 +30,7 @@ None.
 14. A merge alters no saved return, so removing it brings back just what was there before.
 15. No merge drops a returned adoption without an open question or a ruling on the second id.
 16. A request never suggests an old id.
+17. A question that would stand however a dispute ends is asked at once.
 
 ## Other rules
 - Each branch has a folder on one web file share, where the command puts letters and looks for a
@@ -49,6 +53,13 @@ None.
 - An entry is held back whole, even if only the name is in dispute. So is everyone that a question is
   about, unless they're ruled. A change whose fault would be mended by some account of a held entry
   waits with that entry, and raises no question of its own. Any other fault is asked about at once.
+- That includes a fault in every account of the held person himself, though his entry is asked about
+  for one fault at a time, and a faulty one isn't sent round to be confirmed. A branch is asked for its
+  word only if it's needed under every account.
+- A change that's only waiting is taken as returned, unless some account of those above it would put it
+  in question too. Someone whose generation is questioned may also have the one that's due.
+- A question that a held entry would have hidden comes after the others. It goes to the branches that
+  its people's parents would be in, and not to all who list a held parent.
 - A branch that has or lists someone who waits like that, and isn't asked the question, is told so in
   its list of questions. It isn't reminded of it.
 - Both sides hear of a change that needs confirming, but only the silent side is reminded.
@@ -57,8 +68,9 @@ None.
 - Ids with the same name, ignoring case, and a parent in common, by birth or by adoption, are
   questioned as one person, unless one return, or the old edition, lists them all. Every name and
   every parent that a return or the old edition gives an id counts, even from different entries.
-- That question is asked in place of a request to confirm, and once for each set of ids. It speaks of
-  a birth parent if they all share one, and otherwise says how to return an adoption.
+- That question is asked once for each set of ids, in place of a request to confirm or of a question
+  about a place that only they share. It speaks of a birth parent if they all share one, and otherwise
+  says how to return an adoption.
 - An unchanged entry is marked as carried over if it's held, or if its own branch doesn't list it. For
   a shared ancestor, any one branch that descends from them will do. A proof doesn't mark people who
   are in no branch as carried over.

@@ -44,7 +44,8 @@ A letter that the share refuses holds back no others. It's tried again each roun
 or a newer one of its kind replaces it. A refused reminder is dropped for a newer list of questions.
 
 A new or changed entry is printed once every branch that it concerns has returned it, and no return
-differs. Until then the old entry stands, and a new person is left out.
+differs. Until then the old entry stands, and a new person is left out. Those who depend on that entry
+wait with it, but a fault of theirs that no account of it would mend is asked about at once.
 
 Ids with the same name and a parent in common, by birth or by adoption, are questioned as one person,
 unless one return or the old edition lists them all. A boy who's returned under two different names
@@ -191,8 +192,8 @@ On generated clans, with adoptions, nested branches and lines with no branch, ag
 in [src/model.tests](src/model.tests):
 - A sound change needs no branch that it doesn't concern, and a question goes to no other branches.
 - Just the right sets of ids are questioned as one person, and each set once.
-- A question that would stand however a dispute ends is asked while that dispute is open. Only disputes
-  over someone in the old edition are tried.
+- A fault that's there however the open questions end is asked about at once, whether they're over old
+  people or new. [src/endings.tests](src/endings.tests) tries every ending, where there are at most 64.
 - Each branch's letters have just its questions and its proof, and it's reminded if it owes an answer.
   It also hears when its people are held back by a question for others.
 - The book's text marks just the people and sections that are carried over, new, corrected or ruled.

@@ -19,7 +19,29 @@ pub type Problem =
   | lost_adoption(merged: Id)  // The question is about the id that this one is merged into.
   | unconfirmed(silent: List<BranchId>)
 
-pub data Question { problem: Problem, about: List<Id> }
+// Whether a question about this person, with this problem, finds fault with their own entry.
+pub fn Problem.finds_fault_with(self, id: Id) -> Bool {
+  match self {
+    :wrong_generation(child, _) => child.id == id
+    :no_birth_parent
+      | :adopted_by_birth_parent
+      | :unknown_parent(_)
+      | :struck_parent(_)
+      | :own_ancestor => true
+    :disagreement | :same_birth_order | :perhaps_one_person | :lost_adoption(_) | :unconfirmed(_) =>
+      false
+  }
+}
+
+pub data Question {
+  problem: Problem,
+  about: List<Id>,
+  // If another question hid it, the branches that their parents would be in once that's settled.
+  parents_homes: List<BranchId>? = none,
+}
+
+// A question that another hid. It may be an earlier one, with more people in it.
+pub data Finding { question: Question, replaces: Size? = none }
 
 // Whether a branch that's asked this owes an answer. One that has given its word isn't reminded of
 // another's silence.
@@ -33,6 +55,8 @@ pub type Docket {
   pub readonly questions: List<Question> = [],
   // For each held person, the position of the question that they're waiting on.
   pub readonly held: Map<Id, Size> = Map(),
+  // For each who only waits, whose being held is the cause. A cause comes before those who wait.
+  causes: Map<Id, Id> = Map(),
 }
   claim every _, question in @held { question < @questions.size }
   claim every id, _ in @held { not @clan.rulings.has(id) }
@@ -143,6 +167,9 @@ pub fn Docket.is_changed(self, id: Str) -> Bool {
   entry != before
 }
 
+// Whether this person's change was held back for someone else's sake.
+pub fn Docket.is_waiting(self, id: Str) -> Bool { @causes.has(id) }
+
 // For a question's position, those who are held back with it, though it isn't about them.
 pub fn Docket.waiting(self) -> Map<Size, List<Id>> {
   ids = @held.keys().filter(id => not @questions[@held[id]].about.has(id))
@@ -171,10 +198,47 @@ pub fn Docket.ask(edit self, problem: Problem, about: [Id]) {
 pub fn Docket.report(edit self, problem: Problem, about: [Id], cause: Id?) {
   claim @still_holds(old self)
 
-  question = @held[cause else return @ask(problem, about)]
+  other = cause else return @ask(problem, about)
+  question = @held[other]
   for id in about {
-    if @is_changed(id) { @held[id] = question }
+    if @is_changed(id) {
+      @held[id] = question
+      @causes[id] = other
+    }
   }
+}
+
+// Someone who was only waiting is now held for the question about them, and so is whoever waits
+// with them.
+pub fn Docket.ask_hidden(edit self, found: [Finding]) {
+  claim @still_holds(old self)
+
+  var moved = Set<Id>()
+  for finding in found {
+    at = finding.replaces else @questions.size
+    if at < @questions.size {
+      @questions[at] = finding.question
+    } else {
+      @questions.push(finding.question)
+    }
+
+    for id in finding.question.about {
+      is_free = not @held.has(id) or @causes.has(id)
+      if is_free and not @clan.rulings.has(id) and moved.add(id) { @held[id] = at }
+    }
+  }
+
+  @causes.retain((id, _) => not moved.has(id))
+  for id, cause in @causes { @held[id] = @held[cause] }
+}
+
+// Whom to ask about a child who isn't one generation after this parent. If the child stands as in
+// the old edition, it's the parent's generation that was changed.
+pub fn Docket.miscounted(self, child: Entry, parent: Entry) -> List<Id> {
+  stands_as_before = @clan.baseline.get(child.id) is some(before)
+    and before.generation == child.generation
+    and before.listed_under() == parent.id
+  if stands_as_before { [parent.id, child.id] } else { [child.id] }
 }
 
 // The first of these people who is held, and has a version that would mend a fault.

@@ -54,14 +54,15 @@ pub fn Edition.addressees(self, question: Question) -> List<BranchId> {
     }
   }
 
-  var branches = Set.of(question.about.flat_map(id => @branches_around(id)))
+  var branches = Set.of(question.about.flat_map(id => @branches_around(id, question)))
+  if question.parents_homes is some(homes) { branches.extend(homes) }
   if question.problem is :unconfirmed(silent) { branches.extend(silent) }
 
   // Even an overruled entry can make a namesake, and only its branch can withdraw it.
   if question.problem is :perhaps_one_person { branches.extend(@listing_any(question.about)) }
   if question.problem is :lost_adoption(merged) {
     branches.extend(@listing_any([merged]))
-    branches.extend(@docket.accounts(merged).flat_map(entry => @parents_branches(entry)))
+    branches.extend(@docket.accounts(merged).flat_map(entry => @parents_branches(entry, question)))
   }
 
   branches.keys().sorted()
@@ -108,22 +109,25 @@ pub fn Edition.delays(self) -> Map<BranchId, List<Delay>> {
   delays
 }
 
-fn Edition.branches_around(self, id: Id) -> List<BranchId> {
+fn Edition.branches_around(self, id: Id, question: Question) -> List<BranchId> {
   claim every branch: BranchId {
     if @has_a_stake(branch, id) { result.has(branch) }
   }
 
   @docket.witnesses(id)
     + @own_branches(id)
-    + @docket.versions(id).flat_map(entry => @parents_branches(entry))
+    + @docket.versions(id).flat_map(entry => @parents_branches(entry, question))
 }
 
-fn Edition.parents_branches(self, entry: Entry) -> List<BranchId> {
+// A question that was hidden says itself where a parent who's held out of the tree belongs.
+fn Edition.parents_branches(self, entry: Entry, question: Question) -> List<BranchId> {
   claim every branch: BranchId {
     if @is_home_to_a_parent(branch, entry) { result.has(branch) }
   }
 
-  entry.parents().flat_map(id => @own_branches(id))
+  entry.parents()
+    .filter(id => @tree.has(id) or question.parents_homes is none)
+    .flat_map(id => @own_branches(id))
 }
 
 // A shared ancestor has no branch of their own, so a slip about one of their children isn't sent

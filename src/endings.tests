@@ -26,14 +26,16 @@ pub fn lasting_faults(
   held: Set<Id>,
 ) -> List<Fault>? {
   in_question = Set.of(questions.flat_map(question => question.about))
-  corrections = questions.filter_map(question => {
-    :wrong_generation(child, parent) = question.problem else return none
-    if clan.rulings.has(child.id) {
-      none
-    } else {
-      Entry { ..child, generation: parent.generation + 1 }
+  accounts = clan.baseline.entries + returns.values().flat_map(listed => listed)
+  var corrections = List<Entry>()
+  for question in questions {
+    :wrong_generation(child, parent) = question.problem else continue
+    for above in accounts.filter(
+      entry => entry.id == parent.id and not clan.rulings.has(child.id)
+    ) {
+      corrections.push(Entry { ..child, generation: above.generation + 1 })
     }
-  })
+  }
 
   // Someone who waits is taken as returned, unless some ending would put their entry in question.
   var shaky = Set<Id>()

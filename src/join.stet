@@ -4,14 +4,16 @@
 // The tree is grown from the founder, and a change that doesn't fit is held back with a question.
 // If that undoes someone who's already in the tree, it's grown again. Each such round holds back at
 // least one more change, and the baseline alone has no faults, so the rounds come to an end.
-import graph
+// Then the questions that those hide are asked too, and the rounds go on if there were any.
 import ./clan { BranchId, Clan }
 import ./concern { branch_of, concerns }
 import ./docket { Docket }
 import ./edition { Edition }
 import ./keepers { Keepers, all_concerned_are_needed, home_is_right }
+import ./lineage
 import ./merges
 import ./namesakes { is_in_doubt }
+import ./outlook
 import ./readings { Returns, has_returned, lists }
 import ./rulings { as_read }
 import ./tree { Entry, Id, Misfit, Tree }
@@ -104,6 +106,7 @@ pub fn join(clan: Clan, replies: Returns) -> Edition {
     docket.ask(:perhaps_one_person, ids)
   }
 
+  var has_looked_ahead = false
   loop {
     invariant every ids in doubted {
       every id in ids { docket.held.has(id) or clan.rulings.has(id) }
@@ -113,6 +116,14 @@ pub fn join(clan: Clan, replies: Returns) -> Edition {
     report_cycles(edit docket, tree, everyone.filter(id => not tree.has(id)))
     if not is_up_to_date(tree, docket, everyone) { continue }
     if not check_birth_order(edit docket, tree) { continue }
+    if not has_looked_ahead {
+      has_looked_ahead = true
+      hidden = outlook.hidden_questions(docket, tree, keepers, everyone)
+      if not hidden.is_empty() {
+        docket.ask_hidden(hidden)
+        continue
+      }
+    }
 
     prove every id: Id { docket.entry(id) == tree.get(id) }
     edition = Edition { tree, keepers, docket }
@@ -283,33 +294,18 @@ fn check_confirmed(edit docket: Docket, keepers: Keepers, entry: Entry) -> Bool 
 }
 
 fn report_generation(edit docket: Docket, child: Entry, parent: Entry) {
-  // If the child stands as in the old edition, it's the parent's generation that was changed.
-  stands_as_before = docket.clan.baseline.get(child.id) is some(before)
-    and before.generation == child.generation
-    and before.listed_under() == parent.id
-  about: List<Id> = if stands_as_before { [parent.id, child.id] } else { [child.id] }
   cause = docket.find_cause([parent.id, child.id], version => {
     if version.id == parent.id { return child.generation - 1 == version.generation }
     version.listed_under() != parent.id or version.generation - 1 == parent.generation
   })
 
-  docket.report(:wrong_generation(child, parent), about, cause)
+  docket.report(:wrong_generation(child, parent), docket.miscounted(child, parent), cause)
 }
 
 fn report_cycles(edit docket: Docket, tree: Tree, left_out: [Id]) {
   claim docket.still_holds(old docket)
 
-  var links = List<(Id, Id)>()
-  for id in left_out {
-    entry = docket.entry(id) else continue
-    for parent in entry.parents() { links.push((id, parent)) }
-  }
-
-  own_parents = Set.of(links.filter(((id, parent)) => id == parent).map(link => link.0))
-  for group in graph.strongly_connected_components(left_out, links) {
-    if group.size == 1 and not own_parents.has(group[0]) { continue }
-
-    about = group.sorted()
+  for about in lineage.cycles(left_out, id => docket.entry(id)?.parents() else []) {
     cause = docket.find_cause(about, version => parent_to_come(version, tree, docket) is none)
     docket.report(:own_ancestor, about, cause)
   }

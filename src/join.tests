@@ -80,6 +80,58 @@ test "a new man who's in dispute, or awaits a word, hides no fault in his family
   expect edition.docket.questions[1].problem == problem and edition.is_old_edition()
 }
 
+// East returns x, a new son of e1, with this family. West differs on his name.
+fn with_disputed_x(family: [Entry], man: Entry = child("x", 4, "e1")) -> Edition {
+  joined(east: [man] + family, west: [Entry { ..man, name: "Other" }])
+}
+
+test "a hidden question goes to the father's branch, and the line below waits on it" {
+  edition = with_disputed_x([child("y", 9, "x"), child("a", 10, "y"), child("b", 5, "x", 2)])
+  expect edition.asked() == [["east", "west"], ["east"]]
+  expect ["x", "y", "a", "b"].map(id => edition.docket.held[id]) == [0, 1, 1, 0]
+}
+
+test "a fault in every account of a disputed man is asked about too" {
+  expect with_disputed_x([], child("x", 9, "e1")).subjects() == [["x"], ["x"]]
+  expect with_disputed_x([], child("x", 4, "s1")).docket.questions[1].problem
+    == :unconfirmed(["south"])
+  expect with_disputed_x([child("y", 5, "x")], child("x", 6, "y")).subjects() == [["x"], ["x", "y"]]
+}
+
+test "a disputed man is added to the question about others who have his place" {
+  expect with_disputed_x([child("y", 4, "e1"), child("z", 4, "e1")]).subjects()
+    == [["x"], ["x", "y", "z"]]
+}
+
+test "a son waits if one account of his father suits him, or if who must confirm him depends on it" {
+  (man, son) = (child("x", 4, "e1"), child("y", 5, "x"))
+  expect joined([man, son], [child("x", 3, "e", 3)]).asks_only(:disagreement, ["x"])
+  expect joined([man], [child("x", 4, "w1")], south: [son]).asks_only(:disagreement, ["x"])
+}
+
+test "the son of a miscounted man waits if he's counted from either generation" {
+  (generation, questions) = each((10, 1), (5, 1), (7, 2))
+  expect joined([child("x", 9, "e1"), child("y", generation, "x")]).docket.questions.size
+    == questions
+}
+
+test "he may be corrected to follow any account of his own father" {
+  (one, other) =
+    each((child("x", 4, "e1"), child("x", 3, "e", 3)), (child("x", 3, "e", 3), child("x", 4, "e1")))
+  expect joined([one, other, child("y", 9, "x"), child("z", 6, "y")]).subjects() == [["x"], ["y"]]
+}
+
+test "a forgotten son is asked about, whichever brother or new adoptive father is in dispute" {
+  (disputed, forgotten) = each(("e1", "e2"), ("e2", "e1"))
+  adopter = child("x", 4, "w1")
+  lowered = Entry { ..printed("e"), generation: 5, adopted_by: "x" }
+  son = Entry { ..printed(disputed), generation: 6 }
+  rival = Entry { ..each(son, adopter), name: "Other" }
+  family = [adopter, lowered, son]
+  edition = joined(family + [rival], family, family)
+  expect edition.subjects() == [[rival.id], ["e", forgotten]] and edition.docket.held["e"] == 1
+}
+
 test "a dispute doesn't hide a wrong generation, a clash or a cycle that it has no bearing on" {
   reordered = [child("e1", 3, "e", 3)]
   expect joined([printed("e1"), child("x", 9, "e1")], reordered).subjects() == [["e1"], ["x"]]
@@ -590,7 +642,9 @@ test "other people are joined as if the ruled entries were the old edition's" (s
     for question in plain.docket.questions {
       expect ruled.has_asked(question)
         or question.about.all(
-          id => ruled.docket.questions[ruled.docket.held[id]].problem is :struck_parent(_)
+          id => ruled.docket.questions.any(
+            each => each.problem is :struck_parent(_) and each.about == [id]
+          )
         )
     }
   }
@@ -660,12 +714,15 @@ test "a sound change is printed just when every branch that it concerns has retu
 }
 
 fn Edition.has_asked(self, wanted: Question) -> Bool {
-  @docket.questions.any(question => {
-    question.about == wanted.about and match wanted.problem {
-      :wrong_generation(_, _) => question.problem is :wrong_generation(_, _)
-      else => question.problem == wanted.problem
-    }
-  })
+  @docket.questions.any(question => is_like(question, wanted))
+}
+
+// A wrong generation carries whichever account of the parent it was found with.
+fn is_like(question: Question, wanted: Question) -> Bool {
+  question.about == wanted.about and match wanted.problem {
+    :wrong_generation(_, _) => question.problem is :wrong_generation(_, _)
+    else => question.problem == wanted.problem
+  }
 }
 
 // Whether one branch's change is printed when every branch returns what's new in `outcome`.
@@ -758,9 +815,18 @@ fn Edition.asks_about(self, fault: Fault) -> Bool {
 fn expect_nothing_hidden(chens: Clan, sent: Returns) {
   edition = join(chens, sent)
   held = Set.of(edition.docket.held.keys())
-  faults = endings.lasting_faults(chens, model.retyped(chens, sent), edition.docket.questions, held)
-    else return
+  returns = model.retyped(chens, sent)
+  faults = endings.lasting_faults(chens, returns, edition.docket.questions, held) else return
   expect faults.filter(fault => not edition.asks_about(fault)) == []
+
+  // A branch that's asked as the home of a parent is that in some ending.
+  all = endings.all_endings(chens, returns, held) else return
+  for question in edition.docket.questions {
+    parents = edition.docket.entries_in(question).flat_map(entry => entry.parents())
+    for home in question.parents_homes else continue {
+      expect all.any(ending => parents.any(id => endings.branch_of(chens, ending, id) == home))
+    }
+  }
 }
 
 test "a fault that no account of a held entry would mend is asked about at once" (seed: u64) {
@@ -799,16 +865,29 @@ test "a dispute over a new man's name leaves another question as it was" (seed: 
     for man in settled.tree.entries.filter(entry => not chens.old_edition.has(entry.id)) {
       edition = join(chens, trial.disputing(returns, man, Entry { ..man, name: "Rival" }))
       for question in settled.docket.questions {
-        same = edition.docket.questions.filter(
-          each => each.problem == question.problem and each.about == question.about
-        )
-        expect same is [asked]
-          and settled.addressees(question).all(branch => edition.addressees(asked).has(branch))
+        // An old entry that stands meanwhile may be one more in the same place.
+        same = edition.docket.questions.filter(each => {
+          about =
+            each.about.filter(id => question.about.has(id) or not edition.docket.is_waiting(id))
+          is_like(
+            if each.problem is :same_birth_order { Question { ..each, about } } else { each },
+            question,
+          )
+        })
+
+        [asked] = same else panic("it's asked once")
+
+        // One that wasn't hidden goes by the tree as it stands, which `expect_no_harm` checks.
+        if asked.parents_homes is none { continue }
+        expect settled.addressees(question).all(branch => edition.addressees(asked).has(branch))
       }
 
-      // Sound entries just wait.
+      // Sound entries just wait, and a hidden question goes to no more branches than it would have.
       if edition.docket.held.keys().all(id => not chens.old_edition.has(id)) {
         expect edition.docket.questions.size == settled.docket.questions.size + 1
+        if edition.docket.questions is [_, asked] and asked.parents_homes is not none {
+          expect [edition.addressees(asked)] == settled.asked()
+        }
       }
     }
   }

@@ -98,6 +98,11 @@ fn Keepers.home_given(self, homes: Map<Id, BranchId>, entry: Entry) -> BranchId?
   try homes.get(try entry.listed_under())
 }
 
+// The branch that this person would be in, if the parent that they're listed under were in `above`.
+pub fn Keepers.home_below(self, id: Str, above: BranchId?) -> BranchId? {
+  if @headed_by.get(id) is some(branch) { branch } else { above }
+}
+
 // A person's own branch, or for a shared ancestor, every branch that descends from them.
 pub fn Keepers.of(self, id: Str) -> List<BranchId> { @home_or_descendants(id, @home(id)) }
 
@@ -132,7 +137,8 @@ pub fn Keepers.needed_after(
   @needed_given(homes, entry, old_entry)
 }
 
-fn Keepers.needed_given(
+// The branches that would be needed if the entry's parents were in these branches.
+pub fn Keepers.needed_given(
   self,
   homes: Map<Id, BranchId>,
   entry: Entry,

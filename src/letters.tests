@@ -111,7 +111,7 @@ test "branches that return their old entries raise no question, and confirm thei
 test "a branch hears that its entries wait for another's answer, and isn't reminded of it" {
   var returns = Returns()
   returns["east"] = [Entry { ..printed("e2"), generation: 5, adopted_by: "x" }]
-  returns["west"] = [child("x", 9, "w1")]
+  returns["west"] = returns["east"] + [child("x", 9, "w1")]
   mail = prepare(sample.chens(), inbox_of(sample.chens(), returns, none), Moment.epoch())["east"]
   draft = mail.drafts.first_where(each => each.topic == :questions) else panic("there's a draft")
   expect not draft.text.contains("no open questions about your people")

@@ -1543,7 +1543,24 @@ test "a dispute over a new man's name doesn't keep his son's adoption from being
   expect answer == CommandResult { stdout }
 }
 
-test "nor does it hide another first son of his father" {
+test "so the son is printed if the dispute ends only at the close" {
+  with_share(() => {
+    (man, son) = (child("x", 4, "e1"), Entry { ..child("y", 4, "x"), adopted_by: "s1" })
+    reply("east", [man, son])
+    reply("west", [Entry { ..man, name: "Other" }])
+    reply("south", [printed("s")])
+    run = start_command(ten_days)
+    wait(24h * 4)
+    expect latest("south", "reminder").contains("The entry for Y [y] needs the word of south.")
+
+    reply("south", [son])
+    wait(24h * 6 - 1m)
+    reply("west", [man])
+    expect finish(run).contains("Y [y], generation 4, child 1 of X")
+  })
+}
+
+test "a dispute over a new man doesn't hide another first son of his father" {
   answer = status_with([
     saved("east", [yongan, Entry { ..yongan, id: "east-2", name: "陳永福" }]),
     saved("west", [yongping]),

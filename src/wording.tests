@@ -17,7 +17,7 @@ test "a dispute names what differs, and who says what" {
 }
 
 fn delay_of(east: [Entry]) -> (Text, Text) {
-  edition = joined(east, [child("x", 9, "w1")])
+  edition = joined(east, east + [child("x", 9, "w1")])
   [delayed] = edition.delays()["east"] else panic("east waits for one question")
   (delay(edition, delayed), delay_gist(edition, delayed))
 }

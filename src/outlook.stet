@@ -1,0 +1,261 @@
+// Finds the questions that others hide. The join checks each entry against the tree, where nothing
+// that's held is to be seen. Here each is checked against all that the tree could become, and a
+// fault is asked about if it's there whichever accounts are taken.
+import ./clan { BranchId }
+import ./docket { Docket, Finding, Problem, Question }
+import ./keepers { Keepers }
+import ./lineage
+import ./tree { Entry, Id, Tree }
+
+// The entries that a person could be printed with, starting with those that are returned, and the
+// branches that they could be in.
+data Prospect { entries: List<Entry>, homes: List<BranchId?> }
+
+type Outlook {
+  docket: read Docket,
+  tree: read Tree,
+  keepers: read Keepers,
+  prospects: Map<Id, Prospect> = Map(),  // Anyone else will stay as they are in the tree.
+  found: List<Finding> = [],
+  // The positions of the questions about each person, with those found after the docket's.
+  asked: Map<Id, List<Size>> = Map(),
+}
+
+// The tree has to be up to date with the docket.
+pub fn hidden_questions(
+  docket: Docket,
+  tree: Tree,
+  keepers: Keepers,
+  everyone: [Id],
+) -> List<Finding> {
+  if docket.held.is_empty() { return [] }
+
+  var outlook = Outlook { docket, tree, keepers }
+  for at, question in docket.questions {
+    for id in question.about { outlook.asked.get_or_insert(id, []).push(at) }
+  }
+
+  for id, _ in docket.held {
+    outlook.prospects[id] = Prospect { entries: docket.versions(id), homes: [keepers.home(id)] }
+  }
+
+  (clear, tangled) = lineage.parents_first(everyone, id => outlook.possible_parents(id))
+  outlook.check_cycles(tangled)
+  order = clear + tangled
+  for id in order { outlook.check_person(id) }
+  outlook.check_birth_order(order)
+  outlook.found
+}
+
+// ## What each person could become
+
+fn Outlook.entries(self, id: Id) -> [Entry] {
+  if @prospects.get(id) is some(prospect) { return prospect.entries }
+  at = @tree.positions.get(id) else return []
+  @tree.entries[at..at + 1]
+}
+
+// Someone who's in question may end with any account. Anyone else is taken as returned.
+fn Outlook.candidates(self, id: Id) -> [Entry] {
+  if @asked.has(id) { @entries(id) } else { @entries(id).first_items(1) }
+}
+
+fn Outlook.possible_parents(self, id: Id) -> List<Id> {
+  entries = @candidates(id)
+  if entries is [only] { return only.parents() }
+  entries.filter_map(entry => entry.parent).sorted()
+    + entries.filter_map(entry => entry.adopted_by).sorted()
+}
+
+fn Outlook.sure_parents(self, id: Id) -> List<Id> {
+  entries = @candidates(id)
+  first = entries.first() else return []
+  first.parents().filter(parent => entries.all(entry => entry.parents().has(parent))).sorted()
+}
+
+// Someone who's asked to correct their generation may well do so.
+fn Outlook.generations(self, id: Id) -> List<Int> {
+  var generations = @entries(id).map(entry => Int(entry.generation))
+  for problem in @problems(id) {
+    if problem is :wrong_generation(child, parent) and child.id == id {
+      generations.extend(@entries(parent.id).filter_map(above => above.generation.checked_add(1)))
+    }
+  }
+
+  generations
+}
+
+fn Outlook.homes(self, id: Id) -> List<BranchId?> {
+  if @prospects.get(id) is some(prospect) { prospect.homes } else { [@keepers.home(id)] }
+}
+
+fn Outlook.prospect(self, id: Id, take entries: List<Entry>) -> Prospect {
+  var homes = Set<BranchId?>()
+  for above in Set.of(entries.map(entry => entry.listed_under())) {
+    for home in if above is some(parent) { @homes(parent) } else { [none] } {
+      homes.add(@keepers.home_below(id, home))
+    }
+  }
+
+  Prospect { entries, homes: if homes.is_empty() { [none] } else { homes.keys() } }
+}
+
+// ## The questions
+
+fn Outlook.question(self, at: Size) -> read Question {
+  @docket.questions.get(at) else @found[at - @docket.questions.size].question
+}
+
+fn Outlook.problems(self, id: Id) -> List<Problem> {
+  if @asked.get(id) is some(positions) { positions.map(at => @question(at).problem) } else { [] }
+}
+
+fn Outlook.ask(edit self, problem: Problem, about: [Id]) {
+  var homes = Set<BranchId>()
+  for id in about {
+    versions = @docket.versions(id)
+    for parent in versions.flat_map(entry => entry.parents()) {
+      homes.extend(@homes(parent).filter_map(home => home))
+    }
+
+    @asked.get_or_insert(id, []).push(@docket.questions.size + @found.size)
+    @prospects[id] = @prospect(id, versions)
+  }
+
+  question = Question { problem, about, parents_homes: homes.keys().sorted() }
+  @found.push(Finding { question })
+}
+
+fn Outlook.check_cycles(edit self, tangled: [Id]) {
+  for group in lineage.cycles(tangled, id => @sure_parents(id)) {
+    if not group.any(id => @problems(id).has(:own_ancestor)) { @ask(:own_ancestor, group) }
+  }
+}
+
+// Works out a person's prospect from their parents', and asks about any fault in their own entry.
+fn Outlook.check_person(edit self, id: Id) {
+  is_held = @prospects.has(id)
+  if not is_held and not @possible_parents(id).any(parent => @prospects.has(parent)) { return }
+
+  // A change that some outcome would put in question may yet be withdrawn.
+  entries = copy @candidates(id)
+  is_sure = @asked.has(id) or entries.all(entry => @is_sure_to_pass(entry))
+  prospect = @prospect(id, if is_sure { entries } else { @entries(id) })
+  if is_held or prospect.homes != @homes(id) { @prospects[id] = prospect }
+
+  // A change that's waiting is judged as returned, even if the old entry is in another question.
+  @check_entries(id, if @docket.is_waiting(id) { entries[..1] } else { entries })
+}
+
+fn Outlook.is_sure_to_pass(self, entry: Entry) -> Bool {
+  if @misfit(entry) is not none or not @silences(entry).all(silent => silent.is_empty()) {
+    return false
+  }
+
+  above = entry.listed_under() else return true
+  @generations(above).all(generation => generation == entry.generation - 1)
+}
+
+// Asks about a fault that all of these entries have, unless the person has one to mend already.
+fn Outlook.check_entries(edit self, id: Id, entries: [Entry]) {
+  if entries.is_empty() or @problems(id).any(problem => problem.finds_fault_with(id)) { return }
+  if entries.any(entry => @misfit(entry) is none) { return @check_confirmed(id, entries) }
+
+  misfits = entries.filter_map(entry => @misfit(entry))
+  miscounts = misfits.filter_map(problem => {
+    :wrong_generation(child, parent) = problem else return none
+    (problem, @docket.miscounted(child, parent))
+  })
+
+  // If one of them stands as in the old edition, the parent is asked about too.
+  if miscounts.size == entries.size
+      and miscounts.max_by(each => each.1.size) is some((problem, about)) {
+    @ask(problem, about)
+  } else if misfits.all(other => other == misfits[0]) {
+    @ask(misfits[0], [id])
+  }
+}
+
+// Why an entry won't fit, whichever entries its parents have.
+fn Outlook.misfit(self, entry: Entry) -> Problem? {
+  parents = entry.parents()
+  if parents.first_where(id => @docket.clan.has_struck(id)) is some(id) {
+    return :struck_parent(id)
+  }
+
+  if parents.is_empty() and entry.id == @docket.clan.founder().id { return none }
+  if entry.parent is none { return :no_birth_parent }
+  if entry.parent == entry.adopted_by { return :adopted_by_birth_parent }
+  if parents.first_where(id => @entries(id).is_empty()) is some(id) { return :unknown_parent(id) }
+
+  above = try entry.listed_under()
+  if @generations(above).has(entry.generation - 1) { return none }
+  :wrong_generation(entry, @entries(above)[0])
+}
+
+fn Outlook.check_confirmed(edit self, id: Id, entries: [Entry]) {
+  var silent = @silences(entries[0])[0]
+  for problem in @problems(id) {
+    match problem {
+      :perhaps_one_person | :lost_adoption(_) => return  // These are asked in its place.
+      :unconfirmed(asked) => silent.retain(branch => not asked.has(branch))
+      else => {}
+    }
+  }
+
+  for entry in entries {
+    if silent.is_empty() { return }
+    for lacking in @silences(entry) { silent.retain(branch => lacking.has(branch)) }
+  }
+
+  if not silent.is_empty() { @ask(:unconfirmed(silent), [id]) }
+}
+
+// For each way that its parents could be placed, the branches whose word an entry would lack.
+fn Outlook.silences(self, entry: Entry) -> List<List<BranchId>> {
+  before = @docket.clan.baseline.get(entry.id)
+  if before == entry { return [[]] }
+
+  var placings: List<Map<Id, BranchId>> = [Map()]
+  for parent in entry.parents() {
+    placings = @homes(parent).flat_map(home => placings.map(earlier => {
+      var homes = copy earlier
+      if home is some(branch) { homes[parent] = branch }
+      homes
+    }))
+  }
+
+  witnesses = @docket.readings.witnesses(entry.id)
+  placings.map(
+    homes => @keepers.needed_given(homes, entry, before).filter(branch => not witnesses.has(branch))
+  )
+}
+
+fn Outlook.check_birth_order(edit self, order: [Id]) {
+  var places = Map<(Id, Int), List<Id>>()
+  for id in order {
+    entries = @entries(id)
+    first = entries.first() else continue
+    if entries.all(entry => entry.parent == first.parent and entry.order == first.order) {
+      places.get_or_insert((first.parent else continue, first.order), []).push(id)
+    }
+  }
+
+  for (parent, _), ids in places {
+    if ids.size > 1 and not @entries(parent).is_empty() { @check_place(ids.sorted()) }
+  }
+}
+
+// There's one question for each place, and none if it's shared only by ids that may be one person.
+fn Outlook.check_place(edit self, ids: [Id]) {
+  positions = ids.flat_map(id => @asked.get(id) else [])
+  for at, shared in positions.group_by(at => at) {
+    is_enough = @question(at).problem is :same_birth_order | :perhaps_one_person
+    if is_enough and shared.size == ids.size { return }
+  }
+
+  at = positions.first_where(at => @question(at).problem is :same_birth_order)
+    else return @ask(:same_birth_order, ids)
+  about = Set.of(@question(at).about + ids).keys().sorted()
+  @found.push(Finding { question: Question { problem: :same_birth_order, about }, replaces: at })
+}
