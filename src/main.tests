@@ -195,6 +195,21 @@ test "in the next edition, the id that a request offers replaces nobody" {
   })
 }
 
+test "a branch that has replied isn't told to start again when the cutoff moves" {
+  with_share(() => {
+    run = start_command(ten_days)
+    wait(1h)
+    reply("east", [child("x", 4, "e1")])
+    _ = finish(run)
+    expect topics("east") == "request old-entries proof"
+
+    expect finish(start_command(a_day_more)).contains("X [x]")
+    expect topics("east") == "request old-entries proof request proof"
+    request = latest("east", "request")
+    expect request.contains("it still stands") and not request.contains("comes with this letter")
+  })
+}
+
 test "an objection outlasts a damaged return and a restart" {
   with_share(() => {
     reply("east", [child("x", 4, "e1")])
