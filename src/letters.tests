@@ -223,3 +223,22 @@ test "a branch that counts up from the id in its request never comes to an old o
   expect every number in first..first + 30 { not ids.has("east-{number}") }
   expect first == 1 or ids.has("east-{first - 1}") or ids.has("east-0{first - 1}")
 }
+
+// Any request may reach a branch that has replied, or one that hasn't, so it has to suit both.
+test "every request says that a return stands, and no reply brings a new one" (seed: u64) {
+  drawn = each(trial.draw(seed), trial.draw_merged(seed))
+  at_first = prepare(drawn.clan, inbox_of(drawn.clan, Returns(), none), Moment.epoch())
+  for at, returns in drawn.rounds.last_items(2) {
+    flawed = drawn.clan.branches.get(at).map(branch => branch.id)
+    for branch, mail in prepare(drawn.clan, inbox_of(drawn.clan, returns, flawed), Moment.epoch()) {
+      request = mail.drafts.filter(draft => draft.topic == :request)
+      expect request == at_first[branch].drafts.filter(draft => draft.topic == :request)
+
+      words = request[0].text.replace("\n", " ")
+      expect words.contains("already sent a return, it still stands, and it's the one to change.")
+      expect words.contains(
+        "Only if you have sent none, start from the file of old entries in this folder."
+      )
+    }
+  }
+}
