@@ -80,6 +80,8 @@
 - An old edition that has a fault is refused at the start. Each branch's head has to be in it.
 - A return with an unknown field or a bad value is refused whole, and the branch is told why. It's
   reminded until it sends a good one, even if it deletes the bad one.
+- A new cutoff brings each branch the request again, without the old entries. Every request says that a
+  return already sent stands and is the one to change. A reply brings no new request.
 - A request suggests the number after the highest that the old edition has in that branch's form, such
   as east-7 or east-007, anywhere in the clan. Rulings and returns make no difference to it.
 - A branch gets proofs once it has sent a return, and a new one whenever its proof changes.

@@ -138,11 +138,14 @@ const no_return_yet = """
 
   """
 
+// It's sent again whenever it changes, as with a new cutoff, so it's the same after a reply as
+// before.
 fn request(clan: Clan, branch: Branch) -> Text {
   """
     Please send us your branch's family tree for the new edition, as return.json in this folder.
-    Start from the file of old entries that comes with this letter. Correct them, and add whoever is
-    missing. You may replace your return as often as you like, and that's how to answer a question.
+    If you have already sent a return, it still stands, and it's the one to change. Only if you have
+    sent none, start from the file of old entries in this folder. Correct the entries, and add whoever
+    is missing. You may replace your return as often as you like, and that's how to answer a question.
 
     - Keep each id from the old edition. Give the first new person the id "{first_new_id(clan, branch)}", and count up
       from there.
