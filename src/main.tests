@@ -271,6 +271,15 @@ test "a name that ends in a full-width space is sent back, and isn't printed as 
   })
 }
 
+test "a name with a zero-width space is sent back, and doesn't hide a namesake" {
+  with_demo_clan(() => {
+    reply("east", [yongning])
+    reply("west", [Entry { ..yongning_in_west, name: "陳永寧\u{200B}" }])
+    expect not finish(start_command(ten_days)).contains("[west-1]")
+    expect latest("west", "questions").contains("people[0] has the invisible character U+200B")
+  })
+}
+
 test "a run is refused if it can't start safely" {
   with_share(() => {
     first = start_command(ten_days)
@@ -1017,6 +1026,37 @@ test "the rulings are refused whole if one strikes a man of the old edition" {
     exit_code: 2,
     stderr: "clanbook: can't use rulings.json: P7 is in the old edition, and can't be struck out\n",
   }
+}
+
+fn on_name(name: Text, reason: Str) -> Text {
+  "\{\"entry\": {json.encode(Entry { ..yongning_in_west, name })}, \"reason\": \"{reason}\"}"
+}
+
+test "the rulings are refused if a name has an invisible character" {
+  answer = status_with([ruled([on_name("陳\u{200B}永寧", "The hall tablet has him.")])])
+  expect answer.exit_code == 2 and answer.stdout == ""
+  expect answer.stderr.contains("west-1") and answer.stderr.contains("U+200B")
+}
+
+test "a return that was saved with one still opens, and a variation selector is allowed" {
+  answer = status_with([
+    saved("south", [Entry { ..child("south-1", 4, "P9"), name: "陳永福\u{200B}" }]),
+    ruled([on_name("陳永寧\u{E0100}", "The hall tablet has this form.")]),
+  ])
+  stdout = """
+    east: no return yet
+    west: no return yet
+    south: 1 entry
+    north: no return yet
+    12 people, 0 questions open
+
+    ## Rulings
+
+    1. 陳永寧\u{E0100} [west-1], generation 4, child 1 of 陳文海 [P8]
+       Reason: The hall tablet has this form.
+
+    """
+  expect answer == CommandResult { stdout }
 }
 
 test "a rulings.json that's empty or can't be read isn't taken for a missing one" {
