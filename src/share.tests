@@ -1,4 +1,5 @@
 import ./clan { ClanFile }
+import ./rulebook { Rulebook }
 import ./sample { adopted_e2 }
 
 const spaces: List<Char> = List
@@ -29,4 +30,75 @@ test "no kind of space is taken at either end of a name or an id, in a return or
 test "a full-width space may stand inside a name" {
   spaced = Entry { ..adopted_e2(), name: "陳\u{3000}安" }
   expect found_in(json.encode(ReturnFile { people: [spaced] })) == :people([spaced])
+}
+
+// The ticket's ranges, with the code points around them and some variation selectors.
+const invisible: List<Int> =
+  [0xAD, 0xFEFF] + codes(0x200B, 0x200F) + codes(0x202A, 0x202E) + codes(0x2060, 0x2069)
+
+const allowed: List<Int> = [
+  0xAC, 0xAE, 0x2010, 0x206A, 0xFE00, 0xFE0F, 0xFEFC, 0xFF01, 0xE0100, 0xE01EF,
+]
+
+fn codes(first: Int, last: Int) -> List<Int> { List.filled_by(last - first + 1, at => first + at) }
+
+fn char_of(code: Int) -> Char { Char.of(u32(code)) else panic("it's a character") }
+
+// What's said of a return, an old edition and a ruling that have `changed` for one of e2's labels.
+fn refusals(label: Str, changed: Str) -> List<Text?> {
+  plain = json.encode(adopted_e2())
+  entry = plain.replace(json.encode(Text(label)), json.encode(Text(changed)))
+
+  sent = json.encode(ReturnFile { people: [sample.printed("e"), adopted_e2()] })
+  file = json.encode(ClanFile {
+    ..sample.file(),
+    people: sample.chens_with_adoption().old_edition.entries,
+  })
+
+  [
+    if found_in(sent.replace(plain, entry)) is :unreadable(why) { why } else { none },
+    clan_refusal(file.replace(plain, entry)),
+    ruling_refusal("\"entry\": {entry}"),
+  ]
+}
+
+fn clan_refusal(file: Str) -> Text? {
+  _ = clan.parse(file) catch e { return "{e}" }
+  none
+}
+
+fn ruling_refusal(fields: Str) -> Text? {
+  file = "\{\"rulings\": [\{{fields}, \"reason\": \"Seen.\"}]}"
+  Rulebook(sample.chens(), :contents(copy file.bytes)).refusal
+}
+
+test "an invisible character is refused anywhere in a name or an id, with its entry and its number" {
+  code = each(invisible)
+  (c, number) = (char_of(code), "U+{code.hex(4).upper_ascii()}")
+  for label in ["e2", "E2", "e", "w"] {
+    for changed in ["{c}{label}", "{label}{c}", "{label}{c}{label}", "{c}"] {
+      [some(of_return), some(of_clan), some(of_ruling)] =
+        refusals(label, changed) else panic("{number} got through")
+      expect [of_return, of_clan, of_ruling].all(why => why.contains(number))
+      expect of_return.starts_with("people[1] ") and not of_return.contains("{c}")
+      if label != "e2" {
+        expect of_clan.starts_with("e2 ") and of_ruling.contains("on e2")
+      }
+    }
+  }
+
+  for fields in [
+    "\"strike\": \"x{c}\"",
+    "\"merge\": \"x{c}y\", \"into\": \"y\"",
+    "\"merge\": \"x\", \"into\": \"{c}y\"",
+  ] {
+    expect ruling_refusal(fields) is some(why) and why.contains(number) and why.contains("ruling 1")
+  }
+
+  headless = json.encode(sample.file()).replace(`"head":"w"`, "\"head\":\"w{c}\"")
+  expect clan_refusal(headless) is some(why) and why.contains(number) and why.contains("west")
+}
+
+test "other characters are allowed, such as variation selectors" {
+  expect refusals("E2", "陳{char_of(each(allowed))}").all(why => why is none)
 }
