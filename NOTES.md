@@ -64,6 +64,9 @@
   its list of questions. It isn't reminded of it.
 - Both sides hear of a change that needs confirming, but only the silent side is reminded.
 - A person's name or id can't begin or end with a space of any kind, such as a full-width one.
+- A return that was saved with an invisible character is still joined and printed, until the branch
+  replaces it. An edition.json that has one is refused as the next old edition.
+- The title, a branch's name and a ruling's reason aren't checked for invisible characters.
 - Names have to match exactly, so a simplified and a traditional spelling are a dispute.
 - Ids with the same name, ignoring case, and a parent in common, by birth or by adoption, are
   questioned as one person, unless one return, or the old edition, lists them all. Every name and

@@ -51,6 +51,11 @@ Ids with the same name and a parent in common, by birth or by adoption, are ques
 unless one return or the old edition lists them all. A boy who's returned under two different names
 isn't spotted.
 
+A return, the old edition or the rulings are refused if a person's name or id has an invisible
+character: U+00AD, U+200B to U+200F, U+202A to U+202E, U+2060 to U+2069 or U+FEFF. The refusal names
+the entry and the character. Variation selectors are allowed. Other lookalikes aren't spotted, so two
+names or ids that only look the same count as different.
+
 It exits with 0 when the edition is written, even with questions open. 1 means that it's written,
 but with a gap, which standard error names:
 - A folder couldn't be read at the cutoff. Run it again.
@@ -207,6 +212,8 @@ in [src/model.tests](src/model.tests):
 
 In other ways:
 - The book's numbers, on generated trees.
+- That each invisible character is refused and named, in each field of each file.
+- That a request suits a branch that has replied, and that a reply brings no new one.
 - Which question a fault raises, the wording, the form of rulings.json and the status, on examples.
 - The whole command, on a simulated share and disk, with hung folders, refusals, lost calls and power
   cuts. The thorough run tries about half of its single faults.

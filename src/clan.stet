@@ -1,6 +1,7 @@
 // What the editors start from: the old edition, the branches to ask, and their own rulings.
 import graph
 import json { Json }
+import ./labels
 import ./rulings { Rulings }
 import ./tree { Entry, Id, Label, Misfit, Tree }
 
@@ -53,7 +54,14 @@ pub type Clan {
     }
   }
 
-pub fn parse(text: [u8]) -> Clan { Clan.of(json.decode_strict<ClanFile>(text)) }
+pub fn parse(text: [u8]) -> Clan {
+  Clan.of(json.decode_strict<ClanFile>(text) catch e {
+    culprit = labels.culprit(text, e, "people", labels.entry_fields)
+      else labels.culprit(text, e, "branches", ["head"])
+      else fail e
+    refuse("{culprit.id} has {culprit.blemish}")
+  })
+}
 
 // The old edition is what's printed wherever the returns fail, so it has to be free of faults.
 pub fn Clan.of(file: ClanFile) -> Clan {
@@ -62,6 +70,8 @@ pub fn Clan.of(file: ClanFile) -> Clan {
   for branch in file.branches {
     if not ids.add(branch.id) { refuse("two branches are called {branch.id}") }
     if not heads.add(branch.head) { refuse("{branch.head} is the head of two branches") }
+    if labels.invisible_in(branch.head) is some(blemish) { refuse("{branch.id} has {blemish}") }
+
     if not old_edition.has(branch.head) { refuse("{branch.head} is a head, but isn't listed") }
   }
 
@@ -144,9 +154,7 @@ fn plant(people: [Entry]) -> Tree {
   var by_id = Map<Text, Entry>(), links = List<(Text, Text)>()
   for entry in people {
     if by_id.has(entry.id) { refuse(describe(entry.id, :already_listed)) }
-    if entry.padded_label() is some(label) {
-      refuse("{entry.id} has a space at one end of \"{label}\"", [entry.id])
-    }
+    if labels.blemish_in(entry) is some(blemish) { refuse("{entry.id} has {blemish}", [entry.id]) }
 
     by_id[entry.id] = entry
     for parent in entry.parents() { links.push((entry.id, parent)) }

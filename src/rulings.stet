@@ -2,6 +2,7 @@
 import json { Json }
 import unicode
 import ./clan { refuse }
+import ./labels
 import ./tree { Entry, Id }
 
 // With no entry, the id is struck out. A merge strikes it out too, and says who it really is.
@@ -58,6 +59,10 @@ pub fn parse(text: [u8]) -> Rulings {
 }
 
 fn read_one(item: json.Node) -> (Id, Ruling) {
+  invisible = labels.invisible_in_json(item.at("entry"), labels.entry_fields)
+    else labels.invisible_in_json(item, ["strike", "merge", "into"])
+  if invisible is some(blemish) { refuse("it has {blemish}") }
+
   // The error's own text would hide the name of a misspelled field.
   written = item.decode_strict<Written>() catch e { refuse("\"{e.path}\": {e.reason}") }
   id = match (written.entry, written.strike, written.merge, written.into) {

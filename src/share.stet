@@ -5,6 +5,7 @@ import system
 import web
 import ./clan { BranchId }
 import ./correspondence { Letter }
+import ./labels
 import ./tree { Entry }
 
 pub type Share { api: web.Client }
@@ -36,10 +37,15 @@ pub fn Share.fetch_return(self, branch: BranchId) -> Found {
   if response.status != 200 { fail Unreachable { why: "status {response.status}" } }
 
   // It's read strictly, or a misspelled "adopted_by" would drop a relationship unnoticed.
-  file = json.decode_strict<ReturnFile>(response.body) catch e { return :unreadable("{e}") }
+  file = json.decode_strict<ReturnFile>(response.body) catch e {
+    culprit =
+      labels.culprit(response.body, e, "people", labels.entry_fields) else return :unreadable("{e}")
+    return :unreadable("people[{culprit.at}] has {culprit.blemish}")
+  }
+
   for at, entry in file.people {
-    if entry.padded_label() is some(label) {
-      return :unreadable("people[{at}] has a space at one end of \"{label}\"")
+    if labels.blemish_in(entry) is some(blemish) {
+      return :unreadable("people[{at}] has {blemish}")
     }
   }
 

@@ -1,7 +1,6 @@
 // The family tree. It grows from the founder downward, and refuses any entry that would break one
 // of its rules, so every Tree is fit to print.
 import json { Json }
-import unicode
 
 // An id, a name or a title. It goes into letters, where a line break could forge a line.
 pub type Label = Text where is_label(it), "has to be one line of text, with no space at either end"
@@ -36,13 +35,6 @@ pub fn Entry.parents(self) -> List<Id> {
   if @parent is some(parent) { parents.push(parent) }
   if @adopted_by is some(adopter) { parents.push(adopter) }
   parents
-}
-
-// A name or an id that begins or ends with any kind of space, such as a full-width one. Label only
-// rules out ASCII's, and has to go on reading what's been saved, so each file that comes in is
-// checked.
-pub fn Entry.padded_label(self) -> Label? {
-  try ([@id, @name] + @parents()).first_where(label => label != unicode.trim(label))
 }
 
 pub fn Entry.has_same_links(self, other: Entry) -> Bool {
