@@ -60,6 +60,7 @@ pub type Docket {
 }
   claim every _, question in @held { question < @questions.size }
   claim every id, _ in @held { not @clan.rulings.has(id) }
+  claim every id, _ in @causes { @held.has(id) }
   // Everyone whom the returns differ on is held, or has been ruled on.
   claim every id, said in @readings.by_person {
     agreed(said) is not none or @held.has(id) or @clan.rulings.has(id)
@@ -216,7 +217,7 @@ pub fn Docket.ask_hidden(edit self, found: [Finding]) {
   var moved = Set<Id>()
   for finding in found {
     at = finding.replaces else @questions.size
-    if at < @questions.size {
+    if finding.replaces is not none {
       @questions[at] = finding.question
     } else {
       @questions.push(finding.question)

@@ -61,11 +61,20 @@ pub fn Edition.addressees(self, question: Question) -> List<BranchId> {
   // Even an overruled entry can make a namesake, and only its branch can withdraw it.
   if question.problem is :perhaps_one_person { branches.extend(@listing_any(question.about)) }
   if question.problem is :lost_adoption(merged) {
-    branches.extend(@listing_any([merged]))
-    branches.extend(@docket.accounts(merged).flat_map(entry => @parents_branches(entry, question)))
+    branches.extend(@around_merged(merged, question))
   }
 
   branches.keys().sorted()
+}
+
+fn Edition.around_merged(self, id: Id, question: Question) -> List<BranchId> {
+  claim every said in @docket.readings.of(id) {
+    every branch: BranchId {
+      if said.branch == branch or @is_home_to_a_parent(branch, said.entry) { result.has(branch) }
+    }
+  }
+
+  @docket.readings.witnesses(id) + @parents_branches(@docket.accounts(id), question)
 }
 
 fn Edition.listing_any(self, ids: [Id]) -> List<BranchId> {
@@ -114,13 +123,21 @@ fn Edition.branches_around(self, id: Id, question: Question) -> List<BranchId> {
     if @has_a_stake(branch, id) { result.has(branch) }
   }
 
-  @docket.witnesses(id)
-    + @own_branches(id)
-    + @docket.versions(id).flat_map(entry => @parents_branches(entry, question))
+  @docket.witnesses(id) + @own_branches(id) + @parents_branches(@docket.versions(id), question)
+}
+
+fn Edition.parents_branches(self, entries: [Entry], question: Question) -> List<BranchId> {
+  claim every entry in entries {
+    every branch: BranchId {
+      if @is_home_to_a_parent(branch, entry) { result.has(branch) }
+    }
+  }
+
+  entries.flat_map(entry => @branches_above(entry, question))
 }
 
 // A question that was hidden says itself where a parent who's held out of the tree belongs.
-fn Edition.parents_branches(self, entry: Entry, question: Question) -> List<BranchId> {
+fn Edition.branches_above(self, entry: Entry, question: Question) -> List<BranchId> {
   claim every branch: BranchId {
     if @is_home_to_a_parent(branch, entry) { result.has(branch) }
   }

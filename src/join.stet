@@ -11,7 +11,7 @@ import ./docket { Docket }
 import ./edition { Edition }
 import ./keepers { Keepers, all_concerned_are_needed, home_is_right }
 import ./lineage
-import ./merges
+import ./merges { guards_adoptions, keeps_its_adoption }
 import ./namesakes { is_in_doubt }
 import ./outlook
 import ./readings { Returns, has_returned, lists }
@@ -61,11 +61,7 @@ pub fn join(clan: Clan, replies: Returns) -> Edition {
   // No merge drops a returned adoption without an open question or a ruling on the second id.
   claim every _, listed in replies {
     every said in listed {
-      if said.adopted_by is not none and clan.rulings.get(said.id)?.merged_into is some(second) {
-        result.docket.held.has(second)
-          or clan.rulings.has(second)
-          or has_the_adoption(result.tree.get(second), as_read(clan.rulings, said))
-      }
+      keeps_its_adoption(result.docket, result.tree, as_read(clan.rulings, said))
     }
   }
 
@@ -95,13 +91,15 @@ pub fn join(clan: Clan, replies: Returns) -> Edition {
   }
 
   var docket = Docket(clan, replies)
-  ask_about_merges(edit docket)
+  merges.ask_about_adoptions(edit docket)
   everyone = docket.everyone()
   doubted = namesakes.find(docket)
   for at, ids in doubted {
     invariant every done in doubted[..at] {
       every id in done { docket.held.has(id) or clan.rulings.has(id) }
     }
+
+    invariant guards_adoptions(docket)
 
     docket.ask(:perhaps_one_person, ids)
   }
@@ -111,6 +109,8 @@ pub fn join(clan: Clan, replies: Returns) -> Edition {
     invariant every ids in doubted {
       every id in ids { docket.held.has(id) or clan.rulings.has(id) }
     }
+
+    invariant guards_adoptions(docket)
 
     (tree, keepers) = grow(edit docket, clan, everyone)
     report_cycles(edit docket, tree, everyone.filter(id => not tree.has(id)))
@@ -126,6 +126,14 @@ pub fn join(clan: Clan, replies: Returns) -> Edition {
     }
 
     prove every id: Id { docket.entry(id) == tree.get(id) }
+    prove every branch, listed in replies {
+      every said in listed {
+        keeps_its_adoption(docket, tree, as_read(clan.rulings, said))
+      }
+    } by {
+      merges.no_adoption_is_dropped(docket, tree, branch, as_read(clan.rulings, said))
+    }
+
     edition = Edition { tree, keepers, docket }
     prove every printed in edition.tree.entries {
       is_backed(clan, replies, edition.tree, printed)
@@ -145,12 +153,6 @@ spec fn follows_merges(clan: Clan, said: Entry, printed: Entry) -> Bool {
         and (said.adopted_by != first or printed.adopted_by == second)
     }
   }
-}
-
-spec fn has_the_adoption(printed: Entry?, said: Entry) -> Bool {
-  printed is some(entry)
-    and entry.adopted_by == said.adopted_by
-    and (said.parent is none or entry.parent == said.parent)
 }
 
 // Nothing is made up, and silence settles nothing. An entry that isn't ruled or the old edition's
@@ -183,12 +185,6 @@ spec fn is_truly_marked(clan: Clan, replies: Returns, edition: Edition, printed:
   }
 
   any _, listed in replies { lists(listed, clan.rulings, printed) }
-}
-
-fn ask_about_merges(edit docket: Docket) {
-  for (first, second) in merges.losing_an_adoption(docket) {
-    docket.ask(:lost_adoption(first), [second])
-  }
 }
 
 fn is_up_to_date(tree: Tree, docket: Docket, everyone: [Id]) -> Bool {
