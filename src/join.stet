@@ -201,6 +201,7 @@ fn grow(edit docket: Docket, clan: Clan, everyone: [Id]) -> (Tree, Keepers) {
   var tree = Tree.new(), keepers = Keepers(clan)
   var ready = everyone.reversed(), waiting_for = Map<Id, List<Id>>()
   while ready.pop() is some(id) {
+    // Each entry that's added is on record and confirmed, and later ones don't change that.
     invariant every entry in tree.entries { docket.is_on_record(entry) }
     invariant every entry in tree.entries { is_confirmed(docket, keepers, entry) }
     invariant keepers.are_for(clan) and keepers.have_placed(tree, tree.entries.size)

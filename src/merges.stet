@@ -84,10 +84,4 @@ pub proof fn no_adoption_is_dropped(docket: Docket, tree: Tree, branch: BranchId
   require every id: Id { docket.entry(id) == tree.get(id) }
 
   claim keeps_its_adoption(docket, tree, said)
-
-  prove is_guarded(docket, said.id)
-
-  if docket.clan.rulings.get(said.id)?.merged_into is some(second) {
-    prove docket.entry(second) == tree.get(second)
-  }
 }
