@@ -43,7 +43,8 @@ pub fn lasting_faults(
     endings = try all_endings(clan, returns, in_question.union(shaky), corrections)
     faults = endings.map(ending => faults_in(clan, returns, ending))
     more = faults
-      .flat_map(found => found.filter_map(fault => owner(fault)))
+      .flat_map(found => found.filter(fault => fault is not :same_place(_, _)))
+      .flat_map(fault => people_in(fault))
       .filter(id => held.has(id) and not in_question.has(id) and not shaky.has(id))
     if not more.is_empty() {
       shaky.extend(more)
@@ -53,15 +54,16 @@ pub fn lasting_faults(
     // Giving up a change that's only waiting is no way to mend its own fault.
     return faults[0].filter(fault => every at in 0..endings.size {
       faults[at].has(fault)
-        or (owner(fault) is some(id) and shaky.has(id) and endings[at][id] != endings[0][id])
+        or people_in(fault).any(id => shaky.has(id) and endings[at][id] != endings[0][id])
     })
   }
 }
 
-fn owner(fault: Fault) -> Id? {
+fn people_in(fault: Fault) -> List<Id> {
   match fault {
-    :misfit(id, _) | :needs_word(id, _) => id
-    else => none
+    :misfit(id, _) | :needs_word(id, _) => [id]
+    :same_place(one, other) => [one, other]
+    :cycle(ids) => ids
   }
 }
 
@@ -72,8 +74,9 @@ pub fn all_endings(
   open: Set<Id>,
   more: [Entry] = [],
 ) -> List<Ending>? {
-  entries =
-    model.not_ruled_on(clan, returns).values().flat_map(listed => listed) + clan.baseline.entries
+  entries = model.not_ruled_on(clan, returns).values().flat_map(listed => listed)
+    + clan.baseline.entries
+    + more
   var endings: List<Ending> = [Ending()]
   for id, accounts in Set.of(entries).keys().group_by(entry => entry.id) {
     if not open.has(id) or accounts.size == 1 {
@@ -99,9 +102,7 @@ fn faults_in(clan: Clan, returns: Returns, ending: Ending) -> List<Fault> {
   for id, entry in ending {
     if above[id].has(id) {
       faults.push(:cycle(above[id].filter(other => above.get(other)?.has(id) == true).sorted()))
-    }
-
-    if misfit(clan, ending, entry) is some(why) {
+    } else if misfit(clan, ending, entry) is some(why) {
       faults.push(:misfit(id, why))
     } else {
       for branch in concerned(clan, ending, entry) {

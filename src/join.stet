@@ -206,6 +206,9 @@ fn grow(edit docket: Docket, clan: Clan, everyone: [Id]) -> (Tree, Keepers) {
     invariant every entry in tree.entries { is_confirmed(docket, keepers, entry) }
     invariant keepers.are_for(clan) and keepers.have_placed(tree, tree.entries.size)
 
+    // Nobody is released while the tree grows.
+    invariant docket.still_holds(old docket)
+
     if docket.entry(id) is some(entry) {
       if parent_to_come(entry, tree, docket) is some(parent) {
         waiting_for.get_or_insert(parent, []).push(id)

@@ -121,6 +121,19 @@ test "he may be corrected to follow any account of his own father" {
   expect joined([one, other, child("y", 9, "x"), child("z", 6, "y")]).subjects() == [["x"], ["y"]]
 }
 
+test "a change that's waiting, and may yet be questioned, is asked about if it takes another's place" {
+  moved = Entry { ..child("e2", 10, "e"), adopted_by: "x" }
+  expect joined([child("x", 9, "e1"), moved]).subjects() == [["x"], ["e1", "e2"]]
+}
+
+test "a cycle doesn't hide that someone below it needs their branch's word" {
+  line = [child("a", 4, "e1"), child("b", 5, "a"), child("c", 6, "b")]
+  looped = Entry { ..printed("e"), generation: 7, adopted_by: "c" }
+  edition = joined(east: line + [looped], west: [child("x", 6, "b", 2)])
+  expect edition.subjects() == [["a", "b", "c", "e", "e1"], ["x"]]
+  expect edition.docket.questions[1].problem == :unconfirmed(["east"])
+}
+
 test "a forgotten son is asked about, whichever brother or new adoptive father is in dispute" {
   (disputed, forgotten) = each(("e1", "e2"), ("e2", "e1"))
   adopter = child("x", 4, "w1")

@@ -40,6 +40,7 @@ pub fn hidden_questions(
   }
 
   (clear, tangled) = lineage.parents_first(everyone, id => outlook.possible_parents(id))
+  outlook.place(tangled)
   outlook.check_cycles(tangled)
   order = clear + tangled
   for id in order { outlook.check_person(id) }
@@ -98,6 +99,16 @@ fn Outlook.prospect(self, id: Id, take entries: List<Entry>) -> Prospect {
   }
 
   Prospect { entries, homes: if homes.is_empty() { [none] } else { homes.keys() } }
+}
+
+// Nobody on a cycle comes after both parents, so their branches are worked out from the heads down.
+fn Outlook.place(edit self, tangled: [Id]) {
+  (order, _) = lineage.parents_first(tangled, id => {
+    is_head = @keepers.home_below(id, none) is not none
+    if is_head { [] } else { @candidates(id).filter_map(entry => entry.listed_under()) }
+  })
+
+  for id in order { @prospects[id] = @prospect(id, @entries(id)) }
 }
 
 // ## The questions
@@ -234,7 +245,7 @@ fn Outlook.silences(self, entry: Entry) -> List<List<BranchId>> {
 fn Outlook.check_birth_order(edit self, order: [Id]) {
   var places = Map<(Id, Int), List<Id>>()
   for id in order {
-    entries = @entries(id)
+    entries = @candidates(id)
     first = entries.first() else continue
     if entries.all(entry => entry.parent == first.parent and entry.order == first.order) {
       places.get_or_insert((first.parent else continue, first.order), []).push(id)
