@@ -1,7 +1,8 @@
 #!/usr/bin/env python3
 # Runs the built program on 60 branches and 120,000 people, half of them new. The returns are there
 # from the start, so the book doesn't depend on this machine's speed. Then the editors rule on
-# 60,000 of them, ask for the status and print the book again. Last, they merge 59,000 duplicate ids.
+# 60,000 of them, ask for the status and print the book again. Then they merge 59,000 duplicate ids.
+# Last, every new man is disputed, and a slip at the end of each return has to be asked about too.
 import json
 import os
 import pathlib
@@ -101,3 +102,15 @@ assert f"\n{len(expected):,} people, 1 question open\n" in status and status.cou
 
 share.run(os.environ["PROGRAM"], "clan.json", "work", 0)
 assert pathlib.Path("work/edition.json").read_text("utf-8") == first_edition
+
+# Each branch gives two names for each of its new people, and miscounts a son of the last.
+pathlib.Path("work/rulings.json").unlink()
+for n, tree in enumerate(trees):
+    new = tree[SIZE // 2:-1]
+    slip = {**child(f"slip-{n}", new[-1]), "generation": 9999}
+    people = new + [{**entry, "name": entry["name"] + "公"} for entry in new] + [slip]
+    pathlib.Path(f"work/returns/b{n}.json").write_text(json.dumps({"people": people}))
+
+status = subprocess.check_output([os.environ["PROGRAM"], "clan.json", "work", "--status"]).decode()
+assert f" people, {BRANCHES * SIZE // 2:,} questions open\n" in status
+assert status.count(" is in generation 9999, but ") == BRANCHES
