@@ -134,6 +134,8 @@ merged id counts as struck.
 - A ruled entry is in the tree as given, counts as ruled and is never held. A struck id isn't there.
 - Every child that a return gives to a merged id, by birth or by adoption, is in the tree as that child
   of the second id, unless they're held or ruled on. Nothing else in an entry is read differently.
+- An adoption that a return gives to a merged id is in the tree under the second id, with the same
+  parents, unless the second id is held or ruled on.
 - Nothing is made up. Each entry is the old edition's, is ruled, or is in a return.
 - Silence settles nothing. Unless it's ruled, a new or changed entry has been returned, exactly, by
   every branch that it concerns, as [src/concern.stet](src/concern.stet) defines that.
@@ -153,7 +155,7 @@ the questions, and until its birth order is clear. And the program stops if sort
 or the rulings has lost anyone.
 
 It's only tested that the join ends, that it accepts a good change, that each fault raises a question,
-and that a held person waits on the right one.
+that no question hides another, and that a held person waits on the right one.
 
 **The rulings and the status.**
 - Rulings that are refused leave the last good ones in force, and no rulings alter the old edition
@@ -169,8 +171,9 @@ and that a held person waits on the right one.
 - Once a question is raised, it's addressed to each branch whose word it asks for, and each that lists
   someone in it. It's also addressed to the branches of those people, and of every parent that any
   account gives them. For a ruled person only the ruled entry counts, except that a question about
-  namesakes also goes to each branch that lists them. Finding the branch of someone who's held out of
-  the tree is only tested. So is putting the question in those branches' letters.
+  namesakes also goes to each branch that lists them. One about a merge also goes to each branch that
+  lists the first id, or has a parent that a return gives it. Finding the branch of someone who's held
+  out of the tree is only tested. So is putting the question in those branches' letters.
 - A branch's proof withholds every row about someone who's held, and no other row. Leaving out the
   people below them, and their names from other rows, is only tested.
 - Once a return is found to be damaged or deleted, the branch's last good one is still the one that's
@@ -220,5 +223,5 @@ In other ways:
 - The whole command, on a share that refuses drawn kinds of letter, with drawn statuses. What
   it reports as undelivered is compared with what the share saw.
 - That a merge alters no saved return, and that removing it brings the same book back, on a whole run.
-- The built program, on the demo and on 60 branches with 120,000 people, with 60,000 rulings and with
-  59,000 merges.
+- The built program, on the demo and on 60 branches with 120,000 people, with 60,000 rulings, with
+  59,000 merges and with 59,940 disputes.
