@@ -56,8 +56,9 @@
 - That includes a fault in every account of the held person himself, though his entry is asked about
   for one fault at a time, and a faulty one isn't sent round to be confirmed. A branch is asked for its
   word only if it's needed under every account.
-- A change that's only waiting is taken as returned. Its old entry can mend a fault in those below it
-  only if some account of those above would put the change in question too.
+- The old entry doesn't mend a fault in a change that nobody disputes. If the change is only waiting,
+  the old entry mends a fault in those below it only if some account of those above would put the
+  change in question too.
 - Someone whose generation is questioned may also have the one that's due.
 - A question that a held entry would have hidden comes after the others. It goes to the branches that
   its people's parents would be in, and not to all who list a held parent.

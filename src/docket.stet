@@ -168,9 +168,6 @@ pub fn Docket.is_changed(self, id: Str) -> Bool {
   entry != before
 }
 
-// Whether this person's change was held back for someone else's sake.
-pub fn Docket.is_waiting(self, id: Str) -> Bool { @causes.has(id) }
-
 // For a question's position, those who are held back with it, though it isn't about them.
 pub fn Docket.waiting(self) -> Map<Size, List<Id>> {
   ids = @held.keys().filter(id => not @questions[@held[id]].about.has(id))

@@ -134,6 +134,15 @@ test "a cycle doesn't hide that someone below it needs their branch's word" {
   expect edition.docket.questions[1].problem == :unconfirmed(["east"])
 }
 
+test "a change that awaits a word is also asked about if it won't fit its father's waiting move" {
+  lowered = Entry { ..printed("w"), generation: 5, adopted_by: "x" }
+  family = [child("x", 4, "e1"), lowered, child("w1", 6, "w")]
+  rival = Entry { ..family[0], name: "Other" }
+  edition = joined(family + [rival], family + [child("s1", 3, "w", 2)], family)
+  expect edition.docket.questions.map(question => question.problem)
+    == [:disagreement, :unconfirmed(["south"]), :wrong_generation(child("s1", 3, "w", 2), lowered)]
+}
+
 test "a forgotten son is asked about, whichever brother or new adoptive father is in dispute" {
   (disputed, forgotten) = each(("e1", "e2"), ("e2", "e1"))
   adopter = child("x", 4, "w1")
@@ -880,8 +889,7 @@ test "a dispute over a new man's name leaves another question as it was" (seed: 
       for question in settled.docket.questions {
         // An old entry that stands meanwhile may be one more in the same place.
         same = edition.docket.questions.filter(each => {
-          about =
-            each.about.filter(id => question.about.has(id) or not edition.docket.is_waiting(id))
+          about = each.about.filter(id => question.about.has(id) or not chens.old_edition.has(id))
           is_like(
             if each.problem is :same_birth_order { Question { ..each, about } } else { each },
             question,

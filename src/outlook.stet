@@ -5,6 +5,7 @@ import ./clan { BranchId }
 import ./docket { Docket, Finding, Problem, Question }
 import ./keepers { Keepers }
 import ./lineage
+import ./readings { agreed }
 import ./tree { Entry, Id, Tree }
 
 // The entries that a person could be printed with, starting with those that are returned, and the
@@ -154,8 +155,9 @@ fn Outlook.check_person(edit self, id: Id) {
   prospect = @prospect(id, if is_sure { entries } else { @entries(id) })
   if is_held or prospect.homes != @homes(id) { @prospects[id] = prospect }
 
-  // A change that's waiting is judged as returned, even if the old entry is in another question.
-  @check_entries(id, if @docket.is_waiting(id) { entries[..1] } else { entries })
+  // Unless it's disputed, a change has to answer for its own faults, though the old entry has none.
+  is_agreed = agreed(@docket.readings.of(id)) is not none
+  @check_entries(id, if is_agreed { entries.first_items(1) } else { entries })
 }
 
 fn Outlook.is_sure_to_pass(self, entry: Entry) -> Bool {
