@@ -1,11 +1,5 @@
 # Notes
 
-## Open questions about the spec
-- **Does the old entry count as an account of a disputed man, if no branch returns it?** It does, since
-  they may both withdraw. So if two houses move P6 down a generation, differ on his own name and forget
-  his son, the son is asked about only once they agree. Likewise, only one forgotten son is asked about
-  at a time, since that question puts the father's move in doubt.
-
 ## Rules that must always hold
 1. A person adopted between branches is one person, with both relationships kept. Two ids that are
    questioned as one person are never both printed, unless each is ruled or was in the old edition.
@@ -52,7 +46,12 @@
   those whom its head is listed under in the old edition.
 - An entry is held back whole, even if only the name is in dispute. So is everyone that a question is
   about, unless they're ruled. A change whose fault would be mended by some account of a held entry
-  waits with that entry, and raises no question of its own. Any other fault is asked about at once.
+  waits with that entry, and raises no question of its own, except that a branch may be asked
+  needlessly to confirm the new son or grandson of a man whose move is held. Any other fault is asked
+  about at once.
+- The old entry counts as an account of a disputed man, even if no branch returns it. So if two houses
+  move a man down a generation, differ on his name and forget his son, the son is asked about only
+  once they agree. Of several forgotten sons, one is asked about at a time.
 - That includes a fault in every account of the held person himself, though his entry is asked about
   for one fault at a time, and a faulty one isn't sent round to be confirmed. A branch is asked for its
   word only if it's needed under every account.
@@ -114,8 +113,8 @@
 ### Rulings
 - Wherever a rule above judges a change against the old edition, that's the old edition with the ruled
   entries put in. The old entries that are sent to the branches have no rulings in them.
-- A proof leaves out a ruled person who's listed below someone held, with the rest of that line. The
-  book always has them.
+- A proof leaves out everyone below a held person in the same section, even if they're ruled. It does
+  print a branch's section below a held shared ancestor, ruled people included.
 - What a return says of a ruled or struck id counts only for spotting namesakes. So listing a ruled
   person gets a branch asked about their namesakes, and about nothing else.
 - For namesakes, a ruled id has the names and parents of its ruled entry, its old one and every
@@ -123,7 +122,8 @@
 - A child of a struck id, by birth or by adoption, is questioned.
 - A branch is told of a ruling only while its return has an entry that the ruling overrules.
 - The editors may strike an id that nobody lists. A reason may have several lines.
-- A rulings.json that's empty or can't be read is refused. Only a missing one means no rulings.
+- A rulings.json that's empty or can't be read is refused. A missing one means no rulings, and so does
+  a link to a lost file.
 - A refusal during a run is logged once, and again only if the fault changes, or is mended and comes
   back. The last good rulings aren't saved, so a restart with refused ones exits with 2.
 
