@@ -176,6 +176,18 @@ test "a branch that lists a merged id is told, and told again if the second id c
   expect now != mail["east"].digest_of_questions()
 }
 
+// An edition in progress has digests like these saved. If one changed, its letter would go again.
+fn saved_digest(chens: Clan, branch: BranchId) -> Text {
+  mail_under(chens)[branch].digest_of_questions()
+}
+
+test saved_digest {
+  sample.chens(), "west"                                      => "503c539b88e5590e"
+  sample.chens_ruling([printed("e1")]), "west"                => "d8941b1306a2a867"
+  sample.chens_ruling([printed("e1")], struck: ["x"]), "east" => "46438ebe6e506a67"
+  sample.chens_merging("x", "e2", [printed("e1")]), "east"    => "b46dd6f0d8f3583b"
+}
+
 test "the old entries that a branch is sent have no rulings in them" {
   ruled = sample.chens_ruling([Entry { ..printed("root"), name: "Other" }, sample.adopted_e2()])
   for branch, mail in mail_under(ruled) {

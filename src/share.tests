@@ -102,3 +102,31 @@ test "an invisible character is refused anywhere in a name or an id, with its en
 test "other characters are allowed, such as variation selectors" {
   expect refusals("E2", "陳{char_of(each(allowed))}").all(why => why is none)
 }
+
+// The words matter, since a branch is told again whenever those about its return change.
+test "each file has its own words for each kind of bad name" {
+  (name, of_return, of_clan, of_ruling) = each(
+    ("E\u{200B}2", "people[1] has", "e2 has", "ruling 1, on e2: it has"),
+    ("E\u{200E}2", "people[1] has", "e2 has", "ruling 1, on e2: it has"),
+    ("E2\u{3000}", "people[1] has", "e2 has", "with the ruling on e2 put in, e2 has"),
+    ("E2 ", `"people[1].name":`, `"people[5].name":`, `ruling 1, on e2: "rulings[0].entry.name":`),
+  )
+  why = match name {
+    "E\u{200B}2" => `the invisible character U+200B in "E<U+200B>2"`
+    "E\u{200E}2" => `the invisible character U+200E in "E<U+200E>2"`
+    "E2\u{3000}" => "a space at one end of \"E2\u{3000}\""
+    else => "has to be one line of text, with no space at either end"
+  }
+
+  expect refusals("E2", name).map(said => said else "taken")
+    == ["{of_return} {why}", "{of_clan} {why}", "can't use rulings.json: {of_ruling} {why}"]
+}
+
+test "a return that can't be decoded is sent back for its first invisible character" {
+  sent = json.encode(ReturnFile { people: ["e", "e1", "e2"].map(id => sample.printed(id)) })
+    .replace(`"E"`, "\"E\u{3000}\"")
+    .replace(`"E1"`, "\"E\u{200B}1\"")
+    .replace(`"E2"`, "\"E\u{200E}2\"")
+  expect found_in(sent)
+    == :unreadable(`people[1] has the invisible character U+200B in "E<U+200B>1"`)
+}
