@@ -230,15 +230,6 @@ pub fn Docket.ask_hidden(edit self, found: [Finding]) {
   for id, cause in @causes { @held[id] = @held[cause] }
 }
 
-// Whom to ask about a child who isn't one generation after this parent. If the child stands as in
-// the old edition, it's the parent's generation that was changed.
-pub fn Docket.miscounted(self, child: Entry, parent: Entry) -> List<Id> {
-  stands_as_before = @clan.baseline.get(child.id) is some(before)
-    and before.generation == child.generation
-    and before.listed_under() == parent.id
-  if stands_as_before { [parent.id, child.id] } else { [child.id] }
-}
-
 // The first of these people who is held, and has a version that would mend a fault.
 pub fn Docket.find_cause(self, suspects: [Id], would_mend: fn(Entry) -> Bool) -> Id? {
   try suspects.first_where(id => @held.has(id) and @versions(id).any(would_mend))

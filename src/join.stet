@@ -9,6 +9,7 @@ import ./clan { BranchId, Clan }
 import ./concern { branch_of, concerns }
 import ./docket { Docket }
 import ./edition { Edition }
+import ./faults
 import ./keepers { Keepers, all_concerned_are_needed, home_is_right }
 import ./lineage
 import ./merges { guards_adoptions, keeps_its_adoption }
@@ -16,7 +17,7 @@ import ./namesakes { is_in_doubt }
 import ./outlook
 import ./readings { Returns, has_returned, lists }
 import ./rulings { as_read }
-import ./tree { Entry, Id, Misfit, Tree }
+import ./tree { Entry, Id, Tree }
 
 pub fn join(clan: Clan, replies: Returns) -> Edition {
   // Nobody in the old edition is lost.
@@ -252,26 +253,22 @@ fn parent_to_come(entry: Entry, tree: Tree, docket: Docket) -> Id? {
 
 // Returns true if the entry fits into the tree, and otherwise reports why it doesn't.
 fn check_fit(edit docket: Docket, clan: Clan, tree: Tree, entry: Entry) -> Bool {
-  if entry.parents().first_where(id => clan.has_struck(id)) is some(parent) {
-    docket.ask(:struck_parent(parent), [entry.id])
-    return false
+  misfit = faults.misfit(clan, tree, entry) else return true
+  cause: Id? = match misfit {
+    :unknown_parent(parent) => docket.find_cause([parent], _ => true)
+    :wrong_generation(child, parent) => cause_of_miscount(docket, child, parent)
+    else => none
   }
 
-  // An empty tree would take anyone as its founder.
-  is_rival_founder = entry.parent is none and entry.id != clan.founder().id
-  misfit: Misfit? = if is_rival_founder { :no_birth_parent } else { tree.misfit(entry) }
-  match misfit else return true {
-    :already_listed => panic("each person is added once")
-    :no_birth_parent => docket.ask(:no_birth_parent, [entry.id])
-    :adopted_by_birth_parent => docket.ask(:adopted_by_birth_parent, [entry.id])
-    :parent_missing(parent) => {
-      cause = docket.find_cause([parent], _ => true)
-      docket.report(:unknown_parent(parent), [entry.id], cause)
-    }
-    :wrong_generation(under) => report_generation(edit docket, entry, tree.entry(under))
-  }
-
+  docket.report(misfit, faults.people_in(clan, entry.id, misfit), cause)
   false
+}
+
+fn cause_of_miscount(docket: Docket, child: Entry, parent: Entry) -> Id? {
+  docket.find_cause([parent.id, child.id], version => {
+    if version.id == parent.id { return child.generation - 1 == version.generation }
+    version.listed_under() != parent.id or version.generation - 1 == parent.generation
+  })
 }
 
 // Returns true if every branch that a change concerns has returned it, and otherwise asks them to.
@@ -291,15 +288,6 @@ fn check_confirmed(edit docket: Docket, keepers: Keepers, entry: Entry) -> Bool 
 
   docket.report(:unconfirmed(silent), [entry.id], cause)
   false
-}
-
-fn report_generation(edit docket: Docket, child: Entry, parent: Entry) {
-  cause = docket.find_cause([parent.id, child.id], version => {
-    if version.id == parent.id { return child.generation - 1 == version.generation }
-    version.listed_under() != parent.id or version.generation - 1 == parent.generation
-  })
-
-  docket.report(:wrong_generation(child, parent), docket.miscounted(child, parent), cause)
 }
 
 fn report_cycles(edit docket: Docket, tree: Tree, left_out: [Id]) {

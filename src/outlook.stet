@@ -3,10 +3,11 @@
 // fault is asked about if it's there whichever accounts are taken.
 import ./clan { BranchId }
 import ./docket { Docket, Finding, Problem, Question }
+import ./faults
 import ./keepers { Keepers }
 import ./lineage
 import ./readings { agreed }
-import ./tree { Entry, Id, Tree }
+import ./tree { Entry, Family, Id, Tree }
 
 // The entries that a person could be printed with, starting with those that are returned, and the
 // branches that they could be in.
@@ -51,7 +52,7 @@ pub fn hidden_questions(
 
 // ## What each person could become
 
-fn Outlook.entries(self, id: Id) -> [Entry] {
+fn Outlook.entries(self, id: Str) -> [Entry] {
   if @prospects.get(id) is some(prospect) { return prospect.entries }
   at = @tree.positions.get(id) else return []
   @tree.entries[at..at + 1]
@@ -76,7 +77,7 @@ fn Outlook.sure_parents(self, id: Id) -> List<Id> {
 }
 
 // Someone who's asked to correct their generation may well do so.
-fn Outlook.generations(self, id: Id) -> List<Int> {
+fn Outlook.generations(self, id: Str) -> List<Int> {
   var generations = @entries(id).map(entry => Int(entry.generation))
   for problem in @problems(id) {
     if problem is :wrong_generation(child, parent) and child.id == id {
@@ -85,6 +86,11 @@ fn Outlook.generations(self, id: Id) -> List<Int> {
   }
 
   generations
+}
+
+Outlook is Family {
+  fn first_account(self, id: Str) -> read Entry? { @entries(id).first() }
+  fn may_be_in(self, id: Str, generation: Int) -> Bool { @generations(id).has(generation) }
 }
 
 fn Outlook.homes(self, id: Id) -> List<BranchId?> {
@@ -118,7 +124,7 @@ fn Outlook.question(self, at: Size) -> read Question {
   @docket.questions.get(at) else @found[at - @docket.questions.size].question
 }
 
-fn Outlook.problems(self, id: Id) -> List<Problem> {
+fn Outlook.problems(self, id: Str) -> List<Problem> {
   if @asked.get(id) is some(positions) { positions.map(at => @question(at).problem) } else { [] }
 }
 
@@ -174,37 +180,17 @@ fn Outlook.check_entries(edit self, id: Id, entries: [Entry]) {
   if entries.is_empty() or @problems(id).any(problem => problem.finds_fault_with(id)) { return }
   if entries.any(entry => @misfit(entry) is none) { return @check_confirmed(id, entries) }
 
+  // Miscounts are one fault, and if any of them puts the parent in question, that one is asked.
   misfits = entries.filter_map(entry => @misfit(entry))
-  miscounts = misfits.filter_map(problem => {
-    :wrong_generation(child, parent) = problem else return none
-    (problem, @docket.miscounted(child, parent))
-  })
-
-  // If one of them stands as in the old edition, the parent is asked about too.
-  if miscounts.size == entries.size
-      and miscounts.max_by(each => each.1.size) is some((problem, about)) {
-    @ask(problem, about)
-  } else if misfits.all(other => other == misfits[0]) {
-    @ask(misfits[0], [id])
+  is_one_fault = misfits.all(misfit => misfit is :wrong_generation(_, _))
+    or misfits.all(misfit => misfit == misfits[0])
+  questions = misfits.map(misfit => (misfit, faults.people_in(@docket.clan, id, misfit)))
+  if is_one_fault and questions.max_by(each => each.1.size) is some((misfit, about)) {
+    @ask(misfit, about)
   }
 }
 
-// Why an entry won't fit, whichever entries its parents have.
-fn Outlook.misfit(self, entry: Entry) -> Problem? {
-  parents = entry.parents()
-  if parents.first_where(id => @docket.clan.has_struck(id)) is some(id) {
-    return :struck_parent(id)
-  }
-
-  if parents.is_empty() and entry.id == @docket.clan.founder().id { return none }
-  if entry.parent is none { return :no_birth_parent }
-  if entry.parent == entry.adopted_by { return :adopted_by_birth_parent }
-  if parents.first_where(id => @entries(id).is_empty()) is some(id) { return :unknown_parent(id) }
-
-  above = try entry.listed_under()
-  if @generations(above).has(entry.generation - 1) { return none }
-  :wrong_generation(entry, @entries(above)[0])
-}
+fn Outlook.misfit(self, entry: Entry) -> Problem? { faults.misfit(@docket.clan, self, entry) }
 
 fn Outlook.check_confirmed(edit self, id: Id, entries: [Entry]) {
   var silent = @silences(entries[0])[0]

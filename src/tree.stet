@@ -48,6 +48,29 @@ pub type Misfit =
   | parent_missing(Id)
   | wrong_generation(under: Id)
 
+// The people among whom an entry's parents are looked for. They're a tree, or else all that a tree
+// could become, where someone may have several accounts.
+pub trait Family {
+  first_account(self, id: Str) -> read Entry?
+  may_be_in(self, id: Str, generation: Int) -> Bool
+}
+
+// Why an entry won't go below its parents, whichever accounts of them are taken.
+pub fn misfit_in<F: Family>(family: F, entry: Entry, may_be_founder: Bool) -> Misfit? {
+  parent = entry.parent else {
+    return if may_be_founder and entry.adopted_by is none { none } else { :no_birth_parent }
+  }
+
+  if entry.adopted_by == parent { return :adopted_by_birth_parent }
+  if family.first_account(parent) is none { return :parent_missing(parent) }
+  if entry.adopted_by is some(adopter) and family.first_account(adopter) is none {
+    return :parent_missing(adopter)
+  }
+
+  under = try entry.listed_under()
+  if family.may_be_in(under, entry.generation - 1) { none } else { :wrong_generation(under) }
+}
+
 pub type Tree {
   pub readonly entries: List<Entry> = [],
   pub readonly positions: Map<Text, Size> = Map(),
@@ -79,18 +102,9 @@ pub fn Tree.get(self, id: Str) -> read Entry? { @entries[try @positions.get(id)]
 
 pub fn Tree.entry(self, id: Str) -> read Entry { @get(id) else panic("the person is in the tree") }
 
-pub fn Tree.misfit(self, entry: Entry) -> Misfit? {
-  if @has(entry.id) { return :already_listed }
-  if entry.parent is some(parent) {
-    if entry.adopted_by == parent { return :adopted_by_birth_parent }
-    if not @has(parent) { return :parent_missing(parent) }
-  } else if not @entries.is_empty() or entry.adopted_by is not none {
-    return :no_birth_parent
-  }
-
-  under = try entry.listed_under()
-  above = @get(under) else return :parent_missing(under)
-  if entry.generation - 1 == above.generation { none } else { :wrong_generation(under) }
+pub Tree is Family {
+  fn first_account(self, id: Str) -> read Entry? { @get(id) }
+  fn may_be_in(self, id: Str, generation: Int) -> Bool { @get(id)?.generation == generation }
 }
 
 // Adds a person below their parents, or returns the reason why they don't fit.
@@ -98,7 +112,8 @@ pub fn Tree.add(edit self, entry: Entry) -> Misfit? {
   // The entry is kept whole, with both of its relationships, and nobody else's changes.
   claim @entries == if result is none { old @entries + [entry] } else { old @entries }
 
-  if @misfit(entry) is some(misfit) { return misfit }
+  if @has(entry.id) { return :already_listed }
+  if misfit_in(self, entry, may_be_founder: @entries.is_empty()) is some(misfit) { return misfit }
   @positions[entry.id] = @entries.size
   @entries.push(entry)
   none
