@@ -1,9 +1,16 @@
-// The rules that the returned entries have to meet, each written once.
+// The four rules that the returned entries have to meet, each written once:
+// - An entry fits below its parents (`misfit`).
+// - A change has the word of each branch that Keepers needs for it (`silent_among`).
+// - Nobody is their own ancestor (`lineage.cycles`).
+// - No two children share a place in the birth order (`Places`).
 //
 // Two modules apply them. The join has one account of each person, in a tree. The outlook has all
 // the accounts that a held person could end with, and asks only about a fault that they all have.
-import ./clan { Clan }
-import ./docket { Docket, Problem }
+// So a rule is changed here alone, but a new one has to be applied in both, or another question
+// could hide it. Both ask about an entry's fit before its confirmation.
+import ./clan { BranchId, Clan }
+import ./docket { Problem }
+import ./readings { Readings }
 import ./tree { Entry, Family, Id, misfit_in }
 
 // Why an entry won't go below its parents in this family.
@@ -30,4 +37,46 @@ pub fn people_in(clan: Clan, id: Id, misfit: Problem) -> List<Id> {
     and before.generation == child.generation
     and before.listed_under() == parent.id
   if stands_as_before { [parent.id, id] } else { [id] }
+}
+
+// Those of the needed branches whose returns don't list this person.
+pub fn silent_among(needed: [BranchId], readings: Readings, id: Id) -> List<BranchId> {
+  said = readings.of(id)
+  needed.filter(branch => not said.any(reading => reading.branch == branch))
+}
+
+// The children who have each place in a birth parent's order. A child who was adopted away still
+// has theirs.
+pub type Places { children: Map<(Id, Int), List<Id>> = Map() }
+
+pub fn Places.new() -> Places { Places {} }
+
+pub fn Places.add(edit self, entry: Entry) {
+  @children.get_or_insert((entry.parent else return, entry.order), []).push(entry.id)
+}
+
+pub data SharedPlace { parent: Id, order: Int, children: List<Id> }
+
+// The places that more than one child has, in the order in which they were first taken.
+pub fn Places.shared(self) -> List<SharedPlace> {
+  claim if result.is_empty() {
+    every one: Entry, other: Entry {
+      if @has(one) and @has(other) and one.parent is not none {
+        one.id == other.id or one.parent != other.parent or one.order != other.order
+      }
+    }
+  }
+
+  var shared = List<SharedPlace>()
+  for (parent, order), children in @children {
+    if children.size > 1 { shared.push(SharedPlace { parent, order, children }) }
+  }
+
+  shared
+}
+
+// Whether this entry has its place here. The founder needs none.
+pub spec fn Places.has(self, entry: Entry) -> Bool {
+  parent = entry.parent else return true
+  @children.get((parent, entry.order)) is some(ids) and ids.has(entry.id)
 }

@@ -9,7 +9,7 @@ import ./clan { BranchId, Clan }
 import ./concern { branch_of, concerns }
 import ./docket { Docket }
 import ./edition { Edition }
-import ./faults
+import ./faults { Places }
 import ./keepers { Keepers, all_concerned_are_needed, home_is_right }
 import ./lineage
 import ./merges { guards_adoptions, keeps_its_adoption }
@@ -275,15 +275,14 @@ fn cause_of_miscount(docket: Docket, child: Entry, parent: Entry) -> Id? {
 fn check_confirmed(edit docket: Docket, keepers: Keepers, entry: Entry) -> Bool {
   claim if result and (old docket).is_on_record(entry) { is_confirmed(docket, keepers, entry) }
 
-  witnesses = docket.readings.witnesses(entry.id)
   before = docket.clan.baseline.get(entry.id)
-  silent = keepers.needed_for(entry, before).filter(branch => not witnesses.has(branch))
+  silent = faults.silent_among(keepers.needed_for(entry, before), docket.readings, entry.id)
   if silent.is_empty() { return true }
 
   // Their word may be needed only because a parent's move to another branch is held.
   cause = docket.find_cause(entry.parents(), moved => {
     needed = keepers.needed_after(moved, entry, before) else return false
-    needed.all(branch => witnesses.has(branch))
+    faults.silent_among(needed, docket.readings, entry.id).is_empty()
   })
 
   docket.report(:unconfirmed(silent), [entry.id], cause)
@@ -299,35 +298,29 @@ fn report_cycles(edit docket: Docket, tree: Tree, left_out: [Id]) {
   }
 }
 
-// Returns true if no two children share a place, and otherwise reports those who do. A child who
-// was adopted away still has their place among the birth parent's children.
+// Returns true if no two children share a place, and otherwise reports those who do.
 fn check_birth_order(edit docket: Docket, tree: Tree) -> Bool {
   claim docket.still_holds(old docket)
   claim if result {
     tree.has_clear_birth_order() and identical(docket, old docket)
   }
 
-  var places = Map<(Id, Int), List<Id>>()
+  var places = Places()
   for at, entry in tree.entries {
-    invariant every done in tree.entries[..at] {
-      if done.parent is some(parent) {
-        places.get((parent, done.order)) is some(ids) and ids.has(done.id)
-      }
-    }
+    invariant every done in tree.entries[..at] { places.has(done) }
 
-    places.get_or_insert((entry.parent else continue, entry.order), []).push(entry.id)
+    places.add(entry)
   }
 
-  if places.all((_, ids) => ids.size <= 1) { return true }
-  for (parent, order), ids in places {
-    if ids.size <= 1 { continue }
-
+  shared = places.shared()
+  if shared.is_empty() { return true }
+  for place in shared {
     // If three share a place, it isn't cleared by one who leaves.
-    cause = docket.find_cause(ids, version => {
-      ids.size == 2 and (version.parent != parent or version.order != order)
+    cause = docket.find_cause(place.children, version => {
+      place.children.size == 2 and (version.parent != place.parent or version.order != place.order)
     })
 
-    docket.report(:same_birth_order, ids.sorted(), cause)
+    docket.report(:same_birth_order, place.children.sorted(), cause)
   }
 
   false

@@ -3,7 +3,7 @@
 // fault is asked about if it's there whichever accounts are taken.
 import ./clan { BranchId }
 import ./docket { Docket, Finding, Problem, Question }
-import ./faults
+import ./faults { Places }
 import ./keepers { Keepers }
 import ./lineage
 import ./readings { agreed }
@@ -224,24 +224,24 @@ fn Outlook.silences(self, entry: Entry) -> List<List<BranchId>> {
     }))
   }
 
-  witnesses = @docket.readings.witnesses(entry.id)
-  placings.map(
-    homes => @keepers.needed_given(homes, entry, before).filter(branch => not witnesses.has(branch))
-  )
+  placings.map(homes => {
+    faults.silent_among(@keepers.needed_given(homes, entry, before), @docket.readings, entry.id)
+  })
 }
 
+// Only someone whose accounts all give them one place is sure to take it.
 fn Outlook.check_birth_order(edit self, order: [Id]) {
-  var places = Map<(Id, Int), List<Id>>()
+  var places = Places()
   for id in order {
     entries = @candidates(id)
     first = entries.first() else continue
     if entries.all(entry => entry.parent == first.parent and entry.order == first.order) {
-      places.get_or_insert((first.parent else continue, first.order), []).push(id)
+      places.add(first)
     }
   }
 
-  for (parent, _), ids in places {
-    if ids.size > 1 and not @entries(parent).is_empty() { @check_place(ids.sorted()) }
+  for place in places.shared() {
+    if not @entries(place.parent).is_empty() { @check_place(place.children.sorted()) }
   }
 }
 
