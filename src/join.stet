@@ -200,8 +200,7 @@ fn grow(edit docket: Docket, clan: Clan, everyone: [Id]) -> (Tree, Keepers) {
   claim docket.still_holds(old docket)
 
   var tree = Tree.new(), keepers = Keepers(clan)
-  var ready = everyone.reversed(), waiting_for = Map<Id, List<Id>>()
-  while ready.pop() is some(id) {
+  lineage.walk(everyone, id => {
     // Each entry that's added is on record and confirmed, and later ones don't change that.
     invariant every entry in tree.entries { docket.is_on_record(entry) }
     invariant every entry in tree.entries { is_confirmed(docket, keepers, entry) }
@@ -210,31 +209,24 @@ fn grow(edit docket: Docket, clan: Clan, everyone: [Id]) -> (Tree, Keepers) {
     // Nobody is released while the tree grows.
     invariant docket.still_holds(old docket)
 
-    if docket.entry(id) is some(entry) {
-      if parent_to_come(entry, tree, docket) is some(parent) {
-        waiting_for.get_or_insert(parent, []).push(id)
-        continue
-      }
+    entry = docket.entry(id) else return :done
+    if parent_to_come(entry, tree, docket) is some(parent) { return :waits_for(parent) }
 
-      was_changed = docket.is_changed(id)
-      is_admitted = check_fit(edit docket, clan, tree, entry)
-        and (not was_changed or check_confirmed(edit docket, keepers, entry))
-      if not is_admitted {
-        if was_changed { ready.push(id) }  // The old edition's entry gets a try now.
-        continue
-      }
+    was_changed = docket.is_changed(id)
+    is_admitted = check_fit(edit docket, clan, tree, entry)
+      and (not was_changed or check_confirmed(edit docket, keepers, entry))
 
-      if tree.add(entry) is not none { panic("an entry that's admitted fits") }
-      prove every other in tree.entries {
-        other.parent != entry.id and other.adopted_by != entry.id
-      }
-
-      prove every other in tree.entries { is_confirmed(docket, keepers, other) }
-      keepers.add(entry)
+    // A change that's refused is held by now, so the old edition's entry gets a try.
+    if not is_admitted {
+      return if was_changed { :again } else { :left_out }
     }
 
-    if waiting_for.swap_remove(id) is some(children) { ready.append(children) }
-  }
+    if tree.add(entry) is not none { panic("an entry that's admitted fits") }
+    prove every other in tree.entries { other.parent != entry.id and other.adopted_by != entry.id }
+    prove every other in tree.entries { is_confirmed(docket, keepers, other) }
+    keepers.add(entry)
+    :done
+  })
 
   (tree, keepers)
 }

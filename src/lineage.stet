@@ -9,21 +9,40 @@ pub fn cycles(ids: [Id], parents_of: fn(Id) -> List<Id>) -> List<List<Id>> {
     .map(group => group.sorted())
 }
 
+// What came of a visit to one person.
+pub type Visit =
+  | done                   // Those who were waiting for them get their turn.
+  | waits_for(parent: Id)  // They get another visit once that parent is done.
+  | again                  // They get another visit at once.
+  | left_out               // Whoever waits for them is left out too.
+
+// Visits these people in order, but for those who have to wait for a parent. Nobody on or below a
+// cycle is ever done.
+pub fn walk(ids: [Id], visit: fn(Id) -> Visit) {
+  var ready = ids.reversed(), waiting_for = Map<Id, List<Id>>()
+  while ready.pop() is some(id) {
+    match visit(id) {
+      :done => if waiting_for.swap_remove(id) is some(children) { ready.append(children) }
+      :waits_for(parent) => waiting_for.get_or_insert(parent, []).push(id)
+      :again => ready.push(id)
+      :left_out => {}
+    }
+  }
+}
+
 // Everyone after their parents, in the order in which the join would come to them. The second list
 // has those on or below a cycle, who are in order as far as they can be.
 pub fn parents_first(ids: [Id], parents_of: fn(Id) -> List<Id>) -> (List<Id>, List<Id>) {
   var order = List<Id>(), to_come = Set.of(ids)
-  var ready = ids.reversed(), waiting_for = Map<Id, List<Id>>()
-  while ready.pop() is some(id) {
+  walk(ids, id => {
     if parents_of(id).first_where(parent => to_come.has(parent)) is some(parent) {
-      waiting_for.get_or_insert(parent, []).push(id)
-      continue
+      return :waits_for(parent)
     }
 
     to_come.swap_remove(id)
-    if waiting_for.swap_remove(id) is some(children) { ready.append(children) }
     order.push(id)
-  }
+    :done
+  })
 
   tangled = groups(to_come.keys().sorted(), parents_of).flat_map(group => group)
   (order, tangled.filter(id => to_come.has(id)))
