@@ -1,10 +1,9 @@
 // Joins the returns to each other and to the baseline, which is the old edition with the editors'
 // rulings put in. A child of a merged id is read as a child of the id that it's merged into.
 //
-// The tree is grown from the founder, and a change that doesn't fit is held back with a question.
-// If that undoes someone who's already in the tree, it's grown again. Each such round holds back at
-// least one more change, and the baseline alone has no faults, so the rounds come to an end.
-// Then the questions that those hide are asked too, and the rounds go on if there were any.
+// It goes in three steps. The returns are compared, for disputes, lost adoptions and namesakes. The
+// tree is grown, and a change that breaks a rule in faults.stet is held back with a question. Then
+// the outlook applies the same rules to whatever those questions hide.
 import ./clan { BranchId, Clan }
 import ./concern { branch_of, concerns }
 import ./docket { Docket }
@@ -105,46 +104,36 @@ pub fn join(clan: Clan, replies: Returns) -> Edition {
     docket.ask(:perhaps_one_person, ids)
   }
 
-  var has_looked_ahead = false
-  loop {
-    invariant every ids in doubted {
-      every id in ids { docket.held.has(id) or clan.rulings.has(id) }
-    }
+  var (tree, keepers) = settle(edit docket, clan, everyone)
 
-    invariant guards_adoptions(docket)
-
-    (tree, keepers) = grow(edit docket, clan, everyone)
-    report_cycles(edit docket, tree, everyone.filter(id => not tree.has(id)))
-    if not is_up_to_date(tree, docket, everyone) { continue }
-    if not check_birth_order(edit docket, tree) { continue }
-    if not has_looked_ahead {
-      has_looked_ahead = true
-      hidden = outlook.hidden_questions(docket, tree, keepers, everyone)
-      if not hidden.is_empty() {
-        docket.ask_hidden(hidden)
-        continue
-      }
-    }
-
-    prove every id: Id { docket.entry(id) == tree.get(id) }
-    prove every branch, listed in replies {
-      every said in listed {
-        keeps_its_adoption(docket, tree, as_read(clan.rulings, said))
-      }
-    } by {
-      merges.no_adoption_is_dropped(docket, tree, branch, as_read(clan.rulings, said))
-    }
-
-    edition = Edition { tree, keepers, docket }
-    prove every printed in edition.tree.entries {
-      is_backed(clan, replies, edition.tree, printed)
-        and is_truly_marked(clan, replies, edition, printed)
-    } by {
-      each_entry_is_accounted_for(clan, replies, edition, printed)
-    }
-
-    return edition
+  // One look ahead is enough, because the outlook takes parents first, and counts each question
+  // that it finds as open for everyone after. Settling again only takes those people's changes out
+  // of the tree. A cycle has no such order, so a fault below one may, rarely, wait until it's
+  // mended.
+  hidden = outlook.hidden_questions(docket, tree, keepers, everyone)
+  if not hidden.is_empty() {
+    docket.ask_hidden(hidden)
+    (tree, keepers) = settle(edit docket, clan, everyone)
   }
+
+  prove every id: Id { docket.entry(id) == tree.get(id) }
+  prove every branch, listed in replies {
+    every said in listed {
+      keeps_its_adoption(docket, tree, as_read(clan.rulings, said))
+    }
+  } by {
+    merges.no_adoption_is_dropped(docket, tree, branch, as_read(clan.rulings, said))
+  }
+
+  edition = Edition { tree, keepers, docket }
+  prove every printed in edition.tree.entries {
+    is_backed(clan, replies, edition.tree, printed)
+      and is_truly_marked(clan, replies, edition, printed)
+  } by {
+    each_entry_is_accounted_for(clan, replies, edition, printed)
+  }
+
+  edition
 }
 
 spec fn follows_merges(clan: Clan, said: Entry, printed: Entry) -> Bool {
@@ -186,6 +175,28 @@ spec fn is_truly_marked(clan: Clan, replies: Returns, edition: Edition, printed:
   }
 
   any _, listed in replies { lists(listed, clan.rulings, printed) }
+}
+
+// Grows the tree until it has no fault left. Holding back a change can undo someone who's already
+// in it, and then it's grown again. Each such round holds back at least one more change, and the
+// baseline alone has no faults, so the rounds come to an end.
+fn settle(edit docket: Docket, clan: Clan, everyone: [Id]) -> (Tree, Keepers) {
+  claim every id in everyone { docket.entry(id) == result.0.get(id) }
+  claim result.0.has_clear_birth_order()
+  claim every entry in result.0.entries { docket.is_on_record(entry) }
+  claim every entry in result.0.entries { is_confirmed(docket, result.1, entry) }
+  claim result.1.are_for(clan) and result.1.have_placed(result.0, result.0.entries.size)
+  claim docket.still_holds(old docket)
+
+  loop {
+    invariant docket.still_holds(old docket)
+
+    (tree, keepers) = grow(edit docket, clan, everyone)
+    report_cycles(edit docket, tree, everyone.filter(id => not tree.has(id)))
+    if is_up_to_date(tree, docket, everyone) and check_birth_order(edit docket, tree) {
+      return (tree, keepers)
+    }
+  }
 }
 
 fn is_up_to_date(tree: Tree, docket: Docket, everyone: [Id]) -> Bool {
