@@ -33,12 +33,13 @@ pub fn Problem.finds_fault_with(self, id: Id) -> Bool {
   }
 }
 
-pub data Question {
-  problem: Problem,
-  about: List<Id>,
-  // If another question hid it, the branches that their parents would be in once that's settled.
-  parents_homes: List<BranchId>? = none,
-}
+pub data Question { problem: Problem, about: List<Id>, stand_ins: StandIns = :whoever_lists_them }
+
+// A question goes to the branches of its people's parents. A parent who's held out of the tree has
+// no branch there, so these are asked in its place.
+pub type StandIns =
+  | whoever_lists_them
+  | future_homes(List<BranchId>)  // The branches that the outlook finds the parents could be in.
 
 // A question that another hid. It may be an earlier one, with more people in it.
 pub data Finding { question: Question, replaces: Size? = none }

@@ -54,27 +54,47 @@ pub fn Edition.addressees(self, question: Question) -> List<BranchId> {
     }
   }
 
-  var branches = Set.of(question.about.flat_map(id => @branches_around(id, question)))
-  if question.parents_homes is some(homes) { branches.extend(homes) }
-  if question.problem is :unconfirmed(silent) { branches.extend(silent) }
+  shown = @docket.entries_in(question)
+  var branches = Set.of(question.about.flat_map(id => @branches_around(id)))
+  branches.extend(@homes_of_parents(shown))
+  branches.extend(match question.stand_ins {
+    :whoever_lists_them => @listing_held_out_parents(shown)
+    :future_homes(homes) => homes
+  })
 
-  // Even an overruled entry can make a namesake, and only its branch can withdraw it.
-  if question.problem is :perhaps_one_person { branches.extend(@listing_any(question.about)) }
-  if question.problem is :lost_adoption(merged) {
-    branches.extend(@around_merged(merged, question))
+  match question.problem {
+    :unconfirmed(silent) => branches.extend(silent)
+    // Even an overruled entry can make a namesake, and only its branch can withdraw it.
+    :perhaps_one_person => branches.extend(@listing_any(question.about))
+    :lost_adoption(merged) => branches.extend(@listing_any([merged]))
+    else => {}
   }
 
   branches.keys().sorted()
 }
 
-fn Edition.around_merged(self, id: Id, question: Question) -> List<BranchId> {
-  claim every said in @docket.readings.of(id) {
+// The branch that this person is in, and those that list them, unless that's overruled.
+fn Edition.branches_around(self, id: Id) -> List<BranchId> {
+  var branches = @docket.witnesses(id)
+  if @keepers.home(id) is some(home) { branches.push(home) }
+  branches
+}
+
+// A shared ancestor has no home, so a slip about one of their children isn't sent to the whole
+// clan.
+fn Edition.homes_of_parents(self, entries: [Entry]) -> List<BranchId> {
+  claim every entry in entries {
     every branch: BranchId {
-      if said.branch == branch or @is_home_to_a_parent(branch, said.entry) { result.has(branch) }
+      if @is_home_to_a_parent(branch, entry) { result.has(branch) }
     }
   }
 
-  @docket.readings.witnesses(id) + @parents_branches(@docket.accounts(id), question)
+  entries.flat_map(entry => entry.parents().filter_map(id => @keepers.home(id)))
+}
+
+fn Edition.listing_held_out_parents(self, entries: [Entry]) -> List<BranchId> {
+  parents = entries.flat_map(entry => entry.parents())
+  parents.filter(id => not @tree.has(id)).flat_map(id => @docket.witnesses(id))
 }
 
 fn Edition.listing_any(self, ids: [Id]) -> List<BranchId> {
@@ -105,7 +125,7 @@ pub fn Edition.delays(self) -> Map<BranchId, List<Delay>> {
     asked = @addressees(question)
     var by_branch = Map<BranchId, List<Id>>()
     for id in waiting {
-      for branch in Set.of(@docket.readings.witnesses(id) + @own_branches(id)) {
+      for branch in Set.of(@branches_around(id)) {
         if not asked.has(branch) { by_branch.get_or_insert(branch, []).push(id) }
       }
     }
@@ -116,42 +136,6 @@ pub fn Edition.delays(self) -> Map<BranchId, List<Delay>> {
   }
 
   delays
-}
-
-fn Edition.branches_around(self, id: Id, question: Question) -> List<BranchId> {
-  claim every branch: BranchId {
-    if @has_a_stake(branch, id) { result.has(branch) }
-  }
-
-  @docket.witnesses(id) + @own_branches(id) + @parents_branches(@docket.versions(id), question)
-}
-
-fn Edition.parents_branches(self, entries: [Entry], question: Question) -> List<BranchId> {
-  claim every entry in entries {
-    every branch: BranchId {
-      if @is_home_to_a_parent(branch, entry) { result.has(branch) }
-    }
-  }
-
-  entries.flat_map(entry => @branches_above(entry, question))
-}
-
-// A question that was hidden says itself where a parent who's held out of the tree belongs.
-fn Edition.branches_above(self, entry: Entry, question: Question) -> List<BranchId> {
-  claim every branch: BranchId {
-    if @is_home_to_a_parent(branch, entry) { result.has(branch) }
-  }
-
-  entry.parents()
-    .filter(id => @tree.has(id) or question.parents_homes is none)
-    .flat_map(id => @own_branches(id))
-}
-
-// A shared ancestor has no branch of their own, so a slip about one of their children isn't sent
-// to the whole clan. Someone who's held out of the tree belongs to whoever lists them.
-fn Edition.own_branches(self, id: Str) -> List<BranchId> {
-  if not @tree.has(id) { return @docket.witnesses(id) }
-  if @keepers.home(id) is some(branch) { [branch] } else { [] }
 }
 
 // Whether a branch lists this person, or is home to them, or to either parent by any account. A

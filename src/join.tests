@@ -845,7 +845,8 @@ fn expect_nothing_hidden(chens: Clan, sent: Returns) {
   all = endings.all_endings(chens, returns, held) else return
   for question in edition.docket.questions {
     parents = edition.docket.entries_in(question).flat_map(entry => entry.parents())
-    for home in question.parents_homes else continue {
+    :future_homes(homes) = question.stand_ins else continue
+    for home in homes {
       expect all.any(ending => parents.any(id => endings.branch_of(chens, ending, id) == home))
     }
   }
@@ -899,14 +900,14 @@ test "a dispute over a new man's name leaves another question as it was" (seed: 
         [asked] = same else panic("it's asked once")
 
         // One that wasn't hidden goes by the tree as it stands, which `expect_no_harm` checks.
-        if asked.parents_homes is none { continue }
+        if asked.stand_ins is :whoever_lists_them { continue }
         expect settled.addressees(question).all(branch => edition.addressees(asked).has(branch))
       }
 
       // Sound entries just wait, and a hidden question goes to no more branches than it would have.
       if edition.docket.held.keys().all(id => not chens.old_edition.has(id)) {
         expect edition.docket.questions.size == settled.docket.questions.size + 1
-        if edition.docket.questions is [_, asked] and asked.parents_homes is not none {
+        if edition.docket.questions is [_, asked] and asked.stand_ins is :future_homes(_) {
           expect [edition.addressees(asked)] == settled.asked()
         }
       }

@@ -121,7 +121,7 @@ pub fn listing(returns: Returns, id: Id) -> List<Text> {
 // where a held-out parent belongs is taken on trust here, and checked against endings.tests.
 pub fn can_settle(clan: Clan, sent: Returns, tree: Tree, branch: Text, asked: Question) -> Bool {
   if asked.problem is :unconfirmed(silent) and silent.any(id => id == branch) { return true }
-  if asked.parents_homes is some(homes) and homes.any(id => id == branch) { return true }
+  if asked.stand_ins is :future_homes(homes) and homes.any(id => id == branch) { return true }
   returns = not_ruled_on(clan, sent)
   listings = if asked.problem is :perhaps_one_person { sent } else { returns }
   if asked.about.any(id => listing(listings, id).has(branch)) { return true }
@@ -138,7 +138,7 @@ pub fn can_settle(clan: Clan, sent: Returns, tree: Tree, branch: Text, asked: Qu
     if tree.has(id) {
       branch_of(clan, tree, id) == branch
     } else {
-      asked.parents_homes is none and listing(returns, id).has(branch)
+      asked.stand_ins is :whoever_lists_them and listing(returns, id).has(branch)
     }
   })
 }

@@ -140,7 +140,7 @@ fn Outlook.ask(edit self, problem: Problem, about: [Id]) {
     @prospects[id] = @prospect(id, versions)
   }
 
-  question = Question { problem, about, parents_homes: homes.keys().sorted() }
+  question = Question { problem, about, stand_ins: :future_homes(homes.keys().sorted()) }
   @found.push(Finding { question })
 }
 
