@@ -1,9 +1,9 @@
 // What the editors start from: the old edition, the branches to ask, and their own rulings.
 import graph
 import json { Json }
-import ./labels
+import ./labels { Label }
 import ./rulings { Rulings }
-import ./tree { Entry, Id, Label, Misfit, Tree }
+import ./tree { Entry, Id, Misfit, Tree }
 
 // It names the branch's folder, so it's kept to what every file system spells the same way.
 pub type BranchId = Text
@@ -54,15 +54,6 @@ pub type Clan {
     }
   }
 
-pub fn parse(text: [u8]) -> Clan {
-  Clan.of(json.decode_strict<ClanFile>(text) catch e {
-    culprit = labels.culprit(text, e, "people", labels.entry_fields)
-      else labels.culprit(text, e, "branches", ["head"])
-      else fail e
-    refuse("{culprit.id} has {culprit.blemish}")
-  })
-}
-
 // The old edition is what's printed wherever the returns fail, so it has to be free of faults.
 pub fn Clan.of(file: ClanFile) -> Clan {
   old_edition = plant(file.people)
@@ -70,9 +61,7 @@ pub fn Clan.of(file: ClanFile) -> Clan {
   for branch in file.branches {
     if not ids.add(branch.id) { refuse("two branches are called {branch.id}") }
     if not heads.add(branch.head) { refuse("{branch.head} is the head of two branches") }
-    if labels.invisible_in(branch.head) is some(blemish) { refuse("{branch.id} has {blemish}") }
-
-    if not old_edition.has(branch.head) { refuse("{branch.head} is a head, but isn't listed") }
+    if not old_edition.has(branch.head) { refuse(describe_unlisted_head(branch)) }
   }
 
   Clan {
@@ -81,6 +70,15 @@ pub fn Clan.of(file: ClanFile) -> Clan {
     old_edition,
     rulings: Rulings(),
     baseline: old_edition,
+  }
+}
+
+// A head that has a blemish is never listed, since no id in the old edition has one.
+fn describe_unlisted_head(branch: Branch) -> Text {
+  if labels.blemish(branch.head) is some(blemish) and blemish is :invisible(_, _) {
+    "{branch.id} has {blemish}"
+  } else {
+    "{branch.head} is a head, but isn't listed"
   }
 }
 
@@ -154,7 +152,7 @@ fn plant(people: [Entry]) -> Tree {
   var by_id = Map<Text, Entry>(), links = List<(Text, Text)>()
   for entry in people {
     if by_id.has(entry.id) { refuse(describe(entry.id, :already_listed)) }
-    if labels.blemish_in(entry) is some(blemish) { refuse("{entry.id} has {blemish}", [entry.id]) }
+    if entry.blemish() is some(blemish) { refuse("{entry.id} has {blemish}", [entry.id]) }
 
     by_id[entry.id] = entry
     for parent in entry.parents() { links.push((entry.id, parent)) }

@@ -1,3 +1,4 @@
+import ./intake
 import ./sample { child }
 
 fn refusal(people: [Entry] = [], branches: [Branch] = []) -> Text {
@@ -10,7 +11,7 @@ fn refusal(people: [Entry] = [], branches: [Branch] = []) -> Text {
 
 test "the old edition may list people in any order" {
   file = ClanFile { ..sample.file(), people: sample.file().people.reversed() }
-  chens = parse(json.encode(file))
+  chens = intake.read_clan(json.encode(file))
   expect chens.founder().id == "root" and chens.old_edition.entries.size == 8
 }
 
@@ -31,5 +32,7 @@ test "each branch needs its own id, and its own head in the old edition" {
   expect refusal(branches: [Branch { ..north, id: "east" }]) == "two branches are called east"
   expect refusal(branches: [Branch { ..north, head: "e" }]) == "e is the head of two branches"
   expect refusal(branches: [Branch { ..north, head: "x" }]) == "x is a head, but isn't listed"
-  expect parse(json.encode(sample.file()).replace("east", "../x")) fails json.Error { .. }
+  expect intake.read_clan(json.encode(sample.file()).replace("east", "../x")) fails json.Error {
+    ..,
+  }
 }

@@ -1,44 +1,32 @@
-// What's wrong with a name or an id that looks just like another. Label only rules out some of it,
-// and has to go on reading what's been saved, so each file that comes in is checked.
-import json
+// What a name or an id may be. intake.stet says what each file is refused for.
 import unicode
-import ./tree { Entry }
 
-// Each blemish is worded to follow "has".
-pub fn blemish_in(entry: Entry) -> Text? {
-  for label in [entry.id, entry.name] + entry.parents() {
-    if invisible_in(label) is some(blemish) { return blemish }
-    if label != unicode.trim(label) { return "a space at one end of \"{label}\"" }
+// An id, a name or a title. It goes into letters, where a line break could forge a line. Returns
+// are saved as Labels, so a stricter rule here would keep some from opening. Make it a Blemish.
+pub type Label = Text where is_label(it), "has to be one line of text, with no space at either end"
+
+fn is_label(text: Str) -> Bool {
+  not text.is_empty() and text == text.trim() and not text.chars.any(c => c.is_unsafe_to_print())
+}
+
+// What makes a name or an id look just like another.
+pub type Blemish =
+  | invisible(label: Text, char: Char)
+  | padded(label: Text)  // It has a space of any kind at one end, such as a full-width one.
+
+// It's worded to follow "has".
+pub Blemish is Shown {
+  fn text(self) -> Text {
+    match self {
+      :invisible(label, c) => "the invisible character {number(c)} in \"{spelled_out(label)}\""
+      :padded(label) => "a space at one end of \"{label}\""
+    }
   }
-
-  none
 }
 
-pub fn invisible_in(label: Str) -> Text? {
-  c = try label.chars.first_where(each => is_invisible(each))
-  "the invisible character {number(c)} in \"{spelled_out(label)}\""
-}
-
-pub const entry_fields: List<Text> = ["id", "name", "parent", "adopted_by"]
-
-// The same, for fields that haven't been decoded. Label refuses the marks of direction itself, but
-// can't say which one it met.
-pub fn invisible_in_json(item: json.Node, fields: [Text]) -> Text? {
-  try fields.filter_map(field => invisible_in(try item.at(field).as_text())).first()
-}
-
-pub data Culprit { at: Int, id: Text, blemish: Text }
-
-// For a file that was refused, the first item in this list of it that has an invisible character.
-pub fn culprit(file: [u8], refusal: json.Error, list: Str, fields: [Text]) -> Culprit? {
-  if not refusal.has_own_message() or not refusal.path.starts_with(list) { return none }
-  doc = json.parse(file) catch _ { return none }
-  for at, item in (try doc.at(list).as_list()).list() {
-    blemish = invisible_in_json(item, fields) else continue
-    return Culprit { at, id: spelled_out(item.at("id").as_text() else "{list}[{at}]"), blemish }
-  }
-
-  none
+pub fn blemish(label: Str) -> Blemish? {
+  if label.chars.first_where(c => is_invisible(c)) is some(c) { return :invisible(label, c) }
+  if label == unicode.trim(label) { none } else { :padded(label) }
 }
 
 fn is_invisible(c: Char) -> Bool {
@@ -48,7 +36,7 @@ fn is_invisible(c: Char) -> Bool {
 fn number(c: Char) -> Text { "U+{Int(c).hex(4).upper_ascii()}" }
 
 // It goes into letters, so it has nothing that could forge a line.
-fn spelled_out(label: Str) -> Text {
+pub fn spelled_out(label: Str) -> Text {
   label.chars
     .map(c => if is_invisible(c) or c.is_unsafe_to_print() { "<{number(c)}>" } else { "{c}" })
     .join("")

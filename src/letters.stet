@@ -9,8 +9,8 @@ import ./correspondence { Draft, Mail }
 import ./docket { Question }
 import ./edition { Delay, Edition }
 import ./inbox { Inbox, Received }
+import ./intake { ReturnFile }
 import ./join
-import ./share { ReturnFile }
 import ./tree { Entry, Id }
 import ./wording
 

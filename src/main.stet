@@ -15,6 +15,7 @@ import ./book
 import ./campaign { Campaign, Outcome, Schedule }
 import ./clan { Clan, ClanFile }
 import ./inbox { Inbox }
+import ./intake
 import ./join
 import ./rulebook { Rulebook }
 import ./share { Share }
@@ -45,7 +46,7 @@ fn connect() -> Share {
 }
 
 fn read_clan(options: Options) -> Clan {
-  clan.parse(io.read(options.clan_file.path())) catch e {
+  intake.read_clan(io.read(options.clan_file.path())) catch e {
     fail clan.Invalid { message: "can't use the clan's file: {e}" }
   }
 }

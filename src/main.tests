@@ -8,9 +8,9 @@ import server/scenarios {
 import random
 import ./inbox { Received }
 import ./correspondence { Mail }
+import ./intake { ReturnFile }
 import ./letters
 import ./sample { child, printed }
-import ./share { ReturnFile }
 import ./tree { Entry }
 import ./trial
 
@@ -161,7 +161,7 @@ test "the new edition can be the old one next time" {
     reply("east", [child("x", 4, "e1"), adoption])
     reply("west", [adoption])
     _ = finish(start_command(ten_days))
-    next = clan.parse(read_file("work/edition.json") else "")
+    next = intake.read_clan(read_file("work/edition.json") else "")
     expect next.old_edition.entry("e2") == adoption
     expect next.old_edition.entry("x") == child("x", 4, "e1") and next.branches.size == 3
   })
@@ -1081,7 +1081,7 @@ fn expect_founder_ruled(book: Str) {
          (from west, the old edition)
 
     """)
-  next = clan.parse(read_file("work/edition.json") else "")
+  next = intake.read_clan(read_file("work/edition.json") else "")
   expect next.old_edition.entry("P1") == founder_as_yuan
 }
 
@@ -1526,7 +1526,7 @@ test "a merge settles a question during a run, and only the branch that lists th
     expect latest("east", "questions").ends_with("no open questions about your people.\n")
     expect not topics("west").contains("reminder")
 
-    next = clan.parse(read_file("work/edition.json") else "").old_edition
+    next = intake.read_clan(read_file("work/edition.json") else "").old_edition
     expect next.entry("west-2").parent == "east-2" and not next.has("west-1")
   })
 }

@@ -1,5 +1,6 @@
 // Keeps the rulings that are in force, while rulings.json changes.
 import ./clan { Clan }
+import ./intake
 import ./rulings { Rulings }
 
 // What a look at rulings.json found.
@@ -41,7 +42,7 @@ pub fn Rulebook.update(edit self, look: Look) -> Bool {
 fn rulings_in(look: Look) -> Rulings {
   match look {
     :nothing => Rulings()
-    :contents(text) => rulings.parse(text)
+    :contents(text) => intake.read_rulings(text)
     :unreadable(why) => clan.refuse(why)
   }
 }

@@ -1,4 +1,6 @@
+import json
 import random
+import ./intake
 import ./model
 import ./sample { child, printed }
 import ./trial
@@ -9,7 +11,7 @@ fn file_of(rulings: [Text]) -> Text { "\{\"rulings\": [{rulings.join(", ")}]}" }
 
 fn verdict(file: Str) -> Text {
   var chens = sample.chens()
-  chens.set_rulings(parse(file)) catch e { return "{e}" }
+  chens.set_rulings(intake.read_rulings(file)) catch e { return "{e}" }
   "accepted"
 }
 
@@ -21,7 +23,7 @@ test "rulings keep the file's order, and are put into a copy of the old edition"
     on(child("x", 4, "e1")),
     on(renamed),
   ])
-  ruled = sample.ruling(sample.chens(), parse(file))
+  ruled = sample.ruling(sample.chens(), intake.read_rulings(file))
   expect ruled.rulings.keys() == ["y", "z", "x", "e1"]
   expect ruled.rulings["z"] == Ruling { entry: none, reason: "Twice." }
   expect ruled.baseline.entries.size == 10 and ruled.baseline.entry("e1") == renamed
@@ -101,7 +103,7 @@ fn merge(id: Str, into: Str) -> Text {
 fn strike(id: Str) -> Text { "\{\"strike\": \"{id}\", \"reason\": \"No.\"}" }
 
 test "a merge is a ruling on its first id" {
-  rulings = parse(file_of([merge("x", "y")]))
+  rulings = intake.read_rulings(file_of([merge("x", "y")]))
   expect rulings.keys() == ["x"]
   expect rulings["x"] == Ruling { entry: none, merged_into: "y", reason: "One." }
 }

@@ -1,11 +1,10 @@
 // The web file share, which has a folder for each branch.
-import json { Json }
 import settings
 import system
 import web
 import ./clan { BranchId }
 import ./correspondence { Letter }
-import ./labels
+import ./intake
 import ./tree { Entry }
 
 pub type Share { api: web.Client }
@@ -17,11 +16,6 @@ pub fn at(url: Url) -> Share {
   if settings.has("SHARE_TOKEN") { api.auth = web.bearer_from_env("SHARE_TOKEN", url) }
   Share { api }
 }
-
-// The form of return.json.
-pub data ReturnFile { people: List<Entry> }
-
-pub ReturnFile is Json
 
 pub type Found = nothing | people(List<Entry>) | unreadable(why: Text)
 
@@ -35,21 +29,7 @@ pub fn Share.fetch_return(self, branch: BranchId) -> Found {
   :response(response) = sent else fail Unreachable { why: sent.describe() }
   if response.status == 404 { return :nothing }
   if response.status != 200 { fail Unreachable { why: "status {response.status}" } }
-
-  // It's read strictly, or a misspelled "adopted_by" would drop a relationship unnoticed.
-  file = json.decode_strict<ReturnFile>(response.body) catch e {
-    culprit =
-      labels.culprit(response.body, e, "people", labels.entry_fields) else return :unreadable("{e}")
-    return :unreadable("people[{culprit.at}] has {culprit.blemish}")
-  }
-
-  for at, entry in file.people {
-    if labels.blemish_in(entry) is some(blemish) {
-      return :unreadable("people[{at}] has {blemish}")
-    }
-  }
-
-  :people(file.people)
+  :people(intake.read_return(response.body) catch e { return :unreadable("{e}") })
 }
 
 pub fn Share.deliver(self, branch: BranchId, letter: Letter) {

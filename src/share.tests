@@ -1,132 +1,6 @@
-import ./clan { ClanFile }
-import ./rulebook { Rulebook }
-import ./sample { adopted_e2 }
-
-const spaces: List<Char> = List
-  .filled_by(0x10000, code => code)
-  .filter_map(code => Char.of(u32(code)))
-  .filter(c => c.is_space())
-
 // What a branch is found to have sent, if this is its return.json.
-fn found_in(text: Str) -> Found {
+pub fn found_in(text: Str) -> Found {
   var http = web.FakeHttp { replies: [web.reply(200, text)] }
   the_share = Share { api: web.Client { site: web.site("https://files.example") } }
   with Http = edit http { the_share.fetch_return("east") }
-}
-
-test "no kind of space is taken at either end of a name or an id, in a return or the old edition" {
-  space = each(spaces)
-  label = each("e2", "E2", "e", "w")
-  padded = each("{space}{label}", "{label}{space}", "{space}")
-  (plain, quoted) = (json.encode(Text(label)), json.encode(padded))
-
-  sent = json.encode(ReturnFile { people: [adopted_e2()] })
-  expect found_in(sent.replace(plain, quoted)) is :unreadable(_)
-
-  people = sample.chens_with_adoption().old_edition.entries
-  expect clan.parse(json.encode(ClanFile { ..sample.file(), people }).replace(plain, quoted)) fails
-}
-
-test "a full-width space may stand inside a name" {
-  spaced = Entry { ..adopted_e2(), name: "陳\u{3000}安" }
-  expect found_in(json.encode(ReturnFile { people: [spaced] })) == :people([spaced])
-}
-
-// The ticket's ranges, with the code points around them and some variation selectors.
-const invisible: List<Int> =
-  [0xAD, 0xFEFF] + codes(0x200B, 0x200F) + codes(0x202A, 0x202E) + codes(0x2060, 0x2069)
-
-const allowed: List<Int> = [
-  0xAC, 0xAE, 0x2010, 0x206A, 0xFE00, 0xFE0F, 0xFEFC, 0xFF01, 0xE0100, 0xE01EF,
-]
-
-fn codes(first: Int, last: Int) -> List<Int> { List.filled_by(last - first + 1, at => first + at) }
-
-fn char_of(code: Int) -> Char { Char.of(u32(code)) else panic("it's a character") }
-
-// What's said of a return, an old edition and a ruling that have `changed` for one of e2's labels.
-fn refusals(label: Str, changed: Str) -> List<Text?> {
-  plain = json.encode(adopted_e2())
-  entry = plain.replace(json.encode(Text(label)), json.encode(Text(changed)))
-
-  sent = json.encode(ReturnFile { people: [sample.printed("e"), adopted_e2()] })
-  file = json.encode(ClanFile {
-    ..sample.file(),
-    people: sample.chens_with_adoption().old_edition.entries,
-  })
-
-  [
-    if found_in(sent.replace(plain, entry)) is :unreadable(why) { why } else { none },
-    clan_refusal(file.replace(plain, entry)),
-    ruling_refusal("\"entry\": {entry}"),
-  ]
-}
-
-fn clan_refusal(file: Str) -> Text? {
-  _ = clan.parse(file) catch e { return "{e}" }
-  none
-}
-
-fn ruling_refusal(fields: Str) -> Text? {
-  file = "\{\"rulings\": [\{{fields}, \"reason\": \"Seen.\"}]}"
-  Rulebook(sample.chens(), :contents(copy file.bytes)).refusal
-}
-
-test "an invisible character is refused anywhere in a name or an id, with its entry and its number" {
-  code = each(invisible)
-  (c, number) = (char_of(code), "U+{code.hex(4).upper_ascii()}")
-  for label in ["e2", "E2", "e", "w"] {
-    for changed in ["{c}{label}", "{label}{c}", "{label}{c}{label}", "{c}"] {
-      [some(of_return), some(of_clan), some(of_ruling)] =
-        refusals(label, changed) else panic("{number} got through")
-      expect [of_return, of_clan, of_ruling].all(why => why.contains(number))
-      expect of_return.starts_with("people[1] ") and not of_return.contains("{c}")
-      if label != "e2" {
-        expect of_clan.starts_with("e2 ") and of_ruling.contains("on e2")
-      }
-    }
-  }
-
-  for fields in [
-    "\"strike\": \"x{c}\"",
-    "\"merge\": \"x{c}y\", \"into\": \"y\"",
-    "\"merge\": \"x\", \"into\": \"{c}y\"",
-  ] {
-    expect ruling_refusal(fields) is some(why) and why.contains(number) and why.contains("ruling 1")
-  }
-
-  headless = json.encode(sample.file()).replace(`"head":"w"`, "\"head\":\"w{c}\"")
-  expect clan_refusal(headless) is some(why) and why.contains(number) and why.contains("west")
-}
-
-test "other characters are allowed, such as variation selectors" {
-  expect refusals("E2", "陳{char_of(each(allowed))}").all(why => why is none)
-}
-
-// The words matter, since a branch is told again whenever those about its return change.
-test "each file has its own words for each kind of bad name" {
-  (name, of_return, of_clan, of_ruling) = each(
-    ("E\u{200B}2", "people[1] has", "e2 has", "ruling 1, on e2: it has"),
-    ("E\u{200E}2", "people[1] has", "e2 has", "ruling 1, on e2: it has"),
-    ("E2\u{3000}", "people[1] has", "e2 has", "with the ruling on e2 put in, e2 has"),
-    ("E2 ", `"people[1].name":`, `"people[5].name":`, `ruling 1, on e2: "rulings[0].entry.name":`),
-  )
-  why = match name {
-    "E\u{200B}2" => `the invisible character U+200B in "E<U+200B>2"`
-    "E\u{200E}2" => `the invisible character U+200E in "E<U+200E>2"`
-    "E2\u{3000}" => "a space at one end of \"E2\u{3000}\""
-    else => "has to be one line of text, with no space at either end"
-  }
-
-  expect refusals("E2", name).map(said => said else "taken")
-    == ["{of_return} {why}", "{of_clan} {why}", "can't use rulings.json: {of_ruling} {why}"]
-}
-
-test "a return that can't be decoded is sent back for its first invisible character" {
-  sent = json.encode(ReturnFile { people: ["e", "e1", "e2"].map(id => sample.printed(id)) })
-    .replace(`"E"`, "\"E\u{3000}\"")
-    .replace(`"E1"`, "\"E\u{200B}1\"")
-    .replace(`"E2"`, "\"E\u{200E}2\"")
-  expect found_in(sent)
-    == :unreadable(`people[1] has the invisible character U+200B in "E<U+200B>1"`)
 }

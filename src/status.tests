@@ -3,9 +3,9 @@
 import json
 import server/scenarios { CommandResult, run_command, write_file }
 import ./demo { founder_as_yuan, yongan }
+import ./intake { ReturnFile }
 import ./main
 import ./sample { child }
-import ./share { ReturnFile }
 import ./tree { Entry }
 
 with scenarios

@@ -1,15 +1,10 @@
 // The family tree. It grows from the founder downward, and refuses any entry that would break one
 // of its rules, so every Tree is fit to print.
 import json { Json }
+import ./labels { Blemish, Label }
 
-// An id, a name or a title. It goes into letters, where a line break could forge a line.
-pub type Label = Text where is_label(it), "has to be one line of text, with no space at either end"
 pub type Id = Label
 pub type Ordinal = Int where 1 <= it
-
-fn is_label(text: Str) -> Bool {
-  not text.is_empty() and text == text.trim() and not text.chars.any(c => c.is_unsafe_to_print())
-}
 
 // What the old edition or a return says about one person.
 pub data Entry {
@@ -35,6 +30,13 @@ pub fn Entry.parents(self) -> List<Id> {
   if @parent is some(parent) { parents.push(parent) }
   if @adopted_by is some(adopter) { parents.push(adopter) }
   parents
+}
+
+// The first blemish in its name or any of its ids.
+pub fn Entry.blemish(self) -> Blemish? {
+  labels.blemish(@id)
+    else labels.blemish(@name)
+    else try @parents().filter_map(id => labels.blemish(id)).first()
 }
 
 pub fn Entry.has_same_links(self, other: Entry) -> Bool {

@@ -26,10 +26,3 @@ test misfit_of {
   "c", 4, "a", none   => :wrong_generation("a")
   "c", 3, "a", "root" => :wrong_generation("root")
 }
-
-test is_label {
-  "陳 源"  => true
-  ""       => false
-  "陳源 "  => false
-  "陳\n源" => false
-}
