@@ -2,14 +2,13 @@ import ./clan { Branch, ClanFile }
 import ./join
 import ./model
 import ./readings { Returns }
-import ./sample { child, joined, printed }
+import ./sample { adopted_e2, child, joined, printed }
 import ./trial
 
 test "the book numbers everyone, keeps both sides of an adoption and marks what's carried over" {
-  adopted = Entry { ..printed("e2"), adopted_by: "w" }
-  edition = joined(east: [printed("root"), printed("e"), adopted, child("x", 4, "e1")], west: [
+  edition = joined(east: [printed("root"), printed("e"), adopted_e2(), child("x", 4, "e1")], west: [
     printed("w"),
-    adopted,
+    adopted_e2(),
     child("w1", 9, "w"),
     child("y", 10, "w1"),
   ])
@@ -84,7 +83,7 @@ test "everyone has one number, and the numbers have no gaps" (births: List<sampl
 test "a proof leaves out what's disputed, and whoever is below it" {
   edition = joined(
     east: [printed("root"), printed("e2"), child("x", 4, "e1"), child("y", 4, "e2")],
-    west: [Entry { ..printed("e2"), adopted_by: "w" }],
+    west: [adopted_e2()],
   )
   expect proofs(sample.chens(), edition)["east"] == """
 
@@ -107,7 +106,7 @@ test "a proof leaves out what's disputed, and whoever is below it" {
 
 test "a disputed adoption is in neither side's proof" {
   chens = sample.chens_with_adoption()
-  edition = sample.joined_to(chens, east: [printed("e2")], west: [sample.adopted_e2()])
+  edition = sample.joined_to(chens, east: [printed("e2")], west: [adopted_e2()])
   for branch in ["east", "west"] {
     text = proofs(chens, edition)[branch]
     expect text.ends_with("└─ [e2] isn't settled, so this line is left out for now\n")

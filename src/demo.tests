@@ -1,4 +1,4 @@
-// The demo's clan, and the people that the tests return for it.
+// The demo's clan, and the people and the rulings that the tests give it.
 //
 //     P1 ─┬─ P2 (east) ──┬─ P6
 //         │              └─ P7
@@ -21,6 +21,7 @@ pub fn file_with_sons() -> Text {
 }
 
 pub const founder_as_yuan = Entry { id: "P1", name: "陳淵", generation: 1 }
+pub const founder_as_printed = Entry { id: "P1", name: "陳源", generation: 1 }
 
 // P6, adopted by his cousin in West, which moves him down a generation.
 pub const wenshan_lowered = Entry { ..child("P6", 4, "P2"), name: "陳文山", adopted_by: "P8" }
@@ -28,3 +29,19 @@ pub const wenshan_lowered = Entry { ..child("P6", 4, "P2"), name: "陳文山", a
 // A new son of P6, under two names.
 pub const yongan = Entry { ..child("east-1", 4, "P6"), name: "陳永安" }
 pub const yongping = Entry { ..yongan, name: "陳永平" }
+
+// One boy under two ids. East has him as adopted into West, and West as its own, with a son.
+pub const yongning = Entry { ..child("east-2", 4, "P6", 2), name: "陳永寧", adopted_by: "P8" }
+pub const yongning_in_west = Entry { ..child("west-1", 4, "P8"), name: "陳永寧" }
+pub const shichang = Entry { ..child("west-2", 5, "west-1"), name: "陳世昌" }
+
+// ## Rulings, as the editors write them
+
+pub const on_founder =
+  `{"entry": {"id": "P1", "name": "陳淵", "generation": 1}, "reason": "The tombstone reads 淵."}`
+
+pub const on_yongning = `{"entry": {"id": "east-2", "name": "陳永寧", "generation": 4, "parent": "P6", "order": 2, "adopted_by": "P8"}, "reason": "The deed of adoption was seen."}`
+
+pub const one_boy = `{"merge": "west-1", "into": "east-2", "reason": "He is one boy."}`
+
+pub const into_west = `{"merge": "east-2", "into": "west-1", "reason": "He is one boy."}`

@@ -26,15 +26,13 @@ test "returns join at their shared ancestors, and whoever they leave out stays" 
 }
 
 test "an adopted person is one person with both parents" {
-  adopted = Entry { ..printed("e2"), adopted_by: "w" }
-  edition = joined(east: [adopted], west: [adopted, child("w2", 4, "e2")])
+  edition = joined(east: [adopted_e2()], west: [adopted_e2(), child("w2", 4, "e2")])
   expect edition.docket.questions.is_empty() and edition.tree.entries.size == 9
   expect edition.tree.entry("e2").parents() == ["e", "w"]
 }
 
 test "a disputed link keeps the old entry, even against a majority" {
-  adopted = Entry { ..printed("e2"), adopted_by: "w" }
-  edition = joined(east: [printed("e2")], west: [adopted], south: [adopted])
+  edition = joined(east: [printed("e2")], west: [adopted_e2()], south: [adopted_e2()])
   expect edition.asks_only(:disagreement, ["e2"]) and edition.is_old_edition()
 }
 
@@ -239,8 +237,7 @@ test "two children can't have one place in the birth order" {
   both_new = joined(east: [child("x", 4, "e1"), child("y", 4, "e1"), child("z", 5, "y")])
   expect both_new.asks_only(:same_birth_order, ["x", "y"]) and both_new.is_old_edition()
 
-  adopted = Entry { ..printed("e2"), adopted_by: "w" }
-  expect joined(east: [adopted, child("x", 3, "e", 2)], west: [adopted])
+  expect joined(east: [adopted_e2(), child("x", 3, "e", 2)], west: [adopted_e2()])
     .asks_only(:same_birth_order, ["e2", "x"])
 }
 
@@ -282,10 +279,9 @@ test "siblings may share a name if one return lists them both" {
 }
 
 test "an adoption waits for both branches, whichever replies first" {
-  adopted = Entry { ..printed("e2"), adopted_by: "w" }
-  expect joined(east: [adopted]).asks_only(:unconfirmed(["west"]), ["e2"])
+  expect joined(east: [adopted_e2()]).asks_only(:unconfirmed(["west"]), ["e2"])
 
-  edition = joined(west: [adopted, child("x", 4, "e2")])
+  edition = joined(west: [adopted_e2(), child("x", 4, "e2")])
   expect edition.asks_only(:unconfirmed(["east"]), ["e2"]) and edition.is_old_edition()
 }
 
@@ -324,7 +320,7 @@ fn Edition.asked(self) -> List<List<Text>> { @docket.questions.map(each => @addr
 
 test "a question goes to the branches concerned, and to no others" {
   expect joined(east: [child("e", 3, "root")], south: [printed("root")]).asked() == [["east"]]
-  expect joined(east: [Entry { ..printed("e2"), adopted_by: "w" }]).asked() == [["east", "west"]]
+  expect joined(east: [adopted_e2()]).asked() == [["east", "west"]]
   expect joined(east: [child("e", 2, "root", 2)], west: [child("e", 2, "root", 2)]).asked()
     == [["east", "south", "west"]]
 

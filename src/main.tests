@@ -6,11 +6,16 @@ import server/scenarios {
   read_file, remove_file, run_command, start_command, wait, write_file,
 }
 import random
-import ./inbox { Received }
 import ./correspondence { Mail }
+import ./demo {
+  founder_as_printed, founder_as_yuan, into_west, on_founder, on_yongning, one_boy, shichang,
+  wenshan_lowered, yongan, yongning, yongning_in_west, yongping,
+}
+import ./inbox { Received }
 import ./intake { ReturnFile }
 import ./letters
-import ./sample { child, printed }
+import ./sample { adopted_e2, child, printed, rulings_file }
+import ./status { ask_status, ruled, saved, status_with }
 import ./tree { Entry }
 import ./trial
 
@@ -126,7 +131,7 @@ fn with_share(scene: fn()) {
 
 fn with_demo_clan(scene: fn()) {
   with_share(() => {
-    write_file("clan.json", sample.demo_file)
+    write_file("clan.json", demo.file)
     scene()
   })
 }
@@ -158,11 +163,11 @@ test "a return counts up to the cutoff, and not after it" {
 
 test "the new edition can be the old one next time" {
   with_share(() => {
-    reply("east", [child("x", 4, "e1"), adoption])
-    reply("west", [adoption])
+    reply("east", [child("x", 4, "e1"), adopted_e2()])
+    reply("west", [adopted_e2()])
     _ = finish(start_command(ten_days))
     next = intake.read_clan(read_file("work/edition.json") else "")
-    expect next.old_edition.entry("e2") == adoption
+    expect next.old_edition.entry("e2") == adopted_e2()
     expect next.old_edition.entry("x") == child("x", 4, "e1") and next.branches.size == 3
   })
 }
@@ -311,7 +316,7 @@ test "a run that lacks the share, a cutoff or a wait exits with 2, and says whic
     ("--cutoff Qingming", "cutoff"),
     ("--cutoff 2020-01-01T00:00:00Z --remind 0s", "remind"),
   )
-  scenarios.run(main, autostart: false, files: [("clan.json", sample.demo_file)], () => {
+  scenarios.run(main, autostart: false, files: [("clan.json", demo.file)], () => {
     refused = run_command("clan.json work {options}".trim())
     expect refused.exit_code == 2 and refused.stdout == "" and refused.stderr.contains(at_fault)
   })
@@ -342,29 +347,20 @@ test "a branch's old entries are its own section and its ancestors" {
   })
 }
 
-const adoption = Entry {
-  id: "e2",
-  name: "E2",
-  generation: 3,
-  parent: "e",
-  order: 2,
-  adopted_by: "w",
-}
-
 test "a dispute goes to the two branches, who are reminded until they agree" {
   with_share(() => {
     reply("east", [printed("e2")])
     reply("south", [printed("s")])
     run = start_command(ten_days)
     wait(1h)
-    reply("west", [adoption])
+    reply("west", [adopted_e2()])
     wait(24h * 4)
     for branch in ["east", "west"] {
       expect latest(branch, "questions").contains("The returns differ on the adoption of E2 [e2].")
       expect latest(branch, "reminder").contains("The returns differ on the adoption of E2 [e2].")
     }
 
-    reply("east", [adoption])
+    reply("east", [adopted_e2()])
     expect finish(run).contains("adopted by W")
     expect latest("west", "questions").contains("no open questions")
     expect topics("east") == "request old-entries proof questions proof reminder questions proof"
@@ -375,7 +371,7 @@ test "a dispute goes to the two branches, who are reminded until they agree" {
 test "only the silent side of an adoption is reminded" {
   with_share(() => {
     reply("east", [printed("e")])
-    reply("west", [adoption])
+    reply("west", [adopted_e2()])
     expect not finish(start_command(ten_days)).contains("adopted by W (no.")
     expect latest("east", "reminder").contains("needs the word of east")
     expect latest("west", "questions").contains("needs the word of east")
@@ -442,14 +438,10 @@ test "proofs go round while other branches are silent" {
 
 // ## One boy under two ids
 
-const yongning = Entry { ..child("east-2", 4, "P6", 2), name: "陳永寧", adopted_by: "P8" }
-
 test "a boy whom his adoptive branch returns as its own son is questioned, until it uses his id" {
   with_demo_clan(() => {
-    as_own_son = Entry { ..child("west-1", 4, "P8"), name: "陳永寧" }
-    his_son = Entry { ..child("west-2", 5, "west-1"), name: "陳世昌" }
     reply("east", [yongning])
-    reply("west", [as_own_son, his_son])
+    reply("west", [yongning_in_west, shichang])
     run = start_command(ten_days)
     book = finish(run)
     expect run.stdout().contains("10 people, 1 question left open")
@@ -467,7 +459,7 @@ test "a boy whom his adoptive branch returns as its own son is questioned, until
     expect book.contains(question)
     for branch in ["east", "west"] { expect latest(branch, "questions").ends_with(question) }
 
-    reply("west", [yongning, Entry { ..his_son, parent: "east-2" }])
+    reply("west", [yongning, Entry { ..shichang, parent: "east-2" }])
     settled = finish(start_command(a_day_more))
     expect settled.contains("\n12 people.") and not settled.contains("Questions left open")
   })
@@ -497,12 +489,11 @@ test "so is a man of the old edition, until one return lists both ids" {
 
 // The share refuses East's proofs, and an hour in, West differs on the name of East's new son.
 fn start_with_proofs_refused() -> HostProcess {
-  son = Entry { ..child("east-1", 4, "P6"), name: "陳永安" }
   Peers.refuse_letters("east", "proof", 413)
-  reply("east", [son])
+  reply("east", [yongan])
   run = start_command(ten_days)
   wait(1h)
-  reply("west", [Entry { ..son, name: "陳永平" }])
+  reply("west", [yongping])
   run
 }
 
@@ -624,7 +615,7 @@ test "a refused reminder is dropped if the last look finds the reply, even anoth
   with_share(() => {
     Peers.refuse_letters("east", "reminder", 503)
     reply("east", [printed("e2")])
-    reply("west", [adoption])
+    reply("west", [adopted_e2()])
     run = start_command(ten_days)
     wait(24h * 10 - 1m)
     expect missed("east").size == 1
@@ -643,7 +634,7 @@ test "a refused reminder doesn't arrive after the questions have changed" {
     expect missed("east") == ["003-reminder.txt"]
 
     Peers.accept_letters()
-    reply("west", [adoption])
+    reply("west", [adopted_e2()])
     reply("east", [printed("e2")])
     _ = finish(run)
     expect missed("east") == ["003-reminder.txt"]
@@ -766,28 +757,6 @@ test "whichever letters are refused, the others arrive, and each arrives in the 
 
 // ## The status
 
-const ask_status = "clan.json work --status"
-
-const founder_as_yuan = Entry { id: "P1", name: "陳淵", generation: 1 }
-const founder_as_printed = Entry { id: "P1", name: "陳源", generation: 1 }
-const yongning_in_west = Entry { ..child("west-1", 4, "P8"), name: "陳永寧" }
-const shichang = Entry { ..child("west-2", 5, "west-1"), name: "陳世昌" }
-
-fn saved(branch: Str, people: [Entry]) -> (Text, Text) {
-  ("returns/{branch}.json", json.encode(ReturnFile { people }))
-}
-
-// The status of the demo's clan, with no share, when `work` has these files.
-fn status_with(files: [(Text, Text)], clan_file: [u8] = sample.demo_file) -> CommandResult {
-  var answer = CommandResult {}
-  scenarios.run(main, autostart: false, files: [("clan.json", clan_file)], () => {
-    for (name, text) in files { write_file("work/{name}", text) }
-    answer = run_command(ask_status)
-  })
-
-  answer
-}
-
 test "the status has a line for each branch, and the questions as the book would list them" {
   answer = status_with([
     saved("east", [founder_as_yuan, yongning]),
@@ -843,7 +812,7 @@ test "the status exits with 2 if there's no such folder, and doesn't make one" {
 test "the status works during a run, and only the silent side of an adoption owes an answer" {
   with_share(() => {
     reply("east", [printed("e")])
-    reply("west", [adoption])
+    reply("west", [adopted_e2()])
     reply("south", [child("x", 4, "s1")])
     run = start_command(ten_days)
     wait(1h)
@@ -862,15 +831,6 @@ test "the status works during a run, and only the silent side of an adoption owe
 }
 
 // ## Rulings
-
-const on_founder =
-  `{"entry": {"id": "P1", "name": "陳淵", "generation": 1}, "reason": "The tombstone reads 淵."}`
-
-const on_yongning = `{"entry": {"id": "east-2", "name": "陳永寧", "generation": 4, "parent": "P6", "order": 2, "adopted_by": "P8"}, "reason": "The deed of adoption was seen."}`
-
-fn rulings_file(rulings: [Text]) -> Text { "\{\"rulings\": [{rulings.join(", ")}]}" }
-
-fn ruled(rulings: [Text]) -> (Text, Text) { ("rulings.json", rulings_file(rulings)) }
 
 test "the status lists the rulings, and questions a child of a struck id" {
   answer = status_with([
@@ -1193,8 +1153,6 @@ test "the rulings are read each round, even while no folder can be" {
 
 // ## Merges
 
-const one_boy = `{"merge": "west-1", "into": "east-2", "reason": "He is one boy."}`
-
 test "a merge brings the whole line below the first id into the book" {
   answer = status_with([
     saved("east", [yongning]),
@@ -1405,8 +1363,6 @@ test "a merge of an id into itself is refused" {
   }
 }
 
-const into_west = `{"merge": "east-2", "into": "west-1", "reason": "He is one boy."}`
-
 test "a merge that would lose an adoption holds the second id, and his son waits" {
   answer = status_with([
     saved("east", [yongning]),
@@ -1554,9 +1510,6 @@ test "a return that's saved under a merge is kept as it came, so removing the me
 
 // ## Questions that another could hide
 
-const yongan = Entry { ..child("east-1", 4, "P6"), name: "陳永安" }
-const yongping = Entry { ..yongan, name: "陳永平" }
-
 test "a dispute over a new man's name doesn't keep his son's adoption from being asked about" {
   answer = status_with([
     saved("east", [
@@ -1652,16 +1605,12 @@ test "a dispute over a new man doesn't hide another first son of his father" {
 }
 
 test "a dispute over one old son's name doesn't hide his brother's generation" {
-  var file = json.decode_strict<ClanFile>(sample.demo_file)
-  file.people.push(Entry { ..child("P11", 4, "P6"), name: "陳永康" })
-  file.people.push(Entry { ..child("P12", 4, "P6", 2), name: "陳永泰" })
-  lowered = Entry { ..child("P6", 4, "P2"), name: "陳文山", adopted_by: "P8" }
   answer = status_with(
     [
-      saved("east", [lowered, Entry { ..child("P12", 5, "P6", 2), name: "陳永泰" }]),
-      saved("west", [lowered, Entry { ..child("P12", 5, "P6", 2), name: "陳永平" }]),
+      saved("east", [wenshan_lowered, Entry { ..child("P12", 5, "P6", 2), name: "陳永泰" }]),
+      saved("west", [wenshan_lowered, Entry { ..child("P12", 5, "P6", 2), name: "陳永平" }]),
     ],
-    json.encode(file),
+    demo.file_with_sons(),
   )
   stdout = """
     east: 2 entries, owes an answer
@@ -1703,7 +1652,7 @@ const one_hour = "clan.json work --cutoff 2027-03-01T10:00:00Z --poll 20m --remi
 test "whatever fails, no letter is doubled, and the next run prints the right book" {
   with_share(() => {
     reply("east", [printed("e2"), child("x", 4, "e1")])
-    reply("west", [adoption])
+    reply("west", [adopted_e2()])
     _ = simulate(() => run_command(one_hour))
 
     // The editors put the cutoff back, and run it again.

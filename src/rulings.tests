@@ -2,12 +2,10 @@ import json
 import random
 import ./intake
 import ./model
-import ./sample { child, printed }
+import ./sample { child, printed, rulings_file }
 import ./trial
 
 fn on(entry: Entry) -> Text { "\{\"entry\": {json.encode(entry)}, \"reason\": \"Seen.\"}" }
-
-fn file_of(rulings: [Text]) -> Text { "\{\"rulings\": [{rulings.join(", ")}]}" }
 
 fn verdict(file: Str) -> Text {
   var chens = sample.chens()
@@ -17,7 +15,7 @@ fn verdict(file: Str) -> Text {
 
 test "rulings keep the file's order, and are put into a copy of the old edition" {
   renamed = Entry { ..printed("e1"), name: "Other" }
-  file = file_of([
+  file = rulings_file([
     on(child("y", 5, "x")),
     `{"strike": "z", "reason": "Twice."}`,
     on(child("x", 4, "e1")),
@@ -31,7 +29,7 @@ test "rulings keep the file's order, and are put into a copy of the old edition"
   expect sample.ruling(ruled, Rulings()).baseline.entry("e1") == printed("e1")
 }
 
-fn form(ruling: Str) -> Text { verdict(file_of([on(printed("w")), ruling])) }
+fn form(ruling: Str) -> Text { verdict(rulings_file([on(printed("w")), ruling])) }
 
 test form {
   `{"strike": "x", "reason": "One.\nTwo. "}` => "accepted"
@@ -68,7 +66,7 @@ test "a ruling in the wrong form is refused, with its id and the field at fault"
 }
 
 test "a file in the wrong form is refused, and one with an empty list isn't" {
-  expect verdict(file_of([])) == "accepted"
+  expect verdict(rulings_file([])) == "accepted"
   file = each(
     "",
     "[]",
@@ -82,7 +80,7 @@ test "a file in the wrong form is refused, and one with an empty list isn't" {
   expect verdict(file) != "accepted"
 }
 
-fn fit(entry: Entry) -> Text { verdict(file_of([on(printed("w")), on(entry)])) }
+fn fit(entry: Entry) -> Text { verdict(rulings_file([on(printed("w")), on(entry)])) }
 
 test fit {
   child("x", 4, "e1")                                    => "accepted"
@@ -103,12 +101,12 @@ fn merge(id: Str, into: Str) -> Text {
 fn strike(id: Str) -> Text { "\{\"strike\": \"{id}\", \"reason\": \"No.\"}" }
 
 test "a merge is a ruling on its first id" {
-  rulings = intake.read_rulings(file_of([merge("x", "y")]))
+  rulings = intake.read_rulings(rulings_file([merge("x", "y")]))
   expect rulings.keys() == ["x"]
   expect rulings["x"] == Ruling { entry: none, merged_into: "y", reason: "One." }
 }
 
-fn merging(rulings: [Text]) -> Text { verdict(file_of(rulings)) }
+fn merging(rulings: [Text]) -> Text { verdict(rulings_file(rulings)) }
 
 test merging {
   [merge("x", "y")]                          => "accepted"

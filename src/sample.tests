@@ -42,9 +42,6 @@ pub fn valid(clan_file: ClanFile) -> Clan {
 
 pub fn chens() -> Clan { valid(file()) }
 
-// The demo's clan, in which P2 to P5 head east, west, south and north.
-pub const demo_file: [u8] = embed "../demo/clan.json"
-
 // East's second son, as an entry that gives him to the head of west.
 pub fn adopted_e2() -> Entry { Entry { ..printed("e2"), adopted_by: "w" } }
 
@@ -59,6 +56,9 @@ pub fn rulings_of(entries: [Entry], struck: [Id] = []) -> Rulings {
   for id in struck { all[id] = Ruling { entry: none, reason: "{id} never was." } }
   all
 }
+
+// The text of a rulings.json that has these.
+pub fn rulings_file(rulings: [Text]) -> Text { "\{\"rulings\": [{rulings.join(", ")}]}" }
 
 pub fn ruling(clan: Clan, rulings: Rulings) -> Clan {
   var ruled = copy clan

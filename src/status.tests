@@ -5,7 +5,7 @@ import server/scenarios { CommandResult, run_command, write_file }
 import ./demo { founder_as_yuan, yongan }
 import ./intake { ReturnFile }
 import ./main
-import ./sample { child }
+import ./sample { child, rulings_file }
 import ./tree { Entry }
 
 with scenarios
@@ -15,6 +15,8 @@ pub const ask_status = "clan.json work --status"
 pub fn saved(branch: Str, people: [Entry]) -> (Text, Text) {
   ("returns/{branch}.json", json.encode(ReturnFile { people }))
 }
+
+pub fn ruled(rulings: [Text]) -> (Text, Text) { ("rulings.json", rulings_file(rulings)) }
 
 // The status, with no share, when `work` has these files.
 pub fn status_with(files: [(Text, Text)], clan_file: [u8] = demo.file) -> CommandResult {

@@ -1,9 +1,9 @@
-import ./sample { child, joined, printed }
+import ./sample { adopted_e2, child, joined, printed }
 
 fn worded(edition: Edition) -> Text { question(edition, edition.docket.questions[0]) }
 
 test "a dispute names what differs, and who says what" {
-  edition = joined(east: [printed("e2")], west: [Entry { ..printed("e2"), adopted_by: "w" }])
+  edition = joined(east: [printed("e2")], west: [adopted_e2()])
   expect worded(edition) == """
     The returns differ on the adoption of E2 [e2].
        - E2 [e2], generation 3, child 2 of E [e]
@@ -48,15 +48,15 @@ test headline {
 }
 
 test "ids that share a birth parent are asked about as such, and once, if they share an adopter too" {
-  edition = joined(east: [sample.adopted_e2()], west: [Entry { ..sample.adopted_e2(), id: "x" }])
+  edition = joined(east: [adopted_e2()], west: [Entry { ..adopted_e2(), id: "x" }])
   expect edition.docket.questions.size == 1
   expect worded(edition).starts_with("E2 [e2] and E2 [x] have the same name and birth parent.")
   expect worded(edition).contains("If so, please use one id. If not, list them all in one return.")
 }
 
 test "of three with a parent in common, two who share a birth parent are asked about as well" {
-  adopted = Entry { ..sample.adopted_e2(), id: "x" }
-  edition = joined([sample.adopted_e2()], [adopted, Entry { ..child("y", 3, "w", 2), name: "e2" }])
+  adopted = Entry { ..adopted_e2(), id: "x" }
+  edition = joined([adopted_e2()], [adopted, Entry { ..child("y", 3, "w", 2), name: "e2" }])
   expect edition.docket.questions.map(asked => problem(edition, asked)) == [
     "E2 [e2] and E2 [x] have the same name and birth parent. Are they one person?",
     "E2 [e2] and E2 [x] and e2 [y] have the same name and a parent in common. Are they one person?",
