@@ -45,3 +45,31 @@ pub const on_yongning = `{"entry": {"id": "east-2", "name": "陳永寧", "genera
 pub const one_boy = `{"merge": "west-1", "into": "east-2", "reason": "He is one boy."}`
 
 pub const into_west = `{"merge": "east-2", "into": "west-1", "reason": "He is one boy."}`
+
+// ## Those rulings, as the book lists them with the entries above
+
+pub const founder_ruled = """
+  陳淵 [P1], generation 1
+     Reason: The tombstone reads 淵.
+     - 陳源 [P1], generation 1
+       (from west, the old edition)
+  """
+
+pub const yongning_ruled = """
+  陳永寧 [east-2], generation 4, child 2 of 陳文山 [P6], adopted by 陳文海 [P8]
+     Reason: The deed of adoption was seen.
+  """
+
+pub const merged_into_east = """
+  [west-1] is merged into 陳永寧 [east-2].
+     Reason: He is one boy.
+     - 陳永寧 [west-1], generation 4, child 1 of 陳文海 [P8]
+       (from west)
+  """
+
+pub const merged_into_west = """
+  [east-2] is merged into 陳永寧 [west-1].
+     Reason: He is one boy.
+     - 陳永寧 [east-2], generation 4, child 2 of 陳文山 [P6], adopted by 陳文海 [P8]
+       (from east)
+  """

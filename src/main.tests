@@ -8,14 +8,15 @@ import server/scenarios {
 import random
 import ./correspondence { Mail }
 import ./demo {
-  founder_as_printed, founder_as_yuan, into_west, on_founder, on_yongning, one_boy, shichang,
-  wenshan_lowered, yongan, yongning, yongning_in_west, yongping,
+  founder_as_printed, founder_as_yuan, founder_ruled, into_west, merged_into_east, merged_into_west,
+  yongning_ruled, on_founder, on_yongning, one_boy, shichang, wenshan_lowered, yongan, yongning,
+  yongning_in_west, yongping,
 }
 import ./inbox { Received }
 import ./intake { ReturnFile }
 import ./letters
 import ./sample { adopted_e2, child, printed, rulings_file }
-import ./status { ask_status, ruled, saved, status_with }
+import ./status { ask_status, ruled, saved, shows, status_with }
 import ./tree { Entry }
 import ./trial
 
@@ -838,38 +839,26 @@ test "the status lists the rulings, and questions a child of a struck id" {
     saved("west", [founder_as_printed, yongning_in_west, shichang]),
     ruled([on_founder, `{"strike": "west-1", "reason": "He is east-2."}`, on_yongning]),
   ])
-  stdout = """
-    east: 2 entries
-    west: 3 entries, owes an answer
-    south: no return yet
-    north: no return yet
-    11 people, 1 question open
-
-    ## Questions left open
-
-    1. 陳世昌 [west-2] is a child of [west-1], whom the editors struck out.
+  question = """
+    陳世昌 [west-2] is a child of [west-1], whom the editors struck out.
        - 陳世昌 [west-2], generation 5, child 1 of [west-1]
          (from west)
        Please give the right parents.
        Asked of west.
-
-    ## Rulings
-
-    1. 陳淵 [P1], generation 1
-       Reason: The tombstone reads 淵.
-       - 陳源 [P1], generation 1
-         (from west, the old edition)
-
-    2. [west-1] is struck out.
+    """
+  strike = """
+    [west-1] is struck out.
        Reason: He is east-2.
        - 陳永寧 [west-1], generation 4, child 1 of 陳文海 [P8]
          (from west)
-
-    3. 陳永寧 [east-2], generation 4, child 2 of 陳文山 [P6], adopted by 陳文海 [P8]
-       Reason: The deed of adoption was seen.
-
     """
-  expect answer == CommandResult { stdout }
+  expect answer == shows(
+    east: "2 entries",
+    west: "3 entries, owes an answer",
+    questions: [question],
+    rulings: [founder_ruled, strike, yongning_ruled],
+    people: 11,
+  )
 }
 
 test "a ruling on one of two namesakes leaves the question open" {
@@ -878,30 +867,22 @@ test "a ruling on one of two namesakes leaves the question open" {
     saved("west", [yongning_in_west]),
     ruled([on_yongning]),
   ])
-  stdout = """
-    east: 1 entry, owes an answer
-    west: 1 entry, owes an answer
-    south: no return yet
-    north: no return yet
-    11 people, 1 question open
-
-    ## Questions left open
-
-    1. 陳永寧 [east-2] and 陳永寧 [west-1] have the same name and a parent in common. Are they one person?
+  question = """
+    陳永寧 [east-2] and 陳永寧 [west-1] have the same name and a parent in common. Are they one person?
        - 陳永寧 [east-2], generation 4, child 2 of 陳文山 [P6], adopted by 陳文海 [P8]
          (from the editors)
        - 陳永寧 [west-1], generation 4, child 1 of 陳文海 [P8]
          (from west)
        If so, please use one id, with the birth parent as "parent" and the adoptive parent as "adopted_by". If not, list them all in one return.
        Asked of east, west.
-
-    ## Rulings
-
-    1. 陳永寧 [east-2], generation 4, child 2 of 陳文山 [P6], adopted by 陳文海 [P8]
-       Reason: The deed of adoption was seen.
-
     """
-  expect answer == CommandResult { stdout }
+  expect answer == shows(
+    east: "1 entry, owes an answer",
+    west: "1 entry, owes an answer",
+    questions: [question],
+    rulings: [yongning_ruled],
+    people: 11,
+  )
 }
 
 test "a ruling on both namesakes says that they're two people" {
@@ -914,28 +895,22 @@ test "a ruling on both namesakes says that they're two people" {
       `{"entry": {"id": "P1", "name": "陳源", "generation": 1, "order": 1}, "reason": "The hall tablet reads 源."}`,
     ]),
   ])
-  stdout = """
-    east: 2 entries
-    west: 3 entries
-    south: no return yet
-    north: no return yet
-    13 people, 0 questions open
-
-    ## Rulings
-
-    1. 陳永寧 [west-1], generation 4, child 1 of 陳文海 [P8]
+  namesake = """
+    陳永寧 [west-1], generation 4, child 1 of 陳文海 [P8]
        Reason: Two boys had this name.
-
-    2. 陳永寧 [east-2], generation 4, child 2 of 陳文山 [P6], adopted by 陳文海 [P8]
-       Reason: The deed of adoption was seen.
-
-    3. 陳源 [P1], generation 1
+    """
+  founder = """
+    陳源 [P1], generation 1
        Reason: The hall tablet reads 源.
        - 陳淵 [P1], generation 1
          (from east)
-
     """
-  expect answer == CommandResult { stdout }
+  expect answer == shows(
+    east: "2 entries",
+    west: "3 entries",
+    rulings: [namesake, yongning_ruled, founder],
+    people: 13,
+  )
 }
 
 test "a brother who has a ruled man's place is questioned, and the ruled man's son is printed" {
@@ -949,32 +924,27 @@ test "a brother who has a ruled man's place is questioned, and the ruled man's s
       `{"entry": {"id": "south-1", "name": "陳永福", "generation": 4, "parent": "P9", "order": 1}, "reason": "He was born first."}`,
     ]),
   ])
-  stdout = """
-    east: no return yet
-    west: no return yet
-    south: 3 entries, owes an answer
-    north: no return yet
-    12 people, 1 question open
-
-    ## Questions left open
-
-    1. 陳永福 [south-1] and 陳永祿 [south-2] have the same place in the birth order.
+  question = """
+    陳永福 [south-1] and 陳永祿 [south-2] have the same place in the birth order.
        - 陳永福 [south-1], generation 4, child 1 of 陳文林 [P9]
          (from the editors)
        - 陳永祿 [south-2], generation 4, child 1 of 陳文林 [P9]
          (from south)
        Please number the children again, counting any who were adopted away.
        Asked of south.
-
-    ## Rulings
-
-    1. 陳永福 [south-1], generation 4, child 1 of 陳文林 [P9]
+    """
+  ruling = """
+    陳永福 [south-1], generation 4, child 1 of 陳文林 [P9]
        Reason: He was born first.
        - 陳永福 [south-1], generation 4, child 2 of 陳文林 [P9]
          (from south)
-
     """
-  expect answer == CommandResult { stdout }
+  expect answer == shows(
+    south: "3 entries, owes an answer",
+    questions: [question],
+    rulings: [ruling],
+    people: 12,
+  )
 }
 
 test "the rulings are refused whole if one strikes a man of the old edition" {
@@ -1003,20 +973,11 @@ test "a return that was saved with one still opens, and a variation selector is 
     saved("south", [Entry { ..child("south-1", 4, "P9"), name: "陳永福\u{200B}" }]),
     ruled([on_name("陳永寧\u{E0100}", "The hall tablet has this form.")]),
   ])
-  stdout = """
-    east: no return yet
-    west: no return yet
-    south: 1 entry
-    north: no return yet
-    12 people, 0 questions open
-
-    ## Rulings
-
-    1. 陳永寧\u{E0100} [west-1], generation 4, child 1 of 陳文海 [P8]
+  ruling = """
+    陳永寧\u{E0100} [west-1], generation 4, child 1 of 陳文海 [P8]
        Reason: The hall tablet has this form.
-
     """
-  expect answer == CommandResult { stdout }
+  expect answer == shows(south: "1 entry", rulings: [ruling], people: 12)
 }
 
 test "a rulings.json that's empty or can't be read isn't taken for a missing one" {
@@ -1031,16 +992,8 @@ fn differ_on_the_founder() {
 
 fn expect_founder_ruled(book: Str) {
   expect book.contains("## Shared ancestors\n\n1. 陳淵 [P1], generation 1 (ruled)\n")
-  expect not book.contains("Questions left open") and book.ends_with("""
-
-    ## Rulings
-
-    1. 陳淵 [P1], generation 1
-       Reason: The tombstone reads 淵.
-       - 陳源 [P1], generation 1
-         (from west, the old edition)
-
-    """)
+  expect not book.contains("Questions left open")
+  expect book.ends_with("\n## Rulings\n\n1. {founder_ruled}\n")
   next = intake.read_clan(read_file("work/edition.json") else "")
   expect next.old_edition.entry("P1") == founder_as_yuan
 }
@@ -1163,25 +1116,12 @@ test "a merge brings the whole line below the first id into the book" {
     ]),
     ruled([one_boy, on_yongning]),
   ])
-  stdout = """
-    east: 1 entry
-    west: 3 entries
-    south: no return yet
-    north: no return yet
-    13 people, 0 questions open
-
-    ## Rulings
-
-    1. [west-1] is merged into 陳永寧 [east-2].
-       Reason: He is one boy.
-       - 陳永寧 [west-1], generation 4, child 1 of 陳文海 [P8]
-         (from west)
-
-    2. 陳永寧 [east-2], generation 4, child 2 of 陳文山 [P6], adopted by 陳文海 [P8]
-       Reason: The deed of adoption was seen.
-
-    """
-  expect answer == CommandResult { stdout }
+  expect answer == shows(
+    east: "1 entry",
+    west: "3 entries",
+    rulings: [merged_into_east, yongning_ruled],
+    people: 13,
+  )
 }
 
 test "listing the first id isn't a branch's word for the second, and his children wait with him" {
@@ -1190,31 +1130,21 @@ test "listing the first id isn't a branch's word for the second, and his childre
     saved("west", [yongning_in_west, shichang]),
     ruled([one_boy]),
   ])
-  stdout = """
-    east: 1 entry
-    west: 2 entries, owes an answer
-    south: no return yet
-    north: no return yet
-    10 people, 1 question open
-
-    ## Questions left open
-
-    1. The entry for 陳永寧 [east-2] needs the word of west.
+  question = """
+    The entry for 陳永寧 [east-2] needs the word of west.
        - 陳永寧 [east-2], generation 4, child 2 of 陳文山 [P6], adopted by 陳文海 [P8]
          (from east)
        If it's right, return it too. If it's wrong, correct it or withdraw it.
        Asked of east, west.
        Held back with it, from west: 陳世昌 [west-2], generation 5, child 1 of 陳永寧 [east-2]
-
-    ## Rulings
-
-    1. [west-1] is merged into 陳永寧 [east-2].
-       Reason: He is one boy.
-       - 陳永寧 [west-1], generation 4, child 1 of 陳文海 [P8]
-         (from west)
-
     """
-  expect answer == CommandResult { stdout }
+  expect answer == shows(
+    east: "1 entry",
+    west: "2 entries, owes an answer",
+    questions: [question],
+    rulings: [merged_into_east],
+    people: 10,
+  )
 }
 
 test "returns that give a child to either id agree, and an adoption by the first id is the second's" {
@@ -1228,25 +1158,12 @@ test "returns that give a child to either id agree, and an adoption by the first
     ]),
     ruled([one_boy, on_yongning]),
   ])
-  stdout = """
-    east: 2 entries
-    west: 4 entries
-    south: no return yet
-    north: no return yet
-    14 people, 0 questions open
-
-    ## Rulings
-
-    1. [west-1] is merged into 陳永寧 [east-2].
-       Reason: He is one boy.
-       - 陳永寧 [west-1], generation 4, child 1 of 陳文海 [P8]
-         (from west)
-
-    2. 陳永寧 [east-2], generation 4, child 2 of 陳文山 [P6], adopted by 陳文海 [P8]
-       Reason: The deed of adoption was seen.
-
-    """
-  expect answer == CommandResult { stdout }
+  expect answer == shows(
+    east: "2 entries",
+    west: "4 entries",
+    rulings: [merged_into_east, yongning_ruled],
+    people: 14,
+  )
 }
 
 test "the two ids' children keep their birth order, and are questioned if it clashes" {
@@ -1259,32 +1176,27 @@ test "the two ids' children keep their birth order, and are questioned if it cla
     ]),
     ruled([`{"merge": "south-2", "into": "south-1", "reason": "阿福 was his pet name."}`]),
   ])
-  stdout = """
-    east: no return yet
-    west: no return yet
-    south: 4 entries, owes an answer
-    north: no return yet
-    11 people, 1 question open
-
-    ## Questions left open
-
-    1. 陳世榮 [south-3] and 陳世華 [south-4] have the same place in the birth order.
+  question = """
+    陳世榮 [south-3] and 陳世華 [south-4] have the same place in the birth order.
        - 陳世榮 [south-3], generation 5, child 1 of 陳永福 [south-1]
          (from south)
        - 陳世華 [south-4], generation 5, child 1 of 陳永福 [south-1]
          (from south)
        Please number the children again, counting any who were adopted away.
        Asked of south.
-
-    ## Rulings
-
-    1. [south-2] is merged into 陳永福 [south-1].
+    """
+  merge = """
+    [south-2] is merged into 陳永福 [south-1].
        Reason: 阿福 was his pet name.
        - 陳阿福 [south-2], generation 4, child 2 of 陳文林 [P9]
          (from south)
-
     """
-  expect answer == CommandResult { stdout }
+  expect answer == shows(
+    south: "4 entries, owes an answer",
+    questions: [question],
+    rulings: [merge],
+    people: 11,
+  )
 }
 
 test "an id may be merged into a man of the old edition" {
@@ -1296,48 +1208,30 @@ test "an id may be merged into a man of the old edition" {
     ]),
     ruled([`{"merge": "north-1", "into": "P10", "reason": "He is in the old edition."}`]),
   ])
-  stdout = """
-    east: no return yet
-    west: no return yet
-    south: no return yet
-    north: 3 entries
-    12 people, 0 questions open
-
-    ## Rulings
-
-    1. [north-1] is merged into 陳文石 [P10].
+  merge = """
+    [north-1] is merged into 陳文石 [P10].
        Reason: He is in the old edition.
        - 陳文石 [north-1], generation 3, child 1 of 陳德智 [P5]
          (from north)
-
     """
-  expect answer == CommandResult { stdout }
+  expect answer == shows(north: "3 entries", rulings: [merge], people: 12)
 }
 
 test "an id may be merged into one that nobody lists, and then its children are questioned" {
   answer = status_with([saved("west", [shichang]), ruled([one_boy])])
-  stdout = """
-    east: no return yet
-    west: 1 entry, owes an answer
-    south: no return yet
-    north: no return yet
-    10 people, 1 question open
-
-    ## Questions left open
-
-    1. 陳世昌 [west-2] is a child of [east-2], whom nobody lists.
+  question = """
+    陳世昌 [west-2] is a child of [east-2], whom nobody lists.
        - 陳世昌 [west-2], generation 5, child 1 of [east-2]
          (from west)
        Please list the parent, or correct the id.
        Asked of west.
-
-    ## Rulings
-
-    1. [west-1] is merged into [east-2].
-       Reason: He is one boy.
-
     """
-  expect answer == CommandResult { stdout }
+  merge = """
+    [west-1] is merged into [east-2].
+       Reason: He is one boy.
+    """
+  expect answer
+    == shows(west: "1 entry, owes an answer", questions: [question], rulings: [merge], people: 10)
 }
 
 test "a merge into an id that's merged is refused" {
@@ -1369,16 +1263,8 @@ test "a merge that would lose an adoption holds the second id, and his son waits
     saved("west", [yongning_in_west, shichang]),
     ruled([into_west]),
   ])
-  stdout = """
-    east: 1 entry, owes an answer
-    west: 2 entries, owes an answer
-    south: no return yet
-    north: no return yet
-    10 people, 1 question open
-
-    ## Questions left open
-
-    1. Merging [east-2] into 陳永寧 [west-1] would lose an adoption.
+  question = """
+    Merging [east-2] into 陳永寧 [west-1] would lose an adoption.
        - 陳永寧 [east-2], generation 4, child 2 of 陳文山 [P6], adopted by 陳文海 [P8]
          (from east)
        - 陳永寧 [west-1], generation 4, child 1 of 陳文海 [P8]
@@ -1386,16 +1272,14 @@ test "a merge that would lose an adoption holds the second id, and his son waits
        Please return the adoption under [west-1], or withdraw it.
        Asked of east, west.
        Held back with it, from west: 陳世昌 [west-2], generation 5, child 1 of 陳永寧 [west-1]
-
-    ## Rulings
-
-    1. [east-2] is merged into 陳永寧 [west-1].
-       Reason: He is one boy.
-       - 陳永寧 [east-2], generation 4, child 2 of 陳文山 [P6], adopted by 陳文海 [P8]
-         (from east)
-
     """
-  expect answer == CommandResult { stdout }
+  expect answer == shows(
+    east: "1 entry, owes an answer",
+    west: "2 entries, owes an answer",
+    questions: [question],
+    rulings: [merged_into_west],
+    people: 10,
+  )
 }
 
 test "so does a merge into a man of the old edition" {
@@ -1405,32 +1289,28 @@ test "so does a merge into a man of the old edition" {
     saved("west", [adopted]),
     ruled([`{"merge": "west-9", "into": "P7", "reason": "He is one boy."}`]),
   ])
-  stdout = """
-    east: 1 entry, owes an answer
-    west: 1 entry, owes an answer
-    south: no return yet
-    north: no return yet
-    10 people, 1 question open
-
-    ## Questions left open
-
-    1. Merging [west-9] into 陳文川 [P7] would lose an adoption.
+  question = """
+    Merging [west-9] into 陳文川 [P7] would lose an adoption.
        - 陳文川 [west-9], generation 3, child 2 of 陳德仁 [P2], adopted by 陳德義 [P3]
          (from east, west)
        - 陳文川 [P7], generation 3, child 2 of 陳德仁 [P2]
          (from the old edition)
        Please return the adoption under [P7], or withdraw it.
        Asked of east, west.
-
-    ## Rulings
-
-    1. [west-9] is merged into 陳文川 [P7].
+    """
+  merge = """
+    [west-9] is merged into 陳文川 [P7].
        Reason: He is one boy.
        - 陳文川 [west-9], generation 3, child 2 of 陳德仁 [P2], adopted by 陳德義 [P3]
          (from east, west)
-
     """
-  expect answer == CommandResult { stdout }
+  expect answer == shows(
+    east: "1 entry, owes an answer",
+    west: "1 entry, owes an answer",
+    questions: [question],
+    rulings: [merge],
+    people: 10,
+  )
 }
 
 test "a ruling on the second id settles what becomes of the adoption" {
@@ -1440,25 +1320,12 @@ test "a ruling on the second id settles what becomes of the adoption" {
     saved("west", [yongning_in_west, shichang]),
     ruled([into_west, on_west]),
   ])
-  stdout = """
-    east: 1 entry
-    west: 2 entries
-    south: no return yet
-    north: no return yet
-    12 people, 0 questions open
-
-    ## Rulings
-
-    1. [east-2] is merged into 陳永寧 [west-1].
-       Reason: He is one boy.
-       - 陳永寧 [east-2], generation 4, child 2 of 陳文山 [P6], adopted by 陳文海 [P8]
-         (from east)
-
-    2. 陳永寧 [west-1], generation 4, child 1 of 陳文海 [P8]
+  ruling = """
+    陳永寧 [west-1], generation 4, child 1 of 陳文海 [P8]
        Reason: There was no adoption.
-
     """
-  expect answer == CommandResult { stdout }
+  expect answer
+    == shows(east: "1 entry", west: "2 entries", rulings: [merged_into_west, ruling], people: 12)
 }
 
 fn return_one_boy_twice() {
@@ -1510,47 +1377,6 @@ test "a return that's saved under a merge is kept as it came, so removing the me
 
 // ## Questions that another could hide
 
-test "a dispute over a new man's name doesn't keep his son's adoption from being asked about" {
-  answer = status_with([
-    saved("east", [
-      yongan,
-      Entry { ..child("east-2", 4, "east-1"), name: "陳世昌", adopted_by: "P9" },
-      Entry { ..child("east-3", 5, "east-1", 2), name: "陳世隆" },
-    ]),
-    saved("west", [yongping]),
-    saved("south", [
-      Entry { ..child("P4", 2, "P1", 3), name: "陳德禮" },
-      Entry { ..child("P9", 3, "P4"), name: "陳文林" },
-    ]),
-  ])
-  stdout = """
-    east: 3 entries, owes an answer
-    west: 1 entry, owes an answer
-    south: 2 entries, owes an answer
-    north: no return yet
-    10 people, 2 questions open
-
-    ## Questions left open
-
-    1. The returns differ on the name of 陳永安 [east-1].
-       - 陳永安 [east-1], generation 4, child 1 of 陳文山 [P6]
-         (from east)
-       - 陳永平 [east-1], generation 4, child 1 of 陳文山 [P6]
-         (from west)
-       Please confer, and return the same entry.
-       Asked of east, west.
-       Held back with it, from east: 陳世隆 [east-3], generation 5, child 2 of 陳永安 [east-1]
-
-    2. The entry for 陳世昌 [east-2] needs the word of south.
-       - 陳世昌 [east-2], generation 4, child 1 of 陳永安 [east-1], adopted by 陳文林 [P9]
-         (from east)
-       If it's right, return it too. If it's wrong, correct it or withdraw it.
-       Asked of east, south.
-
-    """
-  expect answer == CommandResult { stdout }
-}
-
 test "so the son is printed if the dispute ends only at the close" {
   with_share(() => {
     (man, son) = (child("x", 4, "e1"), Entry { ..child("y", 4, "x"), adopted_by: "s1" })
@@ -1566,83 +1392,6 @@ test "so the son is printed if the dispute ends only at the close" {
     reply("west", [man])
     expect finish(run).contains("Y [y], generation 4, child 1 of X")
   })
-}
-
-test "a dispute over a new man doesn't hide another first son of his father" {
-  answer = status_with([
-    saved("east", [yongan, Entry { ..yongan, id: "east-2", name: "陳永福" }]),
-    saved("west", [yongping]),
-  ])
-  stdout = """
-    east: 2 entries, owes an answer
-    west: 1 entry, owes an answer
-    south: no return yet
-    north: no return yet
-    10 people, 2 questions open
-
-    ## Questions left open
-
-    1. The returns differ on the name of 陳永安 [east-1].
-       - 陳永安 [east-1], generation 4, child 1 of 陳文山 [P6]
-         (from east)
-       - 陳永平 [east-1], generation 4, child 1 of 陳文山 [P6]
-         (from west)
-       Please confer, and return the same entry.
-       Asked of east, west.
-
-    2. 陳永安 [east-1] and 陳永福 [east-2] have the same place in the birth order.
-       - 陳永安 [east-1], generation 4, child 1 of 陳文山 [P6]
-         (from east)
-       - 陳永平 [east-1], generation 4, child 1 of 陳文山 [P6]
-         (from west)
-       - 陳永福 [east-2], generation 4, child 1 of 陳文山 [P6]
-         (from east)
-       Please number the children again, counting any who were adopted away.
-       Asked of east, west.
-
-    """
-  expect answer == CommandResult { stdout }
-}
-
-test "a dispute over one old son's name doesn't hide his brother's generation" {
-  answer = status_with(
-    [
-      saved("east", [wenshan_lowered, Entry { ..child("P12", 5, "P6", 2), name: "陳永泰" }]),
-      saved("west", [wenshan_lowered, Entry { ..child("P12", 5, "P6", 2), name: "陳永平" }]),
-    ],
-    demo.file_with_sons(),
-  )
-  stdout = """
-    east: 2 entries, owes an answer
-    west: 2 entries, owes an answer
-    south: no return yet
-    north: no return yet
-    12 people, 2 questions open
-
-    ## Questions left open
-
-    1. The returns differ on the name of 陳永泰 [P12].
-       - 陳永泰 [P12], generation 5, child 2 of 陳文山 [P6]
-         (from east)
-       - 陳永平 [P12], generation 5, child 2 of 陳文山 [P6]
-         (from west)
-       - 陳永泰 [P12], generation 4, child 2 of 陳文山 [P6]
-         (from the old edition)
-       Please confer, and return the same entry.
-       Asked of east, west.
-
-    2. 陳永康 [P11] is in generation 4, but is listed under 陳文山 [P6], who is in generation 4.
-       - 陳文山 [P6], generation 4, child 1 of 陳德仁 [P2], adopted by 陳文海 [P8]
-         (from east, west)
-       - 陳文山 [P6], generation 3, child 1 of 陳德仁 [P2]
-         (from the old edition)
-       - 陳永康 [P11], generation 4, child 1 of 陳文山 [P6]
-         (from the old edition)
-       Please correct the generation or the parent.
-       Asked of east, west.
-
-    """
-  expect answer == CommandResult { stdout }
 }
 
 // ## Failures

@@ -30,15 +30,15 @@ pub fn status_with(files: [(Text, Text)], clan_file: [u8] = demo.file) -> Comman
 }
 
 // The whole answer that has these parts, so that a test spells out only what's its own. The
-// questions and the rulings are given without their numbers.
+// questions and the rulings are given without their numbers. The old edition has ten people.
 pub fn shows(
-  people: Int,
   east: Str = "no return yet",
   west: Str = "no return yet",
   south: Str = "no return yet",
   north: Str = "no return yet",
   questions: [Text] = [],
   rulings: [Text] = [],
+  people: Int = 10,
 ) -> CommandResult {
   open = if questions.size == 1 { "1 question" } else { "{questions.size} questions" }
   stdout = "east: {east}\nwest: {west}\nsouth: {south}\nnorth: {north}\n"
@@ -69,7 +69,7 @@ test "a cycle is shown with every account of the people on it" {
        Asked of east.
     """
   expect status_with([saved("east", [below_his_son, yongan])])
-    == shows(10, east: "2 entries, owes an answer", questions: [question])
+    == shows(east: "2 entries, owes an answer", questions: [question], people: 10)
 }
 
 test "namesakes are listed before the entries that don't fit, and each has its own branches" {
@@ -103,7 +103,8 @@ test "namesakes are listed before the entries that don't fit, and each has its o
        Asked of south.
     """
   owing = "1 entry, owes an answer"
-  expect answer == shows(10, owing, owing, owing, owing, [namesakes, adopted, fatherless])
+  expect answer
+    == shows(owing, owing, owing, owing, questions: [namesakes, adopted, fatherless], people: 10)
 }
 
 test "a branch whose return is empty owes its word on the founder, and the others owe nothing" {
@@ -122,8 +123,14 @@ test "a branch whose return is empty owes its word on the founder, and the other
        If it's right, return it too. If it's wrong, correct it or withdraw it.
        Asked of east, north, south, west.
     """
-  expect answer
-    == shows(10, "1 entry", "1 entry", "1 entry", "0 entries, owes an answer", [question])
+  expect answer == shows(
+    "1 entry",
+    "1 entry",
+    "1 entry",
+    "0 entries, owes an answer",
+    questions: [question],
+    people: 10,
+  )
 }
 
 test "the status exits with 3 if one saved return is cut off, though another is whole" {
