@@ -1,6 +1,9 @@
+import server/scenarios
+import ./demo { yongning_in_west }
 import ./rulebook { Rulebook }
-import ./sample { adopted_e2 }
+import ./sample { adopted_e2, child }
 import ./share { found_in }
+import ./status { ruled, saved, shows, status_with }
 
 const spaces: List<Char> = List
   .filled_by(0x10000, code => code)
@@ -132,4 +135,29 @@ test "a return that can't be decoded is sent back for its first invisible charac
     .replace(`"E2"`, "\"E\u{200E}2\"")
   expect found_in(sent)
     == :unreadable(`people[1] has the invisible character U+200B in "E<U+200B>1"`)
+}
+
+// ## As the status shows them
+
+fn on_name(name: Text, reason: Str) -> Text {
+  "\{\"entry\": {json.encode(Entry { ..yongning_in_west, name })}, \"reason\": \"{reason}\"}"
+}
+
+test "the rulings are refused if a name has an invisible character" with scenarios {
+  answer = status_with([ruled([on_name("陳\u{200B}永寧", "The hall tablet has him.")])])
+  expect answer.exit_code == 2 and answer.stdout == ""
+  expect answer.stderr.contains("west-1") and answer.stderr.contains("U+200B")
+}
+
+test "a return that was saved with an invisible character still opens, and a variation selector is allowed"
+    with scenarios {
+  answer = status_with([
+    saved("south", [Entry { ..child("south-1", 4, "P9"), name: "陳永福\u{200B}" }]),
+    ruled([on_name("陳永寧\u{E0100}", "The hall tablet has this form.")]),
+  ])
+  ruling = """
+    陳永寧\u{E0100} [west-1], generation 4, child 1 of 陳文海 [P8]
+       Reason: The hall tablet has this form.
+    """
+  expect answer == shows(south: "1 entry", rulings: [ruling], people: 12)
 }

@@ -758,48 +758,6 @@ test "whichever letters are refused, the others arrive, and each arrives in the 
 
 // ## The status
 
-test "the status has a line for each branch, and the questions as the book would list them" {
-  answer = status_with([
-    saved("east", [founder_as_yuan, yongning]),
-    saved("west", [founder_as_printed, yongning_in_west, shichang]),
-    ("returns/south.json", `{"flaw": "\"people[0].name\": is needed"}`),
-  ])
-  stdout = """
-    east: 2 entries, owes an answer
-    west: 3 entries, owes an answer
-    south: the last return couldn't be read
-    north: no return yet
-    10 people, 2 questions open
-
-    ## Questions left open
-
-    1. The returns differ on the name of 陳源 [P1].
-       - 陳淵 [P1], generation 1
-         (from east)
-       - 陳源 [P1], generation 1
-         (from west, the old edition)
-       Please confer, and return the same entry.
-       Asked of east, west.
-
-    2. 陳永寧 [east-2] and 陳永寧 [west-1] have the same name and a parent in common. Are they one person?
-       - 陳永寧 [east-2], generation 4, child 2 of 陳文山 [P6], adopted by 陳文海 [P8]
-         (from east)
-       - 陳永寧 [west-1], generation 4, child 1 of 陳文海 [P8]
-         (from west)
-       If so, please use one id, with the birth parent as "parent" and the adoptive parent as "adopted_by". If not, list them all in one return.
-       Asked of east, west.
-       Held back with it, from west: 陳世昌 [west-2], generation 5, child 1 of 陳永寧 [west-1]
-
-    """
-  expect answer == CommandResult { stdout }
-}
-
-test "the status exits with 3 for a damaged saved return" {
-  answer = status_with([("returns/east.json", "[")])
-  expect answer.exit_code == 3 and answer.stdout == ""
-  expect answer.stderr.contains("returns/east.json is damaged")
-}
-
 test "the status exits with 2 if there's no such folder, and doesn't make one" {
   with_share(() => {
     if each(true, false) { write_file("work", "A file.") }
@@ -832,158 +790,6 @@ test "the status works during a run, and only the silent side of an adoption owe
 }
 
 // ## Rulings
-
-test "the status lists the rulings, and questions a child of a struck id" {
-  answer = status_with([
-    saved("east", [founder_as_yuan, yongning]),
-    saved("west", [founder_as_printed, yongning_in_west, shichang]),
-    ruled([on_founder, `{"strike": "west-1", "reason": "He is east-2."}`, on_yongning]),
-  ])
-  question = """
-    陳世昌 [west-2] is a child of [west-1], whom the editors struck out.
-       - 陳世昌 [west-2], generation 5, child 1 of [west-1]
-         (from west)
-       Please give the right parents.
-       Asked of west.
-    """
-  strike = """
-    [west-1] is struck out.
-       Reason: He is east-2.
-       - 陳永寧 [west-1], generation 4, child 1 of 陳文海 [P8]
-         (from west)
-    """
-  expect answer == shows(
-    east: "2 entries",
-    west: "3 entries, owes an answer",
-    questions: [question],
-    rulings: [founder_ruled, strike, yongning_ruled],
-    people: 11,
-  )
-}
-
-test "a ruling on one of two namesakes leaves the question open" {
-  answer = status_with([
-    saved("east", [yongning]),
-    saved("west", [yongning_in_west]),
-    ruled([on_yongning]),
-  ])
-  question = """
-    陳永寧 [east-2] and 陳永寧 [west-1] have the same name and a parent in common. Are they one person?
-       - 陳永寧 [east-2], generation 4, child 2 of 陳文山 [P6], adopted by 陳文海 [P8]
-         (from the editors)
-       - 陳永寧 [west-1], generation 4, child 1 of 陳文海 [P8]
-         (from west)
-       If so, please use one id, with the birth parent as "parent" and the adoptive parent as "adopted_by". If not, list them all in one return.
-       Asked of east, west.
-    """
-  expect answer == shows(
-    east: "1 entry, owes an answer",
-    west: "1 entry, owes an answer",
-    questions: [question],
-    rulings: [yongning_ruled],
-    people: 11,
-  )
-}
-
-test "a ruling on both namesakes says that they're two people" {
-  answer = status_with([
-    saved("east", [founder_as_yuan, yongning]),
-    saved("west", [founder_as_printed, yongning_in_west, shichang]),
-    ruled([
-      `{"entry": {"id": "west-1", "name": "陳永寧", "generation": 4, "parent": "P8", "order": 1}, "reason": "Two boys had this name."}`,
-      on_yongning,
-      `{"entry": {"id": "P1", "name": "陳源", "generation": 1, "order": 1}, "reason": "The hall tablet reads 源."}`,
-    ]),
-  ])
-  namesake = """
-    陳永寧 [west-1], generation 4, child 1 of 陳文海 [P8]
-       Reason: Two boys had this name.
-    """
-  founder = """
-    陳源 [P1], generation 1
-       Reason: The hall tablet reads 源.
-       - 陳淵 [P1], generation 1
-         (from east)
-    """
-  expect answer == shows(
-    east: "2 entries",
-    west: "3 entries",
-    rulings: [namesake, yongning_ruled, founder],
-    people: 13,
-  )
-}
-
-test "a brother who has a ruled man's place is questioned, and the ruled man's son is printed" {
-  answer = status_with([
-    saved("south", [
-      Entry { ..child("south-1", 4, "P9", 2), name: "陳永福" },
-      Entry { ..child("south-2", 4, "P9"), name: "陳永祿" },
-      Entry { ..child("south-3", 5, "south-1"), name: "陳世安" },
-    ]),
-    ruled([
-      `{"entry": {"id": "south-1", "name": "陳永福", "generation": 4, "parent": "P9", "order": 1}, "reason": "He was born first."}`,
-    ]),
-  ])
-  question = """
-    陳永福 [south-1] and 陳永祿 [south-2] have the same place in the birth order.
-       - 陳永福 [south-1], generation 4, child 1 of 陳文林 [P9]
-         (from the editors)
-       - 陳永祿 [south-2], generation 4, child 1 of 陳文林 [P9]
-         (from south)
-       Please number the children again, counting any who were adopted away.
-       Asked of south.
-    """
-  ruling = """
-    陳永福 [south-1], generation 4, child 1 of 陳文林 [P9]
-       Reason: He was born first.
-       - 陳永福 [south-1], generation 4, child 2 of 陳文林 [P9]
-         (from south)
-    """
-  expect answer == shows(
-    south: "3 entries, owes an answer",
-    questions: [question],
-    rulings: [ruling],
-    people: 12,
-  )
-}
-
-test "the rulings are refused whole if one strikes a man of the old edition" {
-  answer = status_with([
-    saved("east", [yongning]),
-    ruled([on_yongning, `{"strike": "P7", "reason": "He left the clan."}`]),
-  ])
-  expect answer == CommandResult {
-    exit_code: 2,
-    stderr: "clanbook: can't use rulings.json: P7 is in the old edition, and can't be struck out\n",
-  }
-}
-
-fn on_name(name: Text, reason: Str) -> Text {
-  "\{\"entry\": {json.encode(Entry { ..yongning_in_west, name })}, \"reason\": \"{reason}\"}"
-}
-
-test "the rulings are refused if a name has an invisible character" {
-  answer = status_with([ruled([on_name("陳\u{200B}永寧", "The hall tablet has him.")])])
-  expect answer.exit_code == 2 and answer.stdout == ""
-  expect answer.stderr.contains("west-1") and answer.stderr.contains("U+200B")
-}
-
-test "a return that was saved with one still opens, and a variation selector is allowed" {
-  answer = status_with([
-    saved("south", [Entry { ..child("south-1", 4, "P9"), name: "陳永福\u{200B}" }]),
-    ruled([on_name("陳永寧\u{E0100}", "The hall tablet has this form.")]),
-  ])
-  ruling = """
-    陳永寧\u{E0100} [west-1], generation 4, child 1 of 陳文海 [P8]
-       Reason: The hall tablet has this form.
-    """
-  expect answer == shows(south: "1 entry", rulings: [ruling], people: 12)
-}
-
-test "a rulings.json that's empty or can't be read isn't taken for a missing one" {
-  answer = status_with([(each("rulings.json", "rulings.json/inside"), "")])
-  expect answer.exit_code == 2 and answer.stderr.contains("can't use rulings.json")
-}
 
 fn differ_on_the_founder() {
   reply("east", [founder_as_yuan])
@@ -1105,228 +911,6 @@ test "the rulings are read each round, even while no folder can be" {
 }
 
 // ## Merges
-
-test "a merge brings the whole line below the first id into the book" {
-  answer = status_with([
-    saved("east", [yongning]),
-    saved("west", [
-      yongning_in_west,
-      shichang,
-      Entry { ..child("west-3", 6, "west-2"), name: "陳家和" },
-    ]),
-    ruled([one_boy, on_yongning]),
-  ])
-  expect answer == shows(
-    east: "1 entry",
-    west: "3 entries",
-    rulings: [merged_into_east, yongning_ruled],
-    people: 13,
-  )
-}
-
-test "listing the first id isn't a branch's word for the second, and his children wait with him" {
-  answer = status_with([
-    saved("east", [yongning]),
-    saved("west", [yongning_in_west, shichang]),
-    ruled([one_boy]),
-  ])
-  question = """
-    The entry for 陳永寧 [east-2] needs the word of west.
-       - 陳永寧 [east-2], generation 4, child 2 of 陳文山 [P6], adopted by 陳文海 [P8]
-         (from east)
-       If it's right, return it too. If it's wrong, correct it or withdraw it.
-       Asked of east, west.
-       Held back with it, from west: 陳世昌 [west-2], generation 5, child 1 of 陳永寧 [east-2]
-    """
-  expect answer == shows(
-    east: "1 entry",
-    west: "2 entries, owes an answer",
-    questions: [question],
-    rulings: [merged_into_east],
-    people: 10,
-  )
-}
-
-test "returns that give a child to either id agree, and an adoption by the first id is the second's" {
-  answer = status_with([
-    saved("east", [yongning, Entry { ..shichang, parent: "east-2" }]),
-    saved("west", [
-      yongning_in_west,
-      shichang,
-      Entry { ..child("west-4", 4, "P8", 2), name: "陳永康" },
-      Entry { ..child("west-5", 5, "west-4"), name: "陳世隆", adopted_by: "west-1" },
-    ]),
-    ruled([one_boy, on_yongning]),
-  ])
-  expect answer == shows(
-    east: "2 entries",
-    west: "4 entries",
-    rulings: [merged_into_east, yongning_ruled],
-    people: 14,
-  )
-}
-
-test "the two ids' children keep their birth order, and are questioned if it clashes" {
-  answer = status_with([
-    saved("south", [
-      Entry { ..child("south-1", 4, "P9"), name: "陳永福" },
-      Entry { ..child("south-2", 4, "P9", 2), name: "陳阿福" },
-      Entry { ..child("south-3", 5, "south-1"), name: "陳世榮" },
-      Entry { ..child("south-4", 5, "south-2"), name: "陳世華" },
-    ]),
-    ruled([`{"merge": "south-2", "into": "south-1", "reason": "阿福 was his pet name."}`]),
-  ])
-  question = """
-    陳世榮 [south-3] and 陳世華 [south-4] have the same place in the birth order.
-       - 陳世榮 [south-3], generation 5, child 1 of 陳永福 [south-1]
-         (from south)
-       - 陳世華 [south-4], generation 5, child 1 of 陳永福 [south-1]
-         (from south)
-       Please number the children again, counting any who were adopted away.
-       Asked of south.
-    """
-  merge = """
-    [south-2] is merged into 陳永福 [south-1].
-       Reason: 阿福 was his pet name.
-       - 陳阿福 [south-2], generation 4, child 2 of 陳文林 [P9]
-         (from south)
-    """
-  expect answer == shows(
-    south: "4 entries, owes an answer",
-    questions: [question],
-    rulings: [merge],
-    people: 11,
-  )
-}
-
-test "an id may be merged into a man of the old edition" {
-  answer = status_with([
-    saved("north", [
-      Entry { ..child("north-1", 3, "P5"), name: "陳文石" },
-      Entry { ..child("north-2", 4, "north-1"), name: "陳永貴" },
-      Entry { ..child("north-3", 4, "north-1", 2), name: "陳永富" },
-    ]),
-    ruled([`{"merge": "north-1", "into": "P10", "reason": "He is in the old edition."}`]),
-  ])
-  merge = """
-    [north-1] is merged into 陳文石 [P10].
-       Reason: He is in the old edition.
-       - 陳文石 [north-1], generation 3, child 1 of 陳德智 [P5]
-         (from north)
-    """
-  expect answer == shows(north: "3 entries", rulings: [merge], people: 12)
-}
-
-test "an id may be merged into one that nobody lists, and then its children are questioned" {
-  answer = status_with([saved("west", [shichang]), ruled([one_boy])])
-  question = """
-    陳世昌 [west-2] is a child of [east-2], whom nobody lists.
-       - 陳世昌 [west-2], generation 5, child 1 of [east-2]
-         (from west)
-       Please list the parent, or correct the id.
-       Asked of west.
-    """
-  merge = """
-    [west-1] is merged into [east-2].
-       Reason: He is one boy.
-    """
-  expect answer
-    == shows(west: "1 entry, owes an answer", questions: [question], rulings: [merge], people: 10)
-}
-
-test "a merge into an id that's merged is refused" {
-  answer = status_with([
-    saved("east", [yongning]),
-    saved("west", [yongning_in_west, shichang]),
-    ruled([one_boy, `{"merge": "east-2", "into": "east-7", "reason": "He was renumbered."}`]),
-  ])
-  expect answer == CommandResult {
-    exit_code: 2,
-    stderr: "clanbook: can't use rulings.json: west-1 can't be merged into east-2, which is merged into east-7\n",
-  }
-}
-
-test "a merge of an id into itself is refused" {
-  answer = status_with([
-    saved("west", [yongning_in_west, shichang]),
-    ruled([`{"merge": "west-1", "into": "west-1", "reason": "A slip of the pen."}`]),
-  ])
-  expect answer == CommandResult {
-    exit_code: 2,
-    stderr: "clanbook: can't use rulings.json: west-1 can't be merged into itself\n",
-  }
-}
-
-test "a merge that would lose an adoption holds the second id, and his son waits" {
-  answer = status_with([
-    saved("east", [yongning]),
-    saved("west", [yongning_in_west, shichang]),
-    ruled([into_west]),
-  ])
-  question = """
-    Merging [east-2] into 陳永寧 [west-1] would lose an adoption.
-       - 陳永寧 [east-2], generation 4, child 2 of 陳文山 [P6], adopted by 陳文海 [P8]
-         (from east)
-       - 陳永寧 [west-1], generation 4, child 1 of 陳文海 [P8]
-         (from west)
-       Please return the adoption under [west-1], or withdraw it.
-       Asked of east, west.
-       Held back with it, from west: 陳世昌 [west-2], generation 5, child 1 of 陳永寧 [west-1]
-    """
-  expect answer == shows(
-    east: "1 entry, owes an answer",
-    west: "2 entries, owes an answer",
-    questions: [question],
-    rulings: [merged_into_west],
-    people: 10,
-  )
-}
-
-test "so does a merge into a man of the old edition" {
-  adopted = Entry { ..child("west-9", 3, "P2", 2), name: "陳文川", adopted_by: "P3" }
-  answer = status_with([
-    saved("east", [adopted]),
-    saved("west", [adopted]),
-    ruled([`{"merge": "west-9", "into": "P7", "reason": "He is one boy."}`]),
-  ])
-  question = """
-    Merging [west-9] into 陳文川 [P7] would lose an adoption.
-       - 陳文川 [west-9], generation 3, child 2 of 陳德仁 [P2], adopted by 陳德義 [P3]
-         (from east, west)
-       - 陳文川 [P7], generation 3, child 2 of 陳德仁 [P2]
-         (from the old edition)
-       Please return the adoption under [P7], or withdraw it.
-       Asked of east, west.
-    """
-  merge = """
-    [west-9] is merged into 陳文川 [P7].
-       Reason: He is one boy.
-       - 陳文川 [west-9], generation 3, child 2 of 陳德仁 [P2], adopted by 陳德義 [P3]
-         (from east, west)
-    """
-  expect answer == shows(
-    east: "1 entry, owes an answer",
-    west: "1 entry, owes an answer",
-    questions: [question],
-    rulings: [merge],
-    people: 10,
-  )
-}
-
-test "a ruling on the second id settles what becomes of the adoption" {
-  on_west = `{"entry": {"id": "west-1", "name": "陳永寧", "generation": 4, "parent": "P8"}, "reason": "There was no adoption."}`
-  answer = status_with([
-    saved("east", [yongning]),
-    saved("west", [yongning_in_west, shichang]),
-    ruled([into_west, on_west]),
-  ])
-  ruling = """
-    陳永寧 [west-1], generation 4, child 1 of 陳文海 [P8]
-       Reason: There was no adoption.
-    """
-  expect answer
-    == shows(east: "1 entry", west: "2 entries", rulings: [merged_into_west, ruling], people: 12)
-}
 
 fn return_one_boy_twice() {
   reply("east", [yongning])

@@ -1,7 +1,13 @@
+import server/scenarios { CommandResult }
 import ./checks { asks_only, is_old_edition }
+import ./demo {
+  into_west, merged_into_east, merged_into_west, on_yongning, one_boy, shichang, yongning,
+  yongning_in_west, yongning_ruled,
+}
 import ./docket { Problem }
 import ./join { join }
 import ./sample { child, chens_merging, joined_to, printed }
+import ./status { ruled, saved, shows, status_with }
 import ./trial
 
 test "a merged id is left out and is nobody's namesake, and its line goes under the second id" {
@@ -90,4 +96,233 @@ test "a merge waits for a dispute over the second id only if one side of it has 
   expect joined_to(chens, [adopted, born], [Entry { ..born, name: "Other" }]).docket.questions
       .map(question => question.problem)
     == [:disagreement, :lost_adoption("x")]
+}
+
+// ## As the status shows them
+
+test "a merge brings the whole line below the first id into the book" with scenarios {
+  answer = status_with([
+    saved("east", [yongning]),
+    saved("west", [
+      yongning_in_west,
+      shichang,
+      Entry { ..child("west-3", 6, "west-2"), name: "陳家和" },
+    ]),
+    ruled([one_boy, on_yongning]),
+  ])
+  expect answer == shows(
+    east: "1 entry",
+    west: "3 entries",
+    rulings: [merged_into_east, yongning_ruled],
+    people: 13,
+  )
+}
+
+test "listing the first id isn't a branch's word for the second, and his children wait with him"
+    with scenarios {
+  answer = status_with([
+    saved("east", [yongning]),
+    saved("west", [yongning_in_west, shichang]),
+    ruled([one_boy]),
+  ])
+  question = """
+    The entry for 陳永寧 [east-2] needs the word of west.
+       - 陳永寧 [east-2], generation 4, child 2 of 陳文山 [P6], adopted by 陳文海 [P8]
+         (from east)
+       If it's right, return it too. If it's wrong, correct it or withdraw it.
+       Asked of east, west.
+       Held back with it, from west: 陳世昌 [west-2], generation 5, child 1 of 陳永寧 [east-2]
+    """
+  expect answer == shows(
+    east: "1 entry",
+    west: "2 entries, owes an answer",
+    questions: [question],
+    rulings: [merged_into_east],
+    people: 10,
+  )
+}
+
+test "returns that give a child to either id agree, and an adoption by the first id is the second's"
+    with scenarios {
+  answer = status_with([
+    saved("east", [yongning, Entry { ..shichang, parent: "east-2" }]),
+    saved("west", [
+      yongning_in_west,
+      shichang,
+      Entry { ..child("west-4", 4, "P8", 2), name: "陳永康" },
+      Entry { ..child("west-5", 5, "west-4"), name: "陳世隆", adopted_by: "west-1" },
+    ]),
+    ruled([one_boy, on_yongning]),
+  ])
+  expect answer == shows(
+    east: "2 entries",
+    west: "4 entries",
+    rulings: [merged_into_east, yongning_ruled],
+    people: 14,
+  )
+}
+
+test "the two ids' children keep their birth order, and are questioned if it clashes"
+    with scenarios {
+  answer = status_with([
+    saved("south", [
+      Entry { ..child("south-1", 4, "P9"), name: "陳永福" },
+      Entry { ..child("south-2", 4, "P9", 2), name: "陳阿福" },
+      Entry { ..child("south-3", 5, "south-1"), name: "陳世榮" },
+      Entry { ..child("south-4", 5, "south-2"), name: "陳世華" },
+    ]),
+    ruled([`{"merge": "south-2", "into": "south-1", "reason": "阿福 was his pet name."}`]),
+  ])
+  question = """
+    陳世榮 [south-3] and 陳世華 [south-4] have the same place in the birth order.
+       - 陳世榮 [south-3], generation 5, child 1 of 陳永福 [south-1]
+         (from south)
+       - 陳世華 [south-4], generation 5, child 1 of 陳永福 [south-1]
+         (from south)
+       Please number the children again, counting any who were adopted away.
+       Asked of south.
+    """
+  merge = """
+    [south-2] is merged into 陳永福 [south-1].
+       Reason: 阿福 was his pet name.
+       - 陳阿福 [south-2], generation 4, child 2 of 陳文林 [P9]
+         (from south)
+    """
+  expect answer == shows(
+    south: "4 entries, owes an answer",
+    questions: [question],
+    rulings: [merge],
+    people: 11,
+  )
+}
+
+test "an id may be merged into a man of the old edition" with scenarios {
+  answer = status_with([
+    saved("north", [
+      Entry { ..child("north-1", 3, "P5"), name: "陳文石" },
+      Entry { ..child("north-2", 4, "north-1"), name: "陳永貴" },
+      Entry { ..child("north-3", 4, "north-1", 2), name: "陳永富" },
+    ]),
+    ruled([`{"merge": "north-1", "into": "P10", "reason": "He is in the old edition."}`]),
+  ])
+  merge = """
+    [north-1] is merged into 陳文石 [P10].
+       Reason: He is in the old edition.
+       - 陳文石 [north-1], generation 3, child 1 of 陳德智 [P5]
+         (from north)
+    """
+  expect answer == shows(north: "3 entries", rulings: [merge], people: 12)
+}
+
+test "an id may be merged into one that nobody lists, and then its children are questioned"
+    with scenarios {
+  answer = status_with([saved("west", [shichang]), ruled([one_boy])])
+  question = """
+    陳世昌 [west-2] is a child of [east-2], whom nobody lists.
+       - 陳世昌 [west-2], generation 5, child 1 of [east-2]
+         (from west)
+       Please list the parent, or correct the id.
+       Asked of west.
+    """
+  merge = """
+    [west-1] is merged into [east-2].
+       Reason: He is one boy.
+    """
+  expect answer
+    == shows(west: "1 entry, owes an answer", questions: [question], rulings: [merge], people: 10)
+}
+
+test "a merge into an id that's merged is refused" with scenarios {
+  answer = status_with([
+    saved("east", [yongning]),
+    saved("west", [yongning_in_west, shichang]),
+    ruled([one_boy, `{"merge": "east-2", "into": "east-7", "reason": "He was renumbered."}`]),
+  ])
+  expect answer == CommandResult {
+    exit_code: 2,
+    stderr: "clanbook: can't use rulings.json: west-1 can't be merged into east-2, which is merged into east-7\n",
+  }
+}
+
+test "a merge of an id into itself is refused" with scenarios {
+  answer = status_with([
+    saved("west", [yongning_in_west, shichang]),
+    ruled([`{"merge": "west-1", "into": "west-1", "reason": "A slip of the pen."}`]),
+  ])
+  expect answer == CommandResult {
+    exit_code: 2,
+    stderr: "clanbook: can't use rulings.json: west-1 can't be merged into itself\n",
+  }
+}
+
+test "a merge that would lose an adoption holds the second id, and his son waits" with scenarios {
+  answer = status_with([
+    saved("east", [yongning]),
+    saved("west", [yongning_in_west, shichang]),
+    ruled([into_west]),
+  ])
+  question = """
+    Merging [east-2] into 陳永寧 [west-1] would lose an adoption.
+       - 陳永寧 [east-2], generation 4, child 2 of 陳文山 [P6], adopted by 陳文海 [P8]
+         (from east)
+       - 陳永寧 [west-1], generation 4, child 1 of 陳文海 [P8]
+         (from west)
+       Please return the adoption under [west-1], or withdraw it.
+       Asked of east, west.
+       Held back with it, from west: 陳世昌 [west-2], generation 5, child 1 of 陳永寧 [west-1]
+    """
+  expect answer == shows(
+    east: "1 entry, owes an answer",
+    west: "2 entries, owes an answer",
+    questions: [question],
+    rulings: [merged_into_west],
+    people: 10,
+  )
+}
+
+test "a merge into a man of the old edition is questioned if it would lose an adoption"
+    with scenarios {
+  adopted = Entry { ..child("west-9", 3, "P2", 2), name: "陳文川", adopted_by: "P3" }
+  answer = status_with([
+    saved("east", [adopted]),
+    saved("west", [adopted]),
+    ruled([`{"merge": "west-9", "into": "P7", "reason": "He is one boy."}`]),
+  ])
+  question = """
+    Merging [west-9] into 陳文川 [P7] would lose an adoption.
+       - 陳文川 [west-9], generation 3, child 2 of 陳德仁 [P2], adopted by 陳德義 [P3]
+         (from east, west)
+       - 陳文川 [P7], generation 3, child 2 of 陳德仁 [P2]
+         (from the old edition)
+       Please return the adoption under [P7], or withdraw it.
+       Asked of east, west.
+    """
+  merge = """
+    [west-9] is merged into 陳文川 [P7].
+       Reason: He is one boy.
+       - 陳文川 [west-9], generation 3, child 2 of 陳德仁 [P2], adopted by 陳德義 [P3]
+         (from east, west)
+    """
+  expect answer == shows(
+    east: "1 entry, owes an answer",
+    west: "1 entry, owes an answer",
+    questions: [question],
+    rulings: [merge],
+    people: 10,
+  )
+}
+
+test "a ruling on the second id settles what becomes of the adoption" with scenarios {
+  on_west = `{"entry": {"id": "west-1", "name": "陳永寧", "generation": 4, "parent": "P8"}, "reason": "There was no adoption."}`
+  answer = status_with([
+    saved("east", [yongning]),
+    saved("west", [yongning_in_west, shichang]),
+    ruled([into_west, on_west]),
+  ])
+  ruling = """
+    陳永寧 [west-1], generation 4, child 1 of 陳文海 [P8]
+       Reason: There was no adoption.
+    """
+  expect answer
+    == shows(east: "1 entry", west: "2 entries", rulings: [merged_into_west, ruling], people: 12)
 }

@@ -1,9 +1,15 @@
 import random
+import server/scenarios
 import ./checks {
   asked_of, asks_only, expect_no_harm, expect_order_changes_nothing, is_old_edition, subjects,
 }
+import ./demo {
+  founder_as_printed, founder_as_yuan, on_yongning, shichang, yongning, yongning_in_west,
+  yongning_ruled,
+}
 import ./readings { Returns }
 import ./sample { adopted_e2, child, chens_ruling, chens_with_adoption, joined, joined_to, printed }
+import ./status { ruled, saved, shows, status_with }
 import ./trial
 
 test "a child whom two branches gave different ids isn't printed twice" {
@@ -82,4 +88,58 @@ test "an overruled entry still makes a namesake, and its branch is asked" {
     joined_to(renamed, east: [child("x", 3, "e", 3)], south: [Entry { ..printed("e2"), name: "X" }])
   expect asks_only(edition, :perhaps_one_person, ["e2", "x"])
     and asked_of(edition) == [["east", "south"]]
+}
+
+// ## As the status shows them
+
+test "a ruling on one of two namesakes leaves the question open" with scenarios {
+  answer = status_with([
+    saved("east", [yongning]),
+    saved("west", [yongning_in_west]),
+    ruled([on_yongning]),
+  ])
+  question = """
+    陳永寧 [east-2] and 陳永寧 [west-1] have the same name and a parent in common. Are they one person?
+       - 陳永寧 [east-2], generation 4, child 2 of 陳文山 [P6], adopted by 陳文海 [P8]
+         (from the editors)
+       - 陳永寧 [west-1], generation 4, child 1 of 陳文海 [P8]
+         (from west)
+       If so, please use one id, with the birth parent as "parent" and the adoptive parent as "adopted_by". If not, list them all in one return.
+       Asked of east, west.
+    """
+  expect answer == shows(
+    east: "1 entry, owes an answer",
+    west: "1 entry, owes an answer",
+    questions: [question],
+    rulings: [yongning_ruled],
+    people: 11,
+  )
+}
+
+test "a ruling on both namesakes says that they're two people" with scenarios {
+  answer = status_with([
+    saved("east", [founder_as_yuan, yongning]),
+    saved("west", [founder_as_printed, yongning_in_west, shichang]),
+    ruled([
+      `{"entry": {"id": "west-1", "name": "陳永寧", "generation": 4, "parent": "P8", "order": 1}, "reason": "Two boys had this name."}`,
+      on_yongning,
+      `{"entry": {"id": "P1", "name": "陳源", "generation": 1, "order": 1}, "reason": "The hall tablet reads 源."}`,
+    ]),
+  ])
+  namesake = """
+    陳永寧 [west-1], generation 4, child 1 of 陳文海 [P8]
+       Reason: Two boys had this name.
+    """
+  founder = """
+    陳源 [P1], generation 1
+       Reason: The hall tablet reads 源.
+       - 陳淵 [P1], generation 1
+         (from east)
+    """
+  expect answer == shows(
+    east: "2 entries",
+    west: "3 entries",
+    rulings: [namesake, yongning_ruled, founder],
+    people: 13,
+  )
 }

@@ -1,8 +1,14 @@
 import json
 import random
+import server/scenarios { CommandResult }
+import ./demo {
+  founder_as_printed, founder_as_yuan, founder_ruled, on_founder, on_yongning, shichang, yongning,
+  yongning_in_west, yongning_ruled,
+}
 import ./intake
 import ./model
 import ./sample { child, printed, rulings_file }
+import ./status { ruled, saved, shows, status_with }
 import ./trial
 
 fn on(entry: Entry) -> Text { "\{\"entry\": {json.encode(entry)}, \"reason\": \"Seen.\"}" }
@@ -21,12 +27,12 @@ test "rulings keep the file's order, and are put into a copy of the old edition"
     on(child("x", 4, "e1")),
     on(renamed),
   ])
-  ruled = sample.ruling(sample.chens(), intake.read_rulings(file))
-  expect ruled.rulings.keys() == ["y", "z", "x", "e1"]
-  expect ruled.rulings["z"] == Ruling { entry: none, reason: "Twice." }
-  expect ruled.baseline.entries.size == 10 and ruled.baseline.entry("e1") == renamed
-  expect ruled.old_edition.entries == sample.chens().old_edition.entries
-  expect sample.ruling(ruled, Rulings()).baseline.entry("e1") == printed("e1")
+  chens = sample.ruling(sample.chens(), intake.read_rulings(file))
+  expect chens.rulings.keys() == ["y", "z", "x", "e1"]
+  expect chens.rulings["z"] == Ruling { entry: none, reason: "Twice." }
+  expect chens.baseline.entries.size == 10 and chens.baseline.entry("e1") == renamed
+  expect chens.old_edition.entries == sample.chens().old_edition.entries
+  expect sample.ruling(chens, Rulings()).baseline.entry("e1") == printed("e1")
 }
 
 fn form(ruling: Str) -> Text { verdict(rulings_file([on(printed("w")), ruling])) }
@@ -142,4 +148,85 @@ test "rulings are refused just when the old edition would be with them put in" (
     amended = expected else panic("faulty rulings were accepted")
     expect Set.of(drawn.clan.baseline.entries) == Set.of(amended.old_edition.entries)
   }
+}
+
+// ## As the status shows them
+
+test "the status lists the rulings, and questions a child of a struck id" with scenarios {
+  answer = status_with([
+    saved("east", [founder_as_yuan, yongning]),
+    saved("west", [founder_as_printed, yongning_in_west, shichang]),
+    ruled([on_founder, `{"strike": "west-1", "reason": "He is east-2."}`, on_yongning]),
+  ])
+  question = """
+    陳世昌 [west-2] is a child of [west-1], whom the editors struck out.
+       - 陳世昌 [west-2], generation 5, child 1 of [west-1]
+         (from west)
+       Please give the right parents.
+       Asked of west.
+    """
+  strike = """
+    [west-1] is struck out.
+       Reason: He is east-2.
+       - 陳永寧 [west-1], generation 4, child 1 of 陳文海 [P8]
+         (from west)
+    """
+  expect answer == shows(
+    east: "2 entries",
+    west: "3 entries, owes an answer",
+    questions: [question],
+    rulings: [founder_ruled, strike, yongning_ruled],
+    people: 11,
+  )
+}
+
+test "a brother who has a ruled man's place is questioned, and the ruled man's son is printed"
+    with scenarios {
+  answer = status_with([
+    saved("south", [
+      Entry { ..child("south-1", 4, "P9", 2), name: "陳永福" },
+      Entry { ..child("south-2", 4, "P9"), name: "陳永祿" },
+      Entry { ..child("south-3", 5, "south-1"), name: "陳世安" },
+    ]),
+    ruled([
+      `{"entry": {"id": "south-1", "name": "陳永福", "generation": 4, "parent": "P9", "order": 1}, "reason": "He was born first."}`,
+    ]),
+  ])
+  question = """
+    陳永福 [south-1] and 陳永祿 [south-2] have the same place in the birth order.
+       - 陳永福 [south-1], generation 4, child 1 of 陳文林 [P9]
+         (from the editors)
+       - 陳永祿 [south-2], generation 4, child 1 of 陳文林 [P9]
+         (from south)
+       Please number the children again, counting any who were adopted away.
+       Asked of south.
+    """
+  ruling = """
+    陳永福 [south-1], generation 4, child 1 of 陳文林 [P9]
+       Reason: He was born first.
+       - 陳永福 [south-1], generation 4, child 2 of 陳文林 [P9]
+         (from south)
+    """
+  expect answer == shows(
+    south: "3 entries, owes an answer",
+    questions: [question],
+    rulings: [ruling],
+    people: 12,
+  )
+}
+
+test "the rulings are refused whole if one strikes a man of the old edition" with scenarios {
+  answer = status_with([
+    saved("east", [yongning]),
+    ruled([on_yongning, `{"strike": "P7", "reason": "He left the clan."}`]),
+  ])
+  expect answer == CommandResult {
+    exit_code: 2,
+    stderr: "clanbook: can't use rulings.json: P7 is in the old edition, and can't be struck out\n",
+  }
+}
+
+test "a rulings.json that's empty or can't be read isn't taken for a missing one" with scenarios {
+  answer = status_with([(each("rulings.json", "rulings.json/inside"), "")])
+  expect answer.exit_code == 2 and answer.stderr.contains("can't use rulings.json")
 }

@@ -2,7 +2,7 @@
 // helpers here to see a whole answer as the editors would.
 import json
 import server/scenarios { CommandResult, run_command, write_file }
-import ./demo { founder_as_yuan, yongan }
+import ./demo { founder_as_printed, founder_as_yuan, shichang, yongan, yongning, yongning_in_west }
 import ./intake { ReturnFile }
 import ./main
 import ./sample { child, rulings_file }
@@ -53,6 +53,42 @@ fn numbered(heading: Str, items: [Text]) -> Text {
   var text = "\n## {heading}\n"
   for at, item in items { text.add("\n{at + 1}. {item}\n") }
   text
+}
+
+test "the status has a line for each branch, and the questions as the book would list them" {
+  answer = status_with([
+    saved("east", [founder_as_yuan, yongning]),
+    saved("west", [founder_as_printed, yongning_in_west, shichang]),
+    ("returns/south.json", `{"flaw": "\"people[0].name\": is needed"}`),
+  ])
+  stdout = """
+    east: 2 entries, owes an answer
+    west: 3 entries, owes an answer
+    south: the last return couldn't be read
+    north: no return yet
+    10 people, 2 questions open
+
+    ## Questions left open
+
+    1. The returns differ on the name of 陳源 [P1].
+       - 陳淵 [P1], generation 1
+         (from east)
+       - 陳源 [P1], generation 1
+         (from west, the old edition)
+       Please confer, and return the same entry.
+       Asked of east, west.
+
+    2. 陳永寧 [east-2] and 陳永寧 [west-1] have the same name and a parent in common. Are they one person?
+       - 陳永寧 [east-2], generation 4, child 2 of 陳文山 [P6], adopted by 陳文海 [P8]
+         (from east)
+       - 陳永寧 [west-1], generation 4, child 1 of 陳文海 [P8]
+         (from west)
+       If so, please use one id, with the birth parent as "parent" and the adoptive parent as "adopted_by". If not, list them all in one return.
+       Asked of east, west.
+       Held back with it, from west: 陳世昌 [west-2], generation 5, child 1 of 陳永寧 [west-1]
+
+    """
+  expect answer == CommandResult { stdout }
 }
 
 test "a cycle is shown with every account of the people on it" {
@@ -131,6 +167,12 @@ test "a branch whose return is empty owes its word on the founder, and the other
     questions: [question],
     people: 10,
   )
+}
+
+test "the status exits with 3 for a damaged saved return" {
+  answer = status_with([("returns/east.json", "[")])
+  expect answer.exit_code == 3 and answer.stdout == ""
+  expect answer.stderr.contains("returns/east.json is damaged")
 }
 
 test "the status exits with 3 if one saved return is cut off, though another is whole" {
