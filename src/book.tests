@@ -209,7 +209,7 @@ fn expect_all_accounts_kept(chens: Clan, returns: Returns, text: Str) {
     expect items[at].starts_with("{at + 1}. ") and items[at].contains("Reason: {ruling.reason}")
 
     accounts = chens.old_edition.entries + returns.values().flat_map(listed => listed)
-    differing = Set.of(accounts.filter(entry => entry.id == id and entry != ruling.entry))
+    differing = Set.of(accounts.filter(entry => entry.id == id and entry != ruling.entry()))
     expect items[at].count("(from ") == differing.size
     for entry in differing {
       var sources = returns.keys()
@@ -286,7 +286,10 @@ test "a merge prints the book that a strike and retyped returns would, but for i
 ) {
   drawn = trial.draw_merged(seed)
   var strikes = copy drawn.clan.rulings
-  for id in strikes.keys() { strikes[id].merged_into = none }
+  for id in strikes.keys() {
+    if strikes[id].verdict is :merge(_) { strikes[id].verdict = :strike }
+  }
+
   struck = sample.ruling(drawn.clan, strikes)
   for sent in drawn.rounds {
     // A strike may drop an adoption, and a merge may not.

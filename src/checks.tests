@@ -50,7 +50,8 @@ pub fn expect_no_harm(chens: Clan, sent: Returns) {
   expect Clan.of(ClanFile { title: chens.title, branches: chens.branches, people }) succeeds
 
   for id, ruling in chens.rulings {
-    expect people.filter(entry => entry.id == id) == [ruling.entry].filter_map(entry => entry)
+    expect people.filter(entry => entry.id == id)
+      == if ruling.verdict is :print(ruled) { [ruled] } else { [] }
     expect not edition.docket.held.has(id)
   }
 
@@ -75,7 +76,7 @@ pub fn expect_no_harm(chens: Clan, sent: Returns) {
 
   // Nor is an adoption, whatever id it came under.
   for said in returns.values().flat_map(listed => listed) {
-    id = chens.rulings.get(said.id)?.merged_into else said.id
+    id = chens.rulings.get(said.id)?.merged_into() else said.id
     if said.adopted_by is none or chens.rulings.has(id) or edition.docket.held.has(id) { continue }
     expect people.any(entry => entry.id == id and model.keeps_adoption(entry, said))
   }

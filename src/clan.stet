@@ -34,16 +34,16 @@ pub type Clan {
   // edition.
   claim every id: Id {
     if @rulings.get(id) is some(ruling) {
-      @baseline.get(id) == ruling.entry
+      @baseline.get(id) == ruling.entry()
     } else {
       @baseline.get(id) == @old_edition.get(id)
     }
   }
-  claim every id, ruling in @rulings { ruling.entry is not none or not @old_edition.has(id) }
+  claim every id, ruling in @rulings { ruling.verdict is :print(_) or not @old_edition.has(id) }
   // Nobody is merged into an id that's left out of the book by a ruling, which includes their own.
   claim every _, ruling in @rulings {
-    if ruling.merged_into is some(into) and @rulings.get(into) is some(other) {
-      other.entry is not none
+    if ruling.verdict is :merge(into) and @rulings.get(into) is some(other) {
+      other.verdict is :print(_)
     }
   }
   claim every branch in @branches { @old_edition.has(branch.head) }
@@ -85,21 +85,24 @@ fn describe_unlisted_head(branch: Branch) -> Text {
 // Puts these rulings in place of any earlier ones. They're held to the old edition's rules, since
 // they too are printed whatever the returns say.
 pub fn Clan.set_rulings(edit self, rulings: Rulings) {
-  require every id, ruling in rulings { ruling.entry is not some(entry) or entry.id == id }
+  require every id, ruling in rulings { ruling.verdict is not :print(entry) or entry.id == id }
 
   claim if fails { identical(self, old self) }
   claim if succeeds { identical(@rulings, rulings) }
   claim identical(@old_edition, old @old_edition)
 
   for id, ruling in rulings {
-    if ruling.merged_into is some(into) { @check_merge(rulings, id, into) }
-    if ruling.entry is none and @old_edition.has(id) {
-      refuse("{id} is in the old edition, and can't be struck out")
+    match ruling.verdict {
+      :print(_) => {}
+      :strike => if @old_edition.has(id) {
+        refuse("{id} is in the old edition, and can't be struck out")
+      }
+      :merge(into) => @check_merge(rulings, id, into)
     }
   }
 
   people = @old_edition.entries.filter(entry => not rulings.has(entry.id))
-    + rulings.filter_map((_, ruling) => ruling.entry)
+    + rulings.filter_map((_, ruling) => ruling.entry())
   @baseline = plant(people) catch e {
     ruled = e.about.filter(id => rulings.has(id)).join(" and ")
     refuse("with the ruling on {ruled} put in, {e.message}")
@@ -110,9 +113,12 @@ pub fn Clan.set_rulings(edit self, rulings: Rulings) {
 
 fn Clan.check_merge(self, rulings: Rulings, id: Id, into: Id) {
   if into == id { refuse("{id} can't be merged into itself") }
-  if rulings.get(into) is some(other) and other.entry is none {
-    fate = if other.merged_into is some(third) { "merged into {third}" } else { "struck out" }
-    refuse("{id} can't be merged into {into}, which is {fate}")
+  if rulings.get(into) is some(other) {
+    match other.verdict {
+      :print(_) => {}
+      :strike => refuse("{id} can't be merged into {into}, which is struck out")
+      :merge(third) => refuse("{id} can't be merged into {into}, which is merged into {third}")
+    }
   }
 
   if @old_edition.has(id) {
@@ -122,12 +128,15 @@ fn Clan.check_merge(self, rulings: Rulings, id: Id, into: Id) {
 
 pub fn Clan.founder(self) -> read Entry { @baseline.entries[0] }
 
-pub fn Clan.ruled_entry(self, id: Str) -> Entry? { try @rulings.get(id)?.entry }
+pub fn Clan.ruled_entry(self, id: Str) -> Entry? { try @rulings.get(id)?.entry() }
 
-// It's true of a merged id too.
-pub fn Clan.has_struck(self, id: Str) -> Bool {
-  @rulings.get(id) is some(ruling) and ruling.entry is none
+// Whether a ruling keeps this id out of the book.
+pub fn Clan.is_ruled_out(self, id: Str) -> Bool {
+  @rulings.get(id) is some(ruling) and ruling.verdict is :strike | :merge(_)
 }
+
+// The id that this one is merged into, if any.
+pub fn Clan.merged_into(self, id: Str) -> Id? { try @rulings.get(id)?.merged_into() }
 
 // `about` has the people whose entries bear on a fault in the tree.
 pub data Invalid { message: Text, about: List<Text> = [] }

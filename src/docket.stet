@@ -108,7 +108,7 @@ pub fn Docket.accounts(self, id: Str) -> List<Entry> {
 // The entries that could yet be printed for this person. A ruling leaves no choice.
 pub fn Docket.versions(self, id: Str) -> List<Entry> {
   ruling = @clan.rulings.get(id) else return @accounts(id)
-  if ruling.entry is some(entry) { [entry] } else { [] }
+  if ruling.verdict is :print(entry) { [entry] } else { [] }
 }
 
 // The entries that a question lays side by side.
@@ -119,19 +119,19 @@ pub fn Docket.entries_in(self, question: Question) -> List<Entry> {
 
 // Each entry in a return or the old edition that differs from the ruling on this person.
 pub fn Docket.overruled(self, id: Str, ruling: Ruling) -> List<Entry> {
-  claim every said in @readings.of(id) { said.entry == ruling.entry or result.has(said.entry) }
+  claim every said in @readings.of(id) { said.entry == ruling.entry() or result.has(said.entry) }
   claim if @clan.old_edition.get(id) is some(before) {
-    before == ruling.entry or result.has(before)
+    before == ruling.entry() or result.has(before)
   }
 
-  @accounts(id).filter(entry => entry != ruling.entry)
+  @accounts(id).filter(entry => entry != ruling.entry())
 }
 
 // For each branch, the ids on which a ruling overrules its return, in the rulings' order.
 pub fn Docket.overruled_by_branch(self) -> Map<BranchId, List<Id>> {
   var ids = Map<BranchId, List<Id>>()
   for id, ruling in @clan.rulings {
-    differing = @readings.of(id).filter(said => said.entry != ruling.entry)
+    differing = @readings.of(id).filter(said => said.entry != ruling.entry())
     for branch in Set.of(differing.map(said => said.branch)) {
       ids.get_or_insert(branch, []).push(id)
     }

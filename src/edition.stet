@@ -143,7 +143,7 @@ pub fn Edition.delays(self) -> Map<BranchId, List<Delay>> {
 spec fn Edition.has_a_stake(self, branch: BranchId, id: Id) -> Bool {
   if @docket.clan.rulings.get(id) is some(ruling) {
     return @is_home_to(branch, id)
-      or (ruling.entry is some(entry) and @is_home_to_a_parent(branch, entry))
+      or (ruling.verdict is :print(entry) and @is_home_to_a_parent(branch, entry))
   }
 
   @is_home_to(branch, id)

@@ -136,7 +136,10 @@ fn ancestors(ending: Ending, id: Id) -> List<Id> {
 }
 
 fn misfit(clan: Clan, ending: Ending, entry: Entry) -> Text? {
-  if entry.parents().first_where(id => clan.has_struck(id)) is some(id) { return "{id} is struck" }
+  if entry.parents().first_where(id => clan.is_ruled_out(id)) is some(id) {
+    return "{id} is struck"
+  }
+
   if entry.parent is none {
     is_founder = entry.id == clan.founder().id and entry.adopted_by is none
     return if is_founder { none } else { "no birth parent" }

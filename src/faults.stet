@@ -15,7 +15,8 @@ import ./tree { Entry, Family, Id, misfit_in }
 
 // Why an entry won't go below its parents in this family.
 pub fn misfit<F: Family>(clan: Clan, family: F, entry: Entry) -> Problem? {
-  if entry.parents().first_where(id => clan.has_struck(id)) is some(parent) {
+  // No entry that's read with the merges has a merged parent, so this one is struck.
+  if entry.parents().first_where(id => clan.is_ruled_out(id)) is some(parent) {
     return :struck_parent(parent)
   }
 

@@ -6,7 +6,7 @@
 import json { Json }
 import ./clan { Clan, ClanFile, refuse }
 import ./labels { Blemish }
-import ./rulings { Ruling, Rulings }
+import ./rulings { Ruling, Rulings, Verdict }
 import ./tree { Entry, Id }
 
 // ## A return
@@ -65,17 +65,22 @@ fn read_ruling(item: json.Node) -> (Id, Ruling) {
 
   // The error's own text would hide the name of a misspelled field.
   written = item.decode_strict<Written>() catch e { refuse("\"{e.path}\": {e.reason}") }
-  id = match (written.entry, written.strike, written.merge, written.into) {
-    (some(entry), none, none, none) => entry.id
-    (none, some(struck), none, none) => struck
-    (none, none, some(merged), some(_)) => merged
+  (id, verdict): (Id, Verdict) = match (
+    written.entry,
+    written.strike,
+    written.merge,
+    written.into,
+  ) {
+    (some(entry), none, none, none) => (entry.id, :print(entry))
+    (none, some(struck), none, none) => (struck, :strike)
+    (none, none, some(merged), some(into)) => (merged, :merge(into))
     else => refuse(`it needs either "entry", or "strike", or "merge" and "into"`)
   }
 
   refuse_if_padded("the id", id)
-  if written.into is some(into) { refuse_if_padded(`"into"`, into) }
+  if verdict is :merge(into) { refuse_if_padded(`"into"`, into) }
   if written.reason.is_blank() { refuse("the reason is blank") }
-  (id, Ruling { entry: written.entry, merged_into: written.into, reason: written.reason })
+  (id, Ruling { verdict, reason: written.reason })
 }
 
 fn refuse_if_padded(what: Str, id: Id) {

@@ -25,7 +25,7 @@ pub fn join(clan: Clan, replies: Returns) -> Edition {
   // Whatever is returned, a ruled entry is printed as given and marked, and a struck or merged id
   // is left out.
   claim every id, ruling in clan.rulings {
-    result.tree.get(id) == ruling.entry and result.standing(id) is :ruled
+    result.tree.get(id) == ruling.entry() and result.standing(id) is :ruled
   }
 
   // Nothing but a ruling is changed or added against the word of any branch.
@@ -138,7 +138,7 @@ pub fn join(clan: Clan, replies: Returns) -> Edition {
 
 spec fn follows_merges(clan: Clan, said: Entry, printed: Entry) -> Bool {
   every first, ruling in clan.rulings {
-    if ruling.merged_into is some(second) {
+    if ruling.verdict is :merge(second) {
       (said.parent != first or printed.parent == second)
         and (said.adopted_by != first or printed.adopted_by == second)
     }
@@ -148,7 +148,7 @@ spec fn follows_merges(clan: Clan, said: Entry, printed: Entry) -> Bool {
 // Nothing is made up, and silence settles nothing. An entry that isn't ruled or the old edition's
 // is in a return, and in that of every branch that it concerns.
 spec fn is_backed(clan: Clan, replies: Returns, tree: Tree, printed: Entry) -> Bool {
-  if clan.rulings.get(printed.id) is some(ruling) { return ruling.entry == printed }
+  if clan.rulings.get(printed.id) is some(ruling) { return ruling.entry() == printed }
   if clan.old_edition.get(printed.id) == printed { return true }
   (any _, listed in replies { lists(listed, clan.rulings, printed) })
     and every branch in clan.branches {
@@ -167,7 +167,7 @@ spec fn is_truly_marked(clan: Clan, replies: Returns, edition: Edition, printed:
   }
 
   if edition.standing(printed.id) is :ruled {
-    return clan.rulings.get(printed.id) is some(ruling) and ruling.entry == printed
+    return clan.rulings.get(printed.id) is some(ruling) and ruling.entry() == printed
   }
 
   if branch_of(clan, edition.tree, printed.id) is some(own) {

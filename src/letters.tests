@@ -3,6 +3,7 @@ import ./clan { ClanFile }
 import ./correspondence { Topic }
 import ./model
 import ./readings { Returns }
+import ./rulings { Verdict }
 import ./sample { child, printed }
 import ./trial
 
@@ -35,7 +36,7 @@ fn expect_right_mail(chens: Clan, sent: Returns, flawed: BranchId?) {
 
     for id, ruling in chens.rulings {
       is_overruled = returns.get(branch) is some(listed)
-        and listed.any(entry => entry.id == id and entry != ruling.entry)
+        and listed.any(entry => entry.id == id and entry != ruling.entry())
       expect letter.contains("Reason: {ruling.reason}") == is_overruled
     }
 
@@ -171,7 +172,7 @@ test "a branch that lists a merged id is told, and told again if the second id c
   expect not (mail["west"].on(:questions) else "").contains("merged")
 
   var rulings = copy sample.chens_merging("x", "e2").rulings
-  rulings["x"].merged_into = each(some(Id("w1")), none)
+  rulings["x"].verdict = each(Verdict.merge("w1"), Verdict.strike)
   now = mail_under(sample.ruling(sample.chens(), rulings))["east"].digest_of_questions()
   expect now != mail["east"].digest_of_questions()
 }

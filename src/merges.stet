@@ -16,7 +16,7 @@ pub fn ask_about_adoptions(edit docket: Docket) {
     invariant docket.still_holds(at_first)
     invariant every done in losing[..at] { is_guarded(docket, done) }
 
-    second = docket.clan.rulings[first].merged_into else panic("only a merge loses an adoption")
+    second = docket.clan.merged_into(first) else panic("only a merge loses an adoption")
     docket.ask(:lost_adoption(first), [second])
   }
 }
@@ -26,7 +26,7 @@ pub fn ask_about_adoptions(edit docket: Docket) {
 fn would_lose(docket: Docket, first: Id) -> Bool {
   claim result or is_guarded(docket, first)
 
-  second = docket.clan.rulings[first].merged_into else return false
+  second = docket.clan.merged_into(first) else return false
   adoptions = docket.readings.of(first).filter(said => said.entry.adopted_by is not none)
   if adoptions.is_empty() or docket.clan.rulings.has(second) { return false }
   if docket.held.has(second) {
@@ -50,7 +50,7 @@ pub spec fn guards_adoptions(docket: Docket) -> Bool {
 
 // Whether the id that this one is merged into is held, or ruled on, or has each of its adoptions.
 spec fn is_guarded(docket: Docket, first: Id) -> Bool {
-  second = docket.clan.rulings.get(first)?.merged_into else return true
+  second = docket.clan.rulings.get(first)?.merged_into() else return true
   if docket.held.has(second) or docket.clan.rulings.has(second) { return true }
   every said in docket.readings.of(first) {
     if said.entry.adopted_by is not none {
@@ -66,7 +66,7 @@ spec fn is_guarded(docket: Docket, first: Id) -> Bool {
 // Whether an adoption that's returned under a merged id is in the tree under the second id, unless
 // that one is held or ruled on.
 pub spec fn keeps_its_adoption(docket: Docket, tree: Tree, said: Entry) -> Bool {
-  second = docket.clan.rulings.get(said.id)?.merged_into else return true
+  second = docket.clan.rulings.get(said.id)?.merged_into() else return true
   said.adopted_by is none
     or docket.held.has(second)
     or docket.clan.rulings.has(second)

@@ -58,7 +58,7 @@ test "every child of a merged id is printed as the second id's, unless held or r
     for said in returns.values().flat_map(listed => listed) {
       if edition.docket.held.has(said.id) or drawn.clan.rulings.has(said.id) { continue }
       for first, ruling in drawn.clan.rulings {
-        second = ruling.merged_into else continue
+        :merge(second) = ruling.verdict else continue
         if said.parent == first { expect edition.tree.entry(said.id).parent == second }
         if said.adopted_by == first { expect edition.tree.entry(said.id).adopted_by == second }
       }

@@ -11,10 +11,13 @@ import ./tree { Entry, Id, Tree }
 pub fn as_if_printed(clan: Clan, rulings: Rulings) -> Clan? {
   var people = copy clan.old_edition.entries
   for id, ruling in rulings {
-    if rulings.any((_, other) => other.merged_into == id) and ruling.entry is none { return none }
+    if rulings.any((_, other) => other.merged_into() == id) and ruling.entry() is none {
+      return none
+    }
+
     if people.find_where(entry => entry.id == id) is some(at) {
-      people[at] = try ruling.entry
-    } else if ruling.entry is some(entry) {
+      people[at] = try ruling.entry()
+    } else if ruling.verdict is :print(entry) {
       people.push(entry)
     }
   }
@@ -26,7 +29,7 @@ pub fn as_if_printed(clan: Clan, rulings: Rulings) -> Clan? {
 pub fn retyped(clan: Clan, sent: Returns) -> Returns {
   var returns = copy sent
   for first, ruling in clan.rulings {
-    second = ruling.merged_into else continue
+    :merge(second) = ruling.verdict else continue
     for branch in sent.keys() {
       for edit entry in returns[branch] {
         if entry.parent == first { entry.parent = second }
@@ -56,7 +59,7 @@ pub fn keeps_adoption(entry: Entry, said: Entry) -> Bool {
 pub fn losing_an_adoption(clan: Clan, returns: Returns) -> List<(Id, Id)> {
   returned = returns.values().flat_map(listed => listed)
   clan.rulings.filter_map((first, ruling) => {
-    second = try ruling.merged_into
+    second = try ruling.merged_into()
     adoptions = returned.filter(said => said.id == first and said.adopted_by is not none)
     var entries = Set.of(returned.filter(said => said.id == second))
     if entries.size != 1 {
@@ -152,8 +155,8 @@ pub fn is_contradicted(returns: Returns, entry: Entry) -> Bool {
 // certain name, and some account a certain parent, unless one source lists them all. Ruled entries
 // are added to the old edition's, and struck ids are ignored.
 pub fn perhaps_one_person(clan: Clan, returns: Returns) -> Set<List<Id>> {
-  ruled = clan.rulings.values().filter_map(ruling => ruling.entry)
-  struck = clan.rulings.keys().filter(id => clan.rulings[id].entry is none)
+  ruled = clan.rulings.values().filter_map(ruling => copy ruling.entry())
+  struck = clan.rulings.keys().filter(id => clan.rulings[id].entry() is none)
   sources = [clan.old_edition.entries + ruled] + returns.values()
   accounts = sources.flat_map(listed => listed).filter(entry => not struck.has(entry.id))
   var sets = Set<List<Id>>()

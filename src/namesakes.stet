@@ -110,7 +110,7 @@ fn keys(docket: Docket, id: Id, likeness: Likeness) -> List<Text> {
     if is_given(docket.clan, docket.readings, id, likeness, key) { result.has(key) }
   }
 
-  if docket.clan.has_struck(id) { return [] }
+  if docket.clan.is_ruled_out(id) { return [] }
   var entries = docket.accounts(id)
   if docket.clan.ruled_entry(id) is some(ruled) { entries.push(ruled) }
   entries.flat_map(entry => keys_in(entry, likeness))
@@ -155,7 +155,7 @@ spec fn is_child_called(clan: Clan, said: Readings, id: Id, name: Text, parent: 
 // counts for an id that's struck out.
 spec fn is_given(clan: Clan, said: Readings, id: Id, likeness: Likeness, key: Text) -> Bool {
   if clan.rulings.get(id) is some(ruling) {
-    ruled = ruling.entry else return false
+    :print(ruled) = ruling.verdict else return false
     if gives(ruled, likeness, key) { return true }
   }
 

@@ -1,9 +1,26 @@
 // What the editors have ruled, and how a return is read with their merges.
 import ./tree { Entry, Id }
 
-// With no entry, the id is struck out. A merge strikes it out too, and says who it really is.
-pub data Ruling { entry: Entry?, merged_into: Id? = none, reason: Text }
-  where entry is none or merged_into is none
+pub data Ruling { verdict: Verdict, reason: Text }
+
+// What a ruling does with its id.
+pub type Verdict =
+  | print(Entry)
+  | strike           // The id is left out of the book.
+  | merge(into: Id)  // It's left out too, and its children are read as those of the other id.
+
+// What's printed for its id.
+pub fn Ruling.entry(self) -> read Entry? {
+  claim every entry: Entry { (result == entry) == (@verdict == :print(entry)) }
+
+  if @verdict is :print(entry) { entry } else { none }
+}
+
+pub fn Ruling.merged_into(self) -> read Id? {
+  claim every id: Id { (result == id) == (@verdict == :merge(id)) }
+
+  if @verdict is :merge(into) { into } else { none }
+}
 
 // The ruling on each id, in the file's order.
 pub type Rulings = Map<Id, Ruling>
@@ -23,8 +40,8 @@ pub fn as_read(rulings: Rulings, said: Entry) -> Entry {
   }
 }
 
-fn true_id(rulings: Rulings, id: Id) -> Id { rulings.get(id)?.merged_into else id }
+fn true_id(rulings: Rulings, id: Id) -> Id { rulings.get(id)?.merged_into() else id }
 
 spec fn is_merged(rulings: Rulings, parent: Id?) -> Bool {
-  parent is some(id) and rulings.get(id) is some(ruling) and ruling.merged_into is not none
+  parent is some(id) and rulings.get(id) is some(ruling) and ruling.verdict is :merge(_)
 }

@@ -29,7 +29,7 @@ test "rulings keep the file's order, and are put into a copy of the old edition"
   ])
   chens = sample.ruling(sample.chens(), intake.read_rulings(file))
   expect chens.rulings.keys() == ["y", "z", "x", "e1"]
-  expect chens.rulings["z"] == Ruling { entry: none, reason: "Twice." }
+  expect chens.rulings["z"] == Ruling { verdict: :strike, reason: "Twice." }
   expect chens.baseline.entries.size == 10 and chens.baseline.entry("e1") == renamed
   expect chens.old_edition.entries == sample.chens().old_edition.entries
   expect sample.ruling(chens, Rulings()).baseline.entry("e1") == printed("e1")
@@ -109,7 +109,7 @@ fn strike(id: Str) -> Text { "\{\"strike\": \"{id}\", \"reason\": \"No.\"}" }
 test "a merge is a ruling on its first id" {
   rulings = intake.read_rulings(rulings_file([merge("x", "y")]))
   expect rulings.keys() == ["x"]
-  expect rulings["x"] == Ruling { entry: none, merged_into: "y", reason: "One." }
+  expect rulings["x"] == Ruling { verdict: :merge("y"), reason: "One." }
 }
 
 fn merging(rulings: [Text]) -> Text { verdict(rulings_file(rulings)) }

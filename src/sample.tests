@@ -52,8 +52,14 @@ pub fn chens_with_adoption() -> Clan {
 }
 
 pub fn rulings_of(entries: [Entry], struck: [Id] = []) -> Rulings {
-  var all = Map.of(entries, entry => (entry.id, Ruling { entry, reason: "{entry.id} was seen." }))
-  for id in struck { all[id] = Ruling { entry: none, reason: "{id} never was." } }
+  var all = Map.of(
+    entries,
+    entry => (entry.id, Ruling { verdict: :print(entry), reason: "{entry.id} was seen." }),
+  )
+  for id in struck {
+    all[id] = Ruling { verdict: :strike, reason: "{id} never was." }
+  }
+
   all
 }
 
@@ -74,7 +80,7 @@ pub fn chens_ruling(entries: [Entry], struck: [Id] = []) -> Clan {
 // The same clan, with one id merged into another, and these entries ruled.
 pub fn chens_merging(id: Id, into: Id, entries: [Entry] = []) -> Clan {
   var all = rulings_of(entries)
-  all[id] = Ruling { entry: none, merged_into: into, reason: "{id} is {into}." }
+  all[id] = Ruling { verdict: :merge(into), reason: "{id} is {into}." }
   ruling(chens(), all)
 }
 

@@ -97,7 +97,7 @@ pub fn draw_one_more_ruling(edit rng: Rng, drawn: Trial) -> Rulings {
   var rulings = copy drawn.clan.rulings
   is_struck = rng.chance(if drawn.clan.old_edition.has(entry.id) { 0.1 } else { 0.5 })
   rulings[entry.id] = Ruling {
-    entry: if is_struck { none } else { entry },
+    verdict: if is_struck { :strike } else { :print(entry) },
     reason: "Of {entry.id}.",
   }
 
@@ -142,7 +142,7 @@ fn draw_return(edit rng: Rng, drawn: Trial) -> (Text, List<Entry>) {
 }
 
 fn with_merge(take rulings: Rulings, id: Id, into: Id) -> Rulings {
-  rulings[id] = Ruling { entry: none, merged_into: into, reason: "Of {id}." }
+  rulings[id] = Ruling { verdict: :merge(into), reason: "Of {id}." }
   rulings
 }
 

@@ -39,23 +39,25 @@ pub fn delay_gist(edition: Edition, delayed: Delay) -> Text {
 // Says what the editors ruled, and why.
 pub fn ruling(edition: Edition, id: Str) -> Text {
   ruled = edition.docket.clan.rulings[id]
-  verdict = if ruled.entry is some(entry) {
-    describe(edition, entry)
-  } else if ruled.merged_into is some(into) {
-    "[{id}] is merged into {person(edition, into)}."
-  } else {
-    "[{id}] is struck out."
+  verdict = match ruled.verdict {
+    :print(entry) => describe(edition, entry)
+    :strike => "[{id}] is struck out."
+    :merge(into) => "[{id}] is merged into {person(edition, into)}."
   }
 
   // Further lines go under the first, where they can't be taken for anything else.
   "{verdict}\n   Reason: {ruled.reason.lines().join("\n           ")}\n"
 }
 
+// Digests of these forms are saved, so a new form would have each branch told again.
 pub fn ruling_gist(edition: Edition, id: Str) -> Text {
   ruled = edition.docket.clan.rulings[id]
-
-  // Digests of it are saved, so a new form for the other rulings would have them told again.
-  json.encode((Text(id), ruled.entry, ruled.reason)) + (ruled.merged_into else "")
+  (quoted_id, reason) = (json.encode(Text(id)), json.encode(ruled.reason))
+  match ruled.verdict {
+    :print(entry) => "[{quoted_id},{json.encode(entry)},{reason}]"
+    :strike => "[{quoted_id},null,{reason}]"
+    :merge(into) => "[{quoted_id},null,{reason}]{into}"
+  }
 }
 
 // An entry, and who gives it.
@@ -122,7 +124,7 @@ pub fn describe(edition: Edition, entry: Entry) -> Text {
 
 fn person(edition: Edition, id: Str) -> Text {
   if edition.tree.get(id) is some(entry) { return "{entry.name} [{id}]" }
-  if not edition.docket.clan.has_struck(id)
+  if not edition.docket.clan.is_ruled_out(id)
       and edition.docket.readings.of(id).first() is some(said) {
     "{said.entry.name} [{id}]"
   } else {
