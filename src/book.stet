@@ -149,7 +149,7 @@ fn list_rulings(edition: Edition) -> Text {
   var text = "\n## Rulings\n"
   for at, id in docket.clan.rulings.keys() {
     text.add("\n{at + 1}. {wording.ruling(edition, id)}")
-    for entry in docket.overruled(id, docket.clan.rulings[id]) {
+    for entry in docket.overruled_accounts(id, docket.clan.rulings[id]) {
       text.add(wording.account(edition, entry))
     }
   }

@@ -1,6 +1,9 @@
 // The open questions, and the people who are held back until they're settled. A held person keeps
 // the old edition's entry, or stays out of the tree if they're new. Nobody whom the editors have
 // ruled on is held.
+//
+// An account of a person is an entry that a return, the old edition or a ruling gives for them. A
+// lister of theirs is a branch whose return has one.
 import ./clan { BranchId, Clan }
 import ./readings { Readings, Returns, agreed }
 import ./rulings { Ruling }
@@ -95,8 +98,8 @@ pub fn Docket.everyone(self) -> List<Id> {
   (@clan.baseline.entries.map(entry => entry.id) + newcomers).sorted()
 }
 
-// Each different entry that the returns or the old edition have for this person.
-pub fn Docket.accounts(self, id: Str) -> List<Entry> {
+// Each different account in the returns or the old edition, even if it's overruled.
+pub fn Docket.all_accounts(self, id: Str) -> List<Entry> {
   claim every reading in @readings.of(id) { result.has(reading.entry) }
   claim if @clan.old_edition.get(id) is some(before) { result.has(before) }
 
@@ -105,26 +108,30 @@ pub fn Docket.accounts(self, id: Str) -> List<Entry> {
   accounts.keys()
 }
 
-// The entries that could yet be printed for this person. A ruling leaves no choice.
-pub fn Docket.versions(self, id: Str) -> List<Entry> {
-  ruling = @clan.rulings.get(id) else return @accounts(id)
+// The accounts that could yet be printed for this person. A ruling leaves no choice.
+pub fn Docket.printable_accounts(self, id: Str) -> List<Entry> {
+  ruling = @clan.rulings.get(id) else return @all_accounts(id)
   if ruling.verdict is :print(entry) { [entry] } else { [] }
 }
 
-// The entries that a question lays side by side.
-pub fn Docket.entries_in(self, question: Question) -> List<Entry> {
-  versions = question.about.flat_map(id => @versions(id))
-  if question.problem is :lost_adoption(merged) { @accounts(merged) + versions } else { versions }
+// The accounts that a question lays side by side.
+pub fn Docket.accounts_shown_in(self, question: Question) -> List<Entry> {
+  accounts = question.about.flat_map(id => @printable_accounts(id))
+  if question.problem is :lost_adoption(merged) {
+    @all_accounts(merged) + accounts
+  } else {
+    accounts
+  }
 }
 
-// Each entry in a return or the old edition that differs from the ruling on this person.
-pub fn Docket.overruled(self, id: Str, ruling: Ruling) -> List<Entry> {
+// Each account that differs from the ruling on this person.
+pub fn Docket.overruled_accounts(self, id: Str, ruling: Ruling) -> List<Entry> {
   claim every said in @readings.of(id) { said.entry == ruling.entry() or result.has(said.entry) }
   claim if @clan.old_edition.get(id) is some(before) {
     before == ruling.entry() or result.has(before)
   }
 
-  @accounts(id).filter(entry => entry != ruling.entry())
+  @all_accounts(id).filter(entry => entry != ruling.entry())
 }
 
 // For each branch, the ids on which a ruling overrules its return, in the rulings' order.
@@ -140,9 +147,9 @@ pub fn Docket.overruled_by_branch(self) -> Map<BranchId, List<Id>> {
   ids
 }
 
-// The branches that list this person, unless what they say is overruled.
-pub fn Docket.witnesses(self, id: Str) -> List<BranchId> {
-  if @clan.rulings.has(id) { [] } else { @readings.witnesses(id) }
+// The branches that list this person. It's empty if they're ruled on, since that's settled.
+pub fn Docket.listers_unless_ruled(self, id: Str) -> List<BranchId> {
+  if @clan.rulings.has(id) { [] } else { @readings.listers(id) }
 }
 
 // Whether this is the baseline's entry, or else the one that all who list the person agree on.
@@ -231,7 +238,7 @@ pub fn Docket.ask_hidden(edit self, found: [Finding]) {
   for id, cause in @causes { @held[id] = @held[cause] }
 }
 
-// The first of these people who is held, and has a version that would mend a fault.
+// The first of these people who is held, and has an account that would mend a fault.
 pub fn Docket.find_cause(self, suspects: [Id], would_mend: fn(Entry) -> Bool) -> Id? {
-  try suspects.first_where(id => @held.has(id) and @versions(id).any(would_mend))
+  try suspects.first_where(id => @held.has(id) and @printable_accounts(id).any(would_mend))
 }

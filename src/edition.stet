@@ -54,28 +54,28 @@ pub fn Edition.addressees(self, question: Question) -> List<BranchId> {
     }
   }
 
-  shown = @docket.entries_in(question)
-  var branches = Set.of(question.about.flat_map(id => @branches_around(id)))
+  shown = @docket.accounts_shown_in(question)
+  var branches = Set.of(question.about.flat_map(id => @home_and_listers(id)))
   branches.extend(@homes_of_parents(shown))
   branches.extend(match question.stand_ins {
-    :whoever_lists_them => @listing_held_out_parents(shown)
+    :whoever_lists_them => @listers_of_held_out_parents(shown)
     :future_homes(homes) => homes
   })
 
   match question.problem {
     :unconfirmed(silent) => branches.extend(silent)
     // Even an overruled entry can make a namesake, and only its branch can withdraw it.
-    :perhaps_one_person => branches.extend(@listing_any(question.about))
-    :lost_adoption(merged) => branches.extend(@listing_any([merged]))
+    :perhaps_one_person => branches.extend(@listers_of_any(question.about))
+    :lost_adoption(merged) => branches.extend(@listers_of_any([merged]))
     else => {}
   }
 
   branches.keys().sorted()
 }
 
-// The branch that this person is in, and those that list them, unless that's overruled.
-fn Edition.branches_around(self, id: Id) -> List<BranchId> {
-  var branches = @docket.witnesses(id)
+// The branch that this person is in, and those that list them, unless they're ruled on.
+fn Edition.home_and_listers(self, id: Id) -> List<BranchId> {
+  var branches = @docket.listers_unless_ruled(id)
   if @keepers.home(id) is some(home) { branches.push(home) }
   branches
 }
@@ -92,17 +92,17 @@ fn Edition.homes_of_parents(self, entries: [Entry]) -> List<BranchId> {
   entries.flat_map(entry => entry.parents().filter_map(id => @keepers.home(id)))
 }
 
-fn Edition.listing_held_out_parents(self, entries: [Entry]) -> List<BranchId> {
+fn Edition.listers_of_held_out_parents(self, entries: [Entry]) -> List<BranchId> {
   parents = entries.flat_map(entry => entry.parents())
-  parents.filter(id => not @tree.has(id)).flat_map(id => @docket.witnesses(id))
+  parents.filter(id => not @tree.has(id)).flat_map(id => @docket.listers_unless_ruled(id))
 }
 
-fn Edition.listing_any(self, ids: [Id]) -> List<BranchId> {
+fn Edition.listers_of_any(self, ids: [Id]) -> List<BranchId> {
   claim every id in ids {
     every said in @docket.readings.of(id) { result.has(said.branch) }
   }
 
-  ids.flat_map(id => @docket.readings.witnesses(id))
+  ids.flat_map(id => @docket.readings.listers(id))
 }
 
 // The branches that would be reminded of a question.
@@ -125,7 +125,7 @@ pub fn Edition.delays(self) -> Map<BranchId, List<Delay>> {
     asked = @addressees(question)
     var by_branch = Map<BranchId, List<Id>>()
     for id in waiting {
-      for branch in Set.of(@branches_around(id)) {
+      for branch in Set.of(@home_and_listers(id)) {
         if not asked.has(branch) { by_branch.get_or_insert(branch, []).push(id) }
       }
     }

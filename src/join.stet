@@ -268,9 +268,9 @@ fn check_fit(edit docket: Docket, clan: Clan, tree: Tree, entry: Entry) -> Bool 
 }
 
 fn cause_of_miscount(docket: Docket, child: Entry, parent: Entry) -> Id? {
-  docket.find_cause([parent.id, child.id], version => {
-    if version.id == parent.id { return child.generation - 1 == version.generation }
-    version.listed_under() != parent.id or version.generation - 1 == parent.generation
+  docket.find_cause([parent.id, child.id], account => {
+    if account.id == parent.id { return child.generation - 1 == account.generation }
+    account.listed_under() != parent.id or account.generation - 1 == parent.generation
   })
 }
 
@@ -296,7 +296,7 @@ fn report_cycles(edit docket: Docket, tree: Tree, left_out: [Id]) {
   claim docket.still_holds(old docket)
 
   for about in lineage.cycles(left_out, id => docket.entry(id)?.parents() else []) {
-    cause = docket.find_cause(about, version => parent_to_come(version, tree, docket) is none)
+    cause = docket.find_cause(about, account => parent_to_come(account, tree, docket) is none)
     docket.report(:own_ancestor, about, cause)
   }
 }
@@ -319,8 +319,8 @@ fn check_birth_order(edit docket: Docket, tree: Tree) -> Bool {
   if shared.is_empty() { return true }
   for place in shared {
     // If three share a place, it isn't cleared by one who leaves.
-    cause = docket.find_cause(place.children, version => {
-      place.children.size == 2 and (version.parent != place.parent or version.order != place.order)
+    cause = docket.find_cause(place.children, account => {
+      place.children.size == 2 and (account.parent != place.parent or account.order != place.order)
     })
 
     docket.report(:same_birth_order, place.children.sorted(), cause)

@@ -38,7 +38,7 @@ pub fn prepare(clan: Clan, received: Inbox, cutoff: Moment) -> Map<BranchId, Mai
   for branch in clan.branches {
     heading = "{clan.title}: to {branch.name} ({branch.id})\nReturns close at {cutoff}.\n\n"
     entries = ReturnFile { people: old_entries(clan, old_charts, branch) }
-    owed = Owed {
+    briefing = Briefing {
       received: received[branch.id],
       questions: asked.get(branch.id) else [],
       delays: delays.get(branch.id) else [],
@@ -48,14 +48,14 @@ pub fn prepare(clan: Clan, received: Inbox, cutoff: Moment) -> Map<BranchId, Mai
     var drafts: List<Draft> = [
       Draft(:request, heading + request(clan, branch)),
       Draft(:old_entries, json.pretty(json.encode(entries)) + "\n"),
-      Draft(:questions, heading + owed.text(edition), gist: owed.gist(edition)),
+      Draft(:questions, heading + briefing.text(edition), gist: briefing.gist(edition)),
     ]
-    if owed.received.people is not none {
+    if briefing.received.people is not none {
       drafts.push(Draft(:proof, heading + about_proofs + proofs[branch.id]))
     }
 
-    reminder: Text? = if owed.is_due_from(branch.id) {
-      "{heading}A reminder. {owed.text(edition)}"
+    reminder: Text? = if briefing.needs_reply_from(branch.id) {
+      "{heading}A reminder. {briefing.text(edition)}"
     } else {
       none
     }
@@ -66,17 +66,17 @@ pub fn prepare(clan: Clan, received: Inbox, cutoff: Moment) -> Map<BranchId, Mai
   all_mail
 }
 
-// What the editors are waiting for from one branch, and from others on its behalf. It's also told
-// where they've overruled it.
-data Owed { received: read Received, questions: [Question], delays: [Delay], overruled: [Id] }
+// All that goes into one branch's list of questions. It has to answer only for its return and the
+// questions. The delays and the rulings are just news.
+data Briefing { received: read Received, questions: [Question], delays: [Delay], overruled: [Id] }
 
-fn Owed.is_due_from(self, branch: BranchId) -> Bool {
+fn Briefing.needs_reply_from(self, branch: BranchId) -> Bool {
   @received.people is none
     or @received.flaw is not none
     or @questions.any(question => question.is_due_from(branch))
 }
 
-fn Owed.text(self, edition: Edition) -> Text {
+fn Briefing.text(self, edition: Edition) -> Text {
   var text = "This replaces any earlier list of questions.\n"
   if @received.flaw is some(flaw) {
     text.add("\nWe couldn't read your latest return.json, so it isn't used: {flaw}\n")
@@ -101,7 +101,7 @@ fn Owed.text(self, edition: Edition) -> Text {
 }
 
 // It's empty if there's nothing to ask or tell.
-fn Owed.gist(self, edition: Edition) -> Text {
+fn Briefing.gist(self, edition: Edition) -> Text {
   (@received.flaw else "")
     + @questions.map(question => wording.gist(edition, question)).sorted().join("")
     + @delays.map(delay => wording.delay_gist(edition, delay)).sorted().join("")

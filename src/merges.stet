@@ -30,7 +30,8 @@ fn would_lose(docket: Docket, first: Id) -> Bool {
   adoptions = docket.readings.of(first).filter(said => said.entry.adopted_by is not none)
   if adoptions.is_empty() or docket.clan.rulings.has(second) { return false }
   if docket.held.has(second) {
-    return not docket.accounts(second).any(entry => adoptions.all(said => keeps(entry, said.entry)))
+    return not docket.all_accounts(second)
+      .any(entry => adoptions.all(said => keeps(entry, said.entry)))
   }
 
   entry = docket.entry(second) else return true

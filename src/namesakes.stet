@@ -58,8 +58,8 @@ fn are_listed_together(docket: Docket, ids: [Id]) -> Bool {
   claim if result { have_one_source(docket, ids) }
 
   ids.all(id => docket.clan.baseline.has(id))
-    or docket.readings.witnesses(ids[0])
-      .any(branch => ids.all(id => docket.readings.witnesses(id).has(branch)))
+    or docket.readings.listers(ids[0])
+      .any(branch => ids.all(id => docket.readings.listers(id).has(branch)))
 }
 
 // Whether someone is the birth parent of each of these people, by some account.
@@ -111,9 +111,9 @@ fn keys(docket: Docket, id: Id, likeness: Likeness) -> List<Text> {
   }
 
   if docket.clan.is_ruled_out(id) { return [] }
-  var entries = docket.accounts(id)
-  if docket.clan.ruled_entry(id) is some(ruled) { entries.push(ruled) }
-  entries.flat_map(entry => keys_in(entry, likeness))
+  var accounts = docket.all_accounts(id)
+  if docket.clan.ruled_entry(id) is some(ruled) { accounts.push(ruled) }
+  accounts.flat_map(entry => keys_in(entry, likeness))
 }
 
 fn keys_in(entry: Entry, likeness: Likeness) -> List<Text> {

@@ -1,6 +1,7 @@
 // Finds the questions that others hide. The join checks each entry against the tree, where nothing
 // that's held is to be seen. Here each is checked against all that the tree could become, and a
-// fault is asked about if it's there whichever accounts are taken.
+// fault is asked about if it's there whichever accounts are taken. The rules are the join's, and
+// are in faults.stet.
 import ./clan { BranchId }
 import ./docket { Docket, Finding, Problem, Question }
 import ./faults { Places }
@@ -9,9 +10,9 @@ import ./lineage
 import ./readings { agreed }
 import ./tree { Entry, Family, Id, Tree }
 
-// The entries that a person could be printed with, starting with those that are returned, and the
+// The accounts that a person could be printed with, starting with those that are returned, and the
 // branches that they could be in.
-data Prospect { entries: List<Entry>, homes: List<BranchId?> }
+data Prospect { accounts: List<Entry>, homes: List<BranchId?> }
 
 type Outlook {
   docket: read Docket,
@@ -38,11 +39,14 @@ pub fn hidden_questions(
   }
 
   for id, _ in docket.held {
-    outlook.prospects[id] = Prospect { entries: docket.versions(id), homes: [keepers.home(id)] }
+    outlook.prospects[id] = Prospect {
+      accounts: docket.printable_accounts(id),
+      homes: [keepers.home(id)],
+    }
   }
 
   (clear, tangled) = lineage.parents_first(everyone, id => outlook.possible_parents(id))
-  outlook.place(tangled)
+  outlook.find_homes(tangled)
   outlook.check_cycles(tangled)
   order = clear + tangled
   for id in order { outlook.check_person(id) }
@@ -52,36 +56,39 @@ pub fn hidden_questions(
 
 // ## What each person could become
 
-fn Outlook.entries(self, id: Str) -> [Entry] {
-  if @prospects.get(id) is some(prospect) { return prospect.entries }
+// Those in a person's prospect, or else their one entry in the tree.
+fn Outlook.foreseen_accounts(self, id: Str) -> [Entry] {
+  if @prospects.get(id) is some(prospect) { return prospect.accounts }
   at = @tree.positions.get(id) else return []
   @tree.entries[at..at + 1]
 }
 
 // Someone who's in question may end with any account. Anyone else is taken as returned.
-fn Outlook.candidates(self, id: Id) -> [Entry] {
-  if @asked.has(id) { @entries(id) } else { @entries(id).first_items(1) }
+fn Outlook.accounts_to_check(self, id: Id) -> [Entry] {
+  if @asked.has(id) { @foreseen_accounts(id) } else { @foreseen_accounts(id).first_items(1) }
 }
 
 fn Outlook.possible_parents(self, id: Id) -> List<Id> {
-  entries = @candidates(id)
-  if entries is [only] { return only.parents() }
-  entries.filter_map(entry => entry.parent).sorted()
-    + entries.filter_map(entry => entry.adopted_by).sorted()
+  accounts = @accounts_to_check(id)
+  if accounts is [only] { return only.parents() }
+  accounts.filter_map(entry => entry.parent).sorted()
+    + accounts.filter_map(entry => entry.adopted_by).sorted()
 }
 
 fn Outlook.sure_parents(self, id: Id) -> List<Id> {
-  entries = @candidates(id)
-  first = entries.first() else return []
-  first.parents().filter(parent => entries.all(entry => entry.parents().has(parent))).sorted()
+  accounts = @accounts_to_check(id)
+  first = accounts.first() else return []
+  first.parents().filter(parent => accounts.all(entry => entry.parents().has(parent))).sorted()
 }
 
 // Someone who's asked to correct their generation may well do so.
 fn Outlook.generations(self, id: Str) -> List<Int> {
-  var generations = @entries(id).map(entry => Int(entry.generation))
+  var generations = @foreseen_accounts(id).map(entry => Int(entry.generation))
   for problem in @problems(id) {
     if problem is :wrong_generation(child, parent) and child.id == id {
-      generations.extend(@entries(parent.id).filter_map(above => above.generation.checked_add(1)))
+      generations.extend(
+        @foreseen_accounts(parent.id).filter_map(above => above.generation.checked_add(1))
+      )
     }
   }
 
@@ -89,7 +96,7 @@ fn Outlook.generations(self, id: Str) -> List<Int> {
 }
 
 Outlook is Family {
-  fn first_account(self, id: Str) -> read Entry? { @entries(id).first() }
+  fn first_account(self, id: Str) -> read Entry? { @foreseen_accounts(id).first() }
   fn may_be_in(self, id: Str, generation: Int) -> Bool { @generations(id).has(generation) }
 }
 
@@ -97,25 +104,29 @@ fn Outlook.homes(self, id: Id) -> List<BranchId?> {
   if @prospects.get(id) is some(prospect) { prospect.homes } else { [@keepers.home(id)] }
 }
 
-fn Outlook.prospect(self, id: Id, take entries: List<Entry>) -> Prospect {
+fn Outlook.prospect(self, id: Id, take accounts: List<Entry>) -> Prospect {
   var homes = Set<BranchId?>()
-  for above in Set.of(entries.map(entry => entry.listed_under())) {
+  for above in Set.of(accounts.map(entry => entry.listed_under())) {
     for home in if above is some(parent) { @homes(parent) } else { [none] } {
       homes.add(@keepers.home_below(id, home))
     }
   }
 
-  Prospect { entries, homes: if homes.is_empty() { [none] } else { homes.keys() } }
+  Prospect { accounts, homes: if homes.is_empty() { [none] } else { homes.keys() } }
 }
 
 // Nobody on a cycle comes after both parents, so their branches are worked out from the heads down.
-fn Outlook.place(edit self, tangled: [Id]) {
+fn Outlook.find_homes(edit self, tangled: [Id]) {
   (order, _) = lineage.parents_first(tangled, id => {
     is_head = @keepers.home_below(id, none) is not none
-    if is_head { [] } else { @candidates(id).filter_map(entry => entry.listed_under()) }
+    if is_head {
+      []
+    } else {
+      @accounts_to_check(id).filter_map(entry => entry.listed_under())
+    }
   })
 
-  for id in order { @prospects[id] = @prospect(id, @entries(id)) }
+  for id in order { @prospects[id] = @prospect(id, @foreseen_accounts(id)) }
 }
 
 // ## The questions
@@ -131,13 +142,13 @@ fn Outlook.problems(self, id: Str) -> List<Problem> {
 fn Outlook.ask(edit self, problem: Problem, about: [Id]) {
   var homes = Set<BranchId>()
   for id in about {
-    versions = @docket.versions(id)
-    for parent in versions.flat_map(entry => entry.parents()) {
+    accounts = @docket.printable_accounts(id)
+    for parent in accounts.flat_map(entry => entry.parents()) {
       homes.extend(@homes(parent).filter_map(home => home))
     }
 
     @asked.get_or_insert(id, []).push(@docket.questions.size + @found.size)
-    @prospects[id] = @prospect(id, versions)
+    @prospects[id] = @prospect(id, accounts)
   }
 
   question = Question { problem, about, stand_ins: :future_homes(homes.keys().sorted()) }
@@ -156,14 +167,14 @@ fn Outlook.check_person(edit self, id: Id) {
   if not is_held and not @possible_parents(id).any(parent => @prospects.has(parent)) { return }
 
   // A change that some outcome would put in question may yet be withdrawn.
-  entries = copy @candidates(id)
-  is_sure = @asked.has(id) or entries.all(entry => @is_sure_to_pass(entry))
-  prospect = @prospect(id, if is_sure { entries } else { @entries(id) })
+  accounts = copy @accounts_to_check(id)
+  is_sure = @asked.has(id) or accounts.all(entry => @is_sure_to_pass(entry))
+  prospect = @prospect(id, if is_sure { accounts } else { @foreseen_accounts(id) })
   if is_held or prospect.homes != @homes(id) { @prospects[id] = prospect }
 
   // Unless it's disputed, a change has to answer for its own faults, though the old entry has none.
   is_agreed = agreed(@docket.readings.of(id)) is not none
-  @check_entries(id, if is_agreed { entries.first_items(1) } else { entries })
+  @check_accounts(id, if is_agreed { accounts.first_items(1) } else { accounts })
 }
 
 fn Outlook.is_sure_to_pass(self, entry: Entry) -> Bool {
@@ -175,13 +186,13 @@ fn Outlook.is_sure_to_pass(self, entry: Entry) -> Bool {
   @generations(above).all(generation => generation == entry.generation - 1)
 }
 
-// Asks about a fault that all of these entries have, unless the person has one to mend already.
-fn Outlook.check_entries(edit self, id: Id, entries: [Entry]) {
-  if entries.is_empty() or @problems(id).any(problem => problem.finds_fault_with(id)) { return }
-  if entries.any(entry => @misfit(entry) is none) { return @check_confirmed(id, entries) }
+// Asks about a fault that all of these accounts have, unless the person has one to mend already.
+fn Outlook.check_accounts(edit self, id: Id, accounts: [Entry]) {
+  if accounts.is_empty() or @problems(id).any(problem => problem.finds_fault_with(id)) { return }
+  if accounts.any(entry => @misfit(entry) is none) { return @check_confirmed(id, accounts) }
 
   // Miscounts are one fault, and if any of them puts the parent in question, that one is asked.
-  misfits = entries.filter_map(entry => @misfit(entry))
+  misfits = accounts.filter_map(entry => @misfit(entry))
   is_one_fault = misfits.all(misfit => misfit is :wrong_generation(_, _))
     or misfits.all(misfit => misfit == misfits[0])
   questions = misfits.map(misfit => (misfit, faults.people_in(@docket.clan, id, misfit)))
@@ -192,8 +203,8 @@ fn Outlook.check_entries(edit self, id: Id, entries: [Entry]) {
 
 fn Outlook.misfit(self, entry: Entry) -> Problem? { faults.misfit(@docket.clan, self, entry) }
 
-fn Outlook.check_confirmed(edit self, id: Id, entries: [Entry]) {
-  var silent = @silences(entries[0])[0]
+fn Outlook.check_confirmed(edit self, id: Id, accounts: [Entry]) {
+  var silent = @silences(accounts[0])[0]
   for problem in @problems(id) {
     match problem {
       :perhaps_one_person | :lost_adoption(_) => return  // These are asked in its place.
@@ -202,7 +213,7 @@ fn Outlook.check_confirmed(edit self, id: Id, entries: [Entry]) {
     }
   }
 
-  for entry in entries {
+  for entry in accounts {
     if silent.is_empty() { return }
     for lacking in @silences(entry) { silent.retain(branch => lacking.has(branch)) }
   }
@@ -233,15 +244,15 @@ fn Outlook.silences(self, entry: Entry) -> List<List<BranchId>> {
 fn Outlook.check_birth_order(edit self, order: [Id]) {
   var places = Places()
   for id in order {
-    entries = @candidates(id)
-    first = entries.first() else continue
-    if entries.all(entry => entry.parent == first.parent and entry.order == first.order) {
+    accounts = @accounts_to_check(id)
+    first = accounts.first() else continue
+    if accounts.all(entry => entry.parent == first.parent and entry.order == first.order) {
       places.add(first)
     }
   }
 
   for place in places.shared() {
-    if not @entries(place.parent).is_empty() { @check_place(place.children.sorted()) }
+    if not @foreseen_accounts(place.parent).is_empty() { @check_place(place.children.sorted()) }
   }
 }
 

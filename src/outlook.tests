@@ -233,7 +233,7 @@ fn expect_nothing_hidden(chens: Clan, sent: Returns) {
   // A branch that's asked as the home of a parent is that in some ending.
   all = endings.all_endings(chens, returns, held) else return
   for question in edition.docket.questions {
-    parents = edition.docket.entries_in(question).flat_map(entry => entry.parents())
+    parents = edition.docket.accounts_shown_in(question).flat_map(entry => entry.parents())
     :future_homes(homes) = question.stand_ins else continue
     for home in homes {
       expect all.any(ending => parents.any(id => endings.branch_of(chens, ending, id) == home))

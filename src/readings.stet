@@ -82,7 +82,7 @@ pub spec fn Readings.come_from(self, replies: Returns, rulings: Rulings) -> Bool
 }
 
 // The branches whose returns list this person.
-pub fn Readings.witnesses(self, id: Str) -> List<BranchId> {
+pub fn Readings.listers(self, id: Str) -> List<BranchId> {
   claim every branch: BranchId {
     result.has(branch) == any reading in @of(id) { reading.branch == branch }
   }

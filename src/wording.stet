@@ -8,21 +8,21 @@ import ./tree { Entry }
 // Says what's wrong, what each source has, what would settle it and who is asked.
 pub fn question(edition: Edition, asked: Question) -> Text {
   var text = "{problem(edition, asked)}\n"
-  for entry in edition.docket.entries_in(asked) { text.add(account(edition, entry)) }
+  for entry in edition.docket.accounts_shown_in(asked) { text.add(account(edition, entry)) }
   text + "   {remedy(edition, asked)}\n   Asked of {edition.addressees(asked).join(", ")}.\n"
 }
 
 // A question without who has taken which side, so that it isn't asked again each time that one more
 // of dozens of branches replies.
 pub fn gist(edition: Edition, asked: Question) -> Text {
-  versions = edition.docket.entries_in(asked).map(entry => json.encode(entry))
+  accounts = edition.docket.accounts_shown_in(asked).map(entry => json.encode(entry))
   what = if asked.problem is :unconfirmed(_) {
     remedy(edition, asked)
   } else {
     problem(edition, asked)
   }
 
-  what + versions.sorted().join("")
+  what + accounts.sorted().join("")
 }
 
 // Says what the question is, who has it, and whom it holds back.
