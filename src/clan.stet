@@ -131,12 +131,12 @@ pub fn Clan.founder(self) -> read Entry { @baseline.entries[0] }
 pub fn Clan.ruled_entry(self, id: Str) -> Entry? { try @rulings.get(id)?.entry() }
 
 // Whether a ruling keeps this id out of the book.
-pub fn Clan.is_ruled_out(self, id: Str) -> Bool {
+pub fn Clan.is_ruled_out(self, id: Id) -> Bool {
   @rulings.get(id) is some(ruling) and ruling.verdict is :strike | :merge(_)
 }
 
 // The id that this one is merged into, if any.
-pub fn Clan.merged_into(self, id: Str) -> Id? { try @rulings.get(id)?.merged_into() }
+pub fn Clan.merged_into(self, id: Id) -> Id? { try @rulings.get(id)?.merged_into() }
 
 // `about` has the people whose entries bear on a fault in the tree.
 pub data Invalid { message: Text, about: List<Text> = [] }

@@ -158,7 +158,7 @@ pub spec fn Docket.is_on_record(self, entry: Entry) -> Bool {
 }
 
 // The entry to print for this person, as the questions stand.
-pub fn Docket.entry(self, id: Str) -> Entry? {
+pub fn Docket.entry(self, id: Id) -> read Entry? {
   claim result == @clan.baseline.get(id)
     or every reading in @readings.of(id) { result == reading.entry }
   claim if @clan.baseline.has(id) { result is not none }

@@ -113,6 +113,7 @@ pub fn join(clan: Clan, replies: Returns) -> Edition {
   hidden = outlook.hidden_questions(docket, tree, keepers, everyone)
   if not hidden.is_empty() {
     docket.ask_hidden(hidden)
+    _ = (take tree, take keepers)  // So that two trees aren't in memory at once.
     (tree, keepers) = settle(edit docket, clan, everyone)
   }
 
@@ -211,7 +212,7 @@ fn grow(edit docket: Docket, clan: Clan, everyone: [Id]) -> (Tree, Keepers) {
   claim docket.still_holds(old docket)
 
   var tree = Tree.new(), keepers = Keepers(clan)
-  lineage.walk(everyone, id => {
+  _ = lineage.walk(everyone, id => {
     // Each entry that's added is on record and confirmed, and later ones don't change that.
     invariant every entry in tree.entries { docket.is_on_record(entry) }
     invariant every entry in tree.entries { is_confirmed(docket, keepers, entry) }
@@ -220,10 +221,10 @@ fn grow(edit docket: Docket, clan: Clan, everyone: [Id]) -> (Tree, Keepers) {
     // Nobody is released while the tree grows.
     invariant docket.still_holds(old docket)
 
-    entry = docket.entry(id) else return :done
+    entry = copy docket.entry(id) else return :done
     if parent_to_come(entry, tree, docket) is some(parent) { return :waits_for(parent) }
 
-    was_changed = docket.is_changed(id)
+    was_changed = clan.baseline.get(id) != entry
     is_admitted = check_fit(edit docket, clan, tree, entry)
       and (not was_changed or check_confirmed(edit docket, keepers, entry))
 

@@ -16,31 +16,35 @@ pub type Visit =
   | again                  // They get another visit at once.
   | left_out               // Whoever waits for them is left out too.
 
-// Visits these people in order, but for those who have to wait for a parent. Nobody on or below a
-// cycle is ever done.
-pub fn walk(ids: [Id], visit: fn(Id) -> Visit) {
-  var ready = ids.reversed(), waiting_for = Map<Id, List<Id>>()
+// Visits these people in order, but for those who have to wait for a parent. Returns those who were
+// done, in turn, which leaves out anyone on or below a cycle.
+pub fn walk(ids: [Id], visit: fn(Id) -> Visit) -> List<Id> {
+  var ready = ids.reversed(), waiting_for = Map<Id, List<Id>>(), done = List<Id>()
   while ready.pop() is some(id) {
     match visit(id) {
-      :done => if waiting_for.swap_remove(id) is some(children) { ready.append(children) }
+      :done => {
+        if waiting_for.swap_remove(id) is some(children) { ready.append(children) }
+        done.push(id)
+      }
       :waits_for(parent) => waiting_for.get_or_insert(parent, []).push(id)
       :again => ready.push(id)
       :left_out => {}
     }
   }
+
+  done
 }
 
 // Everyone after their parents, in the order in which the join would come to them. The second list
 // has those on or below a cycle, who are in order as far as they can be.
 pub fn parents_first(ids: [Id], parents_of: fn(Id) -> List<Id>) -> (List<Id>, List<Id>) {
-  var order = List<Id>(), to_come = Set.of(ids)
-  walk(ids, id => {
+  var to_come = Set.of(ids)
+  order = walk(ids, id => {
     if parents_of(id).first_where(parent => to_come.has(parent)) is some(parent) {
       return :waits_for(parent)
     }
 
     to_come.swap_remove(id)
-    order.push(id)
     :done
   })
 

@@ -57,7 +57,7 @@ pub fn hidden_questions(
 // ## What each person could become
 
 // Those in a person's prospect, or else their one entry in the tree.
-fn Outlook.foreseen_accounts(self, id: Str) -> [Entry] {
+fn Outlook.foreseen_accounts(self, id: Id) -> [Entry] {
   if @prospects.get(id) is some(prospect) { return prospect.accounts }
   at = @tree.positions.get(id) else return []
   @tree.entries[at..at + 1]
@@ -82,7 +82,7 @@ fn Outlook.sure_parents(self, id: Id) -> List<Id> {
 }
 
 // Someone who's asked to correct their generation may well do so.
-fn Outlook.generations(self, id: Str) -> List<Int> {
+fn Outlook.generations(self, id: Id) -> List<Int> {
   var generations = @foreseen_accounts(id).map(entry => Int(entry.generation))
   for problem in @problems(id) {
     if problem is :wrong_generation(child, parent) and child.id == id {
@@ -96,8 +96,8 @@ fn Outlook.generations(self, id: Str) -> List<Int> {
 }
 
 Outlook is Family {
-  fn first_account(self, id: Str) -> read Entry? { @foreseen_accounts(id).first() }
-  fn may_be_in(self, id: Str, generation: Int) -> Bool { @generations(id).has(generation) }
+  fn first_account(self, id: Id) -> read Entry? { @foreseen_accounts(id).first() }
+  fn may_also_be_in(self, id: Id, generation: Int) -> Bool { @generations(id).has(generation) }
 }
 
 fn Outlook.homes(self, id: Id) -> List<BranchId?> {
@@ -135,7 +135,7 @@ fn Outlook.question(self, at: Size) -> read Question {
   @docket.questions.get(at) else @found[at - @docket.questions.size].question
 }
 
-fn Outlook.problems(self, id: Str) -> List<Problem> {
+fn Outlook.problems(self, id: Id) -> List<Problem> {
   if @asked.get(id) is some(positions) { positions.map(at => @question(at).problem) } else { [] }
 }
 

@@ -93,7 +93,7 @@ pub fn Readings.listers(self, id: Str) -> List<BranchId> {
 }
 
 // The entry that every reading gives, if there is one.
-pub fn agreed(readings: [Reading]) -> Entry? {
+pub fn agreed(readings: [Reading]) -> read Entry? {
   claim if result is some(entry) {
     every reading in readings { reading.entry == entry }
   }

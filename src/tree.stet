@@ -53,8 +53,10 @@ pub type Misfit =
 // The people among whom an entry's parents are looked for. They're a tree, or else all that a tree
 // could become, where someone may have several accounts.
 pub trait Family {
-  first_account(self, id: Str) -> read Entry?
-  may_be_in(self, id: Str, generation: Int) -> Bool
+  first_account(self, id: Id) -> read Entry?
+
+  // Whether they could be in a generation that their first account doesn't give.
+  may_also_be_in(self, id: Id, generation: Int) -> Bool
 }
 
 // Why an entry won't go below its parents, whichever accounts of them are taken.
@@ -64,13 +66,14 @@ pub fn misfit_in<F: Family>(family: F, entry: Entry, may_be_founder: Bool) -> Mi
   }
 
   if entry.adopted_by == parent { return :adopted_by_birth_parent }
-  if family.first_account(parent) is none { return :parent_missing(parent) }
-  if entry.adopted_by is some(adopter) and family.first_account(adopter) is none {
-    return :parent_missing(adopter)
+  var above = family.first_account(parent) else return :parent_missing(parent)
+  if entry.adopted_by is some(adopter) {
+    above = family.first_account(adopter) else return :parent_missing(adopter)
   }
 
-  under = try entry.listed_under()
-  if family.may_be_in(under, entry.generation - 1) { none } else { :wrong_generation(under) }
+  due = entry.generation - 1
+  if above.generation == due or family.may_also_be_in(above.id, due) { return none }
+  :wrong_generation(above.id)
 }
 
 pub type Tree {
@@ -105,8 +108,8 @@ pub fn Tree.get(self, id: Str) -> read Entry? { @entries[try @positions.get(id)]
 pub fn Tree.entry(self, id: Str) -> read Entry { @get(id) else panic("the person is in the tree") }
 
 pub Tree is Family {
-  fn first_account(self, id: Str) -> read Entry? { @get(id) }
-  fn may_be_in(self, id: Str, generation: Int) -> Bool { @get(id)?.generation == generation }
+  fn first_account(self, id: Id) -> read Entry? { @get(id) }
+  fn may_also_be_in(self, _id: Id, _generation: Int) -> Bool { false }
 }
 
 // Adds a person below their parents, or returns the reason why they don't fit.

@@ -3,7 +3,7 @@ import json
 import ./docket { Question }
 import ./edition { Delay, Edition }
 import ./namesakes { share_a_birth_parent }
-import ./tree { Entry }
+import ./tree { Entry, Id }
 
 // Says what's wrong, what each source has, what would settle it and who is asked.
 pub fn question(edition: Edition, asked: Question) -> Text {
@@ -122,7 +122,7 @@ pub fn describe(edition: Edition, entry: Entry) -> Text {
   text
 }
 
-fn person(edition: Edition, id: Str) -> Text {
+fn person(edition: Edition, id: Id) -> Text {
   if edition.tree.get(id) is some(entry) { return "{entry.name} [{id}]" }
   if not edition.docket.clan.is_ruled_out(id)
       and edition.docket.readings.of(id).first() is some(said) {
