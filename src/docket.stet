@@ -110,12 +110,31 @@ pub fn Docket.all_accounts(self, id: Str) -> List<Entry> {
 
 // The accounts that could yet be printed for this person. A ruling leaves no choice.
 pub fn Docket.printable_accounts(self, id: Str) -> List<Entry> {
+  claim every entry: Entry {
+    if @could_print(id, entry) { result.has(entry) }
+  }
+
   ruling = @clan.rulings.get(id) else return @all_accounts(id)
   if ruling.verdict is :print(entry) { [entry] } else { [] }
 }
 
+pub spec fn Docket.could_print(self, id: Str, entry: Entry) -> Bool {
+  if @clan.rulings.get(id) is some(ruling) { return ruling.verdict == :print(entry) }
+  @clan.old_edition.get(id) == entry or any said in @readings.of(id) { said.entry == entry }
+}
+
 // The accounts that a question lays side by side.
 pub fn Docket.accounts_shown_in(self, question: Question) -> List<Entry> {
+  claim every id in question.about {
+    every entry: Entry {
+      if @could_print(id, entry) { result.has(entry) }
+    }
+  }
+
+  claim if question.problem is :lost_adoption(merged) {
+    every said in @readings.of(merged) { result.has(said.entry) }
+  }
+
   accounts = question.about.flat_map(id => @printable_accounts(id))
   if question.problem is :lost_adoption(merged) {
     @all_accounts(merged) + accounts

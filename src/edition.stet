@@ -1,6 +1,6 @@
 // The book as it would be printed now, and what still stands in its way.
 import ./clan { BranchId }
-import ./docket { Docket, Question }
+import ./docket { Docket, Question, StandIns }
 import ./keepers { Keepers }
 import ./tree { Entry, Id, Tree }
 
@@ -54,27 +54,49 @@ pub fn Edition.addressees(self, question: Question) -> List<BranchId> {
     }
   }
 
-  shown = @docket.accounts_shown_in(question)
-  var branches = Set.of(question.about.flat_map(id => @home_and_listers(id)))
-  branches.extend(@homes_of_parents(shown))
-  branches.extend(match question.stand_ins {
-    :whoever_lists_them => @listers_of_held_out_parents(shown)
-    :future_homes(homes) => homes
-  })
+  Set.of(@stakeholders(question) + @needed_for_problem(question)).keys().sorted()
+}
 
-  match question.problem {
-    :unconfirmed(silent) => branches.extend(silent)
-    // Even an overruled entry can make a namesake, and only its branch can withdraw it.
-    :perhaps_one_person => branches.extend(@listers_of_any(question.about))
-    :lost_adoption(merged) => branches.extend(@listers_of_any([merged]))
-    else => {}
+// The branches of the people in a question, and of the parents in each account that it shows.
+fn Edition.stakeholders(self, question: Question) -> List<BranchId> {
+  claim every id in question.about {
+    every branch: BranchId {
+      if @has_a_stake(branch, id) { result.has(branch) }
+    }
   }
 
-  branches.keys().sorted()
+  claim if question.problem is :lost_adoption(merged) {
+    every said in @docket.readings.of(merged) {
+      every branch: BranchId {
+        if @is_home_to_a_parent(branch, said.entry) { result.has(branch) }
+      }
+    }
+  }
+
+  shown = @docket.accounts_shown_in(question)
+  question.about.flat_map(id => @home_and_listers(id))
+    + @homes_of_parents(shown)
+    + @stand_ins(question.stand_ins, shown)
+}
+
+// The branches that some kinds of problem also need.
+fn Edition.needed_for_problem(self, question: Question) -> List<BranchId> {
+  match question.problem {
+    :unconfirmed(silent) => silent
+    // Even an overruled entry can make a namesake, and only its branch can withdraw it.
+    :perhaps_one_person => @listers_of_any(question.about)
+    :lost_adoption(merged) => @docket.readings.listers(merged)
+    else => []
+  }
 }
 
 // The branch that this person is in, and those that list them, unless they're ruled on.
 fn Edition.home_and_listers(self, id: Id) -> List<BranchId> {
+  claim if @keepers.home(id) is some(home) { result.has(home) }
+  claim every said in @docket.readings.of(id) {
+    result.has(said.branch) or @docket.clan.rulings.has(id)
+  }
+
   var branches = @docket.listers_unless_ruled(id)
   if @keepers.home(id) is some(home) { branches.push(home) }
   branches
@@ -92,9 +114,15 @@ fn Edition.homes_of_parents(self, entries: [Entry]) -> List<BranchId> {
   entries.flat_map(entry => entry.parents().filter_map(id => @keepers.home(id)))
 }
 
-fn Edition.listers_of_held_out_parents(self, entries: [Entry]) -> List<BranchId> {
-  parents = entries.flat_map(entry => entry.parents())
-  parents.filter(id => not @tree.has(id)).flat_map(id => @docket.listers_unless_ruled(id))
+// Who is asked on behalf of these entries' parents, if they're held out of the tree.
+fn Edition.stand_ins(self, choice: StandIns, entries: [Entry]) -> List<BranchId> {
+  match choice {
+    :whoever_lists_them => entries
+      .flat_map(entry => entry.parents())
+      .filter(id => not @tree.has(id))
+      .flat_map(id => @docket.listers_unless_ruled(id))
+    :future_homes(homes) => homes
+  }
 }
 
 fn Edition.listers_of_any(self, ids: [Id]) -> List<BranchId> {

@@ -68,12 +68,9 @@ pub fn Places.shared(self) -> List<SharedPlace> {
     }
   }
 
-  var shared = List<SharedPlace>()
-  for (parent, order), children in @children {
-    if children.size > 1 { shared.push(SharedPlace { parent, order, children }) }
-  }
-
-  shared
+  @children.filter_map(((parent, order), children) => {
+    if children.size > 1 { SharedPlace { parent, order, children } } else { none }
+  })
 }
 
 // Whether this entry has its place here. The founder needs none.

@@ -10,7 +10,7 @@ import ./docket { Docket }
 import ./edition { Edition }
 import ./faults { Places }
 import ./keepers { Keepers, all_concerned_are_needed, home_is_right }
-import ./lineage
+import ./lineage { Visit }
 import ./merges { guards_adoptions, keeps_its_adoption }
 import ./namesakes { is_in_doubt }
 import ./outlook
@@ -184,9 +184,7 @@ spec fn is_truly_marked(clan: Clan, replies: Returns, edition: Edition, printed:
 fn settle(edit docket: Docket, clan: Clan, everyone: [Id]) -> (Tree, Keepers) {
   claim every id in everyone { docket.entry(id) == result.0.get(id) }
   claim result.0.has_clear_birth_order()
-  claim every entry in result.0.entries { docket.is_on_record(entry) }
-  claim every entry in result.0.entries { is_confirmed(docket, result.1, entry) }
-  claim result.1.are_for(clan) and result.1.have_placed(result.0, result.0.entries.size)
+  claim is_sound(docket, result.0, result.1, clan)
   claim docket.still_holds(old docket)
 
   loop {
@@ -206,41 +204,57 @@ fn is_up_to_date(tree: Tree, docket: Docket, everyone: [Id]) -> Bool {
 
 // Adds each person once their parents are there. That leaves out anyone on or below a cycle.
 fn grow(edit docket: Docket, clan: Clan, everyone: [Id]) -> (Tree, Keepers) {
-  claim every entry in result.0.entries { docket.is_on_record(entry) }
-  claim every entry in result.0.entries { is_confirmed(docket, result.1, entry) }
-  claim result.1.are_for(clan) and result.1.have_placed(result.0, result.0.entries.size)
+  claim is_sound(docket, result.0, result.1, clan)
   claim docket.still_holds(old docket)
 
   var tree = Tree.new(), keepers = Keepers(clan)
   _ = lineage.walk(everyone, id => {
-    // Each entry that's added is on record and confirmed, and later ones don't change that.
-    invariant every entry in tree.entries { docket.is_on_record(entry) }
-    invariant every entry in tree.entries { is_confirmed(docket, keepers, entry) }
-    invariant keepers.are_for(clan) and keepers.have_placed(tree, tree.entries.size)
-
-    // Nobody is released while the tree grows.
+    invariant is_sound(docket, tree, keepers, clan)
     invariant docket.still_holds(old docket)
 
-    entry = copy docket.entry(id) else return :done
-    if parent_to_come(entry, tree, docket) is some(parent) { return :waits_for(parent) }
-
-    was_changed = clan.baseline.get(id) != entry
-    is_admitted = check_fit(edit docket, clan, tree, entry)
-      and (not was_changed or check_confirmed(edit docket, keepers, entry))
-
-    // A change that's refused is held by now, so the old edition's entry gets a try.
-    if not is_admitted {
-      return if was_changed { :again } else { :left_out }
-    }
-
-    if tree.add(entry) is not none { panic("an entry that's admitted fits") }
-    prove every other in tree.entries { other.parent != entry.id and other.adopted_by != entry.id }
-    prove every other in tree.entries { is_confirmed(docket, keepers, other) }
-    keepers.add(entry)
-    :done
+    try_to_add(edit docket, edit tree, edit keepers, clan, id)
   })
 
   (tree, keepers)
+}
+
+fn try_to_add(
+  edit docket: Docket,
+  edit tree: Tree,
+  edit keepers: Keepers,
+  clan: Clan,
+  id: Id,
+) -> Visit {
+  proved require is_sound(docket, tree, keepers, clan)
+
+  claim is_sound(docket, tree, keepers, clan)
+  claim docket.still_holds(old docket)
+
+  entry = copy docket.entry(id) else return :done
+  if parent_to_come(entry, tree, docket) is some(parent) { return :waits_for(parent) }
+
+  was_changed = docket.clan.baseline.get(id) != entry
+  is_admitted = check_fit(edit docket, clan, tree, entry)
+    and (not was_changed or check_confirmed(edit docket, keepers, entry))
+
+  // A change that's refused is held by now, so the old edition's entry gets a try.
+  if not is_admitted {
+    return if was_changed { :again } else { :left_out }
+  }
+
+  if tree.add(entry) is not none { panic("an entry that's admitted fits") }
+  prove every other in tree.entries { other.parent != entry.id and other.adopted_by != entry.id }
+  prove every other in tree.entries { is_confirmed(docket, keepers, other) }
+  keepers.add(entry)
+  :done
+}
+
+// Whether each entry in the tree is on record and confirmed, and the keepers know just those.
+spec fn is_sound(docket: Docket, tree: Tree, keepers: Keepers, clan: Clan) -> Bool {
+  (every entry in tree.entries { docket.is_on_record(entry) })
+    and (every entry in tree.entries { is_confirmed(docket, keepers, entry) })
+    and keepers.are_for(clan)
+    and keepers.have_placed(tree, tree.entries.size)
 }
 
 // Whether the entry is unchanged, or has been returned by every branch that the keepers need.
