@@ -1,5 +1,5 @@
-// Which branches a change concerns, as NOTES.md has it. These are only for claims. Keepers works
-// the same thing out quickly, and is proved against them.
+// Which branches a change concerns, as README.md and NOTES.md have it. These are only for claims.
+// Keepers works the same thing out quickly, and is proved against them.
 import ./clan { Branch, BranchId, Clan }
 import ./tree { Entry, Id, Tree }
 
