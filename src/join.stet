@@ -56,6 +56,9 @@ pub fn join(clan: Clan, replies: Returns) -> Edition {
         or clan.rulings.has(said.id)
         or (result.tree.get(said.id) is some(printed) and follows_merges(clan, said, printed))
     }
+  } by {
+    // What's printed is the entry as it's read.
+    prove follows_merges(clan, said, as_read(clan.rulings, said))
   }
 
   // No merge drops a returned adoption without an open question or a ruling on the second id.
@@ -188,8 +191,6 @@ fn settle(edit docket: Docket, clan: Clan, everyone: [Id]) -> (Tree, Keepers) {
   claim docket.still_holds(old docket)
 
   loop {
-    invariant docket.still_holds(old docket)
-
     (tree, keepers) = grow(edit docket, clan, everyone)
     report_cycles(edit docket, tree, everyone.filter(id => not tree.has(id)))
     if is_up_to_date(tree, docket, everyone) and check_birth_order(edit docket, tree) {
@@ -209,7 +210,6 @@ fn grow(edit docket: Docket, clan: Clan, everyone: [Id]) -> (Tree, Keepers) {
 
   var tree = Tree.new(), keepers = Keepers(clan)
   _ = lineage.walk(everyone, id => {
-    invariant is_sound(docket, tree, keepers, clan)
     invariant docket.still_holds(old docket)
 
     try_to_add(edit docket, edit tree, edit keepers, clan, id)
